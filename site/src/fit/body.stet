@@ -1,0 +1,124 @@
+// The shape of a creature, on a sheet of square cells. A cell is the world's unit of length.
+import shading { Vec2, mix, saturate, vec2 }
+
+// Depths are only worked out this far beyond the body's edge.
+const margin: F32 = 6
+
+// One touch of the crayon. A stroke is a list of them.
+pub data Dab { at: Vec2, radius: F32 }
+
+// `depths` says how far inside a stroke the middle of each cell is, row by row. It's negative
+// outside the body.
+pub type Body {
+  pub readonly width: Size,
+  pub readonly height: Size,
+  pub readonly depths: List<F32>,
+} where depths.size == width * height
+
+pub fn Body.new(width: Size, height: Size) -> Body {
+  Body { width, height, depths: List.filled(width * height, -margin) }
+}
+
+pub fn Body.extent(self) -> Vec2 { vec2(F32(@width), F32(@height)) }
+
+pub fn Body.is_empty(self) -> Bool { @depths.all(depth => depth <= 0) }
+
+pub fn Body.has_cell(self, x: Int, y: Int) -> Bool {
+  0 <= x < @width and 0 <= y < @height and @depths[y * @width + x] > 0
+}
+
+pub fn Body.covers(self, at: Vec2) -> Bool { @has_cell(cell_of(at.x), cell_of(at.y)) }
+
+// Whether the straight line between two places stays on the body. Its ends aren't looked at, so
+// they may lie on the very edge.
+pub fn Body.connects(self, from: Vec2, to: Vec2) -> Bool {
+  steps = cell_of((to - from).length()) + 1
+  for step in 1..steps {
+    if not @covers(from.mix(to, F32(step) / F32(steps))) { return false }
+  }
+
+  true
+}
+
+pub fn cell_of(coordinate: F32) -> Int { coordinate.floor().to_int_clamped(-100_000, 100_000) }
+
+pub fn middle_of(x: Int, y: Int) -> Vec2 { vec2(F32(x) + 0.5, F32(y) + 0.5) }
+
+// ## Drawing on it
+
+// Adds the mark that the crayon makes as it goes from one dab to the next.
+pub fn Body.paint(edit self, from: Dab, to: Dab) {
+  reach = max(from.radius, to.radius) + margin
+  (low, high) = (from.at.min(to.at) - reach, from.at.max(to.at) + reach)
+  span = to.at - from.at
+  for y in max(cell_of(low.y), 0)..min(cell_of(high.y) + 1, @height) {
+    for x in max(cell_of(low.x), 0)..min(cell_of(high.x) + 1, @width) {
+      offset = middle_of(x, y) - from.at
+      along = saturate(offset.dot(span) / max(span.length_squared(), 0.001))
+      @deepen(x, y, mix(from.radius, to.radius, along) - (offset - span * along).length())
+    }
+  }
+}
+
+pub fn Body.paint_stroke(edit self, stroke: [Dab]) {
+  for index, dab in stroke { @paint(stroke[max(index - 1, 0)], dab) }
+}
+
+// Colors in whatever a stroke goes round, as though its ends were joined.
+pub fn Body.fill(edit self, outline: [Dab]) {
+  for y in 0..@height {
+    for pair in crossings(outline, F32(y) + 0.5).chunks(2) {
+      for x in max(cell_of(pair[0]), 0)..min(cell_of(pair[1]), @width) { @deepen(x, y, margin) }
+    }
+  }
+}
+
+// The places where an outline crosses a level line, from left to right. They come in pairs.
+fn crossings(outline: [Dab], y: F32) -> List<F32> {
+  var found = List<F32>()
+  for index, dab in outline {
+    (from, to) = (dab.at, outline[(index + 1) % outline.size].at)
+    if (from.y < y) != (to.y < y) {
+      found.push(mix(from.x, to.x, (y - from.y) / (to.y - from.y)))
+    }
+  }
+
+  found.sort_with((a, b) => a < b)
+  found
+}
+
+fn Body.deepen(edit self, x: Int, y: Int, depth: F32) {
+  @depths[y * @width + x] = max(@depths[y * @width + x], depth)
+}
+
+// ## Finding room on it
+
+// The largest circle that fits on the body with its center within `reach` of a place, roughly.
+pub fn Body.roomiest_near(self, place: Vec2, reach: F32) -> Dab? {
+  var best: Dab? = none
+  for index, room in @clearances() {
+    if room <= (best?.radius else 0) { continue }
+    at = middle_of(index % @width, index / @width)
+    if (at - place).length() <= reach { best = Dab { at, radius: room } }
+  }
+
+  best
+}
+
+// Each cell's distance from the nearest one that's bare. One sweep carries distances down the
+// sheet, and another carries them back up.
+fn Body.clearances(self) -> List<F32> {
+  var room = @depths.map(depth => if depth > 0 { F32(@width) } else { F32(0) })
+  for index in 0..room.size { @carry_clearance(edit room, index, -1) }
+  for index in reverse 0..room.size { @carry_clearance(edit room, index, 1) }
+  room
+}
+
+fn Body.carry_clearance(self, edit room: [F32], index: Int, back: Int) {
+  if room[index] == 0 { return }
+  (x, y) = (index % @width, index / @width)
+  for (dx, dy) in [(back, 0), (-1, back), (0, back), (1, back)] {
+    beside = if @has_cell(x + dx, y + dy) { room[index + dy * @width + dx] } else { 0 }
+    room[index] = min(room[index], beside + F32(dx * dx + dy * dy).sqrt())
+  }
+}
