@@ -1,5 +1,6 @@
 // A curve that's made of short straight parts. A place on it is given by how far along it is.
 import shading { Vec2, saturate }
+import ./body { Body }
 
 // `marks` says how far along each point is.
 pub type Line { pub readonly points: List<Vec2>, marks: List<F32> }
@@ -47,6 +48,20 @@ pub fn Line.nearest(self, place: Vec2, reach: F32) -> Nearest? {
     // Even if the line headed straight for the place from here, it would need this long to get
     // near.
     out_of_reach_until = along + gap - reach
+  }
+
+  best
+}
+
+// Which of several lines is nearest to a place, and where. Only those count that can be reached
+// without leaving the body, so a limb is never mistaken for the one that lies beside it.
+pub fn nearest_on_body(body: Body, lines: [Line], place: Vec2, reach: F32) -> (Int, Nearest)? {
+  var best: (Int, Nearest)? = none, least_gap = reach
+  for index, line in lines {
+    nearest = line.nearest(place, least_gap) else continue
+    if body.connects(place, nearest.at) {
+      (best, least_gap) = (some((index, nearest)), nearest.gap)
+    }
   }
 
   best
