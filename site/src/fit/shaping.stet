@@ -21,7 +21,7 @@ pub fn shape(take landings: List<Slot>, length: F32) -> List<Slot> {
 
   while merge_tightest(edit slots, length) {}
   while widen_loosest(edit slots, length) {}
-  for _ in 0..4 { even_out(edit slots, length) }
+  for _ in 0..10 { even_out(edit slots, length) }
   slots
 }
 

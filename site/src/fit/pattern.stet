@@ -1,0 +1,98 @@
+// The whole cardigan, worked out stitch by stitch before any yarn is used.
+import shading { Vec2 }
+import ../rules/row { Move }
+import ./body { Body, Dab }
+import ./courses { Course }
+import ./gauge { Gauge }
+import ./line { nearest_on_body }
+import ./shaping { Slot }
+
+// A stitch that's still to be knitted. `across` reaches from its middle to its side, and `rise`
+// from the loop below it to its middle. `when` is how far through the row it comes, from 0 to 1.
+pub data Planned {
+  move: Move,
+  at: Vec2,
+  across: Vec2,
+  rise: Vec2,
+  sleeve: Int,
+  is_purl: Bool,
+  when: F32 = 0,
+}
+
+// Each row's stitches are in the order that they're knitted.
+pub type Pattern {
+  pub readonly collar: Dab,
+  pub readonly gauge: Gauge,
+  pub readonly rows: List<List<Planned>>,
+}
+
+pub fn Pattern.new(body: Body, collar: Dab, gauge: Gauge) -> Pattern {
+  var rows = List<List<Planned>>(), below = List<Planned>()
+  for number, row_courses in courses.lay_out(body, collar, gauge) {
+    var row = List<Planned>()
+    for index, landed in landings(body, below, row_courses, gauge) {
+      course = row_courses[index]
+      slots = shaping.shape(landed, course.line.length() / gauge.stitch_width)
+      row.append(place(slots, course, below, gauge))
+    }
+
+    // The work is turned at the end of each row, so the needles go back the way that they came.
+    if number % 2 == 1 { row.reverse() }
+    interleave_sleeves(edit row)
+    rows.push(row)
+    below = row
+  }
+
+  Pattern { collar, gauge, rows }
+}
+
+// For each course, the loops whose columns run on into it. A loop whose column runs off the body
+// lands nowhere, and will be finished off.
+fn landings(body: Body, below: [Planned], row: [Course], gauge: Gauge) -> List<List<Slot>> {
+  lines = row.map(course => course.line)
+  var landed = List.filled(row.size, List<Slot>())
+  for number, stitch in below {
+    (course, nearest) =
+      nearest_on_body(body, lines, stitch.at, gauge.row_height() * 1.25) else continue
+    landed[course].push(Slot { move: :knit(number), along: nearest.along / gauge.stitch_width })
+  }
+
+  landed
+}
+
+// Each stitch is stretched or squeezed to meet its neighbors, within what yarn can do.
+fn place(slots: [Slot], course: Course, below: [Planned], gauge: Gauge) -> List<Planned> {
+  List.filled_by(slots.size, index => {
+    slot = slots[index]
+    (first, last) = (max(index - 1, 0), min(index + 1, slots.size - 1))
+    stretch = if first == last {
+      F32(1)
+    } else {
+      (slots[last].along - slots[first].along) / F32(last - first)
+    }
+
+    at = course.line.point_at(slot.along * gauge.stitch_width)
+    heading = course.line.heading_at(slot.along * gauge.stitch_width)
+    rise = match slot.move {
+      :increase => heading.perpendicular() * gauge.row_height()
+      :knit(only) => at - below[only].at
+      :merge(left, right) => at - below[left].at.mix(below[right].at, 0.5)
+    }
+
+    across = heading * (gauge.stitch_width * stretch.clamp(0.75, 1.35) / 2)
+    Planned { move: slot.move, at, across, rise, sleeve: course.sleeve, is_purl: course.is_edging }
+  })
+}
+
+// All of the sleeves are knitted at once, and reach the end of the row together.
+fn interleave_sleeves(edit row: [Planned]) {
+  var counts = Map<Int, Int>()
+  for edit stitch in row {
+    edit count = counts.get_or_insert(stitch.sleeve, 0)
+    stitch.when = F32(count) + 0.5
+    count += 1
+  }
+
+  for edit stitch in row { stitch.when /= F32(counts[stitch.sleeve]) }
+  row.sort_with((a, b) => a.when < b.when)
+}
