@@ -1,0 +1,31 @@
+// Draws the world from the bottom up.
+import browser
+import gpu
+import graphics { Frame, Grid }
+import shading { Camera2d, black }
+import ../play/world { World }
+import ./paper
+
+// `depths` is the GPU's copy of the body, as it was at this sheet and this count of marks.
+pub type Painter { depths: Grid<F32>, copied_at: (Int, Int)? = none }
+
+pub fn Painter.new() -> Painter { Painter { depths: Grid.filled(1, 1, F32(0)) } }
+
+pub fn Painter.draw(edit self, canvas: HTMLCanvasElement, world: World, camera: Camera2d) {
+  @copy_body(world)
+  frame = Frame.new(canvas)
+  blur = camera.size.y / F32(frame.height)
+  frame.render_to_screen(black, (edit pass) => {
+    pass.camera = camera
+    paper.draw(edit pass, @depths, world.drawing.color, blur)
+  })
+}
+
+fn Painter.copy_body(edit self, world: World) {
+  version = (world.sheet_number, world.drawing.marks)
+  if @copied_at == version { return }
+  body = world.drawing.body
+  @depths = Grid.filled(body.width, body.height, F32(0))
+  @depths.cells = gpu.Buffer.of(body.depths)
+  @copied_at = version
+}

@@ -1,0 +1,36 @@
+// The tablecloth, the sheet of paper, and the creature in wax crayon.
+import graphics { Grid, RenderPass }
+import shading { Rgb, Vec2, mix, noise, sin, smoothstep, srgb, vec2 }
+import ./shapes { distance_to_box, inside, shadow_way }
+
+const cloth = srgb(0x2f5560)
+const paper = srgb(0xfaf3e3)
+
+pub fn draw(edit pass: RenderPass, depths: Grid<F32>, crayon: Rgb, blur: F32) {
+  sheet = vec2(F32(depths.width), F32(depths.height))
+  pass.fill(pixel => {
+    at = pixel.position_2d()
+    on_sheet = inside(distance_to_box(at - sheet / 2, sheet / 2), blur)
+    if on_sheet == 0 { return cloth_at(at, sheet) }
+    cloth.mix(sheet_at(at, depths.sample(at / sheet, mix), crayon), on_sheet)
+  })
+}
+
+fn cloth_at(at: Vec2, sheet: Vec2) -> Rgb {
+  weave = noise(at * vec2(1.3, 0.12)) + noise(at * vec2(0.12, 1.3))
+  checks = smoothstep(-0.1, 0.1, sin(at.x * 0.2)) + smoothstep(-0.1, 0.1, sin(at.y * 0.2))
+  shade = smoothstep(5, -2, distance_to_box(at - sheet / 2 - shadow_way * 2, sheet / 2))
+  cloth * (0.74 + 0.16 * weave + 0.1 * checks) * (1 - 0.6 * shade)
+}
+
+// Wax catches on the paper's tooth, and lies in slanting streaks where the shape was colored in.
+fn sheet_at(at: Vec2, depth: F32, crayon: Rgb) -> Rgb {
+  tooth = noise(at * 1.7)
+  blank = paper * (0.965 + 0.035 * tooth)
+  if depth < -3.5 { return blank }
+
+  streaks = noise(vec2((at.x + at.y) * 0.55, (at.x - at.y) * 0.04))
+  filling = smoothstep(-1, 0, depth) * (0.62 + 0.38 * smoothstep(0.35, 1.1, streaks + tooth * 0.7))
+  outline = smoothstep(1.1, 0.6, (depth + 0.3 + noise(at * 0.17)).abs() + (tooth - 0.5) * 0.9)
+  blank.mix(crayon, filling).mix(crayon * crayon * 0.42, outline * 0.92)
+}

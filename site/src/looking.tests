@@ -1,0 +1,32 @@
+// Helpers for the tests that look at the page's picture. Their places are in the sheet's cells.
+import test_tabs { BrowserTab, TestColor, css, open_blank_tab, wait }
+
+pub fn open_page() -> BrowserTab {
+  tab = open_blank_tab()
+  tab.add_gpu()
+  tab.resize(956, 680)
+  tab.set_frame_rate(10)
+  tab.visit("/")
+  wait(300ms)
+  tab
+}
+
+// The wide stage is 478 cells by 256, and in this window a cell is two pixels.
+pub fn pixel_of(tab: BrowserTab, x: F64, y: F64) -> (F64, F64) {
+  ((x + 108) * 2, (y - 120) * 2 + tab.bounding_box(css("canvas")).height / 2)
+}
+
+pub fn color_of(tab: BrowserTab, x: F64, y: F64) -> TestColor {
+  (across, down) = pixel_of(tab, x, y)
+  tab.color_at(css("canvas"), across, down)
+}
+
+pub fn is_paper(color: TestColor) -> Bool {
+  color.r > 240 and color.g > 232 and 215 < color.b < 232
+}
+
+pub fn is_cloth(color: TestColor) -> Bool { color.r < 60 and 60 < color.g < color.b < 115 }
+
+pub fn is_pink_crayon(color: TestColor) -> Bool {
+  color.r > 240 and 145 < color.g < 200 and 125 < color.b < color.g
+}
