@@ -1,0 +1,84 @@
+// The basket of leftovers. Only the top of the heap shows, and there's always another ball below.
+import math { tau }
+import random { Rng }
+import shading { Rgb, Vec2, direction, srgb }
+import ./leftovers { Leftover, Yarn }
+
+pub const basket_radius: F32 = 46
+const balls_on_top = 8
+
+// A scrap that's shorter than this many centimeters isn't worth keeping.
+const shortest_ball = 50
+
+const undyed = srgb(0xf3e6cc)
+
+// Each cardigan gets colors that go together.
+const palettes: [[u32; 7]; 4] = [
+  [0xd8432f, 0xf2a92e, 0x1f8f8a, 0x28457c, 0xf3e6cc, 0x86c2c0, 0x8a3060],
+  [0x3f7d45, 0xe6b93c, 0xc85528, 0x6d3350, 0xf3e6cc, 0xa5b955, 0x2c6673],
+  [0xe2477e, 0x5a48a8, 0x36a9cf, 0xfbd04a, 0xf3e6cc, 0xf58549, 0x5fc49a],
+  [0x1f3d70, 0x4d8fcb, 0xd33a3a, 0xf6c445, 0xf3e6cc, 0xa9d3e6, 0xee9aa0],
+]
+
+// `returning` are on their way back from the needles. They're then `buried`, and come up again
+// before any new ball does.
+pub type Basket {
+  pub readonly center: Vec2,
+  pub readonly on_top: List<Leftover> = [],
+  pub readonly returning: List<Leftover> = [],
+  buried: List<Leftover> = [],
+  palette: List<Rgb>,
+  rng: Rng,
+}
+
+pub fn Basket.new(center: Vec2, palette: Int, seed: Int) -> Basket {
+  var basket = Basket {
+    center,
+    palette: palettes[palette % palettes.size].map(srgb),
+    rng: random.new(seed),
+  }
+
+  for place in 0..balls_on_top {
+    around = direction(tau * F32(place) / F32(balls_on_top - 1))
+    at = if place == balls_on_top - 1 { center } else { center + around * 25 }
+    basket.on_top.push(basket.dig(at, 420))
+  }
+
+  basket
+}
+
+// Picks the ball that's nearest to the length that's wanted. If it can, it avoids the color of the
+// last one, so that each new ball makes a stripe.
+pub fn Basket.pick(edit self, wanted: Int, last: Yarn?) -> Leftover {
+  var misfits = @on_top.map(ball => (ball.yarn.color == last?.color, (ball.length - wanted).abs()))
+  var best = 0
+  for place, misfit in misfits {
+    if misfit < misfits[best] { best = place }
+  }
+
+  next = @dig(@on_top[best].goal, wanted)
+  replace(edit @on_top[best], next)
+}
+
+pub fn Basket.put_back(edit self, take ball: Leftover) {
+  if ball.length >= shortest_ball { @returning.push(Leftover { ..ball, goal: @center }) }
+}
+
+pub fn Basket.step(edit self, seconds: F32) {
+  for edit ball in @on_top { ball.step(seconds) }
+  for edit ball in @returning { ball.step(seconds) }
+  while @returning.find_where(ball => (ball.at - ball.goal).length() < 6) is some(arrived) {
+    @buried.push(@returning.remove(arrived))
+  }
+}
+
+// Brings a ball up to the top of the heap. A new one is very roughly of the length that's given.
+fn Basket.dig(edit self, at: Vec2, about: Int) -> Leftover {
+  if @buried.pop() is some(ball) { return Leftover { ..ball, at, goal: at, radius: 0, lift: 0 } }
+
+  missing = @palette.filter(color => @on_top.all(ball => ball.yarn.color != color))
+  color = @rng.choice(missing) else @palette[@rng.below(@palette.size)]
+  yarn = Yarn { color, second_ply: if @rng.chance(0.14) { undyed } else { color } }
+  length = max(about * @rng.between(50, 160) / 100, shortest_ball)
+  Leftover { yarn, length, at, goal: at, turn: F32(@rng.float()) * 20 }
+}

@@ -1,0 +1,37 @@
+// A ball of leftover yarn, as a thing that rolls about on the table.
+import shading { Rgb, Vec2, mix, saturate }
+
+// A yarn has two plies, which are the same color unless it's marled.
+pub data Yarn { color: Rgb, second_ply: Rgb }
+
+// `length` is in centimeters. The ball hops toward its `goal`, and `lift` is how high it is, from 0
+// to 1. `turn` is the angle that it has rolled through.
+pub data Leftover {
+  yarn: Yarn,
+  length: Size,
+  at: Vec2,
+  goal: Vec2,
+  radius: F32 = 0,
+  lift: F32 = 0,
+  turn: F32,
+  spin: F32 = 0,
+}
+
+// A ball's volume goes with its length of yarn.
+pub fn Leftover.full_radius(self) -> F32 { 1.3 * F32(@length + 1).pow(1.0 / 3.0) }
+
+// Pulling yarn off a ball sets it spinning.
+pub fn Leftover.unwind_to(edit self, length: Size) {
+  @spin = min(@spin + F32(@length - length) / @full_radius(), 9)
+  @length = length
+}
+
+pub fn Leftover.step(edit self, seconds: F32) {
+  distance = (@goal - @at).length()
+  travel = min(distance, min(distance * 6, 520) * seconds)
+  @at += (@goal - @at).normalize_or_zero() * travel
+  @lift = mix(@lift, saturate(distance / 70), saturate(seconds * 14))
+  @turn += @spin * seconds + travel * 0.03
+  @spin *= 1 - saturate(seconds * 2.5)
+  @radius = mix(@radius, @full_radius(), saturate(seconds * 7))
+}
