@@ -1,0 +1,101 @@
+// Knits a pattern as time passes, and fetches a new ball whenever one runs out.
+import ../fit/body { Body }
+import ../fit/pattern { Pattern, Planned }
+import ../rules/knitting { Knitting }
+import ../rules/row { Stitch }
+import ./basket { Basket }
+import ./leftovers { Leftover, Yarn }
+import ./needles { Needles }
+
+// `yarns` has the yarn of each of the knitting's balls, and `needles` a pair for each sleeve that's
+// under way. `through_row` goes from 0 to 1 as a row is knitted.
+pub type Knitter {
+  pub readonly pattern: Pattern,
+  pub readonly knitting: Knitting,
+  pub readonly yarns: List<Yarn> = [],
+  pub readonly needles: Map<Int, Needles> = Map(),
+  through_row: F32 = 0,
+}
+
+pub fn Knitter.new(take pattern: Pattern) -> Knitter { Knitter { pattern, knitting: Knitting() } }
+
+// After the pattern's rows comes an empty one, which finishes off the last loops.
+pub fn Knitter.is_done(self) -> Bool { @knitting.rows.size > @pattern.rows.size }
+
+// How many rows have been knitted, with a fraction for the one that's on the needles.
+pub fn Knitter.progress(self) -> F32 { F32(@knitting.rows.size) + @through_row }
+
+pub fn Knitter.step(edit self, seconds: F32, body: Body, edit basket: Basket) {
+  for _, edit pair in @needles { pair.step(seconds) }
+  if @is_done() { return }
+
+  @through_row += seconds / @seconds_for_row()
+  while @planned_row().get(@knitting.current.stitches.size) is some(next)
+      and next.when <= @through_row {
+    @knit(next, body, edit basket)
+  }
+
+  if @through_row >= 1 { @turn(body, edit basket) }
+}
+
+fn Knitter.planned_row(self) -> [Planned] {
+  if @knitting.rows.size < @pattern.rows.size { @pattern.rows[@knitting.rows.size] } else { [] }
+}
+
+fn Knitter.stitches_in(self, sleeve: Int) -> Int {
+  @planned_row().count(stitch => stitch.sleeve == sleeve)
+}
+
+// A row takes as long as its widest sleeve, which is the one that has to start first.
+fn Knitter.seconds_for_row(self) -> F32 {
+  widest = @planned_row().first().map(stitch => @stitches_in(stitch.sleeve)) else 0
+  @pattern.gauge.stitch_width * (0.11 + 0.004 * F32(widest))
+}
+
+fn Knitter.knit(edit self, planned: Planned, body: Body, edit basket: Basket) {
+  left = @needles.get(planned.sleeve)?.ball.length else 0
+  if left < planned.move.yarn() { @join_ball(planned, body, edit basket) }
+
+  edit pair = @needles[planned.sleeve]
+  @knitting.work(Stitch { move: planned.move, ball: pair.ball_number }) catch refusal {
+    panic("the pattern can't be knitted: {refusal.name}")
+  }
+
+  pair.latest = planned
+  pair.ball.unwind_to(@knitting.balls[pair.ball_number].left)
+}
+
+// Gives a stitch's sleeve a new ball, and needles too if it has none. It looks for a ball that will
+// last for a few rows.
+fn Knitter.join_ball(edit self, stitch: Planned, body: Body, edit basket: Basket) {
+  before = @needles.swap_remove(stitch.sleeve)
+  ball = basket.pick(30 + 9 * @stitches_in(stitch.sleeve), before?.ball.yarn else @yarns.last())
+  @yarns.push(ball.yarn)
+  var pair = Needles {
+    at: before?.at else stitch.at,
+    facing: before?.facing else stitch.rise.normalize_or_zero(),
+    latest: stitch,
+    ball_number: @knitting.add_ball(ball.length),
+    ball,
+  }
+
+  pair.fetch_ball(body, @balls())
+  @needles[stitch.sleeve] = pair
+  if before is some(old_pair) { basket.put_back(old_pair.ball) }
+}
+
+// The balls that are in use.
+pub fn Knitter.balls(self) -> List<Leftover> { @needles.map((_, pair) => pair.ball) }
+
+fn Knitter.turn(edit self, body: Body, edit basket: Basket) {
+  @knitting.turn()
+  @through_row = 0
+  for sleeve in @needles.keys() {
+    if @stitches_in(sleeve) == 0 {
+      if @needles.swap_remove(sleeve) is some(pair) { basket.put_back(pair.ball) }
+    } else if @needles[sleeve].is_ball_astray() {
+      others = @balls()
+      @needles[sleeve].fetch_ball(body, others)
+    }
+  }
+}
