@@ -27,9 +27,14 @@ task play {
   run while @has_gpu == true and @screen is some(canvas)
 
   var painter = Painter()
-  world = World(Stage.to_suit(vec2(F32(canvas.client_width), F32(canvas.client_height))), 1)
+  var world = World(Stage.to_suit(vec2(F32(canvas.client_width), F32(canvas.client_height))), 1)
+  var last_frame = await Window.next_frame()
   loop {
-    _ = await Window.next_frame()
+    now = await Window.next_frame()
+
+    // A hidden tab gets no frames, so the gap is limited.
+    world.step(F32(min(now - last_frame, 100.0) / 1000))
+    last_frame = now
     graphics.resize_to_display(canvas)
     painter.draw(canvas, world, world.stage.camera(vec2(F32(canvas.width), F32(canvas.height))))
   }

@@ -30,3 +30,21 @@ pub fn is_cloth(color: TestColor) -> Bool { color.r < 60 and 60 < color.g < colo
 pub fn is_pink_crayon(color: TestColor) -> Bool {
   color.r > 240 and 145 < color.g < 200 and 125 < color.b < color.g
 }
+
+// Lets time pass without drawing it, which is slow in software.
+pub fn skip(tab: BrowserTab, time: Duration) {
+  tab.set_gpu_drawing(false)
+  wait(time)
+  tab.set_gpu_drawing(true)
+  wait(200ms)
+}
+
+// The colors at each cell of a line that runs down the sheet.
+pub fn colors_down(tab: BrowserTab, x: F64, from: Int, to: Int) -> List<TestColor> {
+  List.filled_by(to - from, step => color_of(tab, x, F64(from + step)))
+}
+
+// Which of red, green and blue is the strongest, which shading doesn't change.
+pub fn hue(color: TestColor) -> (Bool, Bool, Bool) {
+  (color.r > color.g, color.g > color.b, color.b > color.r)
+}

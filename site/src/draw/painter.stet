@@ -4,20 +4,25 @@ import gpu
 import graphics { Frame, Grid }
 import shading { Camera2d, black }
 import ../play/world { World }
+import ./cardigan { Cardigan }
 import ./paper
 
 // `depths` is the GPU's copy of the body, as it was at this sheet and this count of marks.
-pub type Painter { depths: Grid<F32>, copied_at: (Int, Int)? = none }
+pub type Painter { depths: Grid<F32>, copied_at: (Int, Int)? = none, cardigan: Cardigan }
 
-pub fn Painter.new() -> Painter { Painter { depths: Grid.filled(1, 1, F32(0)) } }
+pub fn Painter.new() -> Painter {
+  Painter { depths: Grid.filled(1, 1, F32(0)), cardigan: Cardigan() }
+}
 
 pub fn Painter.draw(edit self, canvas: HTMLCanvasElement, world: World, camera: Camera2d) {
   @copy_body(world)
+  if world.knitter is some(knitter) { @cardigan.catch_up(knitter) }
   frame = Frame.new(canvas)
   blur = camera.size.y / F32(frame.height)
   frame.render_to_screen(black, (edit pass) => {
     pass.camera = camera
     paper.draw(edit pass, @depths, world.drawing.color, blur)
+    if world.knitter is some(knitter) { @cardigan.draw(edit pass, knitter, blur) }
   })
 }
 

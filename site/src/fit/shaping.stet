@@ -21,7 +21,8 @@ pub fn shape(take landings: List<Slot>, length: F32) -> List<Slot> {
 
   while merge_tightest(edit slots, length) {}
   while widen_loosest(edit slots, length) {}
-  for _ in 0..10 { even_out(edit slots, length) }
+  pin_edges(edit slots, length)
+  for _ in 0..8 { even_out(edit slots) }
   slots
 }
 
@@ -72,11 +73,22 @@ fn slack_around(slots: [Slot], middle: Int, length: F32) -> F32 {
   slack
 }
 
-// Yarn gives a little, so each stitch slides toward the middle of its neighbors.
-fn even_out(edit slots: [Slot], length: F32) {
-  var before = place_of(slots, -1, length)
-  for index in 0..slots.size {
-    middle = (before + place_of(slots, index + 1, length)) / 2
+// The outermost stitches are pulled to the course's ends, which gives the garment a tidy edge.
+fn pin_edges(edit slots: [Slot], length: F32) {
+  half_stitch = length / F32(2 * slots.size)
+  for edit slot in slots {
+    slot.along = max(min(slot.along, length - half_stitch), half_stitch)
+  }
+
+  slots[0].along = half_stitch
+  slots[slots.size - 1].along = length - half_stitch
+}
+
+// Yarn gives a little, so each of the others slides toward the middle of its neighbors.
+fn even_out(edit slots: [Slot]) {
+  var before = slots[0].along
+  for index in 1..slots.size - 1 {
+    middle = (before + slots[index + 1].along) / 2
     before = slots[index].along
     slots[index].along = (before + middle) / 2
   }

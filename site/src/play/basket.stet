@@ -10,14 +10,14 @@ const balls_on_top = 8
 // A scrap that's shorter than this many centimeters isn't worth keeping.
 const shortest_ball = 50
 
-const undyed = srgb(0xf3e6cc)
+const undyed = srgb(0xe8d6b4)
 
 // Each cardigan gets colors that go together.
 const palettes: [[u32; 7]; 4] = [
-  [0xd8432f, 0xf2a92e, 0x1f8f8a, 0x28457c, 0xf3e6cc, 0x86c2c0, 0x8a3060],
-  [0x3f7d45, 0xe6b93c, 0xc85528, 0x6d3350, 0xf3e6cc, 0xa5b955, 0x2c6673],
-  [0xe2477e, 0x5a48a8, 0x36a9cf, 0xfbd04a, 0xf3e6cc, 0xf58549, 0x5fc49a],
-  [0x1f3d70, 0x4d8fcb, 0xd33a3a, 0xf6c445, 0xf3e6cc, 0xa9d3e6, 0xee9aa0],
+  [0xd8432f, 0xf2a92e, 0x1f8f8a, 0x28457c, 0xe8d6b4, 0x86c2c0, 0x8a3060],
+  [0x3f7d45, 0xe6b93c, 0xc85528, 0x6d3350, 0xe8d6b4, 0xa5b955, 0x2c6673],
+  [0xe2477e, 0x5a48a8, 0x36a9cf, 0xfbd04a, 0xe8d6b4, 0xf58549, 0x5fc49a],
+  [0x1f3d70, 0x4d8fcb, 0xd33a3a, 0xf6c445, 0xe8d6b4, 0xa9d3e6, 0xee9aa0],
 ]
 
 // `returning` are on their way back from the needles. They're then `buried`, and come up again
@@ -60,7 +60,7 @@ pub fn Basket.pick(edit self, wanted: Int, last: Yarn?) -> Leftover {
   replace(edit @on_top[best], next)
 }
 
-pub fn Basket.put_back(edit self, take ball: Leftover) {
+pub fn Basket.put_back(edit self, ball: Leftover) {
   if ball.length >= shortest_ball { @returning.push(Leftover { ..ball, goal: @center }) }
 }
 
@@ -78,7 +78,7 @@ fn Basket.dig(edit self, at: Vec2, about: Int) -> Leftover {
 
   missing = @palette.filter(color => @on_top.all(ball => ball.yarn.color != color))
   color = @rng.choice(missing) else @palette[@rng.below(@palette.size)]
-  yarn = Yarn { color, second_ply: if @rng.chance(0.14) { undyed } else { color } }
+  yarn = Yarn { color, second_ply: color.mix(undyed, if @rng.chance(0.12) { 0.4 } else { 0 }) }
   length = max(about * @rng.between(50, 160) / 100, shortest_ball)
   Leftover { yarn, length, at, goal: at, turn: F32(@rng.float()) * 20 }
 }

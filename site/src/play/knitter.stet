@@ -22,14 +22,15 @@ pub fn Knitter.new(take pattern: Pattern) -> Knitter { Knitter { pattern, knitti
 // After the pattern's rows comes an empty one, which finishes off the last loops.
 pub fn Knitter.is_done(self) -> Bool { @knitting.rows.size > @pattern.rows.size }
 
-// How many rows have been knitted, with a fraction for the one that's on the needles.
+// How many rows have been knitted, with a fraction for the one that's on the needles. It goes on
+// growing after the last row, which gives the final edge time to appear.
 pub fn Knitter.progress(self) -> F32 { F32(@knitting.rows.size) + @through_row }
 
 pub fn Knitter.step(edit self, seconds: F32, body: Body, edit basket: Basket) {
   for _, edit pair in @needles { pair.step(seconds) }
+  @through_row += seconds / @seconds_for_row()
   if @is_done() { return }
 
-  @through_row += seconds / @seconds_for_row()
   while @planned_row().get(@knitting.current.stitches.size) is some(next)
       and next.when <= @through_row {
     @knit(next, body, edit basket)

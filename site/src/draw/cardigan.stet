@@ -1,0 +1,27 @@
+// Draws the garment. Complete rows never change, so their strands are kept on the GPU.
+import gpu
+import graphics { RenderPass }
+import ../play/knitter { Knitter }
+import ./stitches { strands_of }
+import ./wool { Strand }
+
+pub type Cardigan { rows: Int = 0, strands: List<Strand> = [], on_gpu: gpu.Buffer<Strand> }
+
+pub fn Cardigan.new() -> Cardigan { Cardigan { on_gpu: gpu.Buffer.of(List<Strand>()) } }
+
+pub fn Cardigan.catch_up(edit self, knitter: Knitter) {
+  rows = knitter.knitting.rows
+  if @rows == rows.size { return }
+  for number in @rows..rows.size { @strands.append(strands_of(knitter, number, rows[number])) }
+  @rows = rows.size
+  @on_gpu = gpu.Buffer.of(@strands)
+}
+
+pub fn Cardigan.draw(self, edit pass: RenderPass, knitter: Knitter, blur: F32) {
+  on_needles = gpu.Buffer.of(strands_of(knitter, @rows, knitter.knitting.current))
+  progress = knitter.progress()
+  wool.draw_shade(edit pass, @on_gpu, progress)
+  wool.draw_shade(edit pass, on_needles, progress)
+  wool.draw_strands(edit pass, @on_gpu, progress, blur)
+  wool.draw_strands(edit pass, on_needles, progress, blur)
+}
