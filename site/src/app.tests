@@ -1,9 +1,15 @@
-import test_tabs
-import ./looking { color_of, colors_down, hue, is_cloth, is_paper, is_pink_crayon, open_page, skip }
+import shading { Vec2, direction }
+import test_tabs { BrowserTab, TestColor }
+import ./play/world { World }
+import ./looking {
+  color_of, colors_down, hue, hue_of, is_dyed, is_steel, is_cloth, is_paper, is_pink_crayon,
+  open_page, skip,
+}
 
 with test_tabs
 
 test "the first screen has an octopus on a sheet of paper" {
+  set_time_limit(120s)
   tab = open_page()
   expect is_cloth(color_of(tab, -50, 20))
   expect is_paper(color_of(tab, 4, 236))
@@ -11,9 +17,44 @@ test "the first screen has an octopus on a sheet of paper" {
 }
 
 test "stripes of knitting spread over the body" {
+  set_time_limit(120s)
   tab = open_page()
   skip(tab, 35s)
   chest = colors_down(tab, 170, 85, 125)
   expect not chest.any(is_pink_crayon) and not chest.any(is_paper)
   expect Set.of(chest.map(hue)).size >= 2
+}
+
+// The page's first creature is always the same, so a twin of its world says where to look.
+fn twin_after(frames: Int) -> World {
+  var twin = World(:wide, 1)
+  for _ in 0..frames { twin.step(0.1) }
+  twin
+}
+
+fn colors_round(tab: BrowserTab, center: Vec2, radius: F32, count: Int) -> List<TestColor> {
+  List.filled_by(count, step => {
+    at = center + direction(6.283 * F32(step) / F32(count)) * radius
+    color_of(tab, F64(at.x), F64(at.y))
+  })
+}
+
+test "balls lie in a basket, and the one in use feeds a pair of needles" {
+  set_time_limit(120s)
+  tab = open_page()
+  skip(tab, 1s)
+
+  // There have been 15 frames, and the first only starts the clock.
+  twin = twin_after(14)
+  pair = twin.needles()[0]
+
+  rim = color_of(tab, -54, 149)
+  expect rim.r > rim.g > rim.b
+  for ball in [pair.ball, twin.basket.on_top[2], twin.basket.on_top[7]] {
+    expect hue(color_of(tab, F64(ball.at.x), F64(ball.at.y))) == hue_of(ball.yarn.color)
+  }
+
+  round_ball = colors_round(tab, pair.ball.at, pair.ball.radius + 3, 90)
+  expect 1 <= round_ball.count(color => is_dyed(color, pair.ball.yarn.color)) <= 8
+  expect colors_round(tab, pair.at, 20, 120).count(is_steel) >= 2
 }

@@ -1,4 +1,5 @@
 // Helpers for the tests that look at the page's picture. Their places are in the sheet's cells.
+import shading { Rgb }
 import test_tabs { BrowserTab, TestColor, css, open_blank_tab, wait }
 
 pub fn open_page() -> BrowserTab {
@@ -48,3 +49,16 @@ pub fn colors_down(tab: BrowserTab, x: F64, from: Int, to: Int) -> List<TestColo
 pub fn hue(color: TestColor) -> (Bool, Bool, Bool) {
   (color.r > color.g, color.g > color.b, color.b > color.r)
 }
+
+pub fn hue_of(color: Rgb) -> (Bool, Bool, Bool) {
+  (color.r > color.g, color.g > color.b, color.b > color.r)
+}
+
+// Whether a pixel could be this yarn, in some light.
+pub fn is_dyed(color: TestColor, yarn: Rgb) -> Bool {
+  dye = yarn.to_srgb()
+  seen = shading.vec3(F32(color.r), F32(color.g), F32(color.b)).normalize_or_zero()
+  (seen - shading.vec3(dye.r, dye.g, dye.b).normalize_or_zero()).length() < 0.1
+}
+
+pub fn is_steel(color: TestColor) -> Bool { 110 < color.r < color.g < color.b < color.r + 35 }

@@ -1,11 +1,13 @@
 // Draws the world from the bottom up.
 import browser
 import gpu
-import graphics { Frame, Grid }
+import graphics { Frame, Grid, RenderPass }
 import shading { Camera2d, black }
 import ../play/world { World }
+import ./balls
 import ./cardigan { Cardigan }
 import ./paper
+import ./tools
 
 // `depths` is the GPU's copy of the body, as it was at this sheet and this count of marks.
 pub type Painter { depths: Grid<F32>, copied_at: (Int, Int)? = none, cardigan: Cardigan }
@@ -23,7 +25,16 @@ pub fn Painter.draw(edit self, canvas: HTMLCanvasElement, world: World, camera: 
     pass.camera = camera
     paper.draw(edit pass, @depths, world.drawing.color, blur)
     if world.knitter is some(knitter) { @cardigan.draw(edit pass, knitter, blur) }
+    draw_yarn_and_needles(edit pass, world, blur)
   })
+}
+
+fn draw_yarn_and_needles(edit pass: RenderPass, world: World, blur: F32) {
+  (basket, needles) = (world.basket, world.needles())
+  balls.draw_basket(edit pass, basket.center, blur)
+  tools.draw_threads(edit pass, needles, world.time, blur)
+  balls.draw(edit pass, basket.on_top + needles.map(pair => pair.ball) + basket.returning, blur)
+  tools.draw_needles(edit pass, needles, world.time, blur)
 }
 
 fn Painter.copy_body(edit self, world: World) {

@@ -9,6 +9,7 @@ const balls_on_top = 8
 
 // A scrap that's shorter than this many centimeters isn't worth keeping.
 const shortest_ball = 50
+const longest_ball = 1100
 
 const undyed = srgb(0xe8d6b4)
 
@@ -50,7 +51,7 @@ pub fn Basket.new(center: Vec2, palette: Int, seed: Int) -> Basket {
 // Picks the ball that's nearest to the length that's wanted. If it can, it avoids the color of the
 // last one, so that each new ball makes a stripe.
 pub fn Basket.pick(edit self, wanted: Int, last: Yarn?) -> Leftover {
-  var misfits = @on_top.map(ball => (ball.yarn.color == last?.color, (ball.length - wanted).abs()))
+  misfits = @on_top.map(ball => (ball.yarn.color == last?.color, (ball.length - wanted).abs()))
   var best = 0
   for place, misfit in misfits {
     if misfit < misfits[best] { best = place }
@@ -76,9 +77,10 @@ pub fn Basket.step(edit self, seconds: F32) {
 fn Basket.dig(edit self, at: Vec2, about: Int) -> Leftover {
   if @buried.pop() is some(ball) { return Leftover { ..ball, at, goal: at, radius: 0, lift: 0 } }
 
-  missing = @palette.filter(color => @on_top.all(ball => ball.yarn.color != color))
-  color = @rng.choice(missing) else @palette[@rng.below(@palette.size)]
+  // A color goes to the back of the line once it's used, so they all get their turn.
+  color = @palette.remove(@rng.below(3))
+  @palette.push(color)
   yarn = Yarn { color, second_ply: color.mix(undyed, if @rng.chance(0.12) { 0.4 } else { 0 }) }
-  length = max(about * @rng.between(50, 160) / 100, shortest_ball)
+  length = (about * @rng.between(50, 160) / 100).clamp(shortest_ball, longest_ball)
   Leftover { yarn, length, at, goal: at, turn: F32(@rng.float()) * 20 }
 }

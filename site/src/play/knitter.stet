@@ -70,7 +70,7 @@ fn Knitter.knit(edit self, planned: Planned, body: Body, edit basket: Basket) {
 // last for a few rows.
 fn Knitter.join_ball(edit self, stitch: Planned, body: Body, edit basket: Basket) {
   before = @needles.swap_remove(stitch.sleeve)
-  ball = basket.pick(30 + 9 * @stitches_in(stitch.sleeve), before?.ball.yarn else @yarns.last())
+  ball = basket.pick(45 + 9 * @stitches_in(stitch.sleeve), before?.ball.yarn else @yarns.last())
   @yarns.push(ball.yarn)
   var pair = Needles {
     at: before?.at else stitch.at,
@@ -94,7 +94,7 @@ fn Knitter.turn(edit self, body: Body, edit basket: Basket) {
   for sleeve in @needles.keys() {
     if @stitches_in(sleeve) == 0 {
       if @needles.swap_remove(sleeve) is some(pair) { basket.put_back(pair.ball) }
-    } else if @needles[sleeve].is_ball_astray() {
+    } else {
       others = @balls()
       @needles[sleeve].fetch_ball(body, others)
     }

@@ -18,7 +18,7 @@ pub data Leftover {
 }
 
 // A ball's volume goes with its length of yarn.
-pub fn Leftover.full_radius(self) -> F32 { 1.3 * F32(@length + 1).pow(1.0 / 3.0) }
+pub fn Leftover.full_radius(self) -> F32 { 1.6 * F32(@length + 1).pow(1.0 / 3.0) }
 
 // Pulling yarn off a ball sets it spinning.
 pub fn Leftover.unwind_to(edit self, length: Size) {

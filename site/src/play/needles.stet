@@ -5,9 +5,6 @@ import ../fit/body { Body }
 import ../fit/pattern { Planned }
 import ./leftovers { Leftover }
 
-// A ball that's left farther behind than this is tugged along.
-const leash: F32 = 52
-
 // The needles glide toward `latest`, their last stitch. `ball_number` is the ball's in the
 // Knitting.
 pub data Needles { at: Vec2, facing: Vec2, latest: Planned, ball: Leftover, ball_number: Int }
@@ -19,13 +16,12 @@ pub fn Needles.step(edit self, seconds: F32) {
   @ball.step(seconds)
 }
 
-pub fn Needles.is_ball_astray(self) -> Bool { (@ball.goal - @latest.at).length() > leash }
-
-// Sends the ball to the nearest bare spot that none of the `others` has claimed. If the creature
-// leaves no room, the ball stays where it is.
+// Tugs the ball to the nearest bare spot that none of the `others` has claimed. It stays where it
+// is unless that brings it a good deal closer.
 pub fn Needles.fetch_ball(edit self, body: Body, others: [Leftover]) {
   room = @ball.full_radius() + 4
   for ring in 3..16 {
+    if F32(ring * 8 + 28) > (@ball.goal - @latest.at).length() { return }
     for turn in 0..16 {
       spot = @latest.at + direction(tau * F32(turn) / 16 + F32(@ball_number)) * F32(ring * 8)
       is_claimed = others.any(ball => (ball.goal - spot).length() < room + ball.full_radius())

@@ -5,6 +5,7 @@ import ./basket { Basket }
 import ./creatures { Creature }
 import ./drawing { Drawing }
 import ./knitter { Knitter }
+import ./needles { Needles }
 import ./stage { Stage }
 
 pub type World {
@@ -13,6 +14,7 @@ pub type World {
   pub readonly drawing: Drawing,
   pub readonly basket: Basket,
   pub readonly knitter: Knitter? = none,
+  pub readonly time: F32 = 0,
 }
 
 pub fn World.new(stage: Stage, seed: Int) -> World {
@@ -28,6 +30,9 @@ pub fn World.new(stage: Stage, seed: Int) -> World {
 }
 
 pub fn World.step(edit self, seconds: F32) {
+  @time += seconds
   @basket.step(seconds)
   if edit @knitter is some(knitter) { knitter.step(seconds, @drawing.body, edit @basket) }
 }
+
+pub fn World.needles(self) -> List<Needles> { @knitter?.needles.values() else [] }
