@@ -1,9 +1,9 @@
-import shading { Vec2, direction }
+import shading { Vec2, direction, vec2 }
 import test_tabs { BrowserTab, TestColor }
 import ./play/world { World }
 import ./looking {
-  color_of, colors_down, hue, hue_of, is_dyed, is_steel, is_cloth, is_paper, is_pink_crayon,
-  open_page, skip,
+  color_of, colors_down, hue, hue_of, is_dyed, is_ink, is_white, is_steel, is_cloth, is_paper,
+  is_pink_crayon, open_page, skip,
 }
 
 with test_tabs
@@ -57,4 +57,17 @@ test "balls lie in a basket, and the one in use feeds a pair of needles" {
   round_ball = colors_round(tab, pair.ball.at, pair.ball.radius + 3, 90)
   expect 1 <= round_ball.count(color => is_dyed(color, pair.ball.yarn.color)) <= 8
   expect colors_round(tab, pair.at, 20, 120).count(is_steel) >= 2
+}
+
+test "the face looks out of the collar, and grins once it's dressed" {
+  set_time_limit(120s)
+  tab = open_page()
+  skip(tab, 1s)
+  face = twin_after(14).face
+  (eye, chin) = (face.at + vec2(9, -6), face.at + vec2(5, 13))
+  expect colors_round(tab, eye, 6, 8).any(is_white) and colors_round(tab, eye, 6, 8).any(is_ink)
+  expect is_pink_crayon(color_of(tab, F64(chin.x), F64(chin.y)))
+
+  skip(tab, 46s)
+  expect is_ink(color_of(tab, F64(chin.x), F64(chin.y)))
 }

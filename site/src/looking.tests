@@ -62,3 +62,6 @@ pub fn is_dyed(color: TestColor, yarn: Rgb) -> Bool {
 }
 
 pub fn is_steel(color: TestColor) -> Bool { 110 < color.r < color.g < color.b < color.r + 35 }
+
+pub fn is_white(color: TestColor) -> Bool { color.r > 250 and color.g > 250 and color.b > 250 }
+pub fn is_ink(color: TestColor) -> Bool { color.g < color.b < color.r < 70 }

@@ -6,6 +6,7 @@ import shading { Camera2d, black }
 import ../play/world { World }
 import ./balls
 import ./cardigan { Cardigan }
+import ./features
 import ./paper
 import ./tools
 
@@ -25,6 +26,7 @@ pub fn Painter.draw(edit self, canvas: HTMLCanvasElement, world: World, camera: 
     pass.camera = camera
     paper.draw(edit pass, @depths, world.drawing.color, blur)
     if world.knitter is some(knitter) { @cardigan.draw(edit pass, knitter, blur) }
+    features.draw(edit pass, world.face, world.time, blur)
     draw_yarn_and_needles(edit pass, world, blur)
   })
 }

@@ -26,6 +26,12 @@ pub fn Knitter.is_done(self) -> Bool { @knitting.rows.size > @pattern.rows.size 
 // growing after the last row, which gives the final edge time to appear.
 pub fn Knitter.progress(self) -> F32 { F32(@knitting.rows.size) + @through_row }
 
+pub fn Knitter.stitches_made(self) -> Int {
+  @knitting.rows.sum(row => row.stitches.size) + @knitting.current.stitches.size
+}
+
+pub fn Knitter.stitches_planned(self) -> Int { @pattern.rows.sum(row => row.size) }
+
 pub fn Knitter.step(edit self, seconds: F32, body: Body, edit basket: Basket) {
   for _, edit pair in @needles { pair.step(seconds) }
   @through_row += seconds / @seconds_for_row()
