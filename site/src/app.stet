@@ -4,8 +4,8 @@ import gpu
 import graphics
 import shading { vec2 }
 import ./draw/painter { Painter }
+import ./play/show
 import ./play/stage { Stage }
-import ./play/world { World }
 
 var screen: HTMLCanvasElement? = none
 var has_gpu: Bool? = none
@@ -27,7 +27,8 @@ task play {
   run while @has_gpu == true and @screen is some(canvas)
 
   var painter = Painter()
-  var world = World(Stage.to_suit(vec2(F32(canvas.client_width), F32(canvas.client_height))), 1)
+  var world =
+    show.first_scene(Stage.to_suit(vec2(F32(canvas.client_width), F32(canvas.client_height))))
   var last_frame = await Window.next_frame()
   loop {
     now = await Window.next_frame()

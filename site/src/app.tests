@@ -1,5 +1,6 @@
 import shading { Vec2, direction, vec2 }
 import test_tabs { BrowserTab, TestColor }
+import ./play/show
 import ./play/world { World }
 import ./looking {
   color_of, colors_down, hue, hue_of, is_dyed, is_ink, is_white, is_steel, is_cloth, is_paper,
@@ -27,7 +28,7 @@ test "stripes of knitting spread over the body" {
 
 // The page's first creature is always the same, so a twin of its world says where to look.
 fn twin_after(frames: Int) -> World {
-  var twin = World(:wide, 1)
+  var twin = show.first_scene(:wide)
   for _ in 0..frames { twin.step(0.1) }
   twin
 }

@@ -32,10 +32,10 @@ pub type Basket {
   rng: Rng,
 }
 
-pub fn Basket.new(center: Vec2, palette: Int, seed: Int) -> Basket {
+pub fn Basket.new(center: Vec2, seed: Int) -> Basket {
   var basket = Basket {
     center,
-    palette: palettes[palette % palettes.size].map(srgb),
+    palette: palettes[seed % palettes.size].map(srgb),
     rng: random.new(seed),
   }
 

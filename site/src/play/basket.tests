@@ -1,7 +1,7 @@
 import shading { vec2 }
 
 test "the basket never empties, and never gives the same color twice running" (seed: u16) {
-  var basket = Basket(vec2(0, 0), seed, seed), last: Yarn? = none
+  var basket = Basket(vec2(0, 0), seed), last: Yarn? = none
   for _ in 0..40 {
     ball = basket.pick(100, last)
     expect ball.yarn.color != last?.color and ball.length >= shortest_ball
@@ -11,7 +11,7 @@ test "the basket never empties, and never gives the same color twice running" (s
 }
 
 test "a ball that's put back comes up again, with just the yarn that it had left" {
-  var basket = Basket(vec2(0, 0), 0, 1)
+  var basket = Basket(vec2(0, 0), 1)
   var ball = basket.pick(400, none)
   ball.at = vec2(300, 0)
   ball.unwind_to(77)

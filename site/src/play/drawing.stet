@@ -1,5 +1,6 @@
 // What's been drawn on the sheet.
-import shading { Rgb, srgb }
+import shading { Rgb, Vec2, mix, saturate, srgb }
+import extra/undo { History }
 import ../fit/body { Body, Dab }
 import ./stage { Stage }
 
@@ -8,12 +9,17 @@ const crayons = [
   srgb(0x9fd06c),
 ]
 
-// `marks` counts the changes to the body, so that it's only sent to the GPU when it's new.
+const undo_steps = 30
+
+// `marks` counts the changes to the body, so that it's only sent to the GPU when it's new. `stroke`
+// is the one that's being drawn, and is empty while the crayon is off the paper.
 pub type Drawing {
   pub readonly body: Body,
   pub readonly color: Rgb,
   pub readonly marks: Int = 0,
-  stroke: List<Dab> = [],
+  pub readonly stroke: List<Dab> = [],
+  is_limb: Bool = false,
+  history: History<Body>,
 }
 
 // Each sheet is drawn on with the next crayon in the box.
@@ -21,14 +27,58 @@ pub fn Drawing.new(stage: Stage, sheet_number: Int) -> Drawing {
   Drawing {
     body: Body(stage.sheet_width, stage.sheet_height),
     color: crayons[sheet_number % crayons.size],
+    history: History.new(max_steps: undo_steps),
   }
 }
 
 // Puts the crayon down, or moves it on if it's down already.
 pub fn Drawing.press(edit self, dab: Dab) {
+  if @stroke.is_empty() {
+    @history.record(@body)
+    @is_limb = @body.covers(dab.at)
+  }
+
   @body.paint(@stroke.last() else dab, dab)
   @stroke.push(dab)
   @marks += 1
 }
 
+// The dab that a person makes by dragging to a place. A stroke that starts on the body is a limb,
+// and tapers as it goes.
+pub fn Drawing.freehand_dab(self, at: Vec2) -> Dab {
+  radius = if @is_limb and not @stroke.is_empty() {
+    mix(12.5, 6.5, saturate(@stroke_length() / 130))
+  } else {
+    8
+  }
+
+  Dab { at, radius }
+}
+
+// Colors in the stroke, if it has come most of the way back to where it began.
+pub fn Drawing.color_in(edit self) {
+  (some(first), some(last)) = (@stroke.first(), @stroke.last()) else return
+  if (first.at - last.at).length() > min(@stroke_length() / 5, 40) { return }
+  @body.paint(last, first)
+  @body.fill(@stroke)
+  @marks += 1
+}
+
 pub fn Drawing.lift(edit self) { @stroke.clear() }
+
+pub fn Drawing.can_undo(self) -> Bool { @history.can_undo() }
+
+pub fn Drawing.undo(edit self) {
+  @lift()
+  @history.undo(edit @body)
+  @marks += 1
+}
+
+fn Drawing.stroke_length(self) -> F32 {
+  var length: F32 = 0
+  for index in 1..@stroke.size {
+    length += (@stroke[index].at - @stroke[index - 1].at).length()
+  }
+
+  length
+}

@@ -7,14 +7,18 @@ import ./basket { Basket }
 import ./leftovers { Leftover, Yarn }
 import ./needles { Needles }
 
+const seconds_to_unravel: F32 = 0.75
+
 // `yarns` has the yarn of each of the knitting's balls, and `needles` a pair for each sleeve that's
-// under way. `through_row` goes from 0 to 1 as a row is knitted.
+// under way. `through_row` goes from 0 to 1 as a row is knitted, and `unraveled` as all of it is
+// pulled out.
 pub type Knitter {
   pub readonly pattern: Pattern,
   pub readonly knitting: Knitting,
   pub readonly yarns: List<Yarn> = [],
   pub readonly needles: Map<Int, Needles> = Map(),
   through_row: F32 = 0,
+  unraveled: F32 = 0,
 }
 
 pub fn Knitter.new(take pattern: Pattern) -> Knitter { Knitter { pattern, knitting: Knitting() } }
@@ -24,7 +28,9 @@ pub fn Knitter.is_done(self) -> Bool { @knitting.rows.size > @pattern.rows.size 
 
 // How many rows have been knitted, with a fraction for the one that's on the needles. It goes on
 // growing after the last row, which gives the final edge time to appear.
-pub fn Knitter.progress(self) -> F32 { F32(@knitting.rows.size) + @through_row }
+pub fn Knitter.progress(self) -> F32 {
+  (F32(@knitting.rows.size) + min(@through_row, 1)) * (1 - @unraveled)
+}
 
 pub fn Knitter.stitches_made(self) -> Int {
   @knitting.rows.sum(row => row.stitches.size) + @knitting.current.stitches.size
@@ -105,4 +111,12 @@ fn Knitter.turn(edit self, body: Body, edit basket: Basket) {
       @needles[sleeve].fetch_ball(body, others)
     }
   }
+}
+
+// Pulls out some more of the knitting, latest stitch first. Returns true once it has all gone.
+pub fn Knitter.unravel(edit self, seconds: F32, edit basket: Basket) -> Bool {
+  for _, pair in @needles { basket.put_back(pair.ball) }
+  @needles.clear()
+  @unraveled = min(@unraveled + seconds / seconds_to_unravel, 1)
+  @unraveled == 1
 }

@@ -1,57 +1,127 @@
 // Everything that's on the table. None of it is kept on the GPU, so it outlasts the loss of one.
 import shading { Vec2 }
 import ../fit/body { Dab }
+import ../fit/gauge { Gauge }
 import ../fit/pattern { Pattern }
 import ./basket { Basket }
-import ./creatures { Creature }
 import ./drawing { Drawing }
-import ./face { Face, opening_near }
+import ./face { Face, likeliest_opening, opening_near }
 import ./knitter { Knitter }
 import ./needles { Needles }
 import ./stage { Stage }
 
+// After a stroke, the needles wait for this many seconds in case another follows.
+const patience: F32 = 1.5
+
+// `opening` is where the face is, and it's the collar too once `has_collar` is true. A cardigan is
+// outgrown when its body, collar or gauge changes. It's then unraveled, and the next one is begun
+// at `cast_on_time`.
 pub type World {
   pub readonly stage: Stage,
-  pub readonly sheet_number: Int = 0,
+  pub readonly sheet_number: Int,
   pub readonly drawing: Drawing,
   pub readonly basket: Basket,
+  pub readonly gauge: Gauge = :plump,
   pub readonly knitter: Knitter? = none,
-  pub readonly collar: Dab? = none,
+  pub readonly cardigans_begun: Int = 0,
   pub readonly face: Face = Face {},
+  pub readonly opening: Dab? = none,
+  pub readonly has_collar: Bool = false,
+  pub readonly is_outgrown: Bool = false,
   pub readonly time: F32 = 0,
+  cast_on_time: F32 = 0,
 }
 
-pub fn World.new(stage: Stage, seed: Int) -> World {
-  var drawing = Drawing(stage, 0)
-  octopus = Creature(:octopus, seed, drawing.body.extent())
-  for stroke in octopus.strokes {
-    for dab in stroke { drawing.press(dab) }
-    drawing.lift()
-  }
-
-  var world = World { stage, drawing, basket: Basket(stage.basket, 0, seed) }
-  world.place_collar(octopus.collar())
-  world
+pub fn World.new(stage: Stage, sheet_number: Int) -> World {
+  basket = Basket(stage.basket, sheet_number)
+  World { stage, sheet_number, drawing: Drawing(stage, sheet_number), basket }
 }
 
-pub fn World.place_collar(edit self, at: Vec2) {
+pub fn World.next_sheet(self, stage: Stage) -> World {
+  World { ..World(stage, @sheet_number + 1), gauge: @gauge }
+}
+
+pub fn World.needles(self) -> List<Needles> { @knitter?.needles.values() else [] }
+
+pub fn World.is_dressed(self) -> Bool { @knitter?.is_done() == true and not @is_outgrown }
+
+// ## What a person can do
+
+pub fn World.press_crayon(edit self, dab: Dab) {
+  @drawing.press(dab)
+  @start_over(patience)
+}
+
+pub fn World.lift_crayon(edit self, colors_in: Bool) {
+  if @drawing.stroke.is_empty() { return }
+  if colors_in { @drawing.color_in() }
+  @drawing.lift()
+  @refit()
+}
+
+pub fn World.undo(edit self) {
+  @drawing.undo()
+  @refit()
+}
+
+pub fn World.set_gauge(edit self, gauge: Gauge) {
+  if gauge != @gauge { @start_over(0) }
+  @gauge = gauge
+}
+
+pub fn World.tap(edit self, at: Vec2) {
   collar = opening_near(@drawing.body, at) else return
-  @collar = collar
-  @knitter = Knitter(Pattern(@drawing.body, collar, :plump))
+  @opening = collar
+  @has_collar = true
+  @start_over(0)
 }
+
+// A collar stays where it was put, for as long as there's some body under it.
+fn World.refit(edit self) {
+  if @opening is some(opening) and not @drawing.body.covers(opening.at) { @has_collar = false }
+  if not @has_collar { @opening = likeliest_opening(@drawing.body) }
+  @start_over(patience)
+}
+
+fn World.start_over(edit self, delay: F32) {
+  @is_outgrown = @knitter is not none
+  @cast_on_time = @time + delay
+}
+
+// ## Time passing
 
 pub fn World.step(edit self, seconds: F32) {
   @time += seconds
   @basket.step(seconds)
-  if edit @knitter is some(knitter) { knitter.step(seconds, @drawing.body, edit @basket) }
-  @face.step(seconds, @collar, @needles().first()?.at, @warmth())
+  if @knitter is none { @cast_on_if_ready() }
+  @knit_or_unravel(seconds)
+
+  sight = @drawing.stroke.last()?.at else @needles().min_by(pair => pair.latest.sleeve)?.at
+  @face.step(seconds, @opening, sight, @warmth())
+}
+
+fn World.cast_on_if_ready(edit self) {
+  is_ready = @has_collar and @time >= @cast_on_time and @drawing.stroke.is_empty()
+  if is_ready and @opening is some(collar) {
+    @knitter = Knitter(Pattern(@drawing.body, collar, @gauge))
+    @cardigans_begun += 1
+  }
+}
+
+fn World.knit_or_unravel(edit self, seconds: F32) {
+  edit knitter = @knitter else return
+  if not @is_outgrown {
+    knitter.step(seconds, @drawing.body, edit @basket)
+  } else if knitter.unravel(seconds, edit @basket) {
+    @knitter = none
+    @is_outgrown = false
+  }
 }
 
 // The last of the warmth comes all at once, with the last stitch.
 fn World.warmth(self) -> F32 {
   knitter = @knitter else return 0
+  if @is_outgrown { return 0 }
   if knitter.is_done() { return 1 }
   0.7 * F32(knitter.stitches_made()) / F32(max(knitter.stitches_planned(), 1))
 }
-
-pub fn World.needles(self) -> List<Needles> { @knitter?.needles.values() else [] }
