@@ -3,9 +3,11 @@ import browser
 import gpu
 import graphics
 import shading { vec2 }
+import extra/zoomable/buttons
 import ./draw/painter { Painter }
-import ./play/show
-import ./play/stage { Stage }
+import ./page/session
+import ./page/toolbar { Toolbar }
+import ./page/viewport { closest_zoom }
 
 var screen: HTMLCanvasElement? = none
 var has_gpu: Bool? = none
@@ -27,23 +29,48 @@ task play {
   run while @has_gpu == true and @screen is some(canvas)
 
   var painter = Painter()
-  var world =
-    show.first_scene(Stage.to_suit(vec2(F32(canvas.client_width), F32(canvas.client_height))))
   var last_frame = await Window.next_frame()
   loop {
     now = await Window.next_frame()
 
     // A hidden tab gets no frames, so the gap is limited.
-    world.step(F32(min(now - last_frame, 100.0) / 1000))
+    seconds = F32(min(now - last_frame, 100.0) / 1000)
     last_frame = now
+    session.advance(
+      seconds,
+      vec2(F32(max(canvas.client_width, 1)), F32(max(canvas.client_height, 1))),
+    )
     graphics.resize_to_display(canvas)
-    painter.draw(canvas, world, world.stage.camera(vec2(F32(canvas.width), F32(canvas.height))))
+    painter.draw(canvas, session.world, session.viewport.camera(session.world.stage))
   }
 }
 
 view Page() {
-  <main>
-    <canvas role="img" aria-label="An octopus in crayon" on.mount={@screen = element}></canvas>
-    if @has_gpu == false { <p>"This page needs WebGPU."</p> }
+  <main class="light">
+    <header><h1>"Cardigan for an Octopus"</h1></header>
+    <Tabletop/>
+    <Toolbar/>
   </main>
+}
+
+view Tabletop() {
+  <div class="tabletop">
+    <canvas
+      role="img"
+      aria-label="A creature in crayon, and its knitting. Drag to draw, and tap the creature to place its collar."
+      class.zoomed={session.viewport.is_zoomed()}
+      on.mount={@screen = element}
+      on.pointerdown={session.press(event)}
+      on.pointermove={session.move(event)}
+      on.pointerup={session.lift(event)}
+      on.pointercancel={session.cancel(event)}
+      on.wheel.prevent={session.turn_wheel(event)}
+    ></canvas>
+    <buttons.Buttons
+      can_zoom_in={session.viewport.zoom.scale < closest_zoom}
+      can_zoom_out={session.viewport.is_zoomed()}
+      on.zoom={session.zoom_by(value)}
+    />
+    if @has_gpu == false { <p>"This page needs WebGPU."</p> }
+  </div>
 }

@@ -1,10 +1,10 @@
 import shading { Vec2, direction, vec2 }
-import test_tabs { BrowserTab, TestColor }
+import test_tabs { BrowserTab, TestColor, css, wait }
 import ./play/show
 import ./play/world { World }
 import ./looking {
-  color_of, colors_down, hue, hue_of, is_dyed, is_ink, is_white, is_steel, is_cloth, is_paper,
-  is_pink_crayon, open_page, skip,
+  color_of, colors_down, drag_through, pixel_of, hue, hue_of, is_dyed, is_ink, is_white, is_steel,
+  is_cloth, is_paper, is_pink_crayon, open_page, skip,
 }
 
 with test_tabs
@@ -71,4 +71,77 @@ test "the face looks out of the collar, and grins once it's dressed" {
 
   skip(tab, 46s)
   expect is_ink(color_of(tab, F64(chin.x), F64(chin.y)))
+}
+
+// The second sheet's crayon is yellow.
+fn is_yellow_crayon(color: TestColor) -> Bool {
+  color.r > 240 and 190 < color.g < 225 and color.b < 170
+}
+
+fn open_worm() -> BrowserTab {
+  tab = open_page()
+  tab.click("Draw my own")
+  drag_through(tab, [(40, 60), (100, 60), (160, 60)])
+  wait(200ms)
+  tab
+}
+
+fn is_bare(tab: BrowserTab, x: F64) -> Bool { colors_down(tab, x, 57, 63).all(is_yellow_crayon) }
+
+test "a drag draws a creature, and knitting spreads from a tap to a cuff" {
+  set_time_limit(120s)
+  tab = open_worm()
+  expect is_bare(tab, 60) and is_bare(tab, 140) and is_paper(color_of(tab, 180, 120))
+
+  drag_through(tab, [(40, 60)])
+  skip(tab, 3s)
+  expect not is_bare(tab, 60) and is_bare(tab, 140)
+  tab.click("Hurry")
+  skip(tab, 5s)
+  expect not is_bare(tab, 140) and is_bare(tab, 163)
+}
+
+test "a new collar unravels the knitting, and it starts again from there" {
+  set_time_limit(120s)
+  tab = open_worm()
+  drag_through(tab, [(40, 60)])
+  skip(tab, 3s)
+  drag_through(tab, [(160, 60)])
+  skip(tab, 4s)
+  expect is_bare(tab, 60) and not is_bare(tab, 135)
+
+  tab.click("Undo")
+  skip(tab, 1s)
+  expect is_paper(color_of(tab, 135, 60))
+}
+
+test "the drawing and its knitting outlast the GPU" {
+  set_time_limit(120s)
+  tab = open_worm()
+  drag_through(tab, [(40, 60)])
+  skip(tab, 3s)
+  tab.lose_gpu(missing_for: 3s)
+  wait(3s)
+  expect tab.is_visible("This page needs WebGPU.")
+  skip(tab, 3s)
+  expect is_bare(tab, 140) and not is_bare(tab, 60)
+}
+
+test "a pinch zooms in, and then a drag moves the table without drawing" {
+  set_time_limit(120s)
+  tab = open_worm()
+  expect is_paper(color_of(tab, 100, 72))
+  (x, y) = pixel_of(tab, 100, 60)
+  tab.finger_down(css("canvas"), x - 20, y)
+  tab.finger_down(css("canvas"), x + 20, y, finger: 2)
+  tab.finger_move(css("canvas"), x - 60, y)
+  tab.finger_move(css("canvas"), x + 60, y, finger: 2)
+  tab.finger_up()
+  tab.finger_up(finger: 2)
+  wait(200ms)
+  expect is_yellow_crayon(color_of(tab, 100, 72))
+
+  drag_through(tab, [(100, 60), (100, 140)])
+  wait(200ms)
+  expect is_paper(color_of(tab, 100, 72)) and is_yellow_crayon(color_of(tab, 100, 152))
 }

@@ -65,3 +65,14 @@ pub fn is_steel(color: TestColor) -> Bool { 110 < color.r < color.g < color.b < 
 
 pub fn is_white(color: TestColor) -> Bool { color.r > 250 and color.g > 250 and color.b > 250 }
 pub fn is_ink(color: TestColor) -> Bool { color.g < color.b < color.r < 70 }
+
+// Presses at the first place, and lets go at the last. With only one, that's a tap.
+pub fn drag_through(tab: BrowserTab, places: [(F64, F64)]) {
+  for index, (x, y) in places {
+    (across, down) = pixel_of(tab, x, y)
+    tab.point_at(css("canvas"), across, down)
+    if index == 0 { tab.pointer_down() }
+  }
+
+  tab.pointer_up()
+}

@@ -5,11 +5,18 @@ import ../play/knitter { Knitter }
 import ./stitches { strands_of }
 import ./wool { Strand }
 
-pub type Cardigan { rows: Int = 0, strands: List<Strand> = [], on_gpu: gpu.Buffer<Strand> }
+// `id` has the numbers of the sheet and of the cardigan that the strands belong to.
+pub type Cardigan {
+  id: (Int, Int) = (0, 0),
+  rows: Int = 0,
+  strands: List<Strand> = [],
+  on_gpu: gpu.Buffer<Strand>,
+}
 
 pub fn Cardigan.new() -> Cardigan { Cardigan { on_gpu: gpu.Buffer.of(List<Strand>()) } }
 
-pub fn Cardigan.catch_up(edit self, knitter: Knitter) {
+pub fn Cardigan.catch_up(edit self, id: (Int, Int), knitter: Knitter) {
+  if id != @id { self = Cardigan { ..Cardigan(), id } }
   rows = knitter.knitting.rows
   if @rows == rows.size { return }
   for number in @rows..rows.size { @strands.append(strands_of(knitter, number, rows[number])) }

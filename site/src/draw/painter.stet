@@ -19,7 +19,10 @@ pub fn Painter.new() -> Painter {
 
 pub fn Painter.draw(edit self, canvas: HTMLCanvasElement, world: World, camera: Camera2d) {
   @copy_body(world)
-  if world.knitter is some(knitter) { @cardigan.catch_up(knitter) }
+  if world.knitter is some(knitter) {
+    @cardigan.catch_up((world.sheet_number, world.cardigans_begun), knitter)
+  }
+
   frame = Frame.new(canvas)
   blur = camera.size.y / F32(frame.height)
   frame.render_to_screen(black, (edit pass) => {

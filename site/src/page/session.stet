@@ -1,0 +1,75 @@
+// The page's state, and what the pointer and the buttons do to it.
+import shading { Vec2 }
+import extra/gestures { Motion, Pointers }
+import ../fit/gauge { Gauge }
+import ../play/show
+import ../play/stage { Stage }
+import ../play/world { World }
+import ./viewport { Viewport }
+
+pub var world = World(:wide, 0)
+pub var viewport = Viewport {}
+pub var is_hurried = false
+var has_begun = false
+var pointers = Pointers.new()
+
+// After a pinch, the finger that's lifted last shouldn't leave a mark.
+var has_pinched = false
+
+// Moves everything on by one frame. The first one is when the window's shape is known.
+pub fn advance(seconds: F32, window: Vec2) {
+  @viewport.window = window
+  if not replace(edit @has_begun, true) { @world = show.first_scene(Stage.to_suit(window)) }
+  for _ in 0..(if @is_hurried { 4 } else { 1 }) { @world.step(seconds) }
+}
+
+// ## The pointer
+
+pub fn press(event: PointerEvent) {
+  if event.button != 0 { return }
+  @pointers.press(event)
+  @has_pinched = @pointers.count() > 1
+}
+
+// A drag draws, unless the viewer has zoomed in, when it moves the table.
+pub fn move(event: PointerEvent) {
+  motion = @pointers.move(event) else return
+  if @has_pinched or @viewport.is_zoomed() { @viewport.follow(motion) } else { draw(motion) }
+}
+
+pub fn lift(event: PointerEvent) {
+  @world.lift_crayon(true)
+  if @pointers.lift(event) { @world.tap(place_at(event.x, event.y)) }
+}
+
+pub fn cancel(event: PointerEvent) {
+  @pointers.cancel(event)
+  @world.lift_crayon(false)
+}
+
+pub fn turn_wheel(event: PointerEvent) {
+  @viewport.follow(gestures.wheel(event, always_zooms: true))
+}
+
+fn place_at(x: F64, y: F64) -> Vec2 { @viewport.place_at(@world.stage, x, y) }
+
+fn draw(motion: Motion) {
+  if @world.drawing.stroke.is_empty() { mark(motion.x - motion.dx, motion.y - motion.dy) }
+  mark(motion.x, motion.y)
+}
+
+fn mark(x: F64, y: F64) {
+  @world.press_crayon(@world.drawing.freehand_dab(place_at(x, y)))
+}
+
+// ## The buttons
+
+pub fn new_sheet() {
+  @world = @world.next_sheet(Stage.to_suit(@viewport.window))
+  @viewport.zoom_by(0)
+}
+
+pub fn undo() { @world.undo() }
+pub fn set_gauge(gauge: Gauge) { @world.set_gauge(gauge) }
+pub fn toggle_hurry() { @is_hurried = not @is_hurried }
+pub fn zoom_by(scale: F64) { @viewport.zoom_by(scale) }

@@ -1,0 +1,25 @@
+// The buttons below the table.
+import icons { Icon }
+import ../fit/gauge { Gauge }
+import ./session
+
+pub view Toolbar() {
+  <footer>
+    <button class="primary" on.click={session.new_sheet()}>
+      <Icon name={icons.pencil}/>"Draw my own"
+    </button>
+    <button class="ghost" disabled={not session.world.drawing.can_undo()} on.click={session.undo()}>
+      <Icon name={icons.undo_2}/>"Undo"
+    </button>
+    <div class="segmented" role="group" aria-label="Stitch size">
+      for gauge in Gauge.all {
+        <button aria-pressed={gauge == session.world.gauge} on.click={session.set_gauge(gauge)}>
+          {gauge.label}
+        </button>
+      }
+    </div>
+    <button class="ghost" aria-pressed={session.is_hurried} on.click={session.toggle_hurry()}>
+      <Icon name={icons.rabbit}/>"Hurry"
+    </button>
+  </footer>
+}
