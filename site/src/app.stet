@@ -41,13 +41,18 @@ task play {
       vec2(F32(max(canvas.client_width, 1)), F32(max(canvas.client_height, 1))),
     )
     graphics.resize_to_display(canvas)
-    painter.draw(canvas, session.world, session.viewport.camera(session.world.stage))
+    painter.draw(
+      canvas,
+      session.world,
+      session.crayon_tip(),
+      session.viewport.camera(session.world.stage),
+    )
   }
 }
 
 view Page() {
   <main class="light">
-    <header><h1>"Cardigan for an Octopus"</h1></header>
+    <header><h1>"Cardigan for {session.show?.species.title else "Your Creature"}"</h1></header>
     <Tabletop/>
     <Toolbar/>
   </main>

@@ -1,6 +1,6 @@
 import shading { Vec2, direction, vec2 }
 import test_tabs { BrowserTab, TestColor, css, wait }
-import ./play/show
+import ./play/show { Show }
 import ./play/world { World }
 import ./looking {
   color_of, colors_down, drag_through, pixel_of, hue, hue_of, is_dyed, is_ink, is_white, is_steel,
@@ -28,7 +28,8 @@ test "stripes of knitting spread over the body" {
 
 // The page's first creature is always the same, so a twin of its world says where to look.
 fn twin_after(frames: Int) -> World {
-  var twin = show.first_scene(:wide)
+  var twin = World(:wide, 0)
+  _ = Show.opening(edit twin)
   for _ in 0..frames { twin.step(0.1) }
   twin
 }
@@ -144,4 +145,26 @@ test "a pinch zooms in, and then a drag moves the table without drawing" {
   drag_through(tab, [(100, 60), (100, 140)])
   wait(200ms)
   expect is_paper(color_of(tab, 100, 72)) and is_yellow_crayon(color_of(tab, 100, 152))
+}
+
+test "left alone, a crayon draws the next creature" {
+  set_time_limit(120s)
+  tab = open_page()
+  tab.click("Hurry")
+  skip(tab, 25s)
+  expect tab.texts(css("h1")) == ["Cardigan for a Giraffe with Extra Legs"]
+  expect is_yellow_crayon(color_of(tab, 270, 135)) and is_paper(color_of(tab, 200, 40))
+}
+
+test "a crayon is seen for as long as it's drawing" {
+  set_time_limit(120s)
+  tab = open_worm()
+  tab.pointer_down()
+  (x, y) = pixel_of(tab, 200, 100)
+  tab.point_at(css("canvas"), x, y)
+  wait(200ms)
+  expect not is_paper(color_of(tab, 224, 68))
+  tab.pointer_up()
+  wait(200ms)
+  expect is_paper(color_of(tab, 224, 68))
 }

@@ -2,10 +2,11 @@
 import browser
 import gpu
 import graphics { Frame, Grid, RenderPass }
-import shading { Camera2d, black }
+import shading { Camera2d, Vec2, black }
 import ../play/world { World }
 import ./balls
 import ./cardigan { Cardigan }
+import ./crayon
 import ./features
 import ./paper
 import ./tools
@@ -17,7 +18,13 @@ pub fn Painter.new() -> Painter {
   Painter { depths: Grid.filled(1, 1, F32(0)), cardigan: Cardigan() }
 }
 
-pub fn Painter.draw(edit self, canvas: HTMLCanvasElement, world: World, camera: Camera2d) {
+pub fn Painter.draw(
+  edit self,
+  canvas: HTMLCanvasElement,
+  world: World,
+  crayon_tip: Vec2?,
+  camera: Camera2d,
+) {
   @copy_body(world)
   if world.knitter is some(knitter) {
     @cardigan.catch_up((world.sheet_number, world.cardigans_begun), knitter)
@@ -31,6 +38,7 @@ pub fn Painter.draw(edit self, canvas: HTMLCanvasElement, world: World, camera: 
     if world.knitter is some(knitter) { @cardigan.draw(edit pass, knitter, blur) }
     features.draw(edit pass, world.face, world.time, blur)
     draw_yarn_and_needles(edit pass, world, blur)
+    if crayon_tip is some(tip) { crayon.draw(edit pass, tip, world.drawing.color, blur) }
   })
 }
 

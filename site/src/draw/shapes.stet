@@ -1,5 +1,5 @@
 // Small formulas that the shaders share.
-import shading { Rgb, Rgba, Vec2, black, saturate, smoothstep, vec2 }
+import shading { Rgb, Rgba, Vec2, black, saturate, smoothstep, sqrt, vec2 }
 
 // The light comes from the top left, so shadows fall this way.
 pub const shadow_way = vec2(0.5, 0.86)
@@ -25,3 +25,6 @@ pub fn shadow(distance: F32, softness: F32, strength: F32) -> Rgba {
 }
 
 pub fn cover(under: Rgba, color: Rgb, amount: F32) -> Rgba { under.mix(color.opaque(), amount) }
+
+// How bright a round thing is, at this fraction of the way from its middle to its edge.
+pub fn roundness(out: F32) -> F32 { 0.2 + 0.8 * sqrt(saturate(1 - out * out)) }

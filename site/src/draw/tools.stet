@@ -2,10 +2,10 @@
 import gpu
 import graphics { RenderPass }
 import math { pi }
-import shading { Quad, Rgb, Rgba, Vec2, direction, saturate, sin, sqrt, srgb }
+import shading { Quad, Rgb, Rgba, Vec2, direction, sin, srgb }
 import ../play/leftovers { Yarn }
 import ../play/needles { Needles }
-import ./shapes { cover, distance_to_segment, inside, shadow, shadow_way }
+import ./shapes { cover, distance_to_segment, inside, roundness, shadow, shadow_way }
 import ./wool { lit_yarn }
 
 const steel = srgb(0xaab4bf)
@@ -81,6 +81,3 @@ fn Needle.color_at(self, at: Vec2, blur: F32) -> Rgba {
   on_knob = inside((at - @end).length() - 2.1, blur)
   cover(shaft, knob * 1.4 * roundness((at - @end + shadow_way * 0.6).length() / 2.6), on_knob)
 }
-
-// How bright a round thing is, at this fraction of the way from its middle to its edge.
-fn roundness(out: F32) -> F32 { 0.2 + 0.8 * sqrt(saturate(1 - out * out)) }

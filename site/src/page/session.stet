@@ -2,12 +2,18 @@
 import shading { Vec2 }
 import extra/gestures { Motion, Pointers }
 import ../fit/gauge { Gauge }
-import ../play/show
+import ../play/creatures { Species }
+import ../play/show { Show }
 import ../play/stage { Stage }
 import ../play/world { World }
 import ./viewport { Viewport }
 
 pub var world = World(:wide, 0)
+
+// The show stops as soon as a person draws, so that it never clears their work away.
+pub var show: Show? = none
+var latest_species = Species.octopus
+
 pub var viewport = Viewport {}
 pub var is_hurried = false
 var has_begun = false
@@ -19,9 +25,20 @@ var has_pinched = false
 // Moves everything on by one frame. The first one is when the window's shape is known.
 pub fn advance(seconds: F32, window: Vec2) {
   @viewport.window = window
-  if not replace(edit @has_begun, true) { @world = show.first_scene(Stage.to_suit(window)) }
-  for _ in 0..(if @is_hurried { 4 } else { 1 }) { @world.step(seconds) }
+  if not replace(edit @has_begun, true) {
+    @world = World(Stage.to_suit(window), 0)
+    @show = Show.opening(edit @world)
+  }
+
+  for _ in 0..(if @is_hurried and not @world.is_dressed() { 4 } else { 1 }) {
+    if edit @show is some(show) { show.step(seconds, edit @world) }
+    @world.step(seconds)
+  }
+
+  if @show?.is_over() == true and not @viewport.is_zoomed() { surprise() }
 }
+
+pub fn crayon_tip() -> Vec2? { @show?.crayon_tip() else @world.drawing.stroke.last()?.at }
 
 // ## The pointer
 
@@ -38,13 +55,13 @@ pub fn move(event: PointerEvent) {
 }
 
 pub fn lift(event: PointerEvent) {
-  @world.lift_crayon(true)
+  if @show is none { @world.lift_crayon(true) }
   if @pointers.lift(event) { @world.tap(place_at(event.x, event.y)) }
 }
 
 pub fn cancel(event: PointerEvent) {
   @pointers.cancel(event)
-  @world.lift_crayon(false)
+  if @show is none { @world.lift_crayon(false) }
 }
 
 pub fn turn_wheel(event: PointerEvent) {
@@ -54,6 +71,7 @@ pub fn turn_wheel(event: PointerEvent) {
 fn place_at(x: F64, y: F64) -> Vec2 { @viewport.place_at(@world.stage, x, y) }
 
 fn draw(motion: Motion) {
+  stop_show()
   if @world.drawing.stroke.is_empty() { mark(motion.x - motion.dx, motion.y - motion.dy) }
   mark(motion.x, motion.y)
 }
@@ -62,14 +80,29 @@ fn mark(x: F64, y: F64) {
   @world.press_crayon(@world.drawing.freehand_dab(place_at(x, y)))
 }
 
+fn stop_show() {
+  if @show.take() is not none { @world.lift_crayon(false) }
+}
+
 // ## The buttons
 
 pub fn new_sheet() {
+  stop_show()
   @world = @world.next_sheet(Stage.to_suit(@viewport.window))
   @viewport.zoom_by(0)
 }
 
-pub fn undo() { @world.undo() }
+pub fn surprise() {
+  new_sheet()
+  @latest_species = @latest_species.next()
+  @show = Show(@latest_species, Random.below(1_000_000), @world)
+}
+
+pub fn undo() {
+  stop_show()
+  @world.undo()
+}
+
 pub fn set_gauge(gauge: Gauge) { @world.set_gauge(gauge) }
 pub fn toggle_hurry() { @is_hurried = not @is_hurried }
 pub fn zoom_by(scale: F64) { @viewport.zoom_by(scale) }

@@ -8,6 +8,9 @@ pub view Toolbar() {
     <button class="primary" on.click={session.new_sheet()}>
       <Icon name={icons.pencil}/>"Draw my own"
     </button>
+    <button class="ghost" on.click={session.surprise()}>
+      <Icon name={icons.sparkles}/>"Surprise me"
+    </button>
     <button class="ghost" disabled={not session.world.drawing.can_undo()} on.click={session.undo()}>
       <Icon name={icons.undo_2}/>"Undo"
     </button>
