@@ -20,7 +20,7 @@ pub fn strands_of(knitter: Knitter, number: Int, row: Row) -> List<Strand> {
   for index, fate in row.below {
     if fate != :finished_off { continue }
     made = Loop(knitter, number - 1, index, knitter.knitting.rows[number - 1].stitches[index].ball)
-    made.add_edge(edit strands, 0.75, F32(number + 1) + made.planned.when / 2)
+    made.add_edge(edit strands, 0.52, F32(number + 1) + made.planned.when / 2)
   }
 
   strands
@@ -33,12 +33,12 @@ fn Loop.new(knitter: Knitter, row: Int, index: Int, ball: Int) -> Loop {
   (planned, gauge) = (knitter.pattern.rows[row][index], knitter.pattern.gauge)
 
   // Dye never takes quite evenly.
-  (yarn, dye) = (knitter.yarns[ball], 0.9 + 0.16 * random(row * 1009 + index))
+  dye = 0.94 + 0.16 * random(row * 1009 + index)
   Loop {
     planned,
     ahead: planned.across.perpendicular().normalize_or_zero() * gauge.row_height(),
-    radius: gauge.stitch_width * 0.13 + planned.across.length() * 0.24,
-    yarn: Yarn { color: yarn.color * dye, second_ply: yarn.second_ply * dye },
+    radius: gauge.stitch_width * 0.1 + planned.across.length() * 0.29,
+    yarn: knitter.yarns[ball].dimmed(dye),
     born: F32(row) + planned.when,
   }
 }
@@ -47,25 +47,27 @@ fn Loop.strand(self, from: Vec2, to: Vec2, bow: F32) -> Strand {
   Strand { from, to, bow: bow * @radius, radius: @radius, yarn: @yarn, born: @born }
 }
 
-// From the front, a stitch is a V that comes out of the loop below.
+// From the front, a stitch is a V that comes out of the loop below, and leans as its column does.
 fn Loop.add_legs(self, edit strands: List<Strand>) {
-  (foot, head) = (@planned.at - @planned.rise * 0.8, @planned.at + @ahead * 0.85)
+  foot = @planned.at - @planned.rise * 0.8
+  head = @planned.at + @ahead.mix(@planned.rise, 0.6) * 0.8
+  yarn = @yarn.dimmed(if @planned.is_purl { 0.6 } else { 1 })
   for side in [F32(-1), 1] {
     out = @planned.across * side
-    strands.push(@strand(foot + out * 0.14, head + out * 0.8, -side * 0.14))
+    strands.push(Strand { ..@strand(foot + out * 0.04, head + out * 0.9, -side * 0.14), yarn, dive: 0.5 })
   }
 }
 
-// A purl has the head of its loop on the front too.
+// A purl has the head of its loop in front, which leaves its legs in the shade.
 fn Loop.add_bump(self, edit strands: List<Strand>) {
-  middle = @planned.at - @ahead * 0.25
-  strands.push(@strand(middle - @planned.across * 1.12, middle + @planned.across * 1.12, 0.45))
+  middle = @planned.at - @ahead * 0.3
+  strands.push(@strand(middle - @planned.across * 1.02, middle + @planned.across * 1.02, 0.45))
 }
 
 // Where loops are cast on or finished off, each lies on its side in the next, which makes a chain.
 fn Loop.add_edge(self, edit strands: List<Strand>, rows_ahead: F32, born: F32) {
   middle = @planned.at + @ahead * rows_ahead
-  (foot, head) = (middle - @planned.across * 1.4, middle + @planned.across * 1.4)
+  (foot, head) = (middle - @planned.across * 1.25, middle + @planned.across * 1.25)
   for side in [F32(-1), 1] {
     leg = @strand(foot + @ahead * (side * 0.04), head + @ahead * (side * 0.36), side * 0.2)
     strands.push(Strand { ..leg, radius: @radius * 0.8, born })

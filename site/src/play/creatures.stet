@@ -54,7 +54,7 @@ fn Creature.octopus(edit self) {
       heading = down + side * (0.21 + 0.46 * F32(arm))
       length = 98 + 17 * F32(arm) + @jitter(8)
       curl = side * (0.5 + 0.7 * F32(arm) + @jitter(0.2))
-      @limb(direction(heading) * 30, heading, length, 12, curl: curl, wave: side * 0.3)
+      @limb(direction(heading) * 30, heading, length, 12, curl: curl, wave: side * 0.45)
     }
   }
 }
@@ -63,6 +63,7 @@ fn Creature.giraffe(edit self) {
   @lump(vec2(-105, -95), 25, vec2(-142, -85), 13)
   @lump(vec2(-100, -90), 14, vec2(-48, 0), 19)
   @lump(vec2(-35, 8), 30, vec2(85, 12), 31)
+  for side in sides { @limb(vec2(-103 + side * 9, -108), up + side * 0.3, 36, 6) }
   legs = 5 + @rng.below(2)
   for leg in 0..legs {
     share = F32(leg) / F32(legs - 1)

@@ -4,6 +4,10 @@ import shading { Rgb, Vec2, mix, saturate }
 // A yarn has two plies, which are the same color unless it's marled.
 pub data Yarn { color: Rgb, second_ply: Rgb }
 
+pub fn Yarn.dimmed(self, light: F32) -> Yarn {
+  Yarn { color: @color * light, second_ply: @second_ply * light }
+}
+
 // `length` is in centimeters. The ball hops toward its `goal`, and `lift` is how high it is, from 0
 // to 1. `turn` is the angle that it has rolled through.
 pub data Leftover {
