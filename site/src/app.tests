@@ -1,4 +1,4 @@
-import shading { Vec2, direction, vec2 }
+import shading { Vec2, direction, srgb, vec2 }
 import test_tabs { BrowserTab, TestColor, css, wait }
 import ./play/show { Show }
 import ./play/world { World }
@@ -17,13 +17,19 @@ test "the first screen has an octopus on a sheet of paper" {
   expect is_pink_crayon(color_of(tab, 165, 125))
 }
 
-test "stripes of knitting spread over the body" {
+test "stripes of knitting spread over the body, and buttons are sewn on" {
   set_time_limit(120s)
   tab = open_page()
   skip(tab, 35s)
   chest = colors_down(tab, 170, 85, 125)
   expect not chest.any(is_pink_crayon) and not chest.any(is_paper)
   expect Set.of(chest.map(hue)).size >= 2
+
+  buttons = twin_after(1).knitter?.buttons else []
+  expect buttons.size >= 3
+  for button in buttons {
+    expect colors_round(tab, button.at, 3.2, 4).all(color => is_dyed(color, srgb(0xc98a45)))
+  }
 }
 
 // The page's first creature is always the same, so a twin of its world says where to look.

@@ -2,6 +2,7 @@
 import gpu
 import graphics { RenderPass }
 import ../play/knitter { Knitter }
+import ./fastenings
 import ./stitches { strands_of }
 import ./wool { Strand }
 
@@ -31,4 +32,5 @@ pub fn Cardigan.draw(self, edit pass: RenderPass, knitter: Knitter, blur: F32) {
   wool.draw_shade(edit pass, on_needles, progress)
   wool.draw_strands(edit pass, @on_gpu, progress, blur)
   wool.draw_strands(edit pass, on_needles, progress, blur)
+  fastenings.draw(edit pass, knitter.buttons, progress, blur)
 }

@@ -54,7 +54,11 @@ fn Loop.add_legs(self, edit strands: List<Strand>) {
   yarn = @yarn.dimmed(if @planned.is_purl { 0.6 } else { 1 })
   for side in [F32(-1), 1] {
     out = @planned.across * side
-    strands.push(Strand { ..@strand(foot + out * 0.04, head + out * 0.9, -side * 0.14), yarn, dive: 0.5 })
+    strands.push(Strand {
+      ..@strand(foot + out * 0.04, head + out * 0.9, -side * 0.14),
+      yarn,
+      dive: 0.5,
+    })
   }
 }
 

@@ -6,8 +6,17 @@ import shading { Quad, Rgb, Rgba, Vec2, abs, mix, noise, saturate, sin, smoothst
 import ../play/leftovers { Yarn }
 import ./shapes { cover, inside, shadow, shadow_way }
 
-// A strand's middle is pushed to one side by `bow`, and its far end darkens by `dive` as it goes behind the fabric. It appears when `born` rows have been knitted.
-pub data Strand { from: Vec2, to: Vec2, bow: F32, radius: F32, yarn: Yarn, born: F32, dive: F32 = 0 }
+// A strand's middle is pushed to one side by `bow`, and its far end darkens by `dive` as it goes
+// behind the fabric. It appears when `born` rows have been knitted.
+pub data Strand {
+  from: Vec2,
+  to: Vec2,
+  bow: F32,
+  radius: F32,
+  yarn: Yarn,
+  born: F32,
+  dive: F32 = 0,
+}
 
 // A strand takes this much of a row to swell to its full size.
 const swelling: F32 = 0.08
@@ -66,7 +75,8 @@ fn Strand.color_at(self, uv: Vec2, blur: F32) -> Rgba {
   way = (@to - @from).normalize_or_zero()
   slope = way * (along * abs(along)) + way.perpendicular() * across
 
-  color = lit_yarn(@yarn, twist, slope) * (1 + fibers * 0.45) * (1 - @dive * smoothstep(0.1, 1, along))
+  color =
+    lit_yarn(@yarn, twist, slope) * (1 + fibers * 0.45) * (1 - @dive * smoothstep(0.1, 1, along))
   cover(
     shadow(from_core - 1.08, 0.36, 0.5),
     color,

@@ -1,5 +1,6 @@
 // The shape of a creature, on a sheet of square cells. A cell is the world's unit of length.
-import shading { Vec2, mix, saturate, vec2 }
+import math { tau }
+import shading { Vec2, direction, mix, saturate, vec2 }
 
 // Depths are only worked out this far beyond the body's edge.
 const margin: F32 = 6
@@ -38,6 +39,16 @@ pub fn Body.connects(self, from: Vec2, to: Vec2) -> Bool {
   }
 
   true
+}
+
+// How much of a circle's rim is on the body, from 0 to 1.
+pub fn Body.share_covered(self, center: Vec2, radius: F32) -> F32 {
+  var covered = 0
+  for hour in 0..12 {
+    if @covers(center + direction(tau * F32(hour) / 12) * radius) { covered += 1 }
+  }
+
+  F32(covered) / 12
 }
 
 pub fn cell_of(coordinate: F32) -> Int { coordinate.floor().to_int_clamped(-100_000, 100_000) }

@@ -1,5 +1,6 @@
 // Knits a pattern as time passes, and fetches a new ball whenever one runs out.
 import ../fit/body { Body }
+import ../fit/buttons { Button, place_buttons }
 import ../fit/pattern { Pattern, Planned }
 import ../rules/knitting { Knitting }
 import ../rules/row { Stitch }
@@ -14,6 +15,7 @@ const seconds_to_unravel: F32 = 0.75
 // pulled out.
 pub type Knitter {
   pub readonly pattern: Pattern,
+  pub readonly buttons: List<Button>,
   pub readonly knitting: Knitting,
   pub readonly yarns: List<Yarn> = [],
   pub readonly needles: Map<Int, Needles> = Map(),
@@ -21,7 +23,9 @@ pub type Knitter {
   unraveled: F32 = 0,
 }
 
-pub fn Knitter.new(take pattern: Pattern) -> Knitter { Knitter { pattern, knitting: Knitting() } }
+pub fn Knitter.new(body: Body, take pattern: Pattern) -> Knitter {
+  Knitter { buttons: place_buttons(body, pattern), pattern, knitting: Knitting() }
+}
 
 // After the pattern's rows comes an empty one, which finishes off the last loops.
 pub fn Knitter.is_done(self) -> Bool { @knitting.rows.size > @pattern.rows.size }

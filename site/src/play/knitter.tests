@@ -5,7 +5,7 @@ import ../fit/scribbles { scribble }
 import ./creatures { Creature }
 
 fn knit_all(body: Body, collar: Dab, gauge: Gauge, watch: fn(Knitter)) -> Knitter {
-  var knitter = Knitter(Pattern(body, collar, gauge)), basket = Basket(vec2(-50, 200), 1)
+  var knitter = Knitter(body, Pattern(body, collar, gauge)), basket = Basket(vec2(-50, 200), 1)
   while not knitter.is_done() {
     knitter.step(0.1, body, edit basket)
     basket.step(0.1)

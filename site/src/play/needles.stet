@@ -34,10 +34,6 @@ pub fn Needles.fetch_ball(edit self, body: Body, others: [Leftover]) {
 }
 
 fn is_bare_paper(body: Body, spot: Vec2, room: F32) -> Bool {
-  if spot.max(Vec2.zero() + room / 2).min(body.extent() - room / 2) != spot { return false }
-  for turn in 0..12 {
-    if body.covers(spot + direction(tau * F32(turn) / 12) * room) { return false }
-  }
-
-  not body.covers(spot)
+  is_on_sheet = spot.max(Vec2.zero() + room / 2).min(body.extent() - room / 2) == spot
+  is_on_sheet and not body.covers(spot) and body.share_covered(spot, room) == 0
 }

@@ -103,7 +103,7 @@ pub fn World.step(edit self, seconds: F32) {
 fn World.cast_on_if_ready(edit self) {
   is_ready = @has_collar and @time >= @cast_on_time and @drawing.stroke.is_empty()
   if is_ready and @opening is some(collar) {
-    @knitter = Knitter(Pattern(@drawing.body, collar, @gauge))
+    @knitter = Knitter(@drawing.body, Pattern(@drawing.body, collar, @gauge))
     @cardigans_begun += 1
   }
 }
