@@ -105,7 +105,12 @@ test "a drag draws a creature, and knitting spreads from a tap to a cuff" {
   expect not is_bare(tab, 60) and is_bare(tab, 140)
   tab.click("Hurry")
   skip(tab, 5s)
-  expect not is_bare(tab, 140) and is_bare(tab, 163)
+
+  // It's dancing by now, so its bare tip goes up and down.
+  expect colors_down(tab, 135, 48, 72).count(is_yellow_crayon) < 8
+  tip = colors_down(tab, 161, 45, 75).find_where(is_yellow_crayon)
+  wait(400ms)
+  expect tip is not none and tip != colors_down(tab, 161, 45, 75).find_where(is_yellow_crayon)
 }
 
 test "a new collar unravels the knitting, and it starts again from there" {

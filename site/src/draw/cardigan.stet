@@ -1,6 +1,7 @@
 // Draws the garment. Complete rows never change, so their strands are kept on the GPU.
 import gpu
 import graphics { RenderPass }
+import ../play/dance { Dance }
 import ../play/knitter { Knitter }
 import ./fastenings
 import ./stitches { strands_of }
@@ -25,12 +26,12 @@ pub fn Cardigan.catch_up(edit self, id: (Int, Int), knitter: Knitter) {
   @on_gpu = gpu.Buffer.of(@strands)
 }
 
-pub fn Cardigan.draw(self, edit pass: RenderPass, knitter: Knitter, blur: F32) {
+pub fn Cardigan.draw(self, edit pass: RenderPass, knitter: Knitter, dance: Dance, blur: F32) {
   on_needles = gpu.Buffer.of(strands_of(knitter, @rows, knitter.knitting.current))
   progress = knitter.progress()
-  wool.draw_shade(edit pass, @on_gpu, progress)
-  wool.draw_shade(edit pass, on_needles, progress)
-  wool.draw_strands(edit pass, @on_gpu, progress, blur)
-  wool.draw_strands(edit pass, on_needles, progress, blur)
-  fastenings.draw(edit pass, knitter.buttons, progress, blur)
+  wool.draw_shade(edit pass, @on_gpu, progress, dance)
+  wool.draw_shade(edit pass, on_needles, progress, dance)
+  wool.draw_strands(edit pass, @on_gpu, progress, dance, blur)
+  wool.draw_strands(edit pass, on_needles, progress, dance, blur)
+  fastenings.draw(edit pass, knitter.buttons, progress, dance, blur)
 }

@@ -3,6 +3,7 @@ import gpu
 import graphics { RenderPass }
 import shading { Quad, Rgba, Vec2, abs, noise, smoothstep, srgb, vec2 }
 import ../fit/buttons { Button }
+import ../play/dance { Dance }
 import ./shapes { cover, inside, shadow, shadow_way }
 
 const wood = srgb(0xc98a45)
@@ -13,10 +14,10 @@ const radius: F32 = 4.2
 const reach: F32 = 1.6
 
 // A button pops on once the needles are a couple of rows past it.
-pub fn draw(edit pass: RenderPass, buttons: [Button], progress: F32, blur: F32) {
+pub fn draw(edit pass: RenderPass, buttons: [Button], progress: F32, dance: Dance, blur: F32) {
   quads = buttons.map(
     button => Quad.square(
-      button.at,
+      dance.moved(button.at),
       radius * reach * smoothstep(2, 2.4, progress - F32(button.row)),
     )
   )

@@ -34,8 +34,8 @@ pub fn Painter.draw(
   blur = camera.size.y / F32(frame.height)
   frame.render_to_screen(black, (edit pass) => {
     pass.camera = camera
-    paper.draw(edit pass, @depths, world.drawing.color, blur)
-    if world.knitter is some(knitter) { @cardigan.draw(edit pass, knitter, blur) }
+    paper.draw(edit pass, @depths, world.drawing.color, world.dance(), blur)
+    if world.knitter is some(knitter) { @cardigan.draw(edit pass, knitter, world.dance(), blur) }
     features.draw(edit pass, world.face, world.time, blur)
     draw_yarn_and_needles(edit pass, world, blur)
     if crayon_tip is some(tip) { crayon.draw(edit pass, tip, world.drawing.color, blur) }

@@ -1,18 +1,20 @@
 // The tablecloth, the sheet of paper, and the creature in wax crayon.
 import graphics { Grid, RenderPass }
 import shading { Rgb, Vec2, mix, noise, sin, smoothstep, srgb, vec2 }
+import ../play/dance { Dance }
 import ./shapes { distance_to_box, inside, shadow_way }
 
 const cloth = srgb(0x2f5560)
 const paper = srgb(0xfaf3e3)
 
-pub fn draw(edit pass: RenderPass, depths: Grid<F32>, crayon: Rgb, blur: F32) {
+pub fn draw(edit pass: RenderPass, depths: Grid<F32>, crayon: Rgb, dance: Dance, blur: F32) {
   sheet = vec2(F32(depths.width), F32(depths.height))
   pass.fill(pixel => {
     at = pixel.position_2d()
     on_sheet = inside(distance_to_box(at - sheet / 2, sheet / 2), blur)
     if on_sheet == 0 { return cloth_at(at, sheet) }
-    cloth.mix(sheet_at(at, depths.sample(at / sheet, mix), crayon), on_sheet)
+    source = dance.source_of(at)
+    cloth.mix(sheet_at(source, depths.sample(source / sheet, mix), crayon), on_sheet)
   })
 }
 

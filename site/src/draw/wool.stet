@@ -3,6 +3,7 @@ import gpu
 import graphics { RenderPass }
 import math { pi }
 import shading { Quad, Rgb, Rgba, Vec2, abs, mix, noise, saturate, sin, smoothstep, sqrt, vec2 }
+import ../play/dance { Dance }
 import ../play/leftovers { Yarn }
 import ./shapes { cover, inside, shadow, shadow_way }
 
@@ -23,12 +24,12 @@ const swelling: F32 = 0.08
 
 // The shade between the stitches and under the garment's edge. It's drawn before any of the
 // strands.
-pub fn draw_shade(edit pass: RenderPass, strands: gpu.Buffer<Strand>, progress: F32) {
+pub fn draw_shade(edit pass: RenderPass, strands: gpu.Buffer<Strand>, progress: F32, dance: Dance) {
   pass.draw_quads(
     strands,
     :alpha,
     strand => {
-      quad = strand.quad(progress)
+      quad = strand.quad(progress, dance)
       Quad {
         ..quad,
         center: quad.center + shadow_way * strand.radius * 0.35,
@@ -41,11 +42,17 @@ pub fn draw_shade(edit pass: RenderPass, strands: gpu.Buffer<Strand>, progress: 
   )
 }
 
-pub fn draw_strands(edit pass: RenderPass, strands: gpu.Buffer<Strand>, progress: F32, blur: F32) {
+pub fn draw_strands(
+  edit pass: RenderPass,
+  strands: gpu.Buffer<Strand>,
+  progress: F32,
+  dance: Dance,
+  blur: F32,
+) {
   pass.draw_quads(
     strands,
     :premultiplied,
-    strand => strand.quad(progress),
+    strand => strand.quad(progress, dance),
     (pixel, strand) => strand.color_at(pixel.uv, blur),
   )
 }
@@ -55,10 +62,11 @@ fn Strand.half_length(self) -> F32 { (@to - @from).length() / 2 }
 // Half the size of the strand's quad, which leaves room for its shadow.
 fn Strand.reach(self) -> Vec2 { vec2(@half_length() * 1.35, @radius * 1.5 + abs(@bow)) }
 
-fn Strand.quad(self, progress: F32) -> Quad {
+fn Strand.quad(self, progress: F32, dance: Dance) -> Quad {
   reach = @reach() * smoothstep(0, swelling, progress - @born)
-  way = (@to - @from).normalize_or_zero()
-  Quad { center: @from.mix(@to, 0.5), across: way * reach.x, down: way.perpendicular() * reach.y }
+  (from, to) = (dance.moved(@from), dance.moved(@to))
+  way = (to - from).normalize_or_zero()
+  Quad { center: from.mix(to, 0.5), across: way * reach.x, down: way.perpendicular() * reach.y }
 }
 
 fn Strand.color_at(self, uv: Vec2, blur: F32) -> Rgba {

@@ -1,9 +1,10 @@
 // Everything that's on the table. None of it is kept on the GPU, so it outlasts the loss of one.
-import shading { Vec2 }
+import shading { Vec2, smoothstep }
 import ../fit/body { Dab }
 import ../fit/gauge { Gauge }
 import ../fit/pattern { Pattern }
 import ./basket { Basket }
+import ./dance { Dance }
 import ./drawing { Drawing }
 import ./face { Face, likeliest_opening, opening_near }
 import ./knitter { Knitter }
@@ -45,6 +46,10 @@ pub fn World.needles(self) -> List<Needles> { @knitter?.needles.values() else []
 
 pub fn World.is_dressed(self) -> Bool { @knitter?.is_done() == true and not @is_outgrown }
 
+pub fn World.dance(self) -> Dance {
+  Dance { center: @face.at, time: @time, reach: 6 * smoothstep(0.75, 1, @face.warmth) }
+}
+
 // ## What a person can do
 
 pub fn World.press_crayon(edit self, dab: Dab) {
@@ -70,7 +75,7 @@ pub fn World.set_gauge(edit self, gauge: Gauge) {
 }
 
 pub fn World.tap(edit self, at: Vec2) {
-  collar = opening_near(@drawing.body, at) else return
+  collar = opening_near(@drawing.body, @dance().source_of(at)) else return
   @opening = collar
   @has_collar = true
   @start_over(0)
