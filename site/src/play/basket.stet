@@ -57,8 +57,17 @@ pub fn Basket.pick(edit self, wanted: Int, last: Yarn?) -> Leftover {
     if misfit < misfits[best] { best = place }
   }
 
-  next = @dig(@on_top[best].goal, wanted)
-  replace(edit @on_top[best], next)
+  @lift_out(best, wanted)
+}
+
+pub fn Basket.pick_under(edit self, finger: Vec2) -> Leftover? {
+  place = try @on_top.find_last_where(ball => ball.is_under(finger))
+  @lift_out(place, @on_top[place].length)
+}
+
+fn Basket.lift_out(edit self, place: Int, next_length: Int) -> Leftover {
+  next = @dig(@on_top[place].goal, next_length)
+  replace(edit @on_top[place], next)
 }
 
 pub fn Basket.put_back(edit self, ball: Leftover) {

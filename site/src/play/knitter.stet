@@ -1,4 +1,5 @@
 // Knits a pattern as time passes, and fetches a new ball whenever one runs out.
+import shading { Vec2 }
 import ../fit/body { Body }
 import ../fit/buttons { Button, place_buttons }
 import ../fit/pattern { Pattern, Planned }
@@ -71,7 +72,7 @@ fn Knitter.seconds_for_row(self) -> F32 {
 
 fn Knitter.knit(edit self, planned: Planned, body: Body, edit basket: Basket) {
   left = @needles.get(planned.sleeve)?.ball.length else 0
-  if left < planned.move.yarn() { @join_ball(planned, body, edit basket) }
+  if left < planned.move.yarn() { @change_ball(planned, body, edit basket) }
 
   edit pair = @needles[planned.sleeve]
   @knitting.work(Stitch { move: planned.move, ball: pair.ball_number }) catch refusal {
@@ -82,11 +83,31 @@ fn Knitter.knit(edit self, planned: Planned, body: Body, edit basket: Basket) {
   pair.ball.unwind_to(@knitting.balls[pair.ball_number].left)
 }
 
-// Gives a stitch's sleeve a new ball, and needles too if it has none. It looks for a ball that will
-// last for a few rows.
-fn Knitter.join_ball(edit self, stitch: Planned, body: Body, edit basket: Basket) {
+// A tap on a ball that's in use snips its yarn, and one on a ball in the basket sends that to the
+// needles that have had theirs the longest. Returns false if the tap did neither.
+pub fn Knitter.tap_ball(edit self, finger: Vec2, body: Body, edit basket: Basket) -> Bool {
+  pairs = @needles.values()
+  if pairs.first_where(pair => pair.ball.is_under(finger)) is some(pair) {
+    @change_ball(pair.latest, body, edit basket)
+    return true
+  }
+
+  longest = pairs.min_by(pair => pair.ball_number) else return false
+  chosen = basket.pick_under(finger) else return false
+  @join_ball(chosen, longest.latest, body, edit basket)
+  true
+}
+
+// Looks for a ball that will last a stitch's sleeve for a few rows.
+fn Knitter.change_ball(edit self, stitch: Planned, body: Body, edit basket: Basket) {
+  last = @needles.get(stitch.sleeve)?.ball.yarn else @yarns.last()
+  ball = basket.pick(45 + 9 * @stitches_in(stitch.sleeve), last)
+  @join_ball(ball, stitch, body, edit basket)
+}
+
+// Gives the ball to a stitch's sleeve, and needles too if it has none.
+fn Knitter.join_ball(edit self, ball: Leftover, stitch: Planned, body: Body, edit basket: Basket) {
   before = @needles.swap_remove(stitch.sleeve)
-  ball = basket.pick(45 + 9 * @stitches_in(stitch.sleeve), before?.ball.yarn else @yarns.last())
   @yarns.push(ball.yarn)
   var pair = Needles {
     at: before?.at else stitch.at,

@@ -24,6 +24,8 @@ pub data Leftover {
 // A ball's volume goes with its length of yarn.
 pub fn Leftover.full_radius(self) -> F32 { 1.6 * F32(@length + 1).pow(1.0 / 3.0) }
 
+pub fn Leftover.is_under(self, finger: Vec2) -> Bool { (finger - @at).length() < @radius + 2 }
+
 // Pulling yarn off a ball sets it spinning.
 pub fn Leftover.unwind_to(edit self, length: Size) {
   @spin = min(@spin + F32(@length - length) / @full_radius(), 9)

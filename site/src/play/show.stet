@@ -71,7 +71,7 @@ fn Show.arrive(edit self, edit world: World) {
   match @act {
     :drawing(stroke, dab) => @act = @draw_dab(stroke, dab, edit world)
     :tapping => {
-      world.tap(@crayon)
+      world.place_collar(@crayon)
       @act = :leaving
     }
     :leaving | :watching => @act = :watching

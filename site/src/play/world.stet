@@ -75,7 +75,12 @@ pub fn World.set_gauge(edit self, gauge: Gauge) {
 }
 
 pub fn World.tap(edit self, at: Vec2) {
-  collar = opening_near(@drawing.body, @dance().source_of(at)) else return
+  if edit @knitter is some(knitter) and knitter.tap_ball(at, @drawing.body, edit @basket) { return }
+  @place_collar(@dance().source_of(at))
+}
+
+pub fn World.place_collar(edit self, at: Vec2) {
+  collar = opening_near(@drawing.body, at) else return
   @opening = collar
   @has_collar = true
   @start_over(0)

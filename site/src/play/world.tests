@@ -63,3 +63,18 @@ test "undo takes back a stroke, and the collar if it was on that" {
   expect world.drawing.body == blob().drawing.body
   expect world.knitter is none and not world.has_collar
 }
+
+test "a ball that's tapped in the basket is knitted with, until it's tapped again" {
+  var world = blob()
+  world.tap(vec2(100, 100))
+  world.wait(1)
+  chosen = world.basket.on_top[7]
+  world.tap(chosen.at)
+  world.wait(1)
+  in_use = world.needles()[0].ball
+  expect in_use.yarn == chosen.yarn and in_use.length < chosen.length
+
+  world.tap(in_use.at)
+  expect world.needles()[0].ball.yarn != chosen.yarn and not world.is_outgrown
+  expect world.basket.returning.map(ball => ball.length) == [in_use.length]
+}
