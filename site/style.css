@@ -42,3 +42,17 @@ main > footer {
 .tabletop canvas { position: absolute; width: 100%; height: 100%; touch-action: none; cursor: crosshair; }
 .tabletop canvas.zoomed { cursor: grab; }
 .tabletop > p { position: absolute; inset: 40% 1rem auto; text-align: center; color: white; }
+
+.tally { display: grid; text-align: right; white-space: nowrap; font-variant-numeric: tabular-nums; }
+.tally strong { font-size: 1.1rem; }
+
+dialog.pattern { width: 60rem; max-width: calc(100vw - 1rem); }
+dialog.pattern .directions { white-space: normal; }
+
+@media (max-width: 44rem) {
+  main > header { flex-direction: column; justify-content: start; height: 5rem; padding: 0.5rem 0.25rem 0; text-align: center; }
+  main > header h1 { font-size: 1.15rem; }
+  main > header p { font-size: 0.85rem; }
+  .tally { display: flex; gap: 0.5rem; }
+  .tally strong { font-size: inherit; }
+}

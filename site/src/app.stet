@@ -5,6 +5,7 @@ import graphics
 import shading { vec2 }
 import extra/zoomable/buttons
 import ./draw/painter { Painter }
+import ./page/heading { Heading }
 import ./page/session
 import ./page/toolbar { Toolbar }
 import ./page/viewport { closest_zoom }
@@ -52,7 +53,7 @@ task play {
 
 view Page() {
   <main class="light">
-    <header><h1>"Cardigan for {session.show?.species.title else "Your Creature"}"</h1></header>
+    <Heading/>
     <Tabletop/>
     <Toolbar/>
   </main>

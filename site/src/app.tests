@@ -179,3 +179,23 @@ test "a crayon is seen for as long as it's drawing" {
   wait(200ms)
   expect is_paper(color_of(tab, 224, 68))
 }
+
+// The worm is 16 cells thick, which is three plump stitches or two chunky ones.
+test "the page says what to do next, counts the stitches and writes out the pattern" {
+  set_time_limit(120s)
+  tab = open_worm()
+  expect tab.is_visible("Add any number of limbs, then tap where its collar goes.")
+  drag_through(tab, [(40, 60)])
+  skip(tab, 500ms)
+  expect tab.texts(css(".tally > *")) == ["Row 1", "0 + 3 − 0 = 3 stitches"]
+
+  // Three are cast on at 5 cm each, and the other 81 take 4 cm.
+  skip(tab, 20s)
+  expect tab.texts(css(".tally > *")) == ["Cast off", "84 stitches, 3.4 m of yarn"]
+  expect tab.is_visible("Snug at last. Draw another limb, or tap for a new collar.")
+
+  tab.click("Chunky")
+  skip(tab, 2500ms)
+  tab.click("Pattern")
+  expect tab.texts(css("td.directions")) == ["cast on 2", "k2"]
+}

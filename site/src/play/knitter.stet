@@ -48,7 +48,7 @@ pub fn Knitter.step(edit self, seconds: F32, body: Body, edit basket: Basket) {
   @through_row += seconds / @seconds_for_row()
   if @is_done() { return }
 
-  while @planned_row().get(@knitting.current.stitches.size) is some(next)
+  while @planned_row(@knitting.rows.size).get(@knitting.current.stitches.size) is some(next)
       and next.when <= @through_row {
     @knit(next, body, edit basket)
   }
@@ -56,17 +56,18 @@ pub fn Knitter.step(edit self, seconds: F32, body: Body, edit basket: Basket) {
   if @through_row >= 1 { @turn(body, edit basket) }
 }
 
-fn Knitter.planned_row(self) -> [Planned] {
-  if @knitting.rows.size < @pattern.rows.size { @pattern.rows[@knitting.rows.size] } else { [] }
+pub fn Knitter.planned_row(self, number: Int) -> [Planned] {
+  if number < @pattern.rows.size { @pattern.rows[number] } else { [] }
 }
 
 fn Knitter.stitches_in(self, sleeve: Int) -> Int {
-  @planned_row().count(stitch => stitch.sleeve == sleeve)
+  @planned_row(@knitting.rows.size).count(stitch => stitch.sleeve == sleeve)
 }
 
 // A row takes as long as its widest sleeve, which is the one that has to start first.
 fn Knitter.seconds_for_row(self) -> F32 {
-  widest = @planned_row().first().map(stitch => @stitches_in(stitch.sleeve)) else 0
+  widest =
+    @planned_row(@knitting.rows.size).first().map(stitch => @stitches_in(stitch.sleeve)) else 0
   @pattern.gauge.stitch_width * (0.11 + 0.004 * F32(widest))
 }
 

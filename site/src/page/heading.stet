@@ -1,0 +1,48 @@
+// The words above the table: a title, what to do next, and the count of the latest row.
+import ../play/knitter { Knitter }
+import ../play/notation
+import ../play/world { World }
+import ./session
+
+pub view Heading() {
+  live tally = tally_of(session.world)
+
+  <header>
+    <div>
+      <h1>"Cardigan for {session.show?.species.title else "Your Creature"}"</h1>
+      <p class="muted" role="status">
+        {hint(session.world, session.show?.crayon_tip() is not none)}
+      </p>
+    </div>
+    if @tally is some((label, figures)) {
+      <p class="tally"><span class="muted">{label}</span><strong>{figures}</strong></p>
+    }
+  </header>
+}
+
+fn hint(world: World, is_drawing_itself: Bool) -> Text {
+  if is_drawing_itself { return "Here comes somebody who's feeling the cold." }
+  if world.opening is none {
+    return "Drag to draw a creature. A closed shape is colored in."
+  }
+
+  if not world.has_collar {
+    return "Add any number of limbs, then tap where its collar goes."
+  }
+
+  if not world.is_dressed() { return "Tap a ball to change yarn, or drag to add a limb." }
+  if world.knitter?.stitches_made() == 0 { return "It's all face! Draw it something to dress." }
+  "Snug at last. Draw another limb, or tap for a new collar."
+}
+
+fn tally_of(world: World) -> (Text, Text)? {
+  knitter = try world.knitter
+  if world.is_outgrown { return none }
+  if knitter.is_done() { return ("Cast off", totals(knitter)) }
+  ("Row {knitter.knitting.rows.size}", notation.arithmetic(try knitter.knitting.rows.last()))
+}
+
+fn totals(knitter: Knitter) -> Text {
+  meters = F64(knitter.knitting.balls.sum(ball => ball.length - ball.left)) / 100
+  "{knitter.stitches_made().with_noun("stitch", "stitches")}, {meters.to_fixed(1)} m of yarn"
+}
