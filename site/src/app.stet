@@ -45,6 +45,7 @@ task play {
     painter.draw(
       canvas,
       session.world,
+      session.album,
       session.crayon_tip(),
       session.viewport.camera(session.world.stage),
     )

@@ -199,3 +199,14 @@ test "the page says what to do next, counts the stitches and writes out the patt
   tab.click("Pattern")
   expect tab.texts(css("td.directions")) == ["cast on 2", "k2"]
 }
+
+test "the last sheet lies beside the new one, and a tap brings it back" {
+  set_time_limit(120s)
+  tab = open_worm()
+  skip(tab, 1s)
+  expect is_pink_crayon(color_of(tab, -54, 34)) and is_cloth(color_of(tab, -54, 104))
+
+  drag_through(tab, [(-54, 34)])
+  skip(tab, 1s)
+  expect is_pink_crayon(color_of(tab, 165, 125)) and is_paper(color_of(tab, -54, 34))
+}

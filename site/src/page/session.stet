@@ -2,6 +2,7 @@
 import shading { Vec2 }
 import extra/gestures { Motion, Pointers }
 import ../fit/gauge { Gauge }
+import ../play/album { Album }
 import ../play/creatures { Species }
 import ../play/show { Show }
 import ../play/stage { Stage }
@@ -9,6 +10,8 @@ import ../play/world { World }
 import ./viewport { Viewport }
 
 pub var world = World(:wide, 0)
+pub var album = Album()
+var latest_sheet = 0
 
 // The show stops as soon as a person draws, so that it never clears their work away.
 pub var show: Show? = none
@@ -35,6 +38,7 @@ pub fn advance(seconds: F32, window: Vec2) {
     @world.step(seconds)
   }
 
+  @album.step(seconds)
   if @show?.is_over() == true and not @viewport.is_zoomed() { surprise() }
 }
 
@@ -56,7 +60,7 @@ pub fn move(event: PointerEvent) {
 
 pub fn lift(event: PointerEvent) {
   if @show is none { @world.lift_crayon(true) }
-  if @pointers.lift(event) { @world.tap(place_at(event.x, event.y)) }
+  if @pointers.lift(event) { tap(place_at(event.x, event.y)) }
 }
 
 pub fn cancel(event: PointerEvent) {
@@ -69,6 +73,16 @@ pub fn turn_wheel(event: PointerEvent) {
 }
 
 fn place_at(x: F64, y: F64) -> Vec2 { @viewport.place_at(@world.stage, x, y) }
+
+fn tap(at: Vec2) {
+  if @album.pick_under(at, @world.stage) is some(sheet) { change_to(sheet) } else { @world.tap(at) }
+}
+
+fn change_to(sheet: World) {
+  stop_show()
+  @album.keep(replace(edit @world, sheet))
+  @viewport.zoom_by(0)
+}
 
 fn draw(motion: Motion) {
   stop_show()
@@ -87,9 +101,10 @@ fn stop_show() {
 // ## The buttons
 
 pub fn new_sheet() {
-  stop_show()
-  @world = @world.next_sheet(Stage.to_suit(@viewport.window))
-  @viewport.zoom_by(0)
+  @latest_sheet += 1
+  var sheet = World(Stage.to_suit(@viewport.window), @latest_sheet)
+  sheet.set_gauge(@world.gauge)
+  change_to(sheet)
 }
 
 pub fn surprise() {

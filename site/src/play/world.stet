@@ -38,10 +38,6 @@ pub fn World.new(stage: Stage, sheet_number: Int) -> World {
   World { stage, sheet_number, drawing: Drawing(stage, sheet_number), basket }
 }
 
-pub fn World.next_sheet(self, stage: Stage) -> World {
-  World { ..World(stage, @sheet_number + 1), gauge: @gauge }
-}
-
 pub fn World.needles(self) -> List<Needles> { @knitter?.needles.values() else [] }
 
 pub fn World.is_dressed(self) -> Bool { @knitter?.is_done() == true and not @is_outgrown }

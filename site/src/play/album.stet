@@ -1,0 +1,54 @@
+// The last few sheets, which lie small on the table and can be picked up again.
+import shading { Quad, Vec2, mix, smoothstep, vec2 }
+import ./stage { Stage }
+import ./world { World }
+
+const most_sheets = 2
+
+// The newest sheet is first. `age` is the seconds since it was put away.
+pub type Album { pub readonly sheets: List<World> = [], age: F32 = 0 }
+
+pub fn Album.new() -> Album { Album {} }
+
+pub fn Album.step(edit self, seconds: F32) { @age += seconds }
+
+pub fn Album.keep(edit self, sheet: World) {
+  if sheet.drawing.body.is_empty() { return }
+  @sheets.insert(0, sheet)
+  @sheets.truncate(most_sheets)
+  @age = 0
+}
+
+pub fn Album.pick_under(edit self, finger: Vec2, stage: Stage) -> World? {
+  for place in 0..@sheets.size {
+    if (finger - center_of(place, stage)).max_abs_component() < 36 { return @sheets.remove(place) }
+  }
+
+  none
+}
+
+// A sheet that has just been put away shrinks into the first place, and pushes the other along.
+pub fn Album.quad(self, place: Int, stage: Stage) -> Quad {
+  extent = @sheets[place].drawing.body.extent()
+  small = 1 / (extent / vec2(82, 64)).max_abs_component()
+  settled = smoothstep(0, 0.7, @age)
+  (from, from_scale) = if place == 0 {
+    (extent / 2, F32(1))
+  } else {
+    (center_of(place - 1, stage), small)
+  }
+
+  tilt = if @sheets[place].sheet_number % 2 == 0 { F32(-0.06) } else { 0.05 }
+  Quad.rectangle(
+    from.mix(center_of(place, stage), settled),
+    extent * mix(from_scale, small, settled),
+    tilt * settled,
+  )
+}
+
+fn center_of(place: Int, stage: Stage) -> Vec2 {
+  match stage {
+    :wide => vec2(-54, 34 + 70 * F32(place))
+    :tall => vec2(143 + 86 * F32(place), 384)
+  }
+}
