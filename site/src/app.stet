@@ -73,11 +73,13 @@ view Tabletop() {
       on.pointercancel={session.cancel(event)}
       on.wheel.prevent={session.turn_wheel(event)}
     ></canvas>
-    <buttons.Buttons
-      can_zoom_in={session.viewport.zoom.scale < closest_zoom}
-      can_zoom_out={session.viewport.is_zoomed()}
-      on.zoom={session.zoom_by(value)}
-    />
+    <div class="wide-only">
+      <buttons.Buttons
+        can_zoom_in={session.viewport.zoom.scale < closest_zoom}
+        can_zoom_out={session.viewport.is_zoomed()}
+        on.zoom={session.zoom_by(value)}
+      />
+    </div>
     if @has_gpu == false { <p>"This page needs WebGPU."</p> }
   </div>
 }

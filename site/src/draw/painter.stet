@@ -1,18 +1,18 @@
 // Draws the table from the bottom up. Here and in the other shaders, `blur` is the size of a pixel.
 import browser
-import graphics { Frame, RenderPass }
+import graphics { Frame, RenderPass, Texture }
 import shading { Camera2d, Vec2, black }
 import ../play/album { Album }
 import ../play/world { World }
 import ./balls
 import ./crayon
 import ./portrait { Portrait }
-import ./snapshots { Snapshots }
+import ./snapshots
 import ./tools
 
-pub type Painter { portrait: Portrait, snapshots: Snapshots }
+pub type Painter { portrait: Portrait, album_portraits: List<Portrait> = [] }
 
-pub fn Painter.new() -> Painter { Painter { portrait: Portrait(), snapshots: Snapshots() } }
+pub fn Painter.new() -> Painter { Painter { portrait: Portrait() } }
 
 pub fn Painter.draw(
   edit self,
@@ -23,16 +23,27 @@ pub fn Painter.draw(
   camera: Camera2d,
 ) {
   @portrait.catch_up(world)
-  @snapshots.catch_up(album)
-  frame = Frame.new(canvas)
+  var frame = Frame.new(canvas)
+  pictures = @photograph(edit frame, album)
   blur = camera.size.y / F32(frame.height)
   frame.render_to_screen(black, (edit pass) => {
     pass.camera = camera
     @portrait.draw(edit pass, world, blur)
-    @snapshots.draw(edit pass, album, world.stage, blur)
+    snapshots.draw(edit pass, pictures, album, world.stage, blur)
     draw_yarn_and_needles(edit pass, world, blur)
     if crayon_tip is some(tip) { crayon.draw(edit pass, tip, world.drawing.color, blur) }
   })
+}
+
+fn Painter.photograph(edit self, edit frame: Frame, album: Album) -> List<Texture> {
+  var pictures = List<Texture>()
+  for place, sheet in album.sheets {
+    if place == @album_portraits.size { @album_portraits.push(Portrait()) }
+    @album_portraits[place].catch_up(sheet)
+    pictures.push(snapshots.snapshot(edit frame, @album_portraits[place], sheet))
+  }
+
+  pictures
 }
 
 fn draw_yarn_and_needles(edit pass: RenderPass, world: World, blur: F32) {

@@ -1,7 +1,7 @@
-// The album's sheets. They hold still, so each is drawn once, into a texture.
+// The album's sheets. Each is drawn into a small texture, which is then laid on the table.
 import gpu
-import graphics { RenderPass, Sampler, Texture }
-import shading { Camera2d, Quad, Vec2, transparent, vec2 }
+import graphics { Fragment, Frame, RenderPass, Sampler, Texture }
+import shading { Camera2d, Quad, Rgba, Vec2, transparent, vec2 }
 import ../play/album { Album }
 import ../play/stage { Stage }
 import ../play/world { World }
@@ -11,51 +11,31 @@ import ./shapes { cover, distance_to_box, inside, shadow, shadow_way }
 // The room that's left round a sheet for its shadow.
 const margin: F32 = 1.2
 
-// The keys are the sheets' numbers.
-pub type Snapshots { textures: Map<Int, Texture> = Map() }
-
-pub fn Snapshots.new() -> Snapshots { Snapshots {} }
-
-pub fn Snapshots.catch_up(edit self, album: Album) {
-  @textures.retain((number, _) => album.sheets.any(sheet => sheet.sheet_number == number))
-  for sheet in album.sheets {
-    if not @textures.has(sheet.sheet_number) { @textures[sheet.sheet_number] = snapshot(sheet) }
-  }
-}
-
-fn snapshot(sheet: World) -> Texture {
-  var portrait = Portrait()
-  portrait.catch_up(sheet)
+pub fn snapshot(edit frame: Frame, portrait: Portrait, sheet: World) -> Texture {
   body = sheet.drawing.body
-  graphics.create_texture_by_drawing(
-    body.width * 2,
-    body.height * 2,
-    transparent,
-    (edit pass) => {
-      pass.camera = Camera2d { top_left: Vec2.zero(), size: body.extent() }
-      portrait.draw(edit pass, sheet, 0.5)
-    },
-    sampler: Sampler { repeats: false },
-  )
+  (width, height) = (body.width * 3 / 2, body.height * 3 / 2)
+  sampler = Sampler { repeats: false, most_mipmaps: 2 }
+  frame.render_to_texture(width, height, transparent, sampler: sampler, (edit pass) => {
+    pass.camera = Camera2d { top_left: Vec2.zero(), size: body.extent() }
+    portrait.draw(edit pass, sheet, 2.0 / 3.0)
+  })
 }
 
-pub fn Snapshots.draw(self, edit pass: RenderPass, album: Album, stage: Stage, blur: F32) {
-  for place, sheet in reverse album.sheets {
-    texture = @textures[sheet.sheet_number]
+pub fn draw(edit pass: RenderPass, textures: [Texture], album: Album, stage: Stage, blur: F32) {
+  for place, texture in reverse textures {
     pass.draw_quads(
       gpu.Buffer.of([album.quad(place, stage)]),
       :premultiplied,
       quad => Quad { ..quad, across: quad.across * margin, down: quad.down * margin },
-      (pixel, quad) => {
-        size = vec2(quad.across.length(), quad.down.length()) * 2
-        uv = (pixel.uv - 0.5) * margin
-        under = shadow(distance_to_box(uv * size - shadow_way * 1.5, size / 2), 2.5, 0.6)
-        cover(
-          under,
-          pixel.sample(texture, uv + 0.5).rgb(),
-          inside(distance_to_box(uv * size, size / 2), blur),
-        )
-      },
+      (pixel, quad) => color_at(pixel, quad, texture, blur),
     )
   }
+}
+
+fn color_at(pixel: Fragment, sheet: Quad, texture: Texture, blur: F32) -> Rgba {
+  size = vec2(sheet.across.length(), sheet.down.length()) * 2
+  offset = (pixel.uv - 0.5) * margin
+  picture = pixel.sample(texture, offset + 0.5).rgb()
+  under = shadow(distance_to_box(offset * size - shadow_way * 1.5, size / 2), 2.5, 0.6)
+  cover(under, picture, inside(distance_to_box(offset * size, size / 2), blur))
 }

@@ -10,7 +10,11 @@ pub type Album { pub readonly sheets: List<World> = [], age: F32 = 0 }
 
 pub fn Album.new() -> Album { Album {} }
 
-pub fn Album.step(edit self, seconds: F32) { @age += seconds }
+// A creature that's put away half dressed still gets the rest of its cardigan.
+pub fn Album.step(edit self, seconds: F32) {
+  @age += seconds
+  for edit sheet in @sheets { sheet.step(seconds) }
+}
 
 pub fn Album.keep(edit self, sheet: World) {
   if sheet.drawing.body.is_empty() { return }
