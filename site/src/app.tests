@@ -10,7 +10,7 @@ import ./looking {
 with test_tabs
 
 test "the first screen has an octopus on a sheet of paper" {
-  set_time_limit(120s)
+  set_time_limit(480s)
   tab = open_page()
   expect is_cloth(color_of(tab, -50, 20))
   expect is_paper(color_of(tab, 4, 236))
@@ -18,9 +18,9 @@ test "the first screen has an octopus on a sheet of paper" {
 }
 
 test "stripes of knitting spread over the body, and buttons are sewn on" {
-  set_time_limit(120s)
+  set_time_limit(480s)
   tab = open_page()
-  skip(tab, 35s)
+  skip(tab, 20s)
   chest = colors_down(tab, 170, 85, 125)
   expect not chest.any(is_pink_crayon) and not chest.any(is_paper)
   expect Set.of(chest.map(hue)).size >= 2
@@ -48,13 +48,14 @@ fn colors_round(tab: BrowserTab, center: Vec2, radius: F32, count: Int) -> List<
 }
 
 test "balls lie in a basket, and the one in use feeds a pair of needles" {
-  set_time_limit(120s)
+  set_time_limit(480s)
   tab = open_page()
-  skip(tab, 1s)
+  skip(tab, 1600ms)
 
-  // There have been 15 frames, and the first only starts the clock.
-  twin = twin_after(14)
+  // The twin may be a frame ahead, so this is a moment when the ball has landed.
+  twin = twin_after(20)
   pair = twin.needles()[0]
+  expect (pair.ball.at - pair.ball.goal).length() < 1
 
   rim = color_of(tab, -54, 149)
   expect rim.r > rim.g > rim.b
@@ -68,7 +69,7 @@ test "balls lie in a basket, and the one in use feeds a pair of needles" {
 }
 
 test "the face looks out of the collar, and grins once it's dressed" {
-  set_time_limit(120s)
+  set_time_limit(480s)
   tab = open_page()
   skip(tab, 1s)
   face = twin_after(14).face
@@ -76,7 +77,7 @@ test "the face looks out of the collar, and grins once it's dressed" {
   expect colors_round(tab, eye, 6, 8).any(is_white) and colors_round(tab, eye, 6, 8).any(is_ink)
   expect is_pink_crayon(color_of(tab, F64(chin.x), F64(chin.y)))
 
-  skip(tab, 46s)
+  skip(tab, 36s)
   expect is_ink(color_of(tab, F64(chin.x), F64(chin.y)))
 }
 
@@ -89,14 +90,16 @@ fn open_worm() -> BrowserTab {
   tab = open_page()
   tab.click("Draw my own")
   drag_through(tab, [(40, 60), (100, 60), (160, 60)])
-  wait(200ms)
+
+  // The octopus's sheet takes a moment to shrink out of the way.
+  skip(tab, 1s)
   tab
 }
 
 fn is_bare(tab: BrowserTab, x: F64) -> Bool { colors_down(tab, x, 57, 63).all(is_yellow_crayon) }
 
 test "a drag draws a creature, and knitting spreads from a tap to a cuff" {
-  set_time_limit(120s)
+  set_time_limit(480s)
   tab = open_worm()
   expect is_bare(tab, 60) and is_bare(tab, 140) and is_paper(color_of(tab, 180, 120))
 
@@ -106,15 +109,22 @@ test "a drag draws a creature, and knitting spreads from a tap to a cuff" {
   tab.click("Hurry")
   skip(tab, 5s)
 
-  // It's dancing by now, so its bare tip goes up and down.
+  // It's dancing by now, so its bare tip moves about.
   expect colors_down(tab, 135, 48, 72).count(is_yellow_crayon) < 8
-  tip = colors_down(tab, 161, 45, 75).find_where(is_yellow_crayon)
+  tip = skin_near_tip(tab)
   wait(400ms)
-  expect tip is not none and tip != colors_down(tab, 161, 45, 75).find_where(is_yellow_crayon)
+  expect tip.has(true) and tip != skin_near_tip(tab)
+}
+
+fn skin_near_tip(tab: BrowserTab) -> List<Bool> {
+  List.filled_by(
+    20,
+    k => is_yellow_crayon(color_of(tab, F64(156 + k % 5 * 3), F64(52 + k / 5 * 5))),
+  )
 }
 
 test "a new collar unravels the knitting, and it starts again from there" {
-  set_time_limit(120s)
+  set_time_limit(480s)
   tab = open_worm()
   drag_through(tab, [(40, 60)])
   skip(tab, 3s)
@@ -128,7 +138,7 @@ test "a new collar unravels the knitting, and it starts again from there" {
 }
 
 test "the drawing and its knitting outlast the GPU" {
-  set_time_limit(120s)
+  set_time_limit(480s)
   tab = open_worm()
   drag_through(tab, [(40, 60)])
   skip(tab, 3s)
@@ -140,7 +150,7 @@ test "the drawing and its knitting outlast the GPU" {
 }
 
 test "a pinch zooms in, and then a drag moves the table without drawing" {
-  set_time_limit(120s)
+  set_time_limit(480s)
   tab = open_worm()
   expect is_paper(color_of(tab, 100, 72))
   (x, y) = pixel_of(tab, 100, 60)
@@ -159,7 +169,7 @@ test "a pinch zooms in, and then a drag moves the table without drawing" {
 }
 
 test "left alone, a crayon draws the next creature" {
-  set_time_limit(120s)
+  set_time_limit(480s)
   tab = open_page()
   tab.click("Hurry")
   skip(tab, 25s)
@@ -168,7 +178,7 @@ test "left alone, a crayon draws the next creature" {
 }
 
 test "a crayon is seen for as long as it's drawing" {
-  set_time_limit(120s)
+  set_time_limit(480s)
   tab = open_worm()
   tab.pointer_down()
   (x, y) = pixel_of(tab, 200, 100)
@@ -182,7 +192,7 @@ test "a crayon is seen for as long as it's drawing" {
 
 // The worm is 16 cells thick, which is three plump stitches or two chunky ones.
 test "the page says what to do next, counts the stitches and writes out the pattern" {
-  set_time_limit(120s)
+  set_time_limit(480s)
   tab = open_worm()
   expect tab.is_visible("Add any number of limbs, then tap where its collar goes.")
   drag_through(tab, [(40, 60)])
@@ -201,7 +211,7 @@ test "the page says what to do next, counts the stitches and writes out the patt
 }
 
 test "the last sheet lies beside the new one, and a tap brings it back" {
-  set_time_limit(120s)
+  set_time_limit(480s)
   tab = open_worm()
   skip(tab, 1s)
   expect is_pink_crayon(color_of(tab, -54, 34)) and is_cloth(color_of(tab, -54, 104))

@@ -1,8 +1,9 @@
-// Where the buttons go. They run down from the collar, and veer to stay on the body.
+// Where the buttons go. They run down from the collar in a straight line.
 import shading { Vec2, direction, vec2 }
 import ./body { Body }
 import ./pattern { Pattern }
 
+const down = vec2(0, 1)
 const most_buttons = 6
 const spacing: F32 = 12
 
@@ -12,27 +13,25 @@ const room: F32 = 9
 // `row` is the one that it's sewn to.
 pub data Button { at: Vec2, row: Int }
 
+// The line leans as little as it can while having room for three.
 pub fn place_buttons(body: Body, pattern: Pattern) -> List<Button> {
-  var buttons = List<Button>(), at = pattern.collar.at, heading = vec2(0, 1)
-  var stride = pattern.collar.radius + pattern.gauge.row_height() * 2.2
-  while buttons.size < most_buttons {
-    heading = veer(body, at, heading, stride) else break
-    at += heading * stride
+  for lean in [F32(0), -0.2, 0.2, -0.4, 0.4, -0.6, 0.6, -0.8, 0.8] {
+    buttons = buttons_along(body, pattern, down.rotate(direction(lean)))
+    if buttons.size >= 3 { return buttons }
+  }
+
+  buttons_along(body, pattern, down)
+}
+
+fn buttons_along(body: Body, pattern: Pattern, way: Vec2) -> List<Button> {
+  var buttons = List<Button>()
+  var at = pattern.collar.at + way * (pattern.collar.radius + pattern.gauge.row_height() * 2.2)
+  while buttons.size < most_buttons and body.share_covered(at, room) == 1 {
     buttons.push(Button { at, row: row_under(pattern, at) else break })
-    stride = spacing
+    at += way * spacing
   }
 
   buttons
-}
-
-// The smallest turn that leads somewhere roomy. It never leads upward, so the line can't curl back.
-fn veer(body: Body, from: Vec2, heading: Vec2, stride: F32) -> Vec2? {
-  for turn in [F32(0), -0.25, 0.25, -0.5, 0.5, -0.75, 0.75, -1, 1] {
-    way = heading.rotate(direction(turn))
-    if way.y > 0 and body.share_covered(from + way * stride, room) == 1 { return way }
-  }
-
-  none
 }
 
 fn row_under(pattern: Pattern, at: Vec2) -> Int? {

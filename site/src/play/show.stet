@@ -26,10 +26,11 @@ pub fn Show.new(species: Species, seed: Int, world: World) -> Show {
   Show { species, creature: Creature(species, seed, sheet), crayon: offstage(world) }
 }
 
-// The page opens on an octopus that already has its collar.
+// The page opens on an octopus whose first few rows are already knitted.
 pub fn Show.opening(edit world: World) -> Show {
   var show = Show(:octopus, 1, world)
   while show.act != :watching { show.step(1, edit world) }
+  for _ in 0..75 { world.step(0.1) }
   show
 }
 
