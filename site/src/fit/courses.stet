@@ -22,6 +22,7 @@ data Branch {
   sources: List<Int>,
   rows_ahead: Int = 0,
   descendants: Int = 0,
+  rejoins: Bool = false,
   heir: Int? = none,
   sleeve: Int = 0,
   is_in_cuff: Bool = false,
@@ -58,11 +59,19 @@ pub fn lay_out(body: Body, collar: Dab, gauge: Gauge) -> List<List<Course>> {
 // Looks back from points all along a line, beginning with its middle.
 fn sources_of(body: Body, line: Line, before: [Line], gauge: Gauge) -> List<Int> {
   var sources = List<Int>()
+  reach = gauge.row_height() * 1.5
   looks = cell_of(line.length() / gauge.stitch_width) + 3
   for look in 0..looks {
     place = line.point_at(line.length() * (F32((look + looks / 2) % looks) + 0.5) / F32(looks))
-    (source, _) = nearest_on_body(body, before, place, gauge.row_height() * 1.5) else continue
+    (source, _) = nearest_on_body(body, before, place, reach) else continue
     if not sources.has(source) { sources.push(source) }
+  }
+
+  // Through a crooked neck, the row before may be just round a corner and out of sight.
+  if sources.is_empty() {
+    for source, other in before {
+      if other.nearest(line.points[0], reach) is not none { sources.push(source) }
+    }
   }
 
   sources
@@ -74,6 +83,7 @@ fn count_rows_ahead(edit tree: [List<Branch>]) {
       for rank, source in branch.sources {
         edit before = tree[row - 1][source]
         before.rows_ahead = max(before.rows_ahead, branch.rows_ahead + 1)
+        if branch.rejoins or branch.sources.size > 1 { before.rejoins = true }
         if rank == 0 and branch.descendants >= before.descendants {
           before.descendants = branch.descendants + 1
           before.heir = index
@@ -83,12 +93,15 @@ fn count_rows_ahead(edit tree: [List<Branch>]) {
   }
 }
 
-// A cuff begins a few rows from the end of anything slim. A broad rump is covered to its edge.
+// A cuff begins a few rows from the end of anything slim. A broad rump is covered to its edge, and
+// so is a limb that runs back into the body.
 fn mark_cuffs(edit tree: [List<Branch>], rows: [List<Line>], cuff_rows: Int) {
   for row in edging_rows..tree.size {
     for index, line in rows[row] {
-      parent = tree[row][index].sources.first() else continue
-      begins = tree[row][index].rows_ahead == cuff_rows - 1 and line.length() <= widest_cuff
+      branch = tree[row][index]
+      parent = branch.sources.first() else continue
+      is_near_tip = branch.rows_ahead == cuff_rows - 1 and not branch.rejoins
+      begins = is_near_tip and line.length() <= widest_cuff
       tree[row][index].is_in_cuff = begins or tree[row - 1][parent].is_in_cuff
     }
   }

@@ -20,6 +20,31 @@ test "any scribble's pattern can be knitted, and lies on the body" (seed: u32, g
   }
 }
 
+fn is_in_one_piece(seed: u32, gauge: Gauge) -> Bool {
+  (body, collar) = scribble(seed)
+  rows = Pattern(body, collar, gauge).rows
+  reach = 3 * gauge.stitch_width
+  for number in 1..rows.size {
+    for stitch in rows[number] {
+      if rows[number - 1].all(below => (below.at - stitch.at).length() > reach) { return false }
+    }
+  }
+
+  true
+}
+
+test "no stitch is made out of reach of the row before" (seed: u32, gauge: Gauge) {
+  expect is_in_one_piece(seed, gauge)
+}
+
+test "a limb that goes on through a crooked neck isn't cut short by a cuff" {
+  expect is_in_one_piece(633, :fine) and is_in_one_piece(2761, :plump)
+}
+
+test "nor is one that runs back into the body" {
+  expect is_in_one_piece(4605, :fine) and is_in_one_piece(8836, :plump)
+}
+
 test "a course ends only at the body's edge, or at the front opening" (seed: u32, gauge: Gauge) {
   (body, collar) = scribble(seed)
   for row in courses.lay_out(body, collar, gauge) {
