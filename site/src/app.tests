@@ -220,3 +220,12 @@ test "the last sheet lies beside the new one, and a tap brings it back" {
   skip(tab, 1s)
   expect is_pink_crayon(color_of(tab, 165, 125)) and is_paper(color_of(tab, -54, 34))
 }
+
+test "touching a ball in the basket sends it to the needles, and doesn't draw" {
+  set_time_limit(480s)
+  tab = open_page()
+  before = hue(color_of(tab, -54, 192))
+  drag_through(tab, [(-54, 192), (10, 230), (20, 230)])
+  skip(tab, 500ms)
+  expect hue(color_of(tab, -54, 192)) != before and is_paper(color_of(tab, 15, 230))
+}

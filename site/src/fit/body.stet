@@ -22,6 +22,10 @@ pub fn Body.new(width: Size, height: Size) -> Body {
 
 pub fn Body.extent(self) -> Vec2 { vec2(F32(@width), F32(@height)) }
 
+pub fn Body.is_on_sheet(self, at: Vec2, inset: F32 = 0) -> Bool {
+  inset <= at.x <= F32(@width) - inset and inset <= at.y <= F32(@height) - inset
+}
+
 pub fn Body.is_empty(self) -> Bool { @depths.all(depth => depth <= 0) }
 
 pub fn Body.has_cell(self, x: Int, y: Int) -> Bool {

@@ -46,8 +46,9 @@ pub fn crayon_tip() -> Vec2? { @show?.crayon_tip() else @world.drawing.stroke.la
 
 // ## The pointer
 
+// A ball answers as soon as it's touched, so that trying to drag one doesn't draw.
 pub fn press(event: PointerEvent) {
-  if event.button != 0 { return }
+  if event.button != 0 or @world.tap_ball(place_at(event.x, event.y)) { return }
   @pointers.press(event)
   @has_pinched = @pointers.count() > 1
 }
@@ -75,7 +76,11 @@ pub fn turn_wheel(event: PointerEvent) {
 fn place_at(x: F64, y: F64) -> Vec2 { @viewport.place_at(@world.stage, x, y) }
 
 fn tap(at: Vec2) {
-  if @album.pick_under(at, @world.stage) is some(sheet) { change_to(sheet) } else { @world.tap(at) }
+  if @album.pick_under(at, @world.stage) is some(sheet) {
+    change_to(sheet)
+  } else {
+    @world.place_collar(at)
+  }
 }
 
 fn change_to(sheet: World) {

@@ -34,6 +34,7 @@ pub fn Needles.fetch_ball(edit self, body: Body, others: [Leftover]) {
 }
 
 fn is_bare_paper(body: Body, spot: Vec2, room: F32) -> Bool {
-  is_on_sheet = spot.max(Vec2.zero() + room / 2).min(body.extent() - room / 2) == spot
-  is_on_sheet and not body.covers(spot) and body.share_covered(spot, room) == 0
+  body.is_on_sheet(spot, inset: room / 2)
+    and not body.covers(spot)
+    and body.share_covered(spot, room) == 0
 }

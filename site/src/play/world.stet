@@ -48,7 +48,9 @@ pub fn World.dance(self) -> Dance {
 
 // ## What a person can do
 
+// A stroke doesn't begin until it reaches the paper, so a slip on the cloth unravels nothing.
 pub fn World.press_crayon(edit self, dab: Dab) {
+  if @drawing.stroke.is_empty() and not @drawing.body.is_on_sheet(dab.at) { return }
   @drawing.press(dab)
   @start_over(patience)
 }
@@ -70,13 +72,14 @@ pub fn World.set_gauge(edit self, gauge: Gauge) {
   @gauge = gauge
 }
 
-pub fn World.tap(edit self, at: Vec2) {
-  if edit @knitter is some(knitter) and knitter.tap_ball(at, @drawing.body, edit @basket) { return }
-  @place_collar(@dance().source_of(at))
+// Returns false if there's no ball there to choose or to snip.
+pub fn World.tap_ball(edit self, at: Vec2) -> Bool {
+  edit knitter = @knitter else return false
+  knitter.tap_ball(at, @drawing.body, edit @basket)
 }
 
 pub fn World.place_collar(edit self, at: Vec2) {
-  collar = opening_near(@drawing.body, at) else return
+  collar = opening_near(@drawing.body, @dance().source_of(at)) else return
   @opening = collar
   @has_collar = true
   @start_over(0)

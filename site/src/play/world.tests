@@ -29,18 +29,18 @@ test "an outline is colored in if it's nearly closed" {
 
 test "nothing is knitted until the body is tapped" {
   var world = blob()
-  world.tap(vec2(300, 100))
+  world.place_collar(vec2(300, 100))
   world.wait(5)
   expect world.knitter is none and world.face.radius > 20
 
-  world.tap(vec2(100, 100))
+  world.place_collar(vec2(100, 100))
   world.wait(20)
   expect world.is_dressed()
 }
 
 test "a new limb unravels the cardigan, and a larger one is knitted from the same collar" {
   var world = blob()
-  world.tap(vec2(90, 90))
+  world.place_collar(vec2(90, 90))
   world.wait(20)
   (collar, before) = (world.opening, world.knitter?.stitches_made() else 0)
 
@@ -55,7 +55,7 @@ test "a new limb unravels the cardigan, and a larger one is knitted from the sam
 test "undo takes back a stroke, and the collar if it was on that" {
   var world = blob()
   world.drag([vec2(130, 100), vec2(240, 100)])
-  world.tap(vec2(220, 100))
+  world.place_collar(vec2(220, 100))
   world.wait(2)
   world.undo()
   world.wait(5)
@@ -66,15 +66,59 @@ test "undo takes back a stroke, and the collar if it was on that" {
 
 test "a ball that's tapped in the basket is knitted with, until it's tapped again" {
   var world = blob()
-  world.tap(vec2(100, 100))
+  world.place_collar(vec2(100, 100))
   world.wait(1)
   chosen = world.basket.on_top[7]
-  world.tap(chosen.at)
+  expect world.tap_ball(chosen.at)
   world.wait(1)
   in_use = world.needles()[0].ball
   expect in_use.yarn == chosen.yarn and in_use.length < chosen.length
 
-  world.tap(in_use.at)
+  expect world.tap_ball(in_use.at)
   expect world.needles()[0].ball.yarn != chosen.yarn and not world.is_outgrown
   expect world.basket.returning.map(ball => ball.length) == [in_use.length]
+}
+
+test "a drag on the cloth leaves the cardigan alone" {
+  var world = blob()
+  world.place_collar(vec2(100, 100))
+  world.wait(20)
+  world.drag([vec2(-30, 100), vec2(-60, 140)])
+  expect world.is_dressed()
+}
+
+test "a creature that fills the whole sheet is dressed in the finest stitches" {
+  var world = World(:wide, 0)
+  world.set_gauge(:fine)
+  world.drag([vec2(0, 0), vec2(360, 0), vec2(360, 240), vec2(0, 240), vec2(0, 0)])
+  world.place_collar(vec2(180, 120))
+  world.wait(200)
+
+  // The sheet has 86,400 cells, the face takes about 2,100, and a stitch covers 10.3.
+  expect world.is_dressed() and 7600 < (world.knitter?.stitches_made() else 0) < 8400
+}
+
+type Deed = drag(u8, u8, u8, u8) | tap(u8, u8) | choose_ball | undo | set_gauge(Gauge) | wait
+
+test "whatever a person does, a creature with a collar ends up dressed" (deeds: [Deed; 12]) {
+  set_time_limit(120s)
+  var world = blob()
+  world.place_collar(vec2(100, 100))
+  for deed in deeds {
+    match deed {
+      :drag(x, y, to_x, to_y) => world.drag([vec2(F32(x), F32(y)), vec2(F32(to_x), F32(to_y))])
+      :tap(x, y) => world.place_collar(vec2(F32(x), F32(y)))
+      :choose_ball => _ = world.tap_ball(world.basket.center)
+      :undo => world.undo()
+      :set_gauge(gauge) => world.set_gauge(gauge)
+      :wait => world.wait(2)
+    }
+
+    world.step(0.1)
+  }
+
+  while world.has_collar and not world.is_dressed() {
+    world.wait(1)
+    expect world.time < 600
+  }
 }
