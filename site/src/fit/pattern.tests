@@ -102,3 +102,18 @@ test "each creature is covered, apart from its face and what pokes out of its cu
     }
   }
 }
+
+test "a loop is only left to be finished off at a cuff or at the body's edge" {
+  var body = Body(360, 240)
+  creature = Creature(each(Species.octopus, :giraffe, :starfish), 1, body.extent())
+  creature.paint_on(edit body)
+  rows = Pattern(body, Dab { at: creature.collar(), radius: 14 }, :plump).rows
+
+  for number in 1..rows.size {
+    for index, below in rows[number - 1] {
+      is_held = rows[number].any(stitch => stitch.move.holds(index))
+      is_in_cuff = below.is_purl and number > 2
+      expect is_held or is_in_cuff or body.share_covered(below.at, 5) < 1
+    }
+  }
+}
