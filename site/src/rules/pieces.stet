@@ -22,6 +22,10 @@ spec fn are_apart(pieces: [Piece]) -> Bool {
 
 spec fn links_in(pieces: [Piece]) -> Int { pieces.sum(piece => piece.places.size - 1) }
 
+spec fn has_link(places: [Int], link: Link) -> Bool {
+  any step in 1..places.size { places[step - 1] == link.from and places[step] == link.to }
+}
+
 pub fn join(links: [Link]) -> List<Piece> {
   // A row is never divided at a place where its line goes on.
   claim are_apart(result)
@@ -29,13 +33,20 @@ pub fn join(links: [Link]) -> List<Piece> {
   // No piece jumps a gap.
   claim every piece in result { follows(piece.places, links) }
 
-  // The pieces have as many links as were given.
+  // No link is left out, or used twice.
+  claim every link in links {
+    any piece in result { has_link(piece.places, link) }
+  }
+
   claim links_in(result) == links.size
 
   var pieces = List<Piece>()
   for done, link in links {
     invariant are_apart(pieces) and links_in(pieces) == done
     invariant every piece in pieces { follows(piece.places, links) }
+    invariant every earlier in links[..done] {
+      any piece in pieces { has_link(piece.places, earlier) }
+    }
 
     var before: List<Int> = [link.from], after: List<Int> = [link.to]
     if pieces.find_where(piece => piece.end() == link.from) is some(found) {
