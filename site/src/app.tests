@@ -103,14 +103,19 @@ test "a drag draws a creature, and knitting spreads from a tap to a cuff" {
   tab = open_worm()
   expect is_bare(tab, 60) and is_bare(tab, 140) and is_paper(color_of(tab, 180, 120))
 
+  // The first row shows while it's still on the needles, which are at its far end by now.
   drag_through(tab, [(40, 60)])
-  skip(tab, 3s)
+  wait(600ms)
+  expect tab.count(css(".tally")) == 0
+  expect not colors_down(tab, 52, 54, 58).any(is_yellow_crayon)
+
+  skip(tab, 2400ms)
   expect not is_bare(tab, 60) and is_bare(tab, 140)
   tab.click("Hurry")
   skip(tab, 5s)
 
-  // It's dancing by now, so its bare tip moves about.
-  expect colors_down(tab, 135, 48, 72).count(is_yellow_crayon) < 8
+  // It's dancing by now. Its sleeve goes with it, and its bare tip moves about.
+  expect colors_down(tab, 135, 48, 72).count(is_yellow_crayon) <= 1
   tip = skin_near_tip(tab)
   wait(400ms)
   expect tip.has(true) and tip != skin_near_tip(tab)
