@@ -25,6 +25,10 @@ test "stripes of knitting spread over the body, and buttons are sewn on" {
   expect not chest.any(is_pink_crayon) and not chest.any(is_paper)
   expect Set.of(chest.map(hue)).size >= 2
 
+  // The loops catch the light, and there's shade between them.
+  brightness = chest.map(color => max(color.r, max(color.g, color.b)))
+  expect brightness.count(level => level > 160) >= 5 and brightness.any(level => level < 80)
+
   buttons = twin_after(1).knitter?.buttons else []
   expect buttons.size >= 3
   for button in buttons {
@@ -81,9 +85,9 @@ test "the face looks out of the collar, and grins once it's dressed" {
   expect is_ink(color_of(tab, F64(chin.x), F64(chin.y)))
 }
 
-// The second sheet's crayon is yellow.
+// The second sheet's crayon is yellow. It has a little more blue in it than the yellow yarn has.
 fn is_yellow_crayon(color: TestColor) -> Bool {
-  color.r > 240 and 190 < color.g < 225 and color.b < 170
+  color.r > 240 and 190 < color.g < 225 and 80 <= color.b < 170
 }
 
 fn open_worm() -> BrowserTab {
@@ -118,6 +122,7 @@ test "a drag draws a creature, and knitting spreads from a tap to a cuff" {
   expect colors_down(tab, 135, 48, 72).count(is_yellow_crayon) <= 1
   tip = skin_near_tip(tab)
   wait(400ms)
+  expect [110.0, 125.0, 140.0].all(x => colors_down(tab, x, 48, 72).count(is_yellow_crayon) <= 1)
   expect tip.has(true) and tip != skin_near_tip(tab)
 }
 
