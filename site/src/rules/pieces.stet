@@ -53,10 +53,12 @@ pub fn join(links: [Link]) -> List<Piece> {
       before = pieces.swap_remove(found).places
     }
 
+    prove links_in(pieces) + before.size - 1 == done
     if pieces.find_where(piece => piece.start() == link.to) is some(found) {
       after = pieces.swap_remove(found).places
     }
 
+    prove links_in(pieces) + before.size + after.size - 2 == done
     pieces.push(Piece { places: before + after })
   }
 
