@@ -2,7 +2,7 @@
 import math { tau }
 import random { Rng }
 import shading { Rgb, Vec2, direction, srgb }
-import ./leftovers { Leftover, Yarn }
+import ./leftovers { Leftover, Yarn, yarn_among }
 
 pub const basket_radius: F32 = 46
 const balls_on_top = 8
@@ -22,17 +22,35 @@ const palettes: [[u32; 7]; 4] = [
 ]
 
 // `returning` are on their way back from the needles. They're then `buried`, and come up again
-// before any new ball does.
+// before any new ball does. `first_lengths` has what each ball held when it was new, by its id.
 pub type Basket {
   pub readonly center: Vec2,
   pub readonly on_top: List<Leftover> = [],
   pub readonly returning: List<Leftover> = [],
   buried: List<Leftover> = [],
+  scraps: ProofOnly<List<Leftover>> = proof_only([]),
+  pub readonly first_lengths: List<Size> = [],
   palette: List<Rgb>,
   rng: Rng,
 }
+  // What a ball held when it was new is never rewritten.
+  claim every method { (old @first_lengths).is_prefix_of(@first_lengths) }
+  // Only scraps are thrown away.
+  claim every scrap in @scraps { scrap.length < shortest_ball }
+
+pub spec fn Basket.first_length(self, id: Int) -> Int { @first_lengths.get(id) else 0 }
+
+// How much of a ball's yarn has left the basket, and hasn't come back.
+pub spec fn Basket.lent(self, id: Int) -> Int {
+  claim result <= @first_length(id)
+
+  kept = yarn_among(@on_top, id) + yarn_among(@returning, id) + yarn_among(@buried, id)
+  @first_length(id) - kept - yarn_among(@scraps, id)
+}
 
 pub fn Basket.new(center: Vec2, seed: Int) -> Basket {
+  claim every id: Int { result.lent(id) == 0 }
+
   var basket = Basket {
     center,
     palette: palettes[seed % palettes.size].map(srgb),
@@ -51,6 +69,8 @@ pub fn Basket.new(center: Vec2, seed: Int) -> Basket {
 // Picks the ball that's nearest to the length that's wanted. If it can, it avoids the color of the
 // last one, so that each new ball makes a stripe.
 pub fn Basket.pick(edit self, wanted: Int, last: Yarn?) -> Leftover {
+  claim every id: Int { @lent(id) == (old self).lent(id) + result.yarn_from(id) }
+
   misfits = @on_top.map(ball => (ball.yarn.color == last?.color, (ball.length - wanted).abs()))
   var best = 0
   for place, misfit in misfits {
@@ -61,6 +81,10 @@ pub fn Basket.pick(edit self, wanted: Int, last: Yarn?) -> Leftover {
 }
 
 pub fn Basket.pick_under(edit self, finger: Vec2) -> Leftover? {
+  claim every id: Int {
+    @lent(id) == (old self).lent(id) + (result?.yarn_from(id) else 0)
+  }
+
   place = try @on_top.find_last_where(ball => ball.is_under(finger))
   @lift_out(place, @on_top[place].length)
 }
@@ -71,10 +95,18 @@ fn Basket.lift_out(edit self, place: Int, next_length: Int) -> Leftover {
 }
 
 pub fn Basket.put_back(edit self, ball: Leftover) {
-  if ball.length >= shortest_ball { @returning.push(Leftover { ..ball, goal: @center }) }
+  claim every id: Int { @lent(id) == (old self).lent(id) - ball.yarn_from(id) }
+
+  if ball.length >= shortest_ball {
+    @returning.push(Leftover { ..ball, goal: @center })
+  } else {
+    @scraps = proof_only(@scraps + [ball])
+  }
 }
 
 pub fn Basket.step(edit self, seconds: F32) {
+  claim every id: Int { @lent(id) == (old self).lent(id) }
+
   for edit ball in @on_top { ball.step(seconds) }
   for edit ball in @returning { ball.step(seconds) }
   while @returning.find_where(ball => (ball.at - ball.goal).length() < 6) is some(arrived) {
@@ -91,5 +123,7 @@ fn Basket.dig(edit self, at: Vec2, about: Int) -> Leftover {
   @palette.push(color)
   yarn = Yarn { color, second_ply: color.mix(undyed, if @rng.chance(0.12) { 0.4 } else { 0 }) }
   length = (about * @rng.between(50, 160) / 100).clamp(shortest_ball, longest_ball)
-  Leftover { yarn, length, at, goal: at, turn: F32(@rng.float()) * 20 }
+  id = @first_lengths.size
+  @first_lengths.push(length)
+  Leftover { id, yarn, length, at, goal: at, turn: F32(@rng.float()) * 20 }
 }

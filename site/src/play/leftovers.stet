@@ -8,9 +8,11 @@ pub fn Yarn.dimmed(self, light: F32) -> Yarn {
   Yarn { color: @color * light, second_ply: @second_ply * light }
 }
 
-// `length` is in centimeters. The ball hops toward its `goal`, and `lift` is how high it is, from 0
-// to 1. `turn` is the angle that it has rolled through.
+// A ball keeps its `id` wherever it goes, and `length` is in centimeters. It hops toward its
+// `goal`, and `lift` is how high it is, from 0 to 1. `turn` is the angle that it has rolled
+// through.
 pub data Leftover {
+  id: Int,
   yarn: Yarn,
   length: Size,
   at: Vec2,
@@ -20,6 +22,13 @@ pub data Leftover {
   turn: F32,
   spin: F32 = 0,
 }
+
+// The claims follow one ball at a time. These give the centimeters of its yarn that are in a place.
+pub spec fn Leftover.yarn_from(self, id: Int) -> Int {
+  if @id == id { @length } else { 0 }
+}
+
+pub spec fn yarn_among(balls: [Leftover], id: Int) -> Int { balls.sum(ball => ball.yarn_from(id)) }
 
 // A ball's volume goes with its length of yarn.
 pub fn Leftover.full_radius(self) -> F32 { 1.6 * F32(@length + 1).pow(1.0 / 3.0) }
@@ -33,6 +42,8 @@ pub fn Leftover.unwind_to(edit self, length: Size) {
 }
 
 pub fn Leftover.step(edit self, seconds: F32) {
+  claim @id == old @id and @length == old @length
+
   distance = (@goal - @at).length()
   travel = min(distance, min(distance * 6, 520) * seconds)
   @at += (@goal - @at).normalize_or_zero() * travel
