@@ -8,7 +8,7 @@ import ./scribbles { corners_on, scribble }
 test "any scribble's pattern can be knitted, and lies on the body" (seed: u32, gauge: Gauge) {
   (body, collar) = scribble(seed)
   var knitting = Knitting()
-  ball = knitting.add_ball(1_000_000)
+  ball = knitting.add_ball(0, 1_000_000)
   for row in Pattern(body, collar, gauge).rows {
     for stitch in row {
       knitting.work(Stitch { move: stitch.move, ball })

@@ -23,6 +23,27 @@ pub type Knitter {
   through_row: F32 = 0,
   unraveled: F32 = 0,
 }
+  // The ball that's seen beside a pair of needles is the ball that's counted.
+  claim every _, pair in @needles {
+    @knitting.balls.get(pair.ball_number) is some(counted)
+      and counted.id == pair.ball.id
+      and counted.left == pair.ball.length
+  }
+  claim every sleeve, pair in @needles {
+    every other, other_pair in @needles {
+      sleeve == other or pair.ball_number != other_pair.ball_number
+    }
+  }
+
+// How much of a ball's yarn is in the stitches, or on its way to the needles.
+pub spec fn Knitter.yarn_from(self, id: Int) -> Int {
+  @knitting.yarn_from(id) + @needles.values().sum(pair => pair.ball.yarn_from(id))
+}
+
+// How much of a ball's yarn the basket has lent, and this knitter doesn't have.
+pub spec fn Knitter.elsewhere(self, basket: Basket, id: Int) -> Int {
+  basket.lent(id) - @yarn_from(id)
+}
 
 pub fn Knitter.new(body: Body, take pattern: Pattern) -> Knitter {
   Knitter { buttons: place_buttons(body, pattern), pattern, knitting: Knitting() }
@@ -44,6 +65,8 @@ pub fn Knitter.stitches_made(self) -> Int {
 pub fn Knitter.stitches_planned(self) -> Int { @pattern.rows.sum(row => row.size) }
 
 pub fn Knitter.step(edit self, seconds: F32, body: Body, edit basket: Basket) {
+  claim every id: Int { @elsewhere(basket, id) == old @elsewhere(basket, id) }
+
   for _, edit pair in @needles { pair.step(seconds) }
   @through_row += seconds / @seconds_for_row()
   if @is_done() { return }
@@ -72,6 +95,8 @@ fn Knitter.seconds_for_row(self) -> F32 {
 }
 
 fn Knitter.knit(edit self, planned: Planned, body: Body, edit basket: Basket) {
+  claim every id: Int { @elsewhere(basket, id) == old @elsewhere(basket, id) }
+
   left = @needles.get(planned.sleeve)?.ball.length else 0
   if left < planned.move.yarn() { @change_ball(planned, body, edit basket) }
 
@@ -87,6 +112,8 @@ fn Knitter.knit(edit self, planned: Planned, body: Body, edit basket: Basket) {
 // A tap on a ball that's in use snips its yarn, and one on a ball in the basket sends that to the
 // needles that have had theirs the longest. Returns false if the tap did neither.
 pub fn Knitter.tap_ball(edit self, finger: Vec2, body: Body, edit basket: Basket) -> Bool {
+  claim every id: Int { @elsewhere(basket, id) == old @elsewhere(basket, id) }
+
   pairs = @needles.values()
   if pairs.first_where(pair => pair.ball.is_under(finger)) is some(pair) {
     @change_ball(pair.latest, body, edit basket)
@@ -108,13 +135,17 @@ fn Knitter.change_ball(edit self, stitch: Planned, body: Body, edit basket: Bask
 
 // Gives the ball to a stitch's sleeve, and needles too if it has none.
 fn Knitter.join_ball(edit self, ball: Leftover, stitch: Planned, body: Body, edit basket: Basket) {
+  claim every id: Int {
+    @elsewhere(basket, id) == old @elsewhere(basket, id) - ball.yarn_from(id)
+  }
+
   before = @needles.swap_remove(stitch.sleeve)
   @yarns.push(ball.yarn)
   var pair = Needles {
     at: before?.at else stitch.at,
     facing: before?.facing else stitch.rise.normalize_or_zero(),
     latest: stitch,
-    ball_number: @knitting.add_ball(ball.length),
+    ball_number: @knitting.add_ball(ball.id, ball.length),
     ball,
   }
 
@@ -127,6 +158,8 @@ fn Knitter.join_ball(edit self, ball: Leftover, stitch: Planned, body: Body, edi
 pub fn Knitter.balls(self) -> List<Leftover> { @needles.map((_, pair) => pair.ball) }
 
 fn Knitter.turn(edit self, body: Body, edit basket: Basket) {
+  claim every id: Int { @elsewhere(basket, id) == old @elsewhere(basket, id) }
+
   @knitting.turn()
   @through_row = 0
   for sleeve in @needles.keys() {
@@ -141,6 +174,9 @@ fn Knitter.turn(edit self, body: Body, edit basket: Basket) {
 
 // Pulls out some more of the knitting, latest stitch first. Returns true once it has all gone.
 pub fn Knitter.unravel(edit self, seconds: F32, edit basket: Basket) -> Bool {
+  claim @needles.size == 0
+  claim every id: Int { @elsewhere(basket, id) == old @elsewhere(basket, id) }
+
   for _, pair in @needles { basket.put_back(pair.ball) }
   @needles.clear()
   @unraveled = min(@unraveled + seconds / seconds_to_unravel, 1)

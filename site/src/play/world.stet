@@ -3,6 +3,7 @@ import shading { Vec2, smoothstep }
 import ../fit/body { Dab }
 import ../fit/gauge { Gauge }
 import ../fit/pattern { Pattern }
+import ../rules/knitting { Knitting }
 import ./basket { Basket }
 import ./dance { Dance }
 import ./drawing { Drawing }
@@ -31,6 +32,24 @@ pub type World {
   pub readonly is_outgrown: Bool = false,
   pub readonly time: F32 = 0,
   cast_on_time: F32 = 0,
+  unraveled: ProofOnly<List<Knitting>> = proof_only([]),
+}
+  // All that a ball held when it was new is in the basket, at the needles, or has been knitted.
+  claim every id: Int {
+    @basket.lent(id) == (@knitter?.yarn_from(id) else 0) + knitted_into(@unraveled, id)
+  }
+  // So no ball gives more than it held, however often it's picked up, and for however many
+  // cardigans.
+  claim every id: Int {
+    (@knitter?.knitting.yarn_from(id) else 0) + knitted_into(@unraveled, id)
+      <= @basket.first_length(id)
+  }
+  claim every method {
+    (old @basket.first_lengths).is_prefix_of(@basket.first_lengths)
+  }
+
+spec fn knitted_into(cardigans: [Knitting], id: Int) -> Int {
+  cardigans.sum(cardigan => cardigan.yarn_from(id))
 }
 
 pub fn World.new(stage: Stage, sheet_number: Int) -> World {
@@ -110,6 +129,8 @@ pub fn World.step(edit self, seconds: F32) {
 }
 
 fn World.cast_on_if_ready(edit self) {
+  proved require @knitter is none
+
   is_ready = @has_collar and @time >= @cast_on_time and @drawing.stroke.is_empty()
   if is_ready and @opening is some(collar) {
     @knitter = Knitter(@drawing.body, Pattern(@drawing.body, collar, @gauge))
@@ -122,6 +143,7 @@ fn World.knit_or_unravel(edit self, seconds: F32) {
   if not @is_outgrown {
     knitter.step(seconds, @drawing.body, edit @basket)
   } else if knitter.unravel(seconds, edit @basket) {
+    @unraveled = proof_only(@unraveled + [knitter.knitting])
     @knitter = none
     @is_outgrown = false
   }

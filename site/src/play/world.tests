@@ -79,6 +79,19 @@ test "a ball that's tapped in the basket is knitted with, until it's tapped agai
   expect world.basket.returning.map(ball => ball.length) == [in_use.length]
 }
 
+test "unraveling sends a ball back once, with just the yarn that it had left" {
+  var world = blob()
+  world.place_collar(vec2(100, 100))
+  world.wait(1)
+  in_use = world.needles()[0].ball
+  world.set_gauge(:fine)
+  for _ in 0..2 { world.step(0.01) }
+
+  expect in_use.length < world.basket.first_lengths[in_use.id]
+  expect world.basket.returning.filter(ball => ball.id == in_use.id).map(ball => ball.length)
+    == [in_use.length]
+}
+
 test "a drag on the cloth leaves the cardigan alone" {
   var world = blob()
   world.place_collar(vec2(100, 100))

@@ -2,8 +2,9 @@
 // these methods, so its claims hold whatever they do.
 import ./row { Row, Stitch }
 
-// Both are in centimeters. `length` is what the ball held when it was first picked up.
-pub data Ball { length: Size, left: Size }
+// `length` is the centimeters that the ball held when it was picked up. A ball that's put down and
+// picked up again gets a new number in the knitting, but has the same `id`.
+pub data Ball { id: Int, length: Size, left: Size }
 
 pub type Refusal = no_such_ball | too_little_yarn | loop_not_waiting
 
@@ -45,14 +46,19 @@ spec fn yarn_in_row(row: Row, ball: Int) -> Int {
   row.stitches.sum(stitch => if stitch.ball == ball { stitch.move.yarn() } else { 0 })
 }
 
+// The yarn that a ball has given, over all the times that it was picked up.
+pub spec fn Knitting.yarn_from(self, id: Int) -> Int {
+  @balls.sum(ball => if ball.id == id { ball.length - ball.left } else { 0 })
+}
+
 pub fn Knitting.new() -> Knitting { Knitting { current: Row(0) } }
 
 // Returns the new ball's number.
-pub fn Knitting.add_ball(edit self, length: Size) -> Int {
-  claim @balls == old @balls + [Ball { length, left: length }] and result == old @balls.size
+pub fn Knitting.add_ball(edit self, id: Int, length: Size) -> Int {
+  claim @balls == old @balls + [Ball { id, length, left: length }] and result == old @balls.size
   claim identical(self, Knitting { ..old self, balls: @balls })
 
-  @balls.push(Ball { length, left: length })
+  @balls.push(Ball { id, length, left: length })
   @balls.size - 1
 }
 
@@ -68,6 +74,7 @@ pub fn Knitting.work(edit self, stitch: Stitch) {
 
   claim @balls.size == old @balls.size
   claim every number, ball in old @balls { @balls[number].length == ball.length }
+  claim every number, ball in old @balls { @balls[number].id == ball.id }
 
   if not (0 <= stitch.ball < @balls.size) { fail Refusal.no_such_ball }
   if @balls[stitch.ball].left < stitch.move.yarn() { fail Refusal.too_little_yarn }

@@ -1,6 +1,6 @@
 test "a swatch widens, narrows and is cast off" {
   var knitting = Knitting()
-  ball = knitting.add_ball(100)
+  ball = knitting.add_ball(0, 100)
   for _ in 0..2 { knitting.work(Stitch { move: :increase, ball }) }
   knitting.turn()
   knitting.work(Stitch { move: :knit(0), ball })
@@ -21,7 +21,7 @@ test "a swatch widens, narrows and is cast off" {
 
 test "a ball gives its last centimeter, and then no more" {
   var knitting = Knitting()
-  stitch = Stitch { move: :increase, ball: knitting.add_ball(10) }
+  stitch = Stitch { move: :increase, ball: knitting.add_ball(0, 10) }
   for _ in 0..2 { knitting.work(stitch) }
 
   expect knitting.work(stitch) fails Refusal.too_little_yarn
