@@ -53,11 +53,21 @@ pub fn Line.nearest(self, place: Vec2, reach: F32) -> Nearest? {
   best
 }
 
+spec fn is_in_reach(body: Body, line: Line, place: Vec2, reach: F32) -> Bool {
+  line.nearest(place, reach) is some(found) and body.connects(place, found.at)
+}
+
 // Which of several lines is nearest to a place, and where. Only those count that can be reached
 // without leaving the body, so a limb is never mistaken for the one that lies beside it.
 pub fn nearest_on_body(body: Body, lines: [Line], place: Vec2, reach: F32) -> (Int, Nearest)? {
+  claim (result is not none) == any line in lines { is_in_reach(body, line, place, reach) }
+
   var best: (Int, Nearest)? = none, least_gap = reach
   for index, line in lines {
+    invariant (best is not none)
+      == any seen in lines[..index] { is_in_reach(body, seen, place, reach) }
+    invariant if best is none { identical(least_gap, reach) }
+
     nearest = line.nearest(place, least_gap) else continue
     if body.connects(place, nearest.at) {
       (best, least_gap) = (some((index, nearest)), nearest.gap)

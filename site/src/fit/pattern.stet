@@ -5,7 +5,7 @@ import ./body { Body, Dab }
 import ./courses { Course }
 import ./gauge { Gauge }
 import ./line { nearest_on_body }
-import ./shaping { Slot }
+import ./shaping { Slot, holders }
 
 // A stitch that's still to be knitted. `across` reaches from its middle to its side, and `rise`
 // from the loop below it to its middle. `when` is how far through the row it comes, from 0 to 1.
@@ -26,19 +26,53 @@ pub type Pattern {
   pub readonly rows: List<List<Planned>>,
 }
 
+spec fn times_taken(row: [Planned], loop_number: Int) -> Int {
+  row.sum(stitch => stitch.move.times_through(loop_number))
+}
+
+// Whether there's such a loop, with a course of the next row just ahead of it.
+spec fn goes_on(body: Body, below: [Planned], number: Int, cut: [Course], gauge: Gauge) -> Bool {
+  0 <= number < below.size
+    and nearest_on_body(
+      body,
+      cut.map(course => course.line),
+      below[number].at,
+      gauge.row_height() * 1.25,
+    ) is not none
+}
+
+// A row takes each loop that the fabric goes on from, just once, and asks for no other.
+spec fn drops_nothing(
+  body: Body,
+  below: [Planned],
+  row: [Planned],
+  cut: [Course],
+  gauge: Gauge,
+) -> Bool {
+  every number: Int {
+    times_taken(row, number) == Int(goes_on(body, below, number, cut, gauge))
+  }
+}
+
+spec fn row_before(rows: [List<Planned>], number: Int) -> [Planned] {
+  if 0 < number <= rows.size { rows[number - 1] } else { [] }
+}
+
 pub fn Pattern.new(body: Body, collar: Dab, gauge: Gauge) -> Pattern {
+  spec cuts = courses.lay_out(body, collar, gauge)
+  claim result.rows.size == cuts.size
+  claim every number, row in result.rows {
+    drops_nothing(body, row_before(result.rows, number), row, cuts[number], gauge)
+  }
+
   var rows = List<List<Planned>>(), below = List<Planned>()
   for number, row_courses in courses.lay_out(body, collar, gauge) {
-    var row = List<Planned>()
-    for index, landed in landings(body, below, row_courses, gauge) {
-      course = row_courses[index]
-      slots = shaping.shape(landed, course.line.length() / gauge.stitch_width)
-      row.append(place(slots, course, below, gauge))
+    invariant rows.size == number and identical(below[..], row_before(rows, number))
+    invariant every earlier, done in rows {
+      drops_nothing(body, row_before(rows, earlier), done, cuts[earlier], gauge)
     }
 
-    // The work is turned at the end of each row, so the needles go back the way that they came.
-    if number % 2 == 1 { row.reverse() }
-    interleave_sleeves(edit row)
+    row = plan_row(body, below, row_courses, gauge, number)
     rows.push(row)
     below = row
   }
@@ -46,9 +80,41 @@ pub fn Pattern.new(body: Body, collar: Dab, gauge: Gauge) -> Pattern {
   Pattern { collar, gauge, rows }
 }
 
+fn plan_row(
+  body: Body,
+  below: [Planned],
+  cut: [Course],
+  gauge: Gauge,
+  number: Int,
+) -> List<Planned> {
+  claim drops_nothing(body, below, result, cut, gauge)
+
+  var row = List<Planned>()
+  by_course = landings(body, below, cut, gauge)
+  for index, landed in by_course {
+    invariant every loop_number: Int {
+      times_taken(row, loop_number) == by_course[..index].sum(done => holders(done, loop_number))
+    }
+
+    course = cut[index]
+    slots = shaping.shape(landed, course.line.length() / gauge.stitch_width)
+    row.append(place(slots, course, below, gauge))
+  }
+
+  // The work is turned at the end of each row, so the needles go back the way that they came.
+  if number % 2 == 1 { row.reverse() }
+  interleave_sleeves(edit row)
+  row
+}
+
 // For each course, the loops whose columns run on into it. A loop whose column runs off the body
 // lands nowhere, and will be finished off.
 fn landings(body: Body, below: [Planned], row: [Course], gauge: Gauge) -> List<List<Slot>> {
+  claim result.size == row.size
+  claim every number: Int {
+    result.sum(slots => holders(slots, number)) == Int(goes_on(body, below, number, row, gauge))
+  }
+
   lines = row.map(course => course.line)
   var landed = List.filled(row.size, List<Slot>())
   for number, stitch in below {
@@ -62,6 +128,8 @@ fn landings(body: Body, below: [Planned], row: [Course], gauge: Gauge) -> List<L
 
 // Each stitch is stretched or squeezed to meet its neighbors, within what yarn can do.
 fn place(slots: [Slot], course: Course, below: [Planned], gauge: Gauge) -> List<Planned> {
+  claim every number: Int { times_taken(result, number) == holders(slots, number) }
+
   List.filled_by(slots.size, index => {
     slot = slots[index]
     (first, last) = (max(index - 1, 0), min(index + 1, slots.size - 1))
@@ -86,6 +154,8 @@ fn place(slots: [Slot], course: Course, below: [Planned], gauge: Gauge) -> List<
 
 // All of the sleeves are knitted at once, and reach the end of the row together.
 fn interleave_sleeves(edit row: [Planned]) {
+  claim every number: Int { times_taken(row, number) == times_taken(old row, number) }
+
   var counts = Map<Int, Int>()
   for edit stitch in row {
     edit count = counts.get_or_insert(stitch.sleeve, 0)

@@ -12,9 +12,21 @@ const feel = 4
 
 pub data Slot { move: Move, along: F32 }
 
+// How many of the stitches go through a loop.
+pub spec fn holders(slots: [Slot], loop_number: Int) -> Int {
+  slots.sum(slot => slot.move.times_through(loop_number))
+}
+
+spec fn take_same_loops(one: [Slot], other: [Slot]) -> Bool {
+  every number: Int { holders(one, number) == holders(other, number) }
+}
+
 // `landings` has a plain stitch for each loop below, at the place where its column meets the
 // course.
 pub fn shape(take landings: List<Slot>, length: F32) -> List<Slot> {
+  // Shaping never drops a loop, or takes one twice.
+  claim take_same_loops(result, old landings)
+
   if landings.is_empty() { return cast_on(length) }
   var slots = landings
   slots.sort_with((a, b) => a.along < b.along)
@@ -33,6 +45,8 @@ fn cast_on(length: F32) -> List<Slot> {
 
 // Returns false if nowhere is tight enough.
 fn merge_tightest(edit slots: List<Slot>, length: F32) -> Bool {
+  claim take_same_loops(slots, old slots)
+
   var best: (Int, Move)? = none, least = -tolerance
   for gap in 1..slots.size {
     (:knit(left), :knit(right)) = (slots[gap - 1].move, slots[gap].move) else continue
@@ -50,6 +64,8 @@ fn merge_tightest(edit slots: List<Slot>, length: F32) -> Bool {
 
 // Returns false if nowhere is loose enough.
 fn widen_loosest(edit slots: List<Slot>, length: F32) -> Bool {
+  claim take_same_loops(slots, old slots)
+
   var best: Int? = none, most = tolerance
   for gap in 0..=slots.size {
     slack = slack_around(slots, gap, length)
@@ -75,6 +91,8 @@ fn slack_around(slots: [Slot], middle: Int, length: F32) -> F32 {
 
 // The outermost stitches are pulled to the course's ends, which gives the garment a tidy edge.
 fn pin_edges(edit slots: [Slot], length: F32) {
+  claim take_same_loops(slots, old slots)
+
   half_stitch = length / F32(2 * slots.size)
   for edit slot in slots {
     slot.along = max(min(slot.along, length - half_stitch), half_stitch)
@@ -86,6 +104,8 @@ fn pin_edges(edit slots: [Slot], length: F32) {
 
 // Yarn gives a little, so each of the others slides toward the middle of its neighbors.
 fn even_out(edit slots: [Slot]) {
+  claim take_same_loops(slots, old slots)
+
   var before = slots[0].along
   for index in 1..slots.size - 1 {
     middle = (before + slots[index + 1].along) / 2

@@ -13,6 +13,16 @@ pub fn Move.holds(self, loop_number: Int) -> Bool {
   }
 }
 
+pub spec fn Move.times_through(self, loop_number: Int) -> Int {
+  claim result >= 0 and (result > 0) == @holds(loop_number)
+
+  match self {
+    :increase => 0
+    :knit(only) => Int(loop_number == only)
+    :merge(left, right) => Int(loop_number == left) + Int(loop_number == right)
+  }
+}
+
 // The centimeters of yarn that the move takes.
 pub fn Move.yarn(self) -> Size {
   claim result > 0
