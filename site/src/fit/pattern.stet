@@ -80,6 +80,11 @@ pub fn Pattern.new(body: Body, collar: Dab, gauge: Gauge) -> Pattern {
   Pattern { collar, gauge, rows }
 }
 
+// Beyond the pattern's last row, there are no stitches.
+pub fn Pattern.row(self, number: Int) -> [Planned] {
+  if 0 <= number < @rows.size { @rows[number] } else { [] }
+}
+
 fn plan_row(
   body: Body,
   below: [Planned],

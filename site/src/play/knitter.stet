@@ -4,7 +4,7 @@ import ../fit/body { Body }
 import ../fit/buttons { Button, place_buttons }
 import ../fit/pattern { Pattern, Planned }
 import ../rules/knitting { Knitting }
-import ../rules/row { Stitch }
+import ../rules/row { Row, Stitch }
 import ./basket { Basket }
 import ./leftovers { Leftover, Yarn }
 import ./needles { Needles }
@@ -23,6 +23,11 @@ pub type Knitter {
   through_row: F32 = 0,
   unraveled: F32 = 0,
 }
+  // What's knitted is what was planned, and the work is never turned partway through a row.
+  claim every number, row in @knitting.rows {
+    row.stitches.size == @pattern.row(number).size and follows(row, @pattern.row(number))
+  }
+  claim follows(@knitting.current, @pattern.row(@knitting.rows.size))
   // The ball that's seen beside a pair of needles is the ball that's counted.
   claim every _, pair in @needles {
     @knitting.balls.get(pair.ball_number) is some(counted)
@@ -34,6 +39,11 @@ pub type Knitter {
       sleeve == other or pair.ball_number != other_pair.ball_number
     }
   }
+
+spec fn follows(row: Row, planned: [Planned]) -> Bool {
+  row.stitches.size <= planned.size
+    and every index, stitch in row.stitches { stitch.move == planned[index].move }
+}
 
 // How much of a ball's yarn is in the stitches, or on its way to the needles.
 pub spec fn Knitter.yarn_from(self, id: Int) -> Int {
@@ -71,30 +81,28 @@ pub fn Knitter.step(edit self, seconds: F32, body: Body, edit basket: Basket) {
   @through_row += seconds / @seconds_for_row()
   if @is_done() { return }
 
-  while @planned_row(@knitting.rows.size).get(@knitting.current.stitches.size) is some(next)
-      and next.when <= @through_row {
+  while @pattern.row(@knitting.rows.size).get(@knitting.current.stitches.size) is some(next) {
+    if next.when > @through_row { return }
     @knit(next, body, edit basket)
   }
 
   if @through_row >= 1 { @turn(body, edit basket) }
 }
 
-pub fn Knitter.planned_row(self, number: Int) -> [Planned] {
-  if number < @pattern.rows.size { @pattern.rows[number] } else { [] }
-}
-
 fn Knitter.stitches_in(self, sleeve: Int) -> Int {
-  @planned_row(@knitting.rows.size).count(stitch => stitch.sleeve == sleeve)
+  @pattern.row(@knitting.rows.size).count(stitch => stitch.sleeve == sleeve)
 }
 
 // A row takes as long as its widest sleeve, which is the one that has to start first.
 fn Knitter.seconds_for_row(self) -> F32 {
   widest =
-    @planned_row(@knitting.rows.size).first().map(stitch => @stitches_in(stitch.sleeve)) else 0
+    @pattern.row(@knitting.rows.size).first().map(stitch => @stitches_in(stitch.sleeve)) else 0
   @pattern.gauge.stitch_width * (0.11 + 0.004 * F32(widest))
 }
 
 fn Knitter.knit(edit self, planned: Planned, body: Body, edit basket: Basket) {
+  proved require @pattern.row(@knitting.rows.size).get(@knitting.current.stitches.size)?.move
+    == planned.move
   claim every id: Int { @elsewhere(basket, id) == old @elsewhere(basket, id) }
 
   left = @needles.get(planned.sleeve)?.ball.length else 0
@@ -158,6 +166,7 @@ fn Knitter.join_ball(edit self, ball: Leftover, stitch: Planned, body: Body, edi
 pub fn Knitter.balls(self) -> List<Leftover> { @needles.map((_, pair) => pair.ball) }
 
 fn Knitter.turn(edit self, body: Body, edit basket: Basket) {
+  proved require @knitting.current.stitches.size == @pattern.row(@knitting.rows.size).size
   claim every id: Int { @elsewhere(basket, id) == old @elsewhere(basket, id) }
 
   @knitting.turn()

@@ -15,7 +15,7 @@ pub fn written_rows(knitter: Knitter) -> List<WrittenRow> {
       increases: row.increases(),
       decreases: row.decreases(),
       stitches: row.stitches.size,
-      directions: directions_for(row, knitter.planned_row(index)),
+      directions: directions_for(row, knitter.pattern.row(index)),
     }
   })
 }
