@@ -82,23 +82,33 @@ pub fn Body.paint_stroke(edit self, stroke: [Dab]) {
 // Colors in whatever a stroke goes round, as though its ends were joined.
 pub fn Body.fill(edit self, outline: [Dab]) {
   for y in 0..@height {
-    for pair in crossings(outline, F32(y) + 0.5).chunks(2) {
-      for x in max(cell_of(pair[0]), 0)..min(cell_of(pair[1]), @width) { @deepen(x, y, margin) }
+    var times_round = 0, left = 0
+    for crossing in crossings(outline, F32(y) + 0.5) {
+      right = cell_of(crossing.x).clamp(0, @width)
+      if times_round != 0 {
+        for x in left..right { @deepen(x, y, margin) }
+      }
+
+      times_round += if crossing.is_downward { 1 } else { -1 }
+      left = right
     }
   }
 }
 
-// The places where an outline crosses a level line, from left to right. They come in pairs.
-fn crossings(outline: [Dab], y: F32) -> List<F32> {
-  var found = List<F32>()
+data Crossing { x: F32, is_downward: Bool }
+
+// The places where an outline crosses a level line, from left to right.
+fn crossings(outline: [Dab], y: F32) -> List<Crossing> {
+  var found = List<Crossing>()
   for index, dab in outline {
     (from, to) = (dab.at, outline[(index + 1) % outline.size].at)
     if (from.y < y) != (to.y < y) {
-      found.push(mix(from.x, to.x, (y - from.y) / (to.y - from.y)))
+      x = mix(from.x, to.x, (y - from.y) / (to.y - from.y))
+      found.push(Crossing { x, is_downward: from.y < y })
     }
   }
 
-  found.sort_with((a, b) => a < b)
+  found.sort_with((a, b) => a.x < b.x)
   found
 }
 

@@ -26,6 +26,16 @@ test "an outline is colored in, and its bay is left bare" {
   expect not body.connects(vec2(15, 30), vec2(85, 30))
 }
 
+test "an outline that crosses itself is colored in, whichever way each part goes round" {
+  var star = Body(100, 100), bow_tie = Body(100, 100)
+  star.fill([dab(50, 5, 2), dab(78, 90, 2), dab(5, 38, 2), dab(95, 38, 2), dab(22, 90, 2)])
+  expect star.covers(vec2(50, 52)) and star.covers(vec2(50, 20)) and not star.covers(vec2(50, 85))
+
+  bow_tie.fill([dab(10, 10, 2), dab(90, 90, 2), dab(90, 10, 2), dab(10, 90, 2)])
+  expect bow_tie.covers(vec2(20, 40)) and bow_tie.covers(vec2(80, 40))
+  expect not bow_tie.covers(vec2(50, 20))
+}
+
 test "the roomiest place is the middle of the largest lump within reach" {
   var body = Body(120, 60)
   expect body.roomiest_near(vec2(0, 0), 500) is none

@@ -27,6 +27,13 @@ test "an outline is colored in if it's nearly closed" {
   expect not world.drawing.body.covers(vec2(100, 100))
 }
 
+test "an outline is colored in however many times the crayon goes round" {
+  var world = World(:wide, 0)
+  world.drag(arc(each(23, 40, 60)))
+  expect world.drawing.body.covers(vec2(100, 100))
+  expect world.drawing.body.share_covered(vec2(100, 100), each(F32(15), 30)) == 1
+}
+
 test "nothing is knitted until the body is tapped" {
   var world = blob()
   world.place_collar(vec2(300, 100))
