@@ -3,10 +3,12 @@ import ../play/creatures { Creature, Species }
 import ../rules/knitting { Knitting }
 import ../rules/row { Stitch }
 import ./body { middle_of }
-import ./scribbles { corners_on, scribble }
+import ./scribbles { corners_on }
+import ./sketches { Subject }
 
-test "any scribble's pattern can be knitted, and lies on the body" (seed: u32, gauge: Gauge) {
-  (body, collar) = scribble(seed)
+test "any body's pattern can be knitted, and lies on it" (seed: u32, gauge: Gauge) {
+  set_time_limit(120s)
+  (body, collar) = each(Subject.all).draw(seed)
   var knitting = Knitting()
   ball = knitting.add_ball(0, 1_000_000)
   for row in Pattern(body, collar, gauge).rows {
@@ -20,8 +22,8 @@ test "any scribble's pattern can be knitted, and lies on the body" (seed: u32, g
   }
 }
 
-fn is_in_one_piece(seed: u32, gauge: Gauge) -> Bool {
-  (body, collar) = scribble(seed)
+fn is_in_one_piece(subject: Subject, seed: u32, gauge: Gauge) -> Bool {
+  (body, collar) = subject.draw(seed)
   rows = Pattern(body, collar, gauge).rows
   reach = 3 * gauge.stitch_width
   for number in 1..rows.size {
@@ -34,19 +36,21 @@ fn is_in_one_piece(seed: u32, gauge: Gauge) -> Bool {
 }
 
 test "no stitch is made out of reach of the row before" (seed: u32, gauge: Gauge) {
-  expect is_in_one_piece(seed, gauge)
+  set_time_limit(120s)
+  expect is_in_one_piece(each(Subject.all), seed, gauge)
 }
 
 test "a limb that goes on through a crooked neck isn't cut short by a cuff" {
-  expect is_in_one_piece(633, :fine) and is_in_one_piece(2761, :plump)
+  expect is_in_one_piece(:scribble, 633, :fine) and is_in_one_piece(:scribble, 2761, :plump)
 }
 
 test "nor is one that runs back into the body" {
-  expect is_in_one_piece(4605, :fine) and is_in_one_piece(8836, :plump)
+  expect is_in_one_piece(:scribble, 4605, :fine) and is_in_one_piece(:scribble, 8836, :plump)
 }
 
 test "a course ends only at the body's edge, or at the front opening" (seed: u32, gauge: Gauge) {
-  (body, collar) = scribble(seed)
+  set_time_limit(120s)
+  (body, collar) = each(Subject.all).draw(seed)
   for row in courses.lay_out(body, collar, gauge) {
     for course in row {
       (start, end) = (course.line.point_at(0), course.line.point_at(course.line.length()))
