@@ -5,17 +5,24 @@ import ../rules/pieces { Link }
 import ./body { Body, cell_of }
 import ./distances { Distances, unreached }
 import ./line { Line }
+import ./strips { number_strips }
+
+// `behind` and `ahead` are the numbers of the strips on either side of the line.
+pub data Contour { line: Line, behind: Int, ahead: Int }
 
 // The lines of each row. The first row is at the distance `first`, and the others are `spacing`
 // apart. Each line runs so that the perpendicular of its heading points away from the collar.
-pub fn trace_rows(body: Body, collar: Vec2, first: F32, spacing: F32) -> List<List<Line>> {
+pub fn trace_rows(body: Body, collar: Vec2, first: F32, spacing: F32) -> List<List<Contour>> {
   distances = Distances(body, collar)
-  var rows = List<List<Line>>()
+  strips = number_strips(body, distances, first, spacing)
+  var rows = List<List<Contour>>()
   for row, links in links_by_row(body, distances, first, spacing) {
     level = first + F32(row) * spacing
     rows.push(pieces.join(links).map(piece => {
       points = piece.places.map(side => crossing(distances, side, level))
-      Line(if piece.start() == piece.end() { open_at_front(points) } else { points })
+      line = Line(if piece.start() == piece.end() { open_at_front(points) } else { points })
+      (near, far) = corners_of(distances, piece.start())
+      Contour { line, behind: strips[near], ahead: strips[far] }
     }))
   }
 
@@ -58,9 +65,14 @@ fn links_across(corners: [Int], is_beyond: [Bool], corner_count: Int) -> List<Li
   links
 }
 
+// The near corner of a cell's side, and its far one.
+fn corners_of(distances: Distances, side: Int) -> (Int, Int) {
+  (side / distances.values.size, side % distances.values.size)
+}
+
 // The point on a cell's side whose distance is `level`.
 fn crossing(distances: Distances, side: Int, level: F32) -> Vec2 {
-  (near, far) = (side / distances.values.size, side % distances.values.size)
+  (near, far) = corners_of(distances, side)
   share = (level - distances.values[near]) / (distances.values[far] - distances.values[near])
   distances.place_of(near).mix(distances.place_of(far), share.clamp(0, 1))
 }

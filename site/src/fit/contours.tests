@@ -18,7 +18,7 @@ test "on a round body the rows are circles, which open at the bottom and face ou
 
   expect rows.map(lines => lines.size) == [1, 1, 1, 1, 1, 1, 1]
   for row, lines in rows {
-    (line, radius) = (lines[0], 10 + 5 * F32(row))
+    (line, radius) = (lines[0].line, 10 + 5 * F32(row))
     expect line.points.all(point => ((point - collar).length() - radius).abs() < 0.5)
     expect (line.points[0] - collar - vec2(0, radius)).length() < 1
     expect line.heading_at(20).perpendicular().dot(line.point_at(20) - collar) > 0.95 * radius

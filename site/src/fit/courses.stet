@@ -1,9 +1,9 @@
 // The cut of the garment. A course is one unbroken part of a row. This decides which sleeve each
 // belongs to, and where a sleeve stops short in a cuff so that the limb's tip can poke out.
 import ./body { Body, Dab, cell_of }
-import ./contours
+import ./contours { Contour }
 import ./gauge { Gauge }
-import ./line { Line, nearest_on_body }
+import ./line { Line }
 
 // The rows of purl at the collar and at each cuff.
 const edging_rows = 2
@@ -17,12 +17,13 @@ pub data Course { line: Line, sleeve: Int, is_edging: Bool }
 // A line's place in the tree of rows. `sources` are the lines of the row before that lead to it,
 // and the first of them is its parent. It has several where the knitting closes up behind a hole.
 // `rows_ahead` counts the rows that it leads to, and `descendants` only those that it's a parent
-// to.
+// to. It `rejoins` if it meets another line, or leads to one that does, even if they meet head-on
+// and no row follows.
 data Branch {
   sources: List<Int>,
   rows_ahead: Int = 0,
   descendants: Int = 0,
-  rejoins: Bool = false,
+  rejoins: Bool,
   heir: Int? = none,
   sleeve: Int = 0,
   is_in_cuff: Bool = false,
@@ -33,8 +34,9 @@ pub fn lay_out(body: Body, collar: Dab, gauge: Gauge) -> List<List<Course>> {
   height = gauge.row_height()
   rows = contours.trace_rows(body, collar.at, collar.radius + height / 2, height)
   bare_rows = cell_of(bare_tip / height) + 1
-  var tree = List.filled_by(rows.size, row => rows[row].map(line => Branch {
-    sources: if row == 0 { [] } else { sources_of(body, line, rows[row - 1], gauge) },
+  var tree = List.filled_by(rows.size, row => rows[row].map(contour => Branch {
+    sources: if row == 0 { [] } else { sources_of(contour, rows[row - 1]) },
+    rejoins: rows[row].count(other => other.ahead == contour.ahead) > 1,
   }))
 
   count_rows_ahead(edit tree)
@@ -43,8 +45,8 @@ pub fn lay_out(body: Body, collar: Dab, gauge: Gauge) -> List<List<Course>> {
 
   var courses = List.filled(rows.size, List<Course>())
   for row, lines in rows {
-    for index, line in lines {
-      branch = tree[row][index]
+    for index, contour in lines {
+      (line, branch) = (contour.line, tree[row][index])
       is_bare = branch.is_in_cuff and branch.rows_ahead < bare_rows
       is_sliver = branch.rows_ahead == 0 and line.length() < gauge.stitch_width * 0.6
       if is_bare or is_sliver { continue }
@@ -56,24 +58,15 @@ pub fn lay_out(body: Body, collar: Dab, gauge: Gauge) -> List<List<Course>> {
   courses.filter(row => not row.is_empty())
 }
 
-// Looks back from points all along a line, beginning with its middle.
-fn sources_of(body: Body, line: Line, before: [Line], gauge: Gauge) -> List<Int> {
+// The one that's nearest to the line's middle comes first.
+fn sources_of(contour: Contour, before: [Contour]) -> List<Int> {
   var sources = List<Int>()
-  reach = gauge.row_height() * 1.5
-  looks = cell_of(line.length() / gauge.stitch_width) + 3
-  for look in 0..looks {
-    place = line.point_at(line.length() * (F32((look + looks / 2) % looks) + 0.5) / F32(looks))
-    (source, _) = nearest_on_body(body, before, place, reach) else continue
-    if not sources.has(source) { sources.push(source) }
+  for source, other in before {
+    if other.ahead == contour.behind { sources.push(source) }
   }
 
-  // Through a crooked neck, the row before may be just round a corner and out of sight.
-  if sources.is_empty() {
-    for source, other in before {
-      if other.nearest(line.points[0], reach) is not none { sources.push(source) }
-    }
-  }
-
+  middle = contour.line.middle()
+  sources.sort_with((a, b) => before[a].line.gap_to(middle) < before[b].line.gap_to(middle))
   sources
 }
 
@@ -83,7 +76,7 @@ fn count_rows_ahead(edit tree: [List<Branch>]) {
       for rank, source in branch.sources {
         edit before = tree[row - 1][source]
         before.rows_ahead = max(before.rows_ahead, branch.rows_ahead + 1)
-        if branch.rejoins or branch.sources.size > 1 { before.rejoins = true }
+        if branch.rejoins { before.rejoins = true }
         if rank == 0 and branch.descendants >= before.descendants {
           before.descendants = branch.descendants + 1
           before.heir = index
@@ -95,13 +88,13 @@ fn count_rows_ahead(edit tree: [List<Branch>]) {
 
 // A cuff begins a few rows from the end of anything slim. A broad rump is covered to its edge, and
 // so is a limb that runs back into the body.
-fn mark_cuffs(edit tree: [List<Branch>], rows: [List<Line>], cuff_rows: Int) {
+fn mark_cuffs(edit tree: [List<Branch>], rows: [List<Contour>], cuff_rows: Int) {
   for row in edging_rows..tree.size {
-    for index, line in rows[row] {
+    for index, contour in rows[row] {
       branch = tree[row][index]
       parent = branch.sources.first() else continue
       is_near_tip = branch.rows_ahead == cuff_rows - 1 and not branch.rejoins
-      begins = is_near_tip and line.length() <= widest_cuff
+      begins = is_near_tip and contour.line.length() <= widest_cuff
       tree[row][index].is_in_cuff = begins or tree[row - 1][parent].is_in_cuff
     }
   }

@@ -29,6 +29,8 @@ pub fn Line.point_at(self, along: F32) -> Vec2 {
   @points[after - 1].mix(@points[after], saturate((along - from) / max(to - from, 0.0001)))
 }
 
+pub fn Line.middle(self) -> Vec2 { @point_at(@length() / 2) }
+
 // The way that the line runs, taken over a few cells so that it turns smoothly.
 pub fn Line.heading_at(self, along: F32) -> Vec2 {
   (@point_at(along + 2) - @point_at(along - 2)).normalize_or_zero()
@@ -51,6 +53,11 @@ pub fn Line.nearest(self, place: Vec2, reach: F32) -> Nearest? {
   }
 
   best
+}
+
+pub fn Line.gap_to(self, place: Vec2) -> F32 {
+  from_start = (@points[0] - place).length()
+  @nearest(place, from_start)?.gap else from_start
 }
 
 spec fn is_in_reach(body: Body, line: Line, place: Vec2, reach: F32) -> Bool {
