@@ -1,6 +1,6 @@
 // Says where a body forks and ends by flooding it, so that tests needn't take the word of the code
 // that traces rows and numbers sleeves. All that it shares with that code is the distances.
-import shading { Vec2, mix }
+import shading { Vec2, mix, vec2 }
 import ./body { Body, Dab, cell_of }
 import ./distances { Distances }
 import ./gauge { Gauge }
@@ -66,4 +66,13 @@ pub fn has_hole(body: Body) -> Bool {
   }
 
   is_outside.count(is_bare => not is_bare) > body.depths.count(depth => depth > 0)
+}
+
+test "a ring has a hole, and a horseshoe hasn't" {
+  ring = [vec2(10, 10), vec2(10, 40), vec2(40, 40), vec2(40, 10), vec2(10, 10)]
+  var body = Body(50, 50)
+  body.paint_stroke(ring[..4].map(at => Dab { at, radius: 5 }))
+  expect not has_hole(body)
+  body.paint_stroke(ring.map(at => Dab { at, radius: 5 }))
+  expect has_hole(body)
 }

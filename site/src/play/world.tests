@@ -59,6 +59,26 @@ test "a new limb unravels the cardigan, and a larger one is knitted from the sam
   expect (world.knitter?.stitches_made() else 0) > before + 50
 }
 
+test "an outline with limbs drawn on it takes a pair of needles for each" {
+  var world = blob()
+  limbs = each(1, 2, 5, 9)
+  for limb in 0..limbs {
+    way = direction(0.2 + 6.283 * F32(limb) / F32(limbs))
+    world.drag(List.filled_by(12, step => vec2(100, 100) + way * F32(40 + 5 * step)))
+  }
+
+  world.set_gauge(each(Gauge.all))
+  world.place_collar(vec2(100, 100))
+  var most = 0
+  while not world.is_dressed() {
+    world.step(0.1)
+    most = max(most, world.needles().size)
+    expect world.time < 120
+  }
+
+  expect most == limbs
+}
+
 test "undo takes back a stroke, and the collar if it was on that" {
   var world = blob()
   world.drag([vec2(130, 100), vec2(240, 100)])
