@@ -214,6 +214,12 @@ test "the page says what to do next, counts the stitches and writes out the patt
   expect tab.texts(css(".tally > *")) == ["Cast off", "84 stitches, 3.4 m of yarn"]
   expect tab.is_visible("Snug at last. Draw another limb, or tap for a new collar.")
 
+  tab.click("Pattern")
+  expect tab.texts(css("thead th")) == ["Row", "Increases", "Decreases", "Stitches", "Directions"]
+  expect tab.texts(css("tbody tr:first-child > *")) == ["1", "3", "0", "3", "cast on 3"]
+  expect tab.texts(css("tbody tr:nth-child(2) > *")) == ["2", "0", "0", "3", "k3"]
+  tab.click("Close")
+
   tab.click("Chunky")
   skip(tab, 2500ms)
   tab.click("Pattern")

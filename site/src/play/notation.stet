@@ -8,6 +8,15 @@ pub data WrittenRow { number: Int, increases: Int, decreases: Int, stitches: Int
 pub WrittenRow is fields.Fields
 
 pub fn written_rows(knitter: Knitter) -> List<WrittenRow> {
+  claim result.size == knitter.knitting.rows.size
+  claim every index, written in result { written.stitches == knitter.pattern.row(index).size }
+
+  // The figures that a reader sees add up.
+  claim every index, written in result {
+    before = if index == 0 { 0 } else { result[index - 1].stitches }
+    written.stitches == before + written.increases - written.decreases
+  }
+
   List.filled_by(knitter.knitting.rows.size, index => {
     row = knitter.knitting.rows[index]
     WrittenRow {

@@ -1,5 +1,10 @@
 import shading { Vec2 }
+import ../fit/body { Body, Dab }
+import ../fit/gauge { Gauge }
+import ../fit/pattern { Pattern }
+import ../fit/sketches { Subject }
 import ../rules/row { Stitch }
+import ./basket { Basket }
 
 test "a row is written sleeve by sleeve" {
   var row = Row(8), planned = List<Planned>()
@@ -14,4 +19,74 @@ test "a row is written sleeve by sleeve" {
   row.close()
   expect directions_for(row, planned) == "k2tog · k2, m1, k1 · bind off 3"
   expect arithmetic(row) == "8 + 1 − 4 = 5 stitches"
+}
+
+// What a person does on reading each direction: the loops that it uses up, and those that it makes.
+table Step      | uses: Int | makes: Int {
+  add           | 0         | 1
+  knit          | 1         | 1
+  knit_together | 2         | 1
+  bind_off      | 1         | 0
+}
+
+fn steps_for(word: Str) -> List<Step> {
+  if word == "m1" { return [:add] }
+  if word == "k2tog" { return [:knit_together] }
+  for (prefix, step) in [("k", Step.knit), ("cast on ", :add), ("bind off ", :bind_off)] {
+    if word.strip_prefix(prefix)?.to_int() is some(times) { return List.filled(times, step) }
+  }
+
+  panic("nobody could follow '{word}'")
+}
+
+// The steps of each part that the dots separate.
+fn follow(directions: Str) -> List<List<Step>> {
+  directions.split_text(" · ").map(part => part.split_text(", ").list().flat_map(steps_for))
+}
+
+fn knitted(body: Body, collar: Dab, gauge: Gauge) -> Knitter {
+  var knitter = Knitter(body, Pattern(body, collar, gauge)), basket = Basket(Vec2.zero(), 0)
+  while not knitter.is_done() { knitter.step(1, body, edit basket) }
+  knitter
+}
+
+test "each row's directions use up the row before, and make the count that's beside them" (
+  seed: u32,
+  gauge: Gauge,
+) {
+  set_time_limit(120s)
+  (body, collar) = each(Subject.all).draw(seed)
+  var on_needles = 0
+  for index, written in written_rows(knitted(body, collar, gauge)) {
+    steps = follow(written.directions).flat_map(part => part)
+    expect written.number == index + 1
+    expect steps.sum(step => step.uses) == on_needles
+    on_needles = steps.sum(step => step.makes)
+    expect written.stitches == on_needles
+    expect written.increases == steps.count(step => step.makes > step.uses)
+    expect written.decreases == steps.count(step => step.makes < step.uses)
+  }
+
+  expect on_needles == 0
+}
+
+test "each sleeve's directions give its own stitches, in order" (seed: u32, gauge: Gauge) {
+  set_time_limit(120s)
+  (body, collar) = each(Subject.all).draw(seed)
+  knitter = knitted(body, collar, gauge)
+  written = written_rows(knitter)
+  for number in 1..written.size {
+    planned = knitter.pattern.row(number)
+    sleeves = Set.of(planned.map(stitch => stitch.sleeve)).keys().sorted()
+    expect follow(written[number].directions).filter(part => not part.has(:bind_off))
+      == sleeves.map(sleeve => planned.filter(stitch => stitch.sleeve == sleeve).map(step_of))
+  }
+}
+
+fn step_of(stitch: Planned) -> Step {
+  match stitch.move {
+    :increase => :add
+    :knit(_) => :knit
+    :merge(_, _) => :knit_together
+  }
 }
