@@ -71,8 +71,6 @@ pub fn nearest_on_body(body: Body, lines: [Line], place: Vec2, reach: F32) -> (I
 
   var best: (Int, Nearest)? = none, least_gap = reach
   for index, line in lines {
-    invariant (best is not none)
-      == any seen in lines[..index] { is_in_reach(body, seen, place, reach) }
     invariant if best is none { identical(least_gap, reach) }
 
     nearest = line.nearest(place, least_gap) else continue

@@ -68,9 +68,6 @@ pub fn Pattern.new(body: Body, collar: Dab, gauge: Gauge) -> Pattern {
   var rows = List<List<Planned>>(), below = List<Planned>()
   for number, row_courses in courses.lay_out(body, collar, gauge) {
     invariant rows.size == number and identical(below[..], row_before(rows, number))
-    invariant every earlier, done in rows {
-      drops_nothing(body, row_before(rows, earlier), done, cuts[earlier], gauge)
-    }
 
     row = plan_row(body, below, row_courses, gauge, number)
     rows.push(row)

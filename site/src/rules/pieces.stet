@@ -42,7 +42,10 @@ pub fn join(links: [Link]) -> List<Piece> {
 
   var pieces = List<Piece>()
   for done, link in links {
+    // Each of the claims already holds of the links that are done.
     invariant are_apart(pieces) and links_in(pieces) == done
+
+    // The link itself bridges the two pieces that it joins.
     invariant every piece in pieces { follows(piece.places, links) }
     invariant every earlier in links[..done] {
       any piece in pieces { has_link(piece.places, earlier) }
@@ -53,6 +56,7 @@ pub fn join(links: [Link]) -> List<Piece> {
       before = pieces.swap_remove(found).places
     }
 
+    // A piece that's taken out keeps its links.
     prove links_in(pieces) + before.size - 1 == done
     if pieces.find_where(piece => piece.start() == link.to) is some(found) {
       after = pieces.swap_remove(found).places
