@@ -1,5 +1,5 @@
 import shading { Vec2, direction, srgb, vec2 }
-import test_tabs { BrowserTab, TestColor, css, wait }
+import test_tabs { BrowserTab, TestColor, becomes_true, css, wait }
 import ./play/show { Show }
 import ./play/world { World }
 import ./looking {
@@ -235,6 +235,20 @@ test "the last sheet lies beside the new one, and a tap brings it back" {
   drag_through(tab, [(-54, 34)])
   skip(tab, 1s)
   expect is_pink_crayon(color_of(tab, 165, 125)) and is_paper(color_of(tab, -54, 34))
+}
+
+test "a child's creature is still on the table after the crayon has drawn two more" {
+  set_time_limit(480s)
+  tab = open_page(is_drawn: false)
+  tab.click("Draw my own")
+  drag_through(tab, [(40, 60), (100, 60), (160, 60)])
+  tab.click("Surprise me")
+  tab.click("Hurry")
+  expect becomes_true(90s, () => tab.is_visible("Cardigan for a Crab"))
+
+  // Only the child's has no collar yet.
+  drag_through(tab, [(-54, 104)])
+  expect tab.is_visible("Add any number of limbs, then tap where its collar goes.")
 }
 
 test "touching a ball in the basket sends it to the needles, and doesn't draw" {

@@ -2,9 +2,11 @@
 import shading { Rgb }
 import test_tabs { BrowserTab, TestColor, css, open_blank_tab, wait }
 
-pub fn open_page() -> BrowserTab {
+// A test that only reads the page's words is far quicker if nothing is drawn.
+pub fn open_page(is_drawn: Bool = true) -> BrowserTab {
   tab = open_blank_tab()
   tab.add_gpu()
+  tab.set_gpu_drawing(is_drawn)
   tab.resize(956, 680)
   tab.set_frame_rate(10)
   tab.visit("/")
