@@ -95,9 +95,7 @@ fn draw(motion: Motion) {
   mark(motion.x, motion.y)
 }
 
-fn mark(x: F64, y: F64) {
-  @world.press_crayon(@world.drawing.freehand_dab(place_at(x, y)))
-}
+fn mark(x: F64, y: F64) { @world.drag_crayon(place_at(x, y)) }
 
 fn stop_show() {
   if @show.take() is not none { @world.lift_crayon(false) }

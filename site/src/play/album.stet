@@ -7,6 +7,7 @@ const most_sheets = 2
 
 // The newest sheet is first. `age` is the seconds since it was put away.
 pub type Album { pub readonly sheets: List<World> = [], age: F32 = 0 }
+  claim @sheets.size <= most_sheets
 
 pub fn Album.new() -> Album { Album {} }
 
@@ -17,6 +18,15 @@ pub fn Album.step(edit self, seconds: F32) {
 }
 
 pub fn Album.keep(edit self, sheet: World) {
+  // A person's drawing only makes way for another of theirs, and only if they fill the album.
+  spec is_full =
+    sheet.is_hand_drawn and (old @sheets).count(kept => kept.is_hand_drawn) == most_sheets
+  claim every kept in old @sheets {
+    if kept.is_hand_drawn and not is_full {
+      any still in @sheets { identical(still, kept) }
+    }
+  }
+
   if sheet.drawing.body.is_empty() { return }
   @sheets.insert(0, sheet)
   @sheets.truncate(most_sheets)

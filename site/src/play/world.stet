@@ -17,11 +17,12 @@ const patience: F32 = 1.5
 
 // `opening` is where the face is, and it's the collar too once `has_collar` is true. A cardigan is
 // outgrown when its body, collar or gauge changes. It's then unraveled, and the next one is begun
-// at `cast_on_time`.
+// at `cast_on_time`. A sheet `is_hand_drawn` once a person has made a mark on it.
 pub type World {
   pub readonly stage: Stage,
   pub readonly sheet_number: Int,
   pub readonly drawing: Drawing,
+  pub readonly is_hand_drawn: Bool = false,
   pub readonly basket: Basket,
   pub readonly gauge: Gauge = :plump,
   pub readonly knitter: Knitter? = none,
@@ -72,6 +73,12 @@ pub fn World.press_crayon(edit self, dab: Dab) {
   if @drawing.stroke.is_empty() and not @drawing.body.is_on_sheet(dab.at) { return }
   @drawing.press(dab)
   @start_over(patience)
+}
+
+// A person draws with this, where the show presses dabs of its own.
+pub fn World.drag_crayon(edit self, to: Vec2) {
+  @press_crayon(@drawing.freehand_dab(to))
+  if not @drawing.stroke.is_empty() { @is_hand_drawn = true }
 }
 
 pub fn World.lift_crayon(edit self, colors_in: Bool) {

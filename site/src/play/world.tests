@@ -1,7 +1,7 @@
 import shading { direction, vec2 }
 
 fn World.drag(edit self, places: [Vec2]) {
-  for at in places { @press_crayon(@drawing.freehand_dab(at)) }
+  for at in places { @drag_crayon(at) }
   @lift_crayon(true)
 }
 
