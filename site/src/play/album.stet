@@ -5,8 +5,9 @@ import ./world { World }
 
 const most_sheets = 2
 
-// The newest sheet is first. `age` is the seconds since it was put away.
-pub type Album { pub readonly sheets: List<World> = [], age: F32 = 0 }
+// The newest sheet is first. `age` is the seconds since it was put away, and `moving` counts
+// it and those that it pushed along.
+pub type Album { pub readonly sheets: List<World> = [], age: F32 = 0, moving: Int = 0 }
   claim @sheets.size <= most_sheets
 
 pub fn Album.new() -> Album { Album {} }
@@ -17,7 +18,12 @@ pub fn Album.step(edit self, seconds: F32) {
   for edit sheet in @sheets { sheet.step(seconds) }
 }
 
+// If there's no room, the oldest of the show's animals goes, even if that's this one.
 pub fn Album.keep(edit self, sheet: World) {
+  claim if sheet.is_hand_drawn and not sheet.drawing.body.is_empty() {
+    @sheets.size > 0 and identical(@sheets[0], sheet)
+  }
+
   // A person's drawing only makes way for another of theirs, and only if they fill the album.
   spec is_full =
     sheet.is_hand_drawn and (old @sheets).count(kept => kept.is_hand_drawn) == most_sheets
@@ -28,9 +34,16 @@ pub fn Album.keep(edit self, sheet: World) {
   }
 
   if sheet.drawing.body.is_empty() { return }
+  var gap = @sheets.size
+  if @sheets.size == most_sheets {
+    animal = @sheets.find_last_where(kept => not kept.is_hand_drawn)
+    if animal is none and not sheet.is_hand_drawn { return }
+    gap = animal else (most_sheets - 1)
+    @sheets.remove(gap)
+  }
+
   @sheets.insert(0, sheet)
-  @sheets.truncate(most_sheets)
-  @age = 0
+  (@age, @moving) = (0, gap + 1)
 }
 
 pub fn Album.pick_under(edit self, finger: Vec2, stage: Stage) -> World? {
@@ -45,7 +58,7 @@ pub fn Album.pick_under(edit self, finger: Vec2, stage: Stage) -> World? {
 pub fn Album.quad(self, place: Int, stage: Stage) -> Quad {
   extent = @sheets[place].drawing.body.extent()
   small = 1 / (extent / vec2(82, 64)).max_abs_component()
-  settled = smoothstep(0, 0.7, @age)
+  settled = if place < @moving { smoothstep(0, 0.7, @age) } else { 1 }
   (from, from_scale) = if place == 0 {
     (extent / 2, F32(1))
   } else {

@@ -12,3 +12,16 @@ test "the two latest sheets are kept, and a blank one isn't" {
   expect album.pick_under(vec2(-50, 100), :wide)?.sheet_number == 1
   expect album.sheets.map(sheet => sheet.sheet_number) == [2]
 }
+
+test "the show's animals make way first, and never push out a person's creature" {
+  var album = Album(), kept = List<List<Int>>()
+  for number, is_by_hand in [true, false, false, true, false, true] {
+    var sheet = World(:wide, number)
+    sheet.press_crayon(Dab { at: vec2(50, 50), radius: 9 })
+    if is_by_hand { sheet.drag_crayon(vec2(90, 50)) }
+    album.keep(sheet)
+    kept.push(album.sheets.map(small => small.sheet_number))
+  }
+
+  expect kept == [[0], [1, 0], [2, 0], [3, 0], [3, 0], [5, 3]]
+}
