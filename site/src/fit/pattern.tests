@@ -48,6 +48,12 @@ test "nor is one that runs back into the body" {
   expect is_in_one_piece(:scribble, 4605, :fine) and is_in_one_piece(:scribble, 8836, :plump)
 }
 
+test "the knitting goes on through a narrow neck, and isn't bound off and begun again" {
+  (body, collar) = Subject.sketch.draw(1232)
+  past_neck = Pattern(body, collar, :chunky).rows[14]
+  expect past_neck.map(stitch => stitch.move) == [:knit(0)]
+}
+
 test "a course ends only at the body's edge, or at the front opening" (seed: u32, gauge: Gauge) {
   set_time_limit(120s)
   (body, collar) = each(Subject.all).draw(seed)
