@@ -22,7 +22,7 @@ test "any body's pattern can be knitted, and lies on it" (seed: u32, gauge: Gaug
   }
 }
 
-fn is_in_one_piece(subject: Subject, seed: u32, gauge: Gauge) -> Bool {
+fn has_no_bare_band(subject: Subject, seed: u32, gauge: Gauge) -> Bool {
   (body, collar) = subject.draw(seed)
   rows = Pattern(body, collar, gauge).rows
   reach = 3 * gauge.stitch_width
@@ -37,15 +37,34 @@ fn is_in_one_piece(subject: Subject, seed: u32, gauge: Gauge) -> Bool {
 
 test "no stitch is made out of reach of the row before" (seed: u32, gauge: Gauge) {
   set_time_limit(120s)
-  expect is_in_one_piece(each(Subject.all), seed, gauge)
+  expect has_no_bare_band(each(Subject.all), seed, gauge)
 }
 
 test "a limb that goes on through a crooked neck isn't cut short by a cuff" {
-  expect is_in_one_piece(:scribble, 633, :fine) and is_in_one_piece(:scribble, 2761, :plump)
+  expect has_no_bare_band(:scribble, 633, :fine) and has_no_bare_band(:scribble, 2761, :plump)
 }
 
 test "nor is one that runs back into the body" {
-  expect is_in_one_piece(:scribble, 4605, :fine) and is_in_one_piece(:scribble, 8836, :plump)
+  expect has_no_bare_band(:scribble, 4605, :fine) and has_no_bare_band(:scribble, 8836, :plump)
+}
+
+// Whether every course holds a loop of the row before, so that all of them hang from the collar.
+fn hangs_together(subject: Subject, seed: u32, gauge: Gauge) -> Bool {
+  (body, collar) = subject.draw(seed)
+  (cuts, rows) = (courses.lay_out(body, collar, gauge), Pattern(body, collar, gauge).rows)
+  for number in 1..rows.size {
+    holding = rows[number].filter(stitch => stitch.move != :increase)
+    for course in cuts[number] {
+      if holding.all(stitch => course.line.nearest(stitch.at, 0.01) is none) { return false }
+    }
+  }
+
+  true
+}
+
+test "no part of a cardigan is cast on in mid-air" (seed: u32, gauge: Gauge) {
+  set_time_limit(120s)
+  expect hangs_together(each(Subject.all), seed, gauge)
 }
 
 test "the knitting goes on through a narrow neck, and isn't bound off and begun again" {
