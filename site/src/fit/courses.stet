@@ -12,7 +12,16 @@ const edging_rows = 2
 const bare_tip: F32 = 10
 const widest_cuff: F32 = 32
 
-pub data Course { line: Line, sleeve: Int, is_edging: Bool }
+// `behind` and `ahead` are the strips on either side of it, and `branches` counts the courses that
+// it leads to.
+pub data Course {
+  line: Line,
+  sleeve: Int,
+  is_edging: Bool,
+  behind: Int,
+  ahead: Int,
+  branches: Int = 0,
+}
 
 // A line's place in the tree of rows. `sources` are the lines of the row before that lead to it,
 // and the first of them is its parent. It has several where the knitting closes up behind a hole.
@@ -51,7 +60,20 @@ pub fn lay_out(body: Body, collar: Dab, gauge: Gauge) -> List<List<Course>> {
       is_sliver = branch.rows_ahead == 0 and line.length() < gauge.stitch_width * 0.6
       if is_bare or is_sliver { continue }
       is_edging = branch.is_in_cuff or row < edging_rows
-      courses[row].push(Course { line, sleeve: branch.sleeve, is_edging })
+      courses[row].push(Course {
+        line,
+        sleeve: branch.sleeve,
+        is_edging,
+        behind: contour.behind,
+        ahead: contour.ahead,
+      })
+    }
+  }
+
+  for row in 1..courses.size {
+    strips = courses[row].map(next => next.behind)
+    for edit course in courses[row - 1] {
+      course.branches = strips.count(strip => strip == course.ahead)
     }
   }
 

@@ -55,10 +55,12 @@ pub fn Line.nearest(self, place: Vec2, reach: F32) -> Nearest? {
   best
 }
 
-pub fn Line.gap_to(self, place: Vec2) -> F32 {
-  from_start = (@points[0] - place).length()
-  @nearest(place, from_start)?.gap else from_start
+pub fn Line.nearest_anywhere(self, place: Vec2) -> Nearest {
+  start = Nearest { at: @points[0], along: 0, gap: (@points[0] - place).length() }
+  @nearest(place, start.gap) else start
 }
+
+pub fn Line.gap_to(self, place: Vec2) -> F32 { @nearest_anywhere(place).gap }
 
 spec fn is_in_reach(body: Body, line: Line, place: Vec2, reach: F32) -> Bool {
   line.nearest(place, reach) is some(found) and body.connects(place, found.at)

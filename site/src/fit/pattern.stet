@@ -4,17 +4,19 @@ import ../rules/row { Move }
 import ./body { Body, Dab }
 import ./courses { Course }
 import ./gauge { Gauge }
-import ./line { nearest_on_body }
+import ./line { Nearest, nearest_on_body }
 import ./shaping { Slot, holders }
 
 // A stitch that's still to be knitted. `across` reaches from its middle to its side, and `rise`
 // from the loop below it to its middle. `when` is how far through the row it comes, from 0 to 1.
+// `strip` is the one that lies ahead of it.
 pub data Planned {
   move: Move,
   at: Vec2,
   across: Vec2,
   rise: Vec2,
   sleeve: Int,
+  strip: Int,
   is_purl: Bool,
   when: F32 = 0,
 }
@@ -41,7 +43,28 @@ spec fn goes_on(body: Body, below: [Planned], number: Int, cut: [Course], gauge:
     ) is not none
 }
 
-// A row takes each loop that the fabric goes on from, just once, and asks for no other.
+// Whether there's such a loop, with only a strip of the body between it and a course.
+spec fn borders(below: [Planned], number: Int, cut: [Course]) -> Bool {
+  0 <= number < below.size and any course in cut { course.behind == below[number].strip }
+}
+
+// A row takes each loop that the fabric goes on from, just once. It may take one that it borders,
+// and asks for no other.
+spec fn may_take(
+  times: Int,
+  body: Body,
+  below: [Planned],
+  number: Int,
+  cut: [Course],
+  gauge: Gauge,
+) -> Bool {
+  if goes_on(body, below, number, cut, gauge) {
+    times == 1
+  } else {
+    times <= Int(borders(below, number, cut))
+  }
+}
+
 spec fn drops_nothing(
   body: Body,
   below: [Planned],
@@ -50,7 +73,7 @@ spec fn drops_nothing(
   gauge: Gauge,
 ) -> Bool {
   every number: Int {
-    times_taken(row, number) == Int(goes_on(body, below, number, cut, gauge))
+    may_take(times_taken(row, number), body, below, number, cut, gauge)
   }
 }
 
@@ -99,7 +122,8 @@ fn plan_row(
     }
 
     course = cut[index]
-    slots = shaping.shape(landed, course.line.length() / gauge.stitch_width)
+    slots =
+      shaping.shape(landed, course.line.length() / gauge.stitch_width, fewest: course.branches)
     row.append(place(slots, course, below, gauge))
   }
 
@@ -109,23 +133,63 @@ fn plan_row(
   row
 }
 
-// For each course, the loops whose columns run on into it. A loop whose column runs off the body
-// lands nowhere, and will be finished off.
+// For each course, the loops that it takes. One that lands nowhere will be finished off.
 fn landings(body: Body, below: [Planned], row: [Course], gauge: Gauge) -> List<List<Slot>> {
   claim result.size == row.size
   claim every number: Int {
-    result.sum(slots => holders(slots, number)) == Int(goes_on(body, below, number, row, gauge))
+    may_take(result.sum(slots => holders(slots, number)), body, below, number, row, gauge)
   }
 
-  lines = row.map(course => course.line)
   var landed = List.filled(row.size, List<Slot>())
-  for number, stitch in below {
-    (course, nearest) =
-      nearest_on_body(body, lines, stitch.at, gauge.row_height() * 1.25) else continue
+  for number, target in targets(body, below, row, gauge) {
+    (course, nearest) = target else continue
     landed[course].push(Slot { move: :knit(number), along: nearest.along / gauge.stitch_width })
   }
 
   landed
+}
+
+// For each loop, the number of the course that its column runs on into, and where. It's none if the
+// column runs off the body.
+fn targets(body: Body, below: [Planned], row: [Course], gauge: Gauge) -> List<(Int, Nearest)?> {
+  claim result.size == below.size
+  claim every number, target in result {
+    may_take(Int(target is not none), body, below, number, row, gauge)
+  }
+
+  lines = row.map(course => course.line)
+  var found =
+    below.map(stitch => nearest_on_body(body, lines, stitch.at, gauge.row_height() * 1.25))
+
+  // Past a neck or round a corner, no column may run into a course, which still has to hang from
+  // something.
+  for index, course in row {
+    if found.any(target => target?.0 == index) { continue }
+    number = nearest_spare_loop(below, found, course) else continue
+    found[number] = (index, course.line.nearest_anywhere(below[number].at))
+  }
+
+  found
+}
+
+// A loop is spare unless it's the only one that some course hangs from.
+fn nearest_spare_loop(below: [Planned], taken: [(Int, Nearest)?], course: Course) -> Int? {
+  claim if result is some(number) {
+    0 <= number < below.size and below[number].strip == course.behind
+  }
+
+  var best: Int? = none, least_gap = F32.infinity()
+  for number, stitch in below {
+    if stitch.strip != course.behind { continue }
+    if taken[number] is some((taker, _)) and taken.count(target => target?.0 == taker) == 1 {
+      continue
+    }
+
+    gap = course.line.gap_to(stitch.at)
+    if gap < least_gap { (best, least_gap) = (some(number), gap) }
+  }
+
+  best
 }
 
 // Each stitch is stretched or squeezed to meet its neighbors, within what yarn can do.
@@ -150,7 +214,15 @@ fn place(slots: [Slot], course: Course, below: [Planned], gauge: Gauge) -> List<
     }
 
     across = heading * (gauge.stitch_width * stretch.clamp(0.75, 1.35) / 2)
-    Planned { move: slot.move, at, across, rise, sleeve: course.sleeve, is_purl: course.is_edging }
+    Planned {
+      move: slot.move,
+      at,
+      across,
+      rise,
+      sleeve: course.sleeve,
+      strip: course.ahead,
+      is_purl: course.is_edging,
+    }
   })
 }
 

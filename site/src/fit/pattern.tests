@@ -73,6 +73,10 @@ test "the knitting goes on through a narrow neck, and isn't bound off and begun 
   expect past_neck.map(stitch => stitch.move) == [:knit(0)]
 }
 
+test "a neck that's one stitch wide is widened if it has to divide" {
+  expect hangs_together(:sketch, 227, :chunky)
+}
+
 test "a course ends only at the body's edge, or at the front opening" (seed: u32, gauge: Gauge) {
   set_time_limit(120s)
   (body, collar) = each(Subject.all).draw(seed)

@@ -22,24 +22,24 @@ spec fn take_same_loops(one: [Slot], other: [Slot]) -> Bool {
 }
 
 // `landings` has a plain stitch for each loop below, at the place where its column meets the
-// course.
-pub fn shape(take landings: List<Slot>, length: F32) -> List<Slot> {
+// course. However short that is, it gets the `fewest` stitches.
+pub fn shape(take landings: List<Slot>, length: F32, fewest: Int = 1) -> List<Slot> {
   // Shaping never drops a loop, or takes one twice.
   claim take_same_loops(result, old landings)
 
-  if landings.is_empty() { return cast_on(length) }
+  if landings.is_empty() { return cast_on(length, fewest) }
   var slots = landings
   slots.sort_with((a, b) => a.along < b.along)
 
-  while merge_tightest(edit slots, length) {}
-  while widen_loosest(edit slots, length) {}
+  while slots.size > fewest and merge_tightest(edit slots, length) {}
+  while widen_loosest(edit slots, length, fewest) {}
   pin_edges(edit slots, length)
   for _ in 0..8 { even_out(edit slots) }
   slots
 }
 
-fn cast_on(length: F32) -> List<Slot> {
-  count = length.round().to_int_clamped(1, 100_000)
+fn cast_on(length: F32, fewest: Int) -> List<Slot> {
+  count = max(length.round().to_int_clamped(1, 100_000), fewest)
   List.filled_by(count, k => Slot { move: :increase, along: length * (F32(k) + 0.5) / F32(count) })
 }
 
@@ -62,11 +62,11 @@ fn merge_tightest(edit slots: List<Slot>, length: F32) -> Bool {
   true
 }
 
-// Returns false if nowhere is loose enough.
-fn widen_loosest(edit slots: List<Slot>, length: F32) -> Bool {
+// Returns false if nowhere is loose enough, and no more stitches are needed.
+fn widen_loosest(edit slots: List<Slot>, length: F32, fewest: Int) -> Bool {
   claim take_same_loops(slots, old slots)
 
-  var best: Int? = none, most = tolerance
+  var best: Int? = none, most = if slots.size < fewest { -F32.infinity() } else { tolerance }
   for gap in 0..=slots.size {
     slack = slack_around(slots, gap, length)
     if slack > most { (best, most) = (some(gap), slack) }

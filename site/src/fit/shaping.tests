@@ -24,6 +24,11 @@ test "a course with nothing below it is cast on" {
   expect moves([], 0) == [:increase]
 }
 
+test "a course that's about to divide gets a stitch for each branch, however short it is" {
+  landings = landings_at(List.filled(each(0..4), F32(0.2)))
+  expect shape(landings, 0.4, fewest: 3).size == 3
+}
+
 test "however the loops land, each is taken once and the stitches stay in order" (
   shares: List<u8>,
   width: u8,

@@ -1,7 +1,7 @@
 // Work divides only where the body does. These set the sleeves beside a survey of the body.
 import ./courses { Course, lay_out }
 import ./gauge { Gauge }
-import ./pattern { Pattern }
+import ./pattern { Pattern, Planned }
 import ./sketches { Subject }
 import ./survey { Region, Survey, has_hole }
 
@@ -88,4 +88,28 @@ test "each stitch is given to the sleeve that it lies on" (seed: u32, gauge: Gau
       expect under.map(course => course.sleeve).has(stitch.sleeve)
     }
   }
+}
+
+test "a stitch never holds a loop of another limb" (seed: u32, gauge: Gauge) {
+  set_time_limit(120s)
+  (body, collar) = each(Subject.all).draw(seed)
+  (cuts, survey) = (lay_out(body, collar, gauge), Survey(body, collar, gauge))
+  rows = Pattern(body, collar, gauge).rows
+  for number in 1..rows.size {
+    var joins = Set<(Int, Int)>()
+    for index, held in rows[number - 1] {
+      holder = rows[number].first_where(stitch => stitch.move.holds(index)) else continue
+      joins.add((course_under(held, cuts[number - 1]), course_under(holder, cuts[number])))
+    }
+
+    for (from, to) in joins {
+      ahead = survey.flood(cuts[number - 1][from].line.middle(), number - 1, number)
+      expect ahead.meets(behind(survey, cuts[number][to], number))
+    }
+  }
+}
+
+fn course_under(stitch: Planned, row: [Course]) -> Int {
+  row.find_where(course => course.line.nearest(stitch.at, 0.01) is not none)
+    else panic("a stitch is on no course")
 }

@@ -13,7 +13,7 @@ test "a row is written sleeve by sleeve" {
     (1, Move.knit(0)), (0, :merge(1, 2)), (1, :knit(3)), (1, :increase), (1, :knit(4)),
   ] {
     row.add(Stitch { move, ball: 0 })
-    planned.push(Planned { move, at: zero, across: zero, rise: zero, sleeve, is_purl: false })
+    planned.push(Planned { move, at: zero, across: zero, rise: zero, sleeve, strip: 0, is_purl: false })
   }
 
   row.close()
