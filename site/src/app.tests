@@ -178,6 +178,29 @@ test "a pinch zooms in, and then a drag moves the table without drawing" {
   expect is_paper(color_of(tab, 100, 72)) and is_yellow_crayon(color_of(tab, 100, 152))
 }
 
+// Fingers never land together, and the first one slips by some pixels before the second arrives.
+fn pinch(tab: BrowserTab, first: (F64, F64), second: (F64, F64), slip: F64) {
+  ((x, y), (other_x, other_y)) =
+    (pixel_of(tab, first.0, first.1), pixel_of(tab, second.0, second.1))
+  tab.finger_down(css("canvas"), x, y)
+  tab.finger_move(css("canvas"), x, y + slip)
+  wait(60ms)
+  tab.finger_down(css("canvas"), other_x, other_y, finger: 2)
+  (dx, dy) = ((other_x - x) / 10, (other_y - y) / 10)
+  tab.finger_move(css("canvas"), x - dx, y - dy)
+  tab.finger_move(css("canvas"), other_x + dx, other_y + dy, finger: 2)
+  tab.finger_up()
+  tab.finger_up(finger: 2)
+  wait(200ms)
+}
+
+test "a pinch whose first finger slips doesn't unravel the cardigan" {
+  set_time_limit(480s)
+  tab = open_page(is_drawn: false)
+  pinch(tab, (180, 120), (280, 60), 20)
+  expect tab.count(css(".tally")) == 1
+}
+
 test "left alone, a crayon draws the next creature" {
   set_time_limit(480s)
   tab = open_page()
