@@ -201,6 +201,24 @@ test "a pinch whose first finger slips doesn't unravel the cardigan" {
   expect tab.count(css(".tally")) == 1
 }
 
+test "a pinch zooms and never draws, wherever its fingers land" {
+  set_time_limit(480s)
+  tab = open_page(is_drawn: false)
+
+  // These are on the creature, the paper, the cloth and a ball.
+  places = [(180.0, 120.0), (20.0, 20.0), (-50.0, 100.0), (-54.0, 192.0)]
+  for slip in [0.0, 20.0] {
+    for first in places {
+      for second in places.filter(place => place != first) {
+        pinch(tab, first, second, slip)
+        expect tab.is_visible("Cardigan for an Octopus") and tab.count(css(".tally")) == 1
+        expect tab.is_enabled("Show all")
+        tab.click("Show all")
+      }
+    }
+  }
+}
+
 test "left alone, a crayon draws the next creature" {
   set_time_limit(480s)
   tab = open_page()
