@@ -219,6 +219,28 @@ test "a pinch zooms and never draws, wherever its fingers land" {
   }
 }
 
+test "one finger draws, whether it flicks or takes its time" {
+  set_time_limit(480s)
+  tab = open_page(is_drawn: false)
+  tab.click("Draw my own")
+  (x, y) = pixel_of(tab, 100, 60)
+  tab.finger_down(css("canvas"), x, y)
+  tab.finger_move(css("canvas"), x + 100, y)
+  tab.finger_up()
+  tab.click("Undo")
+
+  tab.finger_down(css("canvas"), x, y)
+  tab.finger_move(css("canvas"), x + 100, y)
+  wait(300ms)
+  tab.finger_move(css("canvas"), x + 200, y)
+  expect tab.is_enabled("Undo")
+  tab.finger_up()
+
+  // The start of the stroke is there to put a collar on.
+  drag_through(tab, [(100, 60)])
+  expect tab.is_visible("Tap a ball to change yarn, or drag to add a limb.")
+}
+
 test "left alone, a crayon draws the next creature" {
   set_time_limit(480s)
   tab = open_page()

@@ -22,8 +22,16 @@ pub var is_hurried = false
 var has_begun = false
 var pointers = Pointers.new()
 
-// After a pinch, the finger that's lifted last shouldn't leave a mark.
-var has_pinched = false
+// A pinch lasts until all of its fingers are lifted, so that the last one leaves no mark.
+type Gesture = drag | touching_ball | pinch
+
+var gesture = Gesture.drag
+
+// A finger waits this many milliseconds before it draws, in case it's the first of a pinch.
+const pinch_delay = 150.0
+
+var draw_time = 0.0
+var undrawn: List<Motion> = []
 
 // Moves everything on by one frame. The first one is when the window's shape is known.
 pub fn advance(seconds: F32, window: Vec2) {
@@ -48,24 +56,41 @@ pub fn crayon_tip() -> Vec2? { @show?.crayon_tip() else @world.drawing.stroke.la
 
 // A ball answers as soon as it's touched, so that trying to drag one doesn't draw.
 pub fn press(event: PointerEvent) {
-  if event.button != 0 or @world.tap_ball(place_at(event.x, event.y)) { return }
+  if event.button != 0 { return }
   @pointers.press(event)
-  @has_pinched = @pointers.count() > 1
+  @undrawn.clear()
+  @draw_time = event.time_stamp + if event.touch { pinch_delay } else { 0.0 }
+  @gesture = if @pointers.count() > 1 {
+    :pinch
+  } else if @world.tap_ball(place_at(event.x, event.y)) {
+    :touching_ball
+  } else {
+    :drag
+  }
 }
 
 // A drag draws, unless the viewer has zoomed in, when it moves the table.
 pub fn move(event: PointerEvent) {
   motion = @pointers.move(event) else return
-  if @has_pinched or @viewport.is_zoomed() { @viewport.follow(motion) } else { draw(motion) }
+  match @gesture {
+    :touching_ball => {}
+    :drag if not @viewport.is_zoomed() => {
+      @undrawn.push(motion)
+      if event.time_stamp >= @draw_time { draw() }
+    }
+    :drag | :pinch => @viewport.follow(motion)
+  }
 }
 
 pub fn lift(event: PointerEvent) {
+  draw()
   if @show is none { @world.lift_crayon(true) }
-  if @pointers.lift(event) { tap(place_at(event.x, event.y)) }
+  if @pointers.lift(event) and @gesture == :drag { tap(place_at(event.x, event.y)) }
 }
 
 pub fn cancel(event: PointerEvent) {
   @pointers.cancel(event)
+  @undrawn.clear()
   if @show is none { @world.lift_crayon(false) }
 }
 
@@ -89,10 +114,12 @@ fn change_to(sheet: World) {
   @viewport.zoom_by(0)
 }
 
-fn draw(motion: Motion) {
-  stop_show()
-  if @world.drawing.stroke.is_empty() { mark(motion.x - motion.dx, motion.y - motion.dy) }
-  mark(motion.x, motion.y)
+fn draw() {
+  for motion in replace(edit @undrawn, []) {
+    stop_show()
+    if @world.drawing.stroke.is_empty() { mark(motion.x - motion.dx, motion.y - motion.dy) }
+    mark(motion.x, motion.y)
+  }
 }
 
 fn mark(x: F64, y: F64) { @world.drag_crayon(place_at(x, y)) }
