@@ -34,6 +34,12 @@ test "an outline is colored in however many times the crayon goes round" {
   expect world.drawing.body.share_covered(vec2(100, 100), each(F32(15), 30)) == 1
 }
 
+test "an outline that overshoots by a quarter of a turn is colored in" {
+  var world = World(:wide, 0)
+  world.drag(arc(26))
+  expect world.drawing.body.covers(vec2(100, 100))
+}
+
 test "nothing is knitted until the body is tapped" {
   var world = blob()
   world.place_collar(vec2(300, 100))
