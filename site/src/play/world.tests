@@ -1,4 +1,5 @@
 import shading { direction, vec2 }
+import ../fit/body { middle_of }
 
 fn World.drag(edit self, places: [Vec2]) {
   for at in places { @drag_crayon(at) }
@@ -38,6 +39,34 @@ test "an outline that overshoots by a quarter of a turn is colored in" {
   var world = World(:wide, 0)
   world.drag(arc(26))
   expect world.drawing.body.covers(vec2(100, 100))
+}
+
+test "a closed shape is colored in, and no more, wherever the crayon came from and went on to" (
+  lead_in: u8,
+  overshoot: u8,
+  tail: u8,
+) {
+  (center, ring) = (vec2(100, 100), arc(21 + overshoot % 40))
+  start = center.mix(ring[0], 1 + F32(lead_in) / 200)
+  end = center.mix(ring[ring.size - 1], 1 + F32(tail) / 200)
+  var world = World(:wide, 0), tails = copy world.drawing.body
+  world.drag([start] + ring + [end])
+
+  for tip in [start, end] {
+    tails.paint(Dab { at: center, radius: 9 }, Dab { at: tip, radius: 9 })
+  }
+
+  for y in 0..200 by 3 {
+    for x in 0..200 by 3 {
+      out = (middle_of(x, y) - center).length()
+      if out < 45 { expect world.drawing.body.has_cell(x, y) }
+
+      // Ends that are near each other are joined.
+      if out > 49 and not tails.has_cell(x, y) and (start - end).length() > 40 {
+        expect not world.drawing.body.has_cell(x, y)
+      }
+    }
+  }
 }
 
 test "nothing is knitted until the body is tapped" {
