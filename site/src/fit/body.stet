@@ -95,6 +95,38 @@ pub fn Body.fill(edit self, outline: [Dab]) {
   }
 }
 
+// Colors in the paper that a stroke has shut in, wherever its ends are.
+pub fn Body.fill_loops(edit self, stroke: [Dab]) {
+  var fence = Body(@width, @height)
+  fence.paint_stroke(stroke)
+  is_outside = fence.open_paper()
+  for index, depth in fence.depths {
+    if depth > 0 or is_outside[index] { continue }
+
+    // The color laps over the stroke, so that no line shows between them.
+    (column, row) = (index % @width, index / @width)
+    for y in max(row - 2, 0)..min(row + 3, @height) {
+      for x in max(column - 2, 0)..min(column + 3, @width) {
+        if not is_outside[y * @width + x] { @deepen(x, y, margin) }
+      }
+    }
+  }
+}
+
+// Whether each cell can be reached from the sheet's edge without crossing the body.
+fn Body.open_paper(self) -> List<Bool> {
+  var is_open = List.filled(@depths.size, false), next = List<(Int, Int)>()
+  for x in 0..@width { next.extend([(x, 0), (x, @height - 1)]) }
+  for y in 0..@height { next.extend([(0, y), (@width - 1, y)]) }
+  while next.pop() is some((x, y)) {
+    if not (0 <= x < @width and 0 <= y < @height) or @has_cell(x, y) { continue }
+    if replace(edit is_open[y * @width + x], true) { continue }
+    next.extend([(x - 1, y), (x + 1, y), (x, y - 1), (x, y + 1)])
+  }
+
+  is_open
+}
+
 data Crossing { x: F32, is_downward: Bool }
 
 // The places where an outline crosses a level line, from left to right.

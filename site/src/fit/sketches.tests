@@ -51,7 +51,9 @@ fn draw_outline(edit drawing: Drawing, edit rng: Rng) {
     drawing.press(drawing.freehand_dab(center + direction(angle) * size * swell))
   }
 
-  drawing.color_in()
+  // Some are left as hoops, as they would be if they were drawn in two strokes.
+  gap = drawing.stroke[0].at - drawing.stroke[drawing.stroke.size - 1].at
+  if gap.length() <= 40 { drawing.color_in() }
   drawing.lift()
 }
 

@@ -55,12 +55,16 @@ pub fn Drawing.freehand_dab(self, at: Vec2) -> Dab {
   Dab { at, radius }
 }
 
-// Colors in the stroke, if it has come most of the way back to where it began.
+// Colors in the stroke, if it has come most of the way back to where it began. Any loop that it has
+// closed is colored in too, unless that's the curl of a limb.
 pub fn Drawing.color_in(edit self) {
   (some(first), some(last)) = (@stroke.first(), @stroke.last()) else return
-  if (first.at - last.at).length() > min(@stroke_length() / 5, 40) { return }
-  @body.paint(last, first)
-  @body.fill(@stroke)
+  if (first.at - last.at).length() <= min(@stroke_length() / 5, 40) {
+    @body.paint(last, first)
+    @body.fill(@stroke)
+  }
+
+  if not @is_limb { @body.fill_loops(@stroke) }
   @marks += 1
 }
 

@@ -69,6 +69,12 @@ test "a closed shape is colored in, and no more, wherever the crayon came from a
   }
 }
 
+test "a limb that curls across itself keeps its hole" {
+  var world = blob()
+  world.drag([vec2(130, 100), vec2(260, 100), vec2(260, 50), vec2(210, 50), vec2(210, 160)])
+  expect not world.drawing.body.covers(vec2(235, 75))
+}
+
 test "nothing is knitted until the body is tapped" {
   var world = blob()
   world.place_collar(vec2(300, 100))
