@@ -1,4 +1,4 @@
-import shading { Vec2 }
+import shading { Vec2, vec2 }
 import ../fit/body { Body, Dab }
 import ../fit/gauge { Gauge }
 import ../fit/pattern { Pattern }
@@ -13,7 +13,15 @@ test "a row is written sleeve by sleeve" {
     (1, Move.knit(0)), (0, :merge(1, 2)), (1, :knit(3)), (1, :increase), (1, :knit(4)),
   ] {
     row.add(Stitch { move, ball: 0 })
-    planned.push(Planned { move, at: zero, across: zero, rise: zero, sleeve, strip: 0, is_purl: false })
+    planned.push(Planned {
+      move,
+      at: zero,
+      across: zero,
+      rise: zero,
+      sleeve,
+      strip: 0,
+      is_purl: false,
+    })
   }
 
   row.close()
@@ -48,6 +56,14 @@ fn knitted(body: Body, collar: Dab, gauge: Gauge) -> Knitter {
   var knitter = Knitter(body, Pattern(body, collar, gauge)), basket = Basket(Vec2.zero(), 0)
   while not knitter.is_done() { knitter.step(1, body, edit basket) }
   knitter
+}
+
+test "the directions purl the collar and the cuff" {
+  var body = Body(80, 40)
+  body.paint(Dab { at: vec2(10, 20), radius: 8 }, Dab { at: vec2(56, 20), radius: 8 })
+  scarf = knitted(body, Dab { at: vec2(10, 20), radius: 13 }, :plump)
+  expect written_rows(scarf).map(row => row.directions)
+    == ["cast on 3", "p3", "k3", "k3", "k3", "k3", "p3", "p3", "bind off 3"]
 }
 
 test "each row's directions use up the row before, and make the count that's beside them" (
