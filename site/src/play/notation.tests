@@ -34,13 +34,24 @@ table Step      | uses: Int | makes: Int {
   add           | 0         | 1
   knit          | 1         | 1
   knit_together | 2         | 1
+  add_purl      | 0         | 1
+  purl          | 1         | 1
+  purl_together | 2         | 1
+  cast_on       | 0         | 1
   bind_off      | 1         | 0
 }
 
 fn steps_for(word: Str) -> List<Step> {
   if word == "m1" { return [:add] }
   if word == "k2tog" { return [:knit_together] }
-  for (prefix, step) in [("k", Step.knit), ("cast on ", :add), ("bind off ", :bind_off)] {
+  if word == "m1p" { return [:add_purl] }
+  if word == "p2tog" { return [:purl_together] }
+  for (prefix, step) in [
+    ("k", Step.knit),
+    ("p", :purl),
+    ("cast on ", :cast_on),
+    ("bind off ", :bind_off),
+  ] {
     if word.strip_prefix(prefix)?.to_int() is some(times) { return List.filled(times, step) }
   }
 
@@ -91,18 +102,23 @@ test "each sleeve's directions give its own stitches, in order" (seed: u32, gaug
   (body, collar) = each(Subject.all).draw(seed)
   knitter = knitted(body, collar, gauge)
   written = written_rows(knitter)
-  for number in 1..written.size {
+  for number in 0..written.size {
     planned = knitter.pattern.row(number)
     sleeves = Set.of(planned.map(stitch => stitch.sleeve)).keys().sorted()
     expect follow(written[number].directions).filter(part => not part.has(:bind_off))
-      == sleeves.map(sleeve => planned.filter(stitch => stitch.sleeve == sleeve).map(step_of))
+      == sleeves.map(
+        sleeve => planned
+          .filter(stitch => stitch.sleeve == sleeve)
+          .map(stitch => step_of(stitch, number))
+      )
   }
 }
 
-fn step_of(stitch: Planned) -> Step {
+fn step_of(stitch: Planned, row: Int) -> Step {
   match stitch.move {
-    :increase => :add
-    :knit(_) => :knit
-    :merge(_, _) => :knit_together
+    :increase if row == 0 => :cast_on
+    :increase => if stitch.is_purl { :add_purl } else { :add }
+    :knit(_) => if stitch.is_purl { :purl } else { :knit }
+    :merge(_, _) => if stitch.is_purl { :purl_together } else { :knit_together }
   }
 }
