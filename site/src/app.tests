@@ -280,13 +280,13 @@ test "the page says what to do next, counts the stitches and writes out the patt
   tab.click("Pattern")
   expect tab.texts(css("thead th")) == ["Row", "Increases", "Decreases", "Stitches", "Directions"]
   expect tab.texts(css("tbody tr:first-child > *")) == ["1", "3", "0", "3", "cast on 3"]
-  expect tab.texts(css("tbody tr:nth-child(2) > *")) == ["2", "0", "0", "3", "k3"]
+  expect tab.texts(css("tbody tr:nth-child(2) > *")) == ["2", "0", "0", "3", "p3"]
   tab.click("Close")
 
   tab.click("Chunky")
   skip(tab, 2500ms)
   tab.click("Pattern")
-  expect tab.texts(css("td.directions")) == ["cast on 2", "k2"]
+  expect tab.texts(css("td.directions")) == ["cast on 2", "p2"]
 }
 
 test "the last sheet lies beside the new one, and a tap brings it back" {

@@ -19,7 +19,8 @@ pub view PatternSheet(rows: List<WrittenRow>, on.close) {
       <button class="end" on.click={on.close()}>"Close"</button>
     </header>
     <p class="muted">
-      "k3 is three plain stitches, m1 adds one, and k2tog merges two. Dots separate the sleeves."
+      "k3 is three plain stitches, m1 adds one, and k2tog merges two. "
+      "p3, m1p and p2tog are the same in purl. Dots separate the sleeves."
     </p>
     <data_table.Table table={@table} label="Rows" empty="Nothing has been knitted yet."/>
     <data_table.Footer table={@table}/>

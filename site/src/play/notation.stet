@@ -35,27 +35,38 @@ pub fn arithmetic(row: Row) -> Text {
 
 // Sleeves are knitted all at once, but written one after another.
 fn directions_for(row: Row, planned: [Planned]) -> Text {
-  if row.below.is_empty() { return "cast on {row.stitches.size}" }
-  var sleeves = Map<Int, List<Move>>()
+  var sleeves = Map<Int, List<Worked>>()
   for index, stitch in row.stitches {
-    sleeves.get_or_insert(planned[index].sleeve, []).push(stitch.move)
+    sleeves.get_or_insert(planned[index].sleeve, [])
+      .push(Worked { move: stitch.move, is_purl: planned[index].is_purl })
   }
 
-  var parts = sleeves.keys().sorted().map(sleeve => abbreviate(sleeves[sleeve]))
+  var parts = sleeves.keys().sorted().map(sleeve => {
+    if row.below.is_empty() {
+      "cast on {sleeves[sleeve].size}"
+    } else {
+      abbreviate(sleeves[sleeve])
+    }
+  })
+
   finished = row.below.count(fate => fate == :finished_off)
   if finished > 0 { parts.push("bind off {finished}") }
   parts.join(" · ")
 }
 
-fn abbreviate(moves: [Move]) -> Text {
+data Worked { move: Move, is_purl: Bool }
+
+fn abbreviate(stitches: [Worked]) -> Text {
   var words = List<Text>(), run = 0
-  for move in moves {
-    run = if move is :knit(_) { run + 1 } else { 0 }
+  for index, stitch in stitches {
+    if index > 0 and stitches[index - 1].is_purl != stitch.is_purl { run = 0 }
+    run = if stitch.move is :knit(_) { run + 1 } else { 0 }
     if run > 1 { _ = words.pop() }
-    words.push(match move {
-      :knit(_) => "k{run}"
-      :increase => "m1"
-      :merge(_, _) => "k2tog"
+    letter = if stitch.is_purl { "p" } else { "k" }
+    words.push(match stitch.move {
+      :knit(_) => "{letter}{run}"
+      :increase => if stitch.is_purl { "m1p" } else { "m1" }
+      :merge(_, _) => "{letter}2tog"
     })
   }
 

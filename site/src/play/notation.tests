@@ -60,6 +60,7 @@ fn steps_for(word: Str) -> List<Step> {
 
 // The steps of each part that the dots separate.
 fn follow(directions: Str) -> List<List<Step>> {
+  if directions.is_empty() { return [] }
   directions.split_text(" · ").map(part => part.split_text(", ").list().flat_map(steps_for))
 }
 
