@@ -160,6 +160,15 @@ test "unraveling sends a ball back once, with just the yarn that it had left" {
     == [in_use.length]
 }
 
+test "a creature that's been left out for two days is still knitted for" {
+  var world = blob()
+  world.place_collar(vec2(100, 100))
+  world.step(48 * 3600)
+  world.drag([vec2(130, 100), vec2(240, 100)])
+  for _ in 0..3 * 144 { world.step(1.0 / 144) }
+  expect world.cardigans_begun == 2
+}
+
 test "a drag on the cloth leaves the cardigan alone" {
   var world = blob()
   world.place_collar(vec2(100, 100))
