@@ -169,6 +169,24 @@ test "a creature that's been left out for two days is still knitted for" {
   expect world.cardigans_begun == 2
 }
 
+test "however old a sheet is, its needles wait as long and its dance moves on each frame" (
+  hours: u16,
+) {
+  rate = each(30, 60, 240)
+  var world = blob(), frames = 0
+  world.step(F32(hours) * 3600)
+  world.place_collar(vec2(100, 100))
+  world.drag([vec2(130, 100), vec2(150, 100)])
+  while world.knitter is none {
+    before = world.dance().time
+    world.step(1 / F32(rate))
+    frames += 1
+    expect world.dance().time != before and frames <= rate * 3 / 2 + 1
+  }
+
+  expect frames >= rate * 3 / 2
+}
+
 test "a drag on the cloth leaves the cardigan alone" {
   var world = blob()
   world.place_collar(vec2(100, 100))
