@@ -49,7 +49,7 @@ fn Painter.photograph(edit self, edit frame: Frame, album: Album) -> List<Textur
 fn draw_yarn_and_needles(edit pass: RenderPass, world: World, blur: F32) {
   (basket, needles) = (world.basket, world.needles())
   balls.draw_basket(edit pass, basket.center, blur)
-  tools.draw_threads(edit pass, needles, world.time, blur)
+  tools.draw_threads(edit pass, needles, world.animation_time(), blur)
   balls.draw(edit pass, basket.on_top + needles.map(pair => pair.ball) + basket.returning, blur)
-  tools.draw_needles(edit pass, needles, world.time, blur)
+  tools.draw_needles(edit pass, needles, world.animation_time(), blur)
 }

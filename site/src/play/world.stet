@@ -1,4 +1,5 @@
 // Everything that's on the table. None of it is kept on the GPU, so it outlasts the loss of one.
+import math { tau }
 import shading { Vec2, smoothstep }
 import ../fit/body { Dab }
 import ../fit/gauge { Gauge }
@@ -13,7 +14,11 @@ import ./needles { Needles }
 import ./stage { Stage }
 
 // After a stroke, the needles wait for this many seconds in case another follows.
-const patience: F32 = 1.5
+const patience = 1.5
+
+// Each wave turns by whole tenths of a radian a second, so all of them repeat after this many
+// seconds.
+const animation_period = 100 * tau
 
 // `opening` is where the face is, and it's the collar too once `has_collar` is true. A cardigan is
 // outgrown when its body, collar or gauge changes. It's then unraveled, and the next one is begun
@@ -31,8 +36,8 @@ pub type World {
   pub readonly opening: Dab? = none,
   pub readonly has_collar: Bool = false,
   pub readonly is_outgrown: Bool = false,
-  pub readonly time: F32 = 0,
-  cast_on_time: F32 = 0,
+  pub readonly time: F64 = 0,
+  cast_on_time: F64 = 0,
   unraveled: ProofOnly<List<Knitting>> = proof_only([]),
 }
   // All that a ball held when it was new is in the basket, at the needles, or has been knitted.
@@ -62,8 +67,11 @@ pub fn World.needles(self) -> List<Needles> { @knitter?.needles.values() else []
 
 pub fn World.is_dressed(self) -> Bool { @knitter?.is_done() == true and not @is_outgrown }
 
+// This starts over every so often, since a frame is too short to change a large F32.
+pub fn World.animation_time(self) -> F32 { F32(@time % animation_period) }
+
 pub fn World.dance(self) -> Dance {
-  Dance { center: @face.at, time: @time, reach: 6 * smoothstep(0.75, 1, @face.warmth) }
+  Dance { center: @face.at, time: @animation_time(), reach: 6 * smoothstep(0.75, 1, @face.warmth) }
 }
 
 // ## What a person can do
@@ -118,7 +126,7 @@ fn World.refit(edit self) {
   @start_over(patience)
 }
 
-fn World.start_over(edit self, delay: F32) {
+fn World.start_over(edit self, delay: F64) {
   @is_outgrown = @knitter is not none
   @cast_on_time = @time + delay
 }
@@ -126,7 +134,7 @@ fn World.start_over(edit self, delay: F32) {
 // ## Time passing
 
 pub fn World.step(edit self, seconds: F32) {
-  @time += seconds
+  @time += F64(seconds)
   @basket.step(seconds)
   if @knitter is none { @cast_on_if_ready() }
   @knit_or_unravel(seconds)
