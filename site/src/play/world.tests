@@ -120,6 +120,25 @@ test "an outline with limbs drawn on it takes a pair of needles for each" {
   expect most == limbs
 }
 
+fn dancer() -> World {
+  var world = blob()
+  world.drag([vec2(130, 100), vec2(260, 100), vec2(270, 100), vec2(300, 100)])
+  world.place_collar(vec2(100, 100))
+  world.wait(50)
+  world
+}
+
+// Whether a stroke from where a place on the creature is seen grows out of that place as a limb.
+fn grows_from(take world: World, place: Vec2) -> Bool {
+  seen = world.dance().moved(place)
+  for at in [seen, seen + vec2(0, 5)] { world.drag_crayon(at) }
+  (world.drawing.stroke[0].at - place).length() < 0.5 and world.drawing.stroke[1].radius > 12
+}
+
+test "a stroke from the tip of a dancing limb is a limb too" {
+  expect grows_from(dancer(), vec2(304, 100))
+}
+
 test "undo takes back a stroke, and the collar if it was on that" {
   var world = blob()
   world.drag([vec2(130, 100), vec2(240, 100)])
