@@ -139,6 +139,14 @@ test "a stroke from the tip of a dancing limb is a limb too" {
   expect grows_from(dancer(), vec2(304, 100))
 }
 
+test "a limb grows from the place that's touched, at any moment of the dance" {
+  var world = dancer()
+  for _ in 0..20 {
+    world.step(0.1)
+    for x in 64..=304 by 20 { expect grows_from(world, vec2(F32(x), 103)) }
+  }
+}
+
 test "undo takes back a stroke, and the collar if it was on that" {
   var world = blob()
   world.drag([vec2(130, 100), vec2(240, 100)])
