@@ -83,9 +83,11 @@ pub fn World.press_crayon(edit self, dab: Dab) {
   @start_over(patience)
 }
 
-// A person draws with this, where the show presses dabs of its own.
+// A person draws with this, where the show presses dabs of its own. The sheet is seen through the
+// dance, and the cloth isn't.
 pub fn World.drag_crayon(edit self, to: Vec2) {
-  @press_crayon(@drawing.freehand_dab(to))
+  place = if @drawing.body.is_on_sheet(to) { @dance().source_of(to) } else { to }
+  @press_crayon(@drawing.freehand_dab(place))
   if not @drawing.stroke.is_empty() { @is_hand_drawn = true }
 }
 
