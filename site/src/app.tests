@@ -219,6 +219,27 @@ test "a pinch zooms and never draws, wherever its fingers land" {
   }
 }
 
+test "the page doesn't say that a drag draws while it moves the table" {
+  set_time_limit(480s)
+  tab = open_page(is_drawn: false)
+  tab.click("Draw my own")
+  expect_zoom_to_change_hint(tab)
+  drag_through(tab, [(40, 60), (100, 60)])
+  expect_zoom_to_change_hint(tab)
+  drag_through(tab, [(40, 60)])
+  expect_zoom_to_change_hint(tab)
+  expect becomes_true(30s, () => tab.is_visible("Cast off"))
+  expect_zoom_to_change_hint(tab)
+}
+
+fn expect_zoom_to_change_hint(tab: BrowserTab) {
+  hint = "Drag to look around, or zoom out to draw."
+  tab.click("Zoom in")
+  expect tab.is_visible(hint)
+  tab.click("Show all")
+  expect not tab.is_visible(hint)
+}
+
 test "one finger draws, whether it flicks or takes its time" {
   set_time_limit(480s)
   tab = open_page(is_drawn: false)
