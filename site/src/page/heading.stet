@@ -11,7 +11,11 @@ pub view Heading() {
     <div>
       <h1>"Cardigan for {session.show?.species.title else "Your Creature"}"</h1>
       <p class="muted" role="status">
-        {hint(session.world, session.show?.crayon_tip() is not none)}
+        if session.viewport.is_zoomed() {
+          "Drag to look around, or zoom out to draw."
+        } else {
+          {hint(session.world, session.show?.crayon_tip() is not none)}
+        }
       </p>
     </div>
     if @tally is some((label, figures)) {
