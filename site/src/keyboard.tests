@@ -1,6 +1,6 @@
 // Whatever the pointer can do on the table, the keyboard can too.
-import test_tabs { css }
-import ./looking { open_page }
+import test_tabs { BrowserTab, css, wait }
+import ./looking { color_of, hue, is_cloth, open_page, skip }
 
 with test_tabs
 
@@ -9,4 +9,68 @@ test "Tab reaches the table" {
   tab = open_page(is_drawn: false)
   tab.press("tab")
   expect tab.is_focused(css("canvas"))
+}
+
+// The crayon starts at (180, 120), and an arrow moves it by eight cells.
+fn open_table() -> BrowserTab {
+  tab = open_page(is_drawn: false)
+  tab.press("tab")
+  tab
+}
+
+fn press_times(tab: BrowserTab, key: Str, times: Int) {
+  for _ in 0..times { tab.press(key) }
+}
+
+test "keys draw a creature and place its collar" {
+  set_time_limit(480s)
+  tab = open_table()
+  expect tab.is_visible("Arrows move, Space starts or stops drawing, and Enter taps.")
+  tab.press_in("Draw my own", "enter")
+  tab.press_in(css("canvas"), "space")
+  press_times(tab, "right", 15)
+  tab.press("space")
+  press_times(tab, "down", 5)
+  press_times(tab, "up", 5)
+  tab.press("enter")
+
+  // It's the worm that the pointer draws in app.tests.
+  wait(22s)
+  expect tab.texts(css(".tally > *")) == ["Cast off", "84 stitches, 3.4 m of yarn"]
+}
+
+test "keys bring back a sheet" {
+  set_time_limit(480s)
+  tab = open_table()
+  tab.press_in("Draw my own", "enter")
+  tab.focus(css("canvas"))
+  press_times(tab, "left", 29)
+  press_times(tab, "up", 10)
+  expect tab.count(css(".tally")) == 0
+  tab.press("enter")
+  expect tab.count(css(".tally")) == 1
+}
+
+test "keys choose a ball" {
+  set_time_limit(480s)
+  tab = open_table()
+  press_times(tab, "left", 29)
+  press_times(tab, "down", 9)
+  skip(tab, 0s)
+  before = hue(color_of(tab, -57, 192))
+  tab.press("enter")
+  skip(tab, 500ms)
+  expect hue(color_of(tab, -57, 192)) != before
+}
+
+test "keys zoom in and look around" {
+  set_time_limit(480s)
+  tab = open_table()
+  press_times(tab, "+", 2)
+  skip(tab, 0s)
+  expect not is_cloth(color_of(tab, -50, 100))
+  tab.set_gpu_drawing(false)
+  press_times(tab, "left", 20)
+  skip(tab, 0s)
+  expect is_cloth(color_of(tab, -50, 100))
 }
