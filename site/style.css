@@ -40,6 +40,7 @@ main > footer {
 
 .tabletop { position: relative; background: #2b4f59; }
 .tabletop canvas { position: absolute; width: 100%; height: 100%; touch-action: none; cursor: crosshair; }
+.tabletop canvas:focus-visible { outline-offset: -4px; }
 .tabletop canvas.zoomed { cursor: grab; }
 .tabletop > p { position: absolute; inset: 40% 1rem auto; text-align: center; color: white; }
 

@@ -63,7 +63,8 @@ view Page() {
 view Tabletop() {
   <div class="tabletop">
     <canvas
-      role="img"
+      role="application"
+      tabindex="0"
       aria-label="A creature in crayon, and its knitting. Drag to draw, and tap the creature to place its collar."
       class.zoomed={session.viewport.is_zoomed()}
       on.mount={@screen = element}
@@ -71,6 +72,9 @@ view Tabletop() {
       on.pointermove={session.move(event)}
       on.pointerup={session.lift(event)}
       on.pointercancel={session.cancel(event)}
+      on.keydown={session.press_key(event)}
+      on.keyup={if event.key == "Tab" { session.use_keys() }}
+      on.blur={session.leave_keys()}
       on.wheel.prevent={session.turn_wheel(event)}
     ></canvas>
     <div class="wide-only">

@@ -28,13 +28,13 @@ test "keys draw a creature and place its collar" {
   expect tab.is_visible("Arrows move, Space starts or stops drawing, and Enter taps.")
   tab.press_in("Draw my own", "enter")
   tab.press_in(css("canvas"), "space")
-  press_times(tab, "right", 15)
+  press_times(tab, "left", 15)
   tab.press("space")
   press_times(tab, "down", 5)
   press_times(tab, "up", 5)
   tab.press("enter")
 
-  // It's the worm that the pointer draws in app.tests.
+  // It's the worm that the pointer draws in app.tests, with its collar at the same end.
   wait(22s)
   expect tab.texts(css(".tally > *")) == ["Cast off", "84 stitches, 3.4 m of yarn"]
 }
@@ -70,7 +70,21 @@ test "keys zoom in and look around" {
   skip(tab, 0s)
   expect not is_cloth(color_of(tab, -50, 100))
   tab.set_gpu_drawing(false)
+  tab.press("space")
+  expect tab.is_visible("Cardigan for an Octopus")
+    and tab.is_visible("Arrows look around, and 0 zooms out.")
   press_times(tab, "left", 20)
   skip(tab, 0s)
   expect is_cloth(color_of(tab, -50, 100))
+}
+
+test "leaving the table lifts the crayon, so the needles don't wait for ever" {
+  set_time_limit(480s)
+  tab = open_table()
+  tab.press("space")
+  wait(4s)
+  expect tab.count(css(".tally")) == 0
+  tab.press("tab")
+  wait(4s)
+  expect tab.count(css(".tally")) == 1
 }

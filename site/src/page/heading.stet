@@ -6,22 +6,27 @@ import ./session
 
 pub view Heading() {
   live tally = tally_of(session.world)
+  live controls = controls_hint(session.key_crayon is not none, session.viewport.is_zoomed())
 
   <header>
     <div>
       <h1>"Cardigan for {session.show?.species.title else "Your Creature"}"</h1>
       <p class="muted" role="status">
-        if session.viewport.is_zoomed() {
-          "Drag to look around, or zoom out to draw."
-        } else {
-          {hint(session.world, session.show?.crayon_tip() is not none)}
-        }
+        {@controls else hint(session.world, session.show?.crayon_tip() is not none)}
       </p>
     </div>
     if @tally is some((label, figures)) {
       <p class="tally"><span class="muted">{label}</span><strong>{figures}</strong></p>
     }
   </header>
+}
+
+// The usual hints take it that a drag draws.
+table controls_hint(uses_keys: Bool, is_zoomed: Bool) -> Text? {
+  true | false => "Arrows move, Space starts or stops drawing, and Enter taps."
+  true | true => "Arrows look around, and 0 zooms out."
+  false | true => "Drag to look around, or zoom out to draw."
+  false | false => none
 }
 
 fn hint(world: World, is_drawing_itself: Bool) -> Text {

@@ -1,5 +1,5 @@
 // The page's state, and what the pointer and the buttons do to it.
-import shading { Vec2 }
+import shading { Vec2, vec2 }
 import extra/gestures { Motion, Pointers }
 import ../fit/gauge { Gauge }
 import ../play/album { Album }
@@ -33,6 +33,10 @@ const pinch_delay = 150.0
 var draw_time = 0.0
 var undrawn: List<Motion> = []
 
+// Where the crayon is while the keyboard has it, and how many cells an arrow moves it by.
+pub var key_crayon: Vec2? = none
+const key_stride: F32 = 8
+
 // Moves everything on by one frame. The first one is when the window's shape is known.
 pub fn advance(seconds: F32, window: Vec2) {
   @viewport.window = window
@@ -50,13 +54,14 @@ pub fn advance(seconds: F32, window: Vec2) {
   if @show?.is_over() == true and not @viewport.is_zoomed() { surprise() }
 }
 
-pub fn crayon_tip() -> Vec2? { @show?.crayon_tip() else @world.drawing.stroke.last()?.at }
+pub fn crayon_tip() -> Vec2? { @show?.crayon_tip() else @key_crayon else @world.drawing.stroke.last()?.at }
 
 // ## The pointer
 
 // A ball answers as soon as it's touched, so that trying to drag one doesn't draw.
 pub fn press(event: PointerEvent) {
   if event.button != 0 { return }
+  leave_keys()
   @pointers.press(event)
   @undrawn.clear()
   @draw_time = event.time_stamp + if event.touch { pinch_delay } else { 0.0 }
@@ -84,7 +89,7 @@ pub fn move(event: PointerEvent) {
 
 pub fn lift(event: PointerEvent) {
   draw()
-  if @show is none { @world.lift_crayon(true) }
+  finish_stroke()
   if @pointers.lift(event) and @gesture == :drag { tap(place_at(event.x, event.y)) }
 }
 
@@ -124,8 +129,65 @@ fn draw() {
 
 fn mark(x: F64, y: F64) { @world.drag_crayon(place_at(x, y)) }
 
+fn finish_stroke() {
+  if @show is none { @world.lift_crayon(true) }
+}
+
 fn stop_show() {
   if @show.take() is not none { @world.lift_crayon(false) }
+}
+
+// ## The keyboard
+
+pub fn use_keys() -> ignorable Vec2 {
+  at = @key_crayon else (@world.drawing.body.extent() / 2)
+  @key_crayon = at
+  at
+}
+
+pub fn leave_keys() {
+  if @key_crayon.take() is not none { finish_stroke() }
+}
+
+// As a drag does, the arrows move the table if the viewer has zoomed in.
+pub fn press_key(event: KeyEvent) {
+  if event.ctrl or event.alt or event.meta { return }
+  if way_of(event.key) is some(way) and not @viewport.is_zoomed() {
+    at = @world.stage.clamp(use_keys() + way * key_stride)
+    @key_crayon = at
+    if is_drawing() { @world.drag_crayon(at) }
+  } else if gestures.key(event, F64(@viewport.window.x), F64(@viewport.window.y)) is some(motion) {
+    @viewport.follow(motion)
+  } else if event.key == " " {
+    if not event.repeat { lower_or_lift(use_keys()) }
+  } else if event.key == "Enter" {
+    if not event.repeat { tap_by_key(use_keys()) }
+  } else {
+    return
+  }
+
+  event.prevent_default()
+}
+
+table way_of(key: Str) -> Vec2? {
+  "ArrowLeft" => vec2(-1, 0)
+  "ArrowRight" => vec2(1, 0)
+  "ArrowUp" => vec2(0, -1)
+  "ArrowDown" => vec2(0, 1)
+  else => none
+}
+
+fn is_drawing() -> Bool { @show is none and not @world.drawing.stroke.is_empty() }
+
+fn lower_or_lift(at: Vec2) {
+  if is_drawing() or @viewport.is_zoomed() { return finish_stroke() }
+  stop_show()
+  @world.drag_crayon(at)
+}
+
+fn tap_by_key(at: Vec2) {
+  finish_stroke()
+  if not @world.tap_ball(at) { tap(at) }
 }
 
 // ## The buttons

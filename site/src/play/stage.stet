@@ -17,3 +17,5 @@ pub fn Stage.camera(self, window: Vec2) -> Camera2d {
   size = window * (@extent / window).max_abs_component()
   Camera2d { top_left: @top_left + (@extent - size) / 2, size }
 }
+
+pub fn Stage.clamp(self, place: Vec2) -> Vec2 { place.max(@top_left).min(@top_left + @extent) }
