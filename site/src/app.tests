@@ -335,6 +335,21 @@ test "a child's creature is still on the table after the crayon has drawn two mo
   expect tab.is_visible("Add any number of limbs, then tap where its collar goes.")
 }
 
+test "a sheet that's put away in mid-stroke still gets its cardigan" {
+  set_time_limit(480s)
+  tab = open_page(is_drawn: false)
+  (x, y) = pixel_of(tab, 180, 120)
+  tab.finger_down(css("canvas"), x, y)
+  wait(300ms)
+  tab.finger_move(css("canvas"), x + 50, y)
+  tab.press_in("Draw my own", "enter")
+  tab.finger_up()
+
+  drag_through(tab, [(-54, 34)])
+  wait(5s)
+  expect tab.count(css(".tally")) == 1
+}
+
 test "touching a ball in the basket sends it to the needles, and doesn't draw" {
   set_time_limit(480s)
   tab = open_page()
