@@ -23,9 +23,9 @@ pub view Heading() {
 
 // The usual hints take it that a drag draws.
 table controls_hint(uses_keys: Bool, is_zoomed: Bool) -> Text? {
-  true | false => "Arrows move, Space starts or stops drawing, and Enter taps."
-  true | true => "Arrows look around, and 0 zooms out."
-  false | true => "Drag to look around, or zoom out to draw."
+  true  | false => "Arrows move, Space starts or stops drawing, and Enter taps."
+  true  | true  => "Arrows look around, and 0 zooms out."
+  false | true  => "Drag to look around, or zoom out to draw."
   false | false => none
 }
 

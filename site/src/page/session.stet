@@ -54,7 +54,9 @@ pub fn advance(seconds: F32, window: Vec2) {
   if @show?.is_over() == true and not @viewport.is_zoomed() { surprise() }
 }
 
-pub fn crayon_tip() -> Vec2? { @show?.crayon_tip() else @key_crayon else @world.drawing.stroke.last()?.at }
+pub fn crayon_tip() -> Vec2? {
+  @show?.crayon_tip() else @key_crayon else @world.drawing.stroke.last()?.at
+}
 
 // ## The pointer
 
@@ -170,11 +172,11 @@ pub fn press_key(event: KeyEvent) {
 }
 
 table way_of(key: Str) -> Vec2? {
-  "ArrowLeft" => vec2(-1, 0)
+  "ArrowLeft"  => vec2(-1, 0)
   "ArrowRight" => vec2(1, 0)
-  "ArrowUp" => vec2(0, -1)
-  "ArrowDown" => vec2(0, 1)
-  else => none
+  "ArrowUp"    => vec2(0, -1)
+  "ArrowDown"  => vec2(0, 1)
+  else         => none
 }
 
 fn is_drawing() -> Bool { @show is none and not @world.drawing.stroke.is_empty() }
