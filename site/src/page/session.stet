@@ -117,7 +117,9 @@ fn tap(at: Vec2) {
 
 fn change_to(sheet: World) {
   stop_show()
-  @album.keep(replace(edit @world, sheet))
+  var put_away = replace(edit @world, sheet)
+  put_away.lift_crayon(true)
+  @album.keep(put_away)
   @viewport.zoom_by(0)
 }
 
