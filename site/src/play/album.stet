@@ -22,6 +22,7 @@ pub fn Album.step(edit self, seconds: F32) {
 pub fn Album.keep(edit self, sheet: World) {
   // Nothing would lift the crayon afterward.
   proved require sheet.drawing.stroke.is_empty()
+
   claim if sheet.is_hand_drawn and not sheet.drawing.body.is_empty() {
     @sheets.size > 0 and identical(@sheets[0], sheet)
   }

@@ -60,7 +60,11 @@ pub fn Knitter.new(body: Body, take pattern: Pattern) -> Knitter {
 }
 
 // After the pattern's rows comes an empty one, which finishes off the last loops.
-pub fn Knitter.is_done(self) -> Bool { @knitting.rows.size > @pattern.rows.size }
+pub fn Knitter.is_done(self) -> Bool {
+  claim if result { @knitting.is_cast_off() }
+
+  @knitting.rows.size > @pattern.rows.size
+}
 
 // How many rows have been knitted, with a fraction for the one that's on the needles. It goes on
 // growing after the last row, which gives the final edge time to appear.

@@ -50,6 +50,10 @@ pub type World {
     (@knitter?.knitting.yarn_from(id) else 0) + knitted_into(@unraveled, id)
       <= @basket.first_length(id)
   }
+  // A cardigan that isn't being unraveled was planned for this very body, collar and gauge.
+  claim if @knitter is some(knitter) and not @is_outgrown {
+    @opening is some(collar) and identical(knitter.pattern, Pattern(@drawing.body, collar, @gauge))
+  }
   claim every method {
     (old @basket.first_lengths).is_prefix_of(@basket.first_lengths)
   }
@@ -79,8 +83,8 @@ pub fn World.dance(self) -> Dance {
 // A stroke doesn't begin until it reaches the paper, so a slip on the cloth unravels nothing.
 pub fn World.press_crayon(edit self, dab: Dab) {
   if @drawing.stroke.is_empty() and not @drawing.body.is_on_sheet(dab.at) { return }
-  @drawing.press(dab)
   @start_over(patience)
+  @drawing.press(dab)
 }
 
 // A person draws with this, where the show presses dabs of its own. The sheet is seen through the
@@ -93,12 +97,14 @@ pub fn World.drag_crayon(edit self, to: Vec2) {
 
 pub fn World.lift_crayon(edit self, colors_in: Bool) {
   if @drawing.stroke.is_empty() { return }
+  @start_over(patience)
   if colors_in { @drawing.color_in() }
   @drawing.lift()
   @refit()
 }
 
 pub fn World.undo(edit self) {
+  @start_over(patience)
   @drawing.undo()
   @refit()
 }
@@ -116,18 +122,20 @@ pub fn World.tap_ball(edit self, at: Vec2) -> Bool {
 
 pub fn World.place_collar(edit self, at: Vec2) {
   collar = opening_near(@drawing.body, @dance().source_of(at)) else return
+  @start_over(0)
   @opening = collar
   @has_collar = true
-  @start_over(0)
 }
 
 // A collar stays where it was put, for as long as there's some body under it.
 fn World.refit(edit self) {
+  proved require @knitter is none or @is_outgrown
+
   if @opening is some(opening) and not @drawing.body.covers(opening.at) { @has_collar = false }
   if not @has_collar { @opening = likeliest_opening(@drawing.body) }
-  @start_over(patience)
 }
 
+// This comes before any change to the body, the collar or the gauge.
 fn World.start_over(edit self, delay: F64) {
   @is_outgrown = @knitter is not none
   @cast_on_time = @time + delay
