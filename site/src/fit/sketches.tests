@@ -70,6 +70,27 @@ fn draw_limb(edit drawing: Drawing, edit rng: Rng) {
   drawing.lift()
 }
 
+// The strokes of a hollow creature: a back, a belly that meets it in two corners, and some lines
+// across them. It may hang off the sheet, and the belly may stop short.
+pub fn hollow_outline(edit rng: Rng) -> List<List<Vec2>> {
+  nose = vec2(between(edit rng, 0, 140), between(edit rng, 30, 210))
+  tail = vec2(between(edit rng, 220, 360), between(edit rng, 30, 210))
+  chin = nose + vec2(between(edit rng, 0, 20), 0)
+  var strokes: List<List<Vec2>> = [bow(nose, tail, between(edit rng, 10, 90))]
+  strokes.push(bow(tail, chin, between(edit rng, 10, 90)))
+  for _ in 0..rng.below(4) {
+    (top, bottom) = (between(edit rng, 60, 300), between(edit rng, 60, 300))
+    strokes.push(bow(vec2(top, 10), vec2(bottom, 230), between(edit rng, -40, 40)))
+  }
+
+  strokes
+}
+
+fn bow(from: Vec2, to: Vec2, bulge: F32) -> List<Vec2> {
+  aside = (to - from).perpendicular().normalize_or_zero() * bulge
+  List.filled_by(21, step => from.mix(to, F32(step) / 20) + aside * (tau * F32(step) / 40).sin())
+}
+
 fn tap_anywhere(body: Body, edit rng: Rng) -> Dab {
   opening_near(body, somewhere_on(body, edit rng)) else panic("a tap on the body gave no collar")
 }

@@ -111,7 +111,7 @@ fn tap(at: Vec2) {
   if @album.pick_under(at, @world.stage) is some(sheet) {
     change_to(sheet)
   } else {
-    @world.place_collar(at)
+    @world.tap(at)
   }
 }
 

@@ -120,6 +120,9 @@ pub fn World.tap_ball(edit self, at: Vec2) -> Bool {
   knitter.tap_ball(at, @drawing.body, edit @basket)
 }
 
+// A person taps the sheet with this, where the show only places a collar.
+pub fn World.tap(edit self, at: Vec2) { @place_collar(at) }
+
 pub fn World.place_collar(edit self, at: Vec2) {
   collar = opening_near(@drawing.body, @dance().source_of(at)) else return
   @start_over(0)
