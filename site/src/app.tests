@@ -4,7 +4,7 @@ import ./play/show { Show }
 import ./play/world { World }
 import ./looking {
   color_of, colors_down, drag_through, pixel_of, hue, hue_of, is_dyed, is_ink, is_white, is_steel,
-  is_cloth, is_paper, is_pink_crayon, open_page, skip,
+  is_cloth, is_paper, is_pink_crayon, is_yellow_crayon, open_page, skip,
 }
 
 with test_tabs
@@ -83,11 +83,6 @@ test "the face looks out of the collar, and grins once it's dressed" {
 
   skip(tab, 36s)
   expect is_ink(color_of(tab, F64(chin.x), F64(chin.y)))
-}
-
-// The second sheet's crayon is yellow. It has a little more blue in it than the yellow yarn has.
-fn is_yellow_crayon(color: TestColor) -> Bool {
-  color.r > 240 and 190 < color.g < 225 and 80 <= color.b < 170
 }
 
 fn open_worm() -> BrowserTab {

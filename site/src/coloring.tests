@@ -1,21 +1,16 @@
 // A tap inside an outline colors it in.
-import math { pi }
-import test_tabs { BrowserTab, css, wait }
-import ./looking { drag_through, open_page }
+import test_tabs { BrowserTab, becomes_true, css, wait }
+import ./play/patches { hoop }
+import ./looking { color_of, colors_down, drag_through, is_paper, is_yellow_crayon, open_page, skip }
 
 with test_tabs
 
 const asks_for_collar = "Add any number of limbs, then tap where its collar goes."
 
-// An oval round (180, 120), with one stroke for its back and another for its belly.
 fn open_hoop() -> BrowserTab {
   tab = open_page(is_drawn: false)
   tab.click("Draw my own")
-  for start in [pi, 0.0] {
-    angles = List.filled_by(17, step => start + pi * F64(step) / 16)
-    drag_through(tab, angles.map(angle => (180 + 90 * angle.cos(), 120 + 60 * angle.sin())))
-  }
-
+  for stroke in hoop() { drag_through(tab, stroke.map(at => (F64(at.x), F64(at.y)))) }
   tab
 }
 
@@ -27,6 +22,58 @@ test "a tap in the middle of a hoop gives it a collar, and one Undo takes that b
   wait(2s)
   expect tab.count(css(".tally")) == 1
 
+  // This goes across the place where the inside of the line was.
+  skip(tab, 0s)
+  expect colors_down(tab, 230, 75, 90).all(is_yellow_crayon)
+
   tab.click("Undo")
   expect tab.is_visible(asks_for_collar)
+  skip(tab, 1s)
+  expect is_paper(color_of(tab, 180, 120)) and is_yellow_crayon(color_of(tab, 180, 180))
+}
+
+fn finished_tally(tab: BrowserTab) -> List<Text> {
+  expect becomes_true(60s, () => tab.is_visible("Cast off"))
+  tab.texts(css(".tally > *"))
+}
+
+test "a hoop that's tapped on its line is a doughnut, until it's tapped inside" {
+  set_time_limit(480s)
+  tab = open_hoop()
+  tab.click("Hurry")
+  drag_through(tab, [(92, 120)])
+  doughnut = finished_tally(tab)
+  drag_through(tab, [(180, 120)])
+  expect tab.count(css(".tally")) == 0 and finished_tally(tab) != doughnut
+  tab.click("Undo")
+  expect finished_tally(tab) == doughnut
+}
+
+test "a tap colors in one half of a hoop, and Enter the other" {
+  set_time_limit(480s)
+  tab = open_hoop()
+  drag_through(tab, [(180, 60), (180, 180)])
+  drag_through(tab, [(135, 120)])
+  skip(tab, 1s)
+  expect is_yellow_crayon(color_of(tab, 160, 85)) and is_paper(color_of(tab, 225, 120))
+
+  tab.set_gpu_drawing(false)
+  tab.focus(css("canvas"))
+  for key in ["right", "right", "right", "right", "right", "right", "enter"] { tab.press(key) }
+  skip(tab, 1s)
+
+  // There'd be a face here if the collar had moved.
+  expect colors_down(tab, 218, 105, 135).all(is_yellow_crayon)
+}
+
+test "the sheet's edge doesn't shut a patch in" {
+  set_time_limit(480s)
+  tab = open_page(is_drawn: false)
+  tab.click("Draw my own")
+  drag_through(tab, [(100, 1), (100, 80), (260, 80), (260, 1)])
+  drag_through(tab, [(180, 40)])
+  expect tab.is_visible(asks_for_collar)
+  tab.click("Undo")
+  expect tab.is_visible("Drag to draw a creature. A closed shape is colored in.")
+  expect tab.is_disabled("Undo")
 }

@@ -34,6 +34,11 @@ pub fn is_pink_crayon(color: TestColor) -> Bool {
   color.r > 240 and 145 < color.g < 200 and 125 < color.b < color.g
 }
 
+// The second sheet's crayon is yellow. It has a little more blue in it than the yellow yarn has.
+pub fn is_yellow_crayon(color: TestColor) -> Bool {
+  color.r > 240 and 190 < color.g < 225 and 80 <= color.b < 170
+}
+
 // Lets time pass without drawing it, which is slow in software.
 pub fn skip(tab: BrowserTab, time: Duration) {
   tab.set_gpu_drawing(false)

@@ -5,6 +5,9 @@ import shading { Vec2, direction, mix, saturate, vec2 }
 // Depths are only worked out this far beyond the body's edge.
 const margin: F32 = 6
 
+// The outline that's drawn round the body goes no deeper than this.
+const outline_depth: F32 = 2
+
 // One touch of the crayon. A stroke is a list of them.
 pub data Dab { at: Vec2, radius: F32 }
 
@@ -99,7 +102,7 @@ pub fn Body.fill(edit self, outline: [Dab]) {
 pub fn Body.fill_loops(edit self, stroke: [Dab]) {
   var fence = Body(@width, @height)
   fence.paint_stroke(stroke)
-  is_outside = fence.open_paper()
+  is_outside = fence.flood(fence.edge_cells())
   for index, depth in fence.depths {
     if depth > 0 or is_outside[index] { continue }
 
@@ -113,18 +116,63 @@ pub fn Body.fill_loops(edit self, stroke: [Dab]) {
   }
 }
 
-// Whether each cell can be reached from the sheet's edge without crossing the body.
-fn Body.open_paper(self) -> List<Bool> {
-  var is_open = List.filled(@depths.size, false), next = List<(Int, Int)>()
-  for x in 0..@width { next.extend([(x, 0), (x, @height - 1)]) }
-  for y in 0..@height { next.extend([(0, y), (@width - 1, y)]) }
+// The body with the patch of paper round a place colored in, or none if that place is on the body
+// or open to the sheet's edge.
+pub fn Body.with_patch_filled(self, at: Vec2) -> Body? {
+  (x, y) = (cell_of(at.x), cell_of(at.y))
+  if not (0 <= x < @width and 0 <= y < @height) or @has_cell(x, y) { return none }
+  is_in_patch = @flood([(x, y)])
+  is_spared = @flood(@edge_cells() + @paper_that_shows(is_in_patch))
+  if is_spared[y * @width + x] { return none }
+
+  // Following the patch's outline too reaches the specks that its sharp corners break up into.
+  is_reached = @flood([(x, y)], deepest: outline_depth)
+  var filled = copy self
+  for index, depth in @depths {
+    if is_reached[index] and depth <= 0 and not is_spared[index] { filled.depths[index] = margin }
+  }
+
+  filled.rub_out_lines(is_reached)
+  filled
+}
+
+// Deepens some of the body's cells by how far they are from any paper, so that no line is left
+// where there's no longer an edge.
+fn Body.rub_out_lines(edit self, is_chosen: [Bool]) {
+  for index, room in @clearances() {
+    depth = room - outline_depth
+    if is_chosen[index] and 0 < @depths[index] < depth { @depths[index] = depth }
+  }
+}
+
+// Where paper is less than a cell wide, the outline hides it.
+fn Body.paper_that_shows(self, is_left_out: [Bool]) -> List<(Int, Int)> {
+  var cells = List<(Int, Int)>()
+  for index, depth in @depths {
+    if depth < -0.5 and not is_left_out[index] { cells.push((index % @width, index / @width)) }
+  }
+
+  cells
+}
+
+fn Body.edge_cells(self) -> List<(Int, Int)> {
+  var cells = List<(Int, Int)>()
+  for x in 0..@width { cells.extend([(x, 0), (x, @height - 1)]) }
+  for y in 0..@height { cells.extend([(0, y), (@width - 1, y)]) }
+  cells
+}
+
+// Whether each cell can be reached from one of these, going no farther into the body than
+// `deepest`.
+fn Body.flood(self, take next: List<(Int, Int)>, deepest: F32 = 0) -> List<Bool> {
+  var is_reached = List.filled(@depths.size, false)
   while next.pop() is some((x, y)) {
-    if not (0 <= x < @width and 0 <= y < @height) or @has_cell(x, y) { continue }
-    if replace(edit is_open[y * @width + x], true) { continue }
+    if not (0 <= x < @width and 0 <= y < @height) or @depths[y * @width + x] > deepest { continue }
+    if replace(edit is_reached[y * @width + x], true) { continue }
     next.extend([(x - 1, y), (x + 1, y), (x, y - 1), (x, y + 1)])
   }
 
-  is_open
+  is_reached
 }
 
 data Crossing { x: F32, is_downward: Bool }

@@ -86,7 +86,7 @@ pub fn hollow_outline(edit rng: Rng) -> List<List<Vec2>> {
   strokes
 }
 
-fn bow(from: Vec2, to: Vec2, bulge: F32) -> List<Vec2> {
+pub fn bow(from: Vec2, to: Vec2, bulge: F32) -> List<Vec2> {
   aside = (to - from).perpendicular().normalize_or_zero() * bulge
   List.filled_by(21, step => from.mix(to, F32(step) / 20) + aside * (tau * F32(step) / 40).sin())
 }

@@ -112,6 +112,7 @@ fn tap(at: Vec2) {
     change_to(sheet)
   } else {
     @world.tap(at)
+    if @world.is_hand_drawn { stop_show() }
   }
 }
 

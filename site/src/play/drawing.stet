@@ -68,6 +68,12 @@ pub fn Drawing.color_in(edit self) {
   @marks += 1
 }
 
+// Changes the whole body at once, as one step for Undo.
+pub fn Drawing.change_to(edit self, take body: Body) {
+  @history.record(replace(edit @body, body))
+  @marks += 1
+}
+
 pub fn Drawing.lift(edit self) { @stroke.clear() }
 
 pub fn Drawing.can_undo(self) -> Bool { @history.can_undo() }

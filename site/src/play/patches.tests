@@ -1,11 +1,13 @@
 // What a tap does to the drawing, set beside a plain flood of the paper under it.
+import math { pi }
 import random { Rng }
-import shading { Vec2, vec2 }
+import shading { Vec2, direction, vec2 }
 import ../fit/body { Body, cell_of, middle_of }
-import ../fit/sketches { hollow_outline }
+import ../fit/sketches { bow, hollow_outline }
+import ../fit/survey { has_hole }
 import ./world { World }
 
-fn sheet_with(strokes: [List<Vec2>]) -> World {
+pub fn sheet_with(strokes: [List<Vec2>]) -> World {
   var world = World(:wide, 0)
   for stroke in strokes {
     for at in stroke { world.drag_crayon(at) }
@@ -82,4 +84,102 @@ fn expect_only(patch: Set<(Int, Int)>, before: Body, after: Body) {
       }
     }
   }
+}
+
+// An oval round (180, 120), with one stroke for its back and another for its belly.
+pub fn hoop() -> List<List<Vec2>> {
+  List.filled_by(2, half => List.filled_by(17, step => {
+    vec2(180, 120) + direction(pi * (F32(1 - half) + F32(step) / 16)) * vec2(90, 60)
+  }))
+}
+
+// The outline shows wherever a cell is less than 1.25 deep, which should only be near the paper.
+fn has_stray_line(body: Body) -> Bool {
+  for y in 0..body.height {
+    for x in 0..body.width {
+      if body.has_cell(x, y) and depth_at(body, x, y) < 1.25 {
+        if body.share_covered(middle_of(x, y), 4) == 1 { return true }
+      }
+    }
+  }
+
+  false
+}
+
+test "a hoop is colored in with no line or speck left inside, wherever it's tapped" {
+  var world = sheet_with(hoop())
+  expect has_hole(world.drawing.body)
+  world.tap(each(vec2(180, 120), vec2(180, 68.5), vec2(103, 120)))
+  expect not has_hole(world.drawing.body) and not has_stray_line(world.drawing.body)
+}
+
+test "nor is any left in a sharp corner" {
+  (nose, tail) = (vec2(40, 100), vec2(320, F32(each(100, 117, 151))))
+  bulge = F32(each(15, 22, 35, 60))
+  var world = sheet_with([bow(nose, tail, bulge), bow(tail, nose, bulge)])
+  world.tap(nose.mix(tail, 0.5))
+  expect not has_hole(world.drawing.body) and not has_stray_line(world.drawing.body)
+}
+
+fn dress(edit world: World) {
+  while not world.is_dressed() or world.face.warmth < 0.99 {
+    world.step(0.1)
+    expect world.time < 300
+  }
+}
+
+fn stitches_near(world: World, place: Vec2) -> Int {
+  rows = world.knitter?.pattern.rows else []
+  rows.sum(row => row.count(stitch => (stitch.at - place).length() < 5))
+}
+
+test "a doughnut's cardigan is knitted again to cover its middle, and again after Undo" {
+  var world = sheet_with(hoop())
+  world.tap(vec2(92, 120))
+  dress(edit world)
+  doughnut = copy world
+  expect not world.drawing.body.covers(vec2(180, 120)) and stitches_near(world, vec2(180, 120)) == 0
+
+  world.tap(vec2(180, 120))
+  expect not world.is_dressed()
+  dress(edit world)
+  expect world.opening == doughnut.opening and stitches_near(world, vec2(180, 120)) > 0
+
+  world.undo()
+  dress(edit world)
+  expect world.drawing.body == doughnut.drawing.body
+  expect world.knitter?.stitches_made() == doughnut.knitter?.stitches_made()
+}
+
+test "a tap colors in the patch that's seen under it, at any moment of the dance" {
+  var world = sheet_with(hoop() + [[vec2(180, 60), vec2(180, 180)]])
+  world.tap(vec2(92, 120))
+  dress(edit world)
+  var beside_line = vec2(180.5, 120.5)
+  while world.drawing.body.covers(beside_line) { beside_line.x += 1 }
+
+  for _ in 0..20 {
+    world.step(0.1)
+    var inside = copy world, on_line = copy world
+    inside.tap(world.dance().moved(beside_line))
+    expect inside.drawing.body.covers(vec2(225, 120)) and inside.opening == world.opening
+    expect not inside.drawing.body.covers(vec2(135, 120))
+    on_line.tap(world.dance().moved(beside_line - vec2(1, 0)))
+    expect on_line.drawing == world.drawing and on_line.opening != world.opening
+  }
+}
+
+test "a tap on the cloth colors in nothing, though the dance swings a patch under it" {
+  var world =
+    sheet_with([[vec2(20, 100), vec2(366, 100), vec2(366, 200)], [vec2(20, 100), vec2(366, 200)]])
+  world.tap(vec2(20, 100))
+  dress(edit world)
+  for _ in 0..20 {
+    world.step(0.1)
+    world.tap(vec2(360.5, 150))
+    expect not world.drawing.body.covers(vec2(340, 150))
+  }
+
+  world.tap(vec2(340, 150))
+  expect world.drawing.body.covers(vec2(340, 150))
 }

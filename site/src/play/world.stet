@@ -78,6 +78,11 @@ pub fn World.dance(self) -> Dance {
   Dance { center: @face.at, time: @animation_time(), reach: 6 * smoothstep(0.75, 1, @face.warmth) }
 }
 
+// The sheet is seen through the dance, and the cloth isn't.
+fn World.place_seen_at(self, at: Vec2) -> Vec2 {
+  if @drawing.body.is_on_sheet(at) { @dance().source_of(at) } else { at }
+}
+
 // ## What a person can do
 
 // A stroke doesn't begin until it reaches the paper, so a slip on the cloth unravels nothing.
@@ -87,11 +92,9 @@ pub fn World.press_crayon(edit self, dab: Dab) {
   @drawing.press(dab)
 }
 
-// A person draws with this, where the show presses dabs of its own. The sheet is seen through the
-// dance, and the cloth isn't.
+// A person draws with this, where the show presses dabs of its own.
 pub fn World.drag_crayon(edit self, to: Vec2) {
-  place = if @drawing.body.is_on_sheet(to) { @dance().source_of(to) } else { to }
-  @press_crayon(@drawing.freehand_dab(place))
+  @press_crayon(@drawing.freehand_dab(@place_seen_at(to)))
   if not @drawing.stroke.is_empty() { @is_hand_drawn = true }
 }
 
@@ -120,8 +123,18 @@ pub fn World.tap_ball(edit self, at: Vec2) -> Bool {
   knitter.tap_ball(at, @drawing.body, edit @basket)
 }
 
-// A person taps the sheet with this, where the show only places a collar.
-pub fn World.tap(edit self, at: Vec2) { @place_collar(at) }
+// A person taps with this, where the show only places a collar. A tap that colors in a patch leaves
+// the collar alone, if there is one.
+pub fn World.tap(edit self, at: Vec2) {
+  if @drawing.body.with_patch_filled(@place_seen_at(at)) is some(filled) {
+    @start_over(patience)
+    @drawing.change_to(filled)
+    @is_hand_drawn = true
+    if @has_collar { return }
+  }
+
+  @place_collar(at)
+}
 
 pub fn World.place_collar(edit self, at: Vec2) {
   collar = opening_near(@drawing.body, @dance().source_of(at)) else return
