@@ -1,6 +1,6 @@
 // A tap inside an outline colors it in.
 import test_tabs { BrowserTab, becomes_true, css, wait }
-import ./play/patches { hoop }
+import ./fit/sketches { hoop }
 import ./looking { color_of, colors_down, drag_through, is_paper, is_yellow_crayon, open_page, skip }
 
 with test_tabs

@@ -1,24 +1,26 @@
 // Creatures as a child would draw them, for generated tests. Each is a wobbly outline that's
 // colored in, with limbs that may curl back and make holes. They're drawn with the page's own
 // crayon, on a sheet of the real size.
-import math { tau }
+import math { pi, tau }
 import random { Rng }
 import shading { Vec2, direction, mix, vec2 }
 import ../play/creatures { Creature, Species }
 import ../play/drawing { Drawing }
 import ../play/face { opening_near }
 import ../play/stage { Stage }
+import ../play/world { World }
 import ./body { Body, Dab }
 import ./scribbles { scribble }
 
 // The kinds of body that generated tests are given.
-pub type Subject = scribble | sketch | animal
+pub type Subject = scribble | sketch | patchwork | animal
 
 // Returns a body, and a collar that's somewhere on it.
 pub fn Subject.draw(self, seed: u32) -> (Body, Dab) {
   match self {
     :scribble => scribble(seed)
     :sketch => sketch(seed)
+    :patchwork => patchwork(seed)
     :animal => animal(seed)
   }
 }
@@ -29,6 +31,27 @@ fn sketch(seed: u32) -> (Body, Dab) {
   draw_outline(edit drawing, edit rng)
   for _ in 0..rng.below(9) { draw_limb(edit drawing, edit rng) }
   (drawing.body, tap_anywhere(drawing.body, edit rng))
+}
+
+// A hollow outline that's been tapped here and there. Its collar may be from before that.
+fn patchwork(seed: u32) -> (Body, Dab) {
+  var rng = random.new(seed)
+  strokes = hollow_outline(edit rng)
+  var world = sheet_with(strokes)
+  (nose, tail) = (strokes[0][0], strokes[1][0])
+  world.tap(somewhere_on(world.drawing.body, edit rng))
+  for _ in 0..rng.between(1, 4) { world.tap(nose.mix(tail, between(edit rng, 0, 1))) }
+  (world.drawing.body, world.opening else panic("a tap on the body gave no collar"))
+}
+
+pub fn sheet_with(strokes: [List<Vec2>]) -> World {
+  var world = World(:wide, 0)
+  for stroke in strokes {
+    for at in stroke { world.drag_crayon(at) }
+    world.lift_crayon(true)
+  }
+
+  world
 }
 
 // One of the creatures that draw themselves, with its collar moved.
@@ -89,6 +112,13 @@ pub fn hollow_outline(edit rng: Rng) -> List<List<Vec2>> {
 pub fn bow(from: Vec2, to: Vec2, bulge: F32) -> List<Vec2> {
   aside = (to - from).perpendicular().normalize_or_zero() * bulge
   List.filled_by(21, step => from.mix(to, F32(step) / 20) + aside * (tau * F32(step) / 40).sin())
+}
+
+// An oval round (180, 120), with one stroke for its back and another for its belly.
+pub fn hoop() -> List<List<Vec2>> {
+  List.filled_by(2, half => List.filled_by(17, step => {
+    vec2(180, 120) + direction(pi * (F32(1 - half) + F32(step) / 16)) * vec2(90, 60)
+  }))
 }
 
 fn tap_anywhere(body: Body, edit rng: Rng) -> Dab {

@@ -1,21 +1,10 @@
 // What a tap does to the drawing, set beside a plain flood of the paper under it.
-import math { pi }
 import random { Rng }
-import shading { Vec2, direction, vec2 }
+import shading { Vec2, vec2 }
 import ../fit/body { Body, cell_of, middle_of }
-import ../fit/sketches { bow, hollow_outline }
+import ../fit/sketches { bow, hollow_outline, hoop, sheet_with }
 import ../fit/survey { has_hole }
 import ./world { World }
-
-pub fn sheet_with(strokes: [List<Vec2>]) -> World {
-  var world = World(:wide, 0)
-  for stroke in strokes {
-    for at in stroke { world.drag_crayon(at) }
-    world.lift_crayon(true)
-  }
-
-  world
-}
 
 // The bare cells that can be reached from one. There are none if the sheet's edge can be too.
 fn patch_round(body: Body, start: (Int, Int)) -> Set<(Int, Int)> {
@@ -84,13 +73,6 @@ fn expect_only(patch: Set<(Int, Int)>, before: Body, after: Body) {
       }
     }
   }
-}
-
-// An oval round (180, 120), with one stroke for its back and another for its belly.
-pub fn hoop() -> List<List<Vec2>> {
-  List.filled_by(2, half => List.filled_by(17, step => {
-    vec2(180, 120) + direction(pi * (F32(1 - half) + F32(step) / 16)) * vec2(90, 60)
-  }))
 }
 
 // The outline shows wherever a cell is less than 1.25 deep, which should only be near the paper.
