@@ -1,7 +1,10 @@
 // A tap inside an outline colors it in.
+import shading { vec2 }
 import test_tabs { BrowserTab, becomes_true, css, wait }
-import ./fit/sketches { hoop }
-import ./looking { color_of, colors_down, drag_through, is_paper, is_yellow_crayon, open_page, skip }
+import ./fit/sketches { hoop, sheet_with }
+import ./looking {
+  color_of, colors_down, drag_through, is_paper, is_yellow_crayon, open_page, skip,
+}
 
 with test_tabs
 
@@ -76,4 +79,46 @@ test "the sheet's edge doesn't shut a patch in" {
   tab.click("Undo")
   expect tab.is_visible("Drag to draw a creature. A closed shape is colored in.")
   expect tab.is_disabled("Undo")
+}
+
+test "a tap on a ball that lies over a hollow only snips it" {
+  set_time_limit(480s)
+  tab = open_hoop()
+  drag_through(tab, [(92, 120)])
+  wait(4s)
+
+  // A twin of the page's world says where the ball has landed.
+  var twin = sheet_with(hoop(), sheet_number: 1)
+  twin.tap(vec2(92, 120))
+  for _ in 0..40 { twin.step(0.1) }
+  ball = twin.needles()
+      .map(pair => pair.ball.at)
+      .first_where(at => { twin.drawing.body.with_patch_filled(at) is not none })
+    else panic("no ball lies over the hollow")
+
+  drag_through(tab, [(F64(ball.x), F64(ball.y))])
+  expect tab.count(css(".tally")) == 1
+  drag_through(tab, [(220, 120)])
+  expect tab.count(css(".tally")) == 0
+}
+
+test "coloring in the show's doughnut makes it yours" {
+  set_time_limit(480s)
+  tab = open_page(is_drawn: false)
+  for _ in 0..4 { tab.click("Surprise me") }
+  wait(5s)
+  expect tab.is_visible("Cardigan for a Walking Doughnut")
+  drag_through(tab, [(180, 85)])
+  expect tab.is_visible("Cardigan for Your Creature")
+
+  // Two more animals don't push it off the table.
+  for _ in 0..3 {
+    tab.click("Surprise me")
+    wait(2s)
+  }
+
+  drag_through(tab, [(-54, 104)])
+  tab.click("Undo")
+  skip(tab, 1s)
+  expect is_paper(color_of(tab, 180, 85))
 }

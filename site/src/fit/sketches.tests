@@ -44,8 +44,8 @@ fn patchwork(seed: u32) -> (Body, Dab) {
   (world.drawing.body, world.opening else panic("a tap on the body gave no collar"))
 }
 
-pub fn sheet_with(strokes: [List<Vec2>]) -> World {
-  var world = World(:wide, 0)
+pub fn sheet_with(strokes: [List<Vec2>], sheet_number: Int = 0) -> World {
+  var world = World(:wide, sheet_number)
   for stroke in strokes {
     for at in stroke { world.drag_crayon(at) }
     world.lift_crayon(true)
