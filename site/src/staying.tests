@@ -1,5 +1,5 @@
 // The show leaves an animal that's being played with.
-import test_tabs { becomes_true, css, wait }
+import test_tabs { BrowserTab, becomes_true, css, wait }
 import ./looking { drag_through, open_page }
 
 with test_tabs
@@ -30,4 +30,66 @@ test "the show waits while the written pattern is open" {
   expect tab.texts(css("h1")) == [octopus]
   if each(true, false) { tab.click("Close") } else { tab.press("escape") }
   expect becomes_true(15s, () => tab.is_visible(giraffe))
+}
+
+// What can be done on the first screen, short of drawing or asking for another sheet.
+table Deed       | keeps_animal: Bool {
+  enter_on_body  | true
+  enter_on_ball  | true
+  hurry          | false
+  size_of_stitch | false
+  zoom           | false
+  tap_on_paper   | false
+  tap_on_cloth   | false
+  look_at_rows   | false
+}
+
+fn Deed.carry_out(self, tab: BrowserTab) {
+  match self {
+    :enter_on_body => tab.press_in(css("canvas"), "enter")
+    :enter_on_ball => {
+      tab.focus(css("canvas"))
+      for _ in 0..29 { tab.press("left") }
+      for _ in 0..9 { tab.press("down") }
+      tab.press("enter")
+    }
+    :hurry => {}
+    :size_of_stitch => tab.click("Chunky")
+    :zoom => for button in ["Zoom in", "Show all"] { tab.click(button) }
+    :tap_on_paper => drag_through(tab, [(6, 234)])
+    :tap_on_cloth => drag_through(tab, [(-50, 100)])
+    :look_at_rows => for button in ["Pattern", "Close"] { tab.click(button) }
+  }
+}
+
+test "only a collar or a ball makes an animal stay" {
+  set_time_limit(480s)
+  deed = each(Deed.all)
+  tab = open_page(is_drawn: false)
+  deed.carry_out(tab)
+  tab.click("Hurry")
+  expect becomes_true(30s, () => tab.is_visible(giraffe)) != deed.keeps_animal
+}
+
+test "an animal that's been played with doesn't push out a person's creatures" {
+  set_time_limit(480s)
+  tab = open_page(is_drawn: false)
+  for y in [60.0, 180.0] {
+    tab.click("Draw my own")
+    drag_through(tab, [(40, y), (100, y)])
+  }
+
+  tab.click("Surprise me")
+  wait(8s)
+  drag_through(tab, [(270, 135)])
+  expect tab.count(css(".tally")) == 0 and tab.is_visible(giraffe)
+  tab.click("Draw my own")
+
+  // Each comes back with no collar, and has its line where it was drawn.
+  for y in [180.0, 60.0] {
+    drag_through(tab, [(-54, 34)])
+    expect tab.is_visible("Add any number of limbs, then tap where its collar goes.")
+    drag_through(tab, [(70, y)])
+    expect tab.is_visible("Tap a ball to change yarn, or drag to add a limb.")
+  }
 }
