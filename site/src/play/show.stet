@@ -1,5 +1,6 @@
 // What happens when nobody is playing. A crayon draws a creature and taps its collar, the creature
-// gets some time to enjoy its cardigan, and then it's the next one's turn.
+// gets some time to enjoy its cardigan, and then it's the next one's turn. That never comes if a
+// person has played with this one.
 import shading { Vec2 }
 import ./creatures { Creature, Species }
 import ./world { World }
@@ -41,7 +42,7 @@ pub fn Show.crayon_tip(self) -> Vec2? {
 pub fn Show.is_over(self) -> Bool { @admired > seconds_to_admire }
 
 pub fn Show.step(edit self, seconds: F32, edit world: World) {
-  @admired = if world.is_dressed() { @admired + seconds } else { 0 }
+  @admired = if world.is_dressed() and not world.is_played_with { @admired + seconds } else { 0 }
 
   var travel = crayon_speed * seconds
   while @goal(world) is some(goal) {
@@ -72,7 +73,7 @@ fn Show.arrive(edit self, edit world: World) {
   match @act {
     :drawing(stroke, dab) => @act = @draw_dab(stroke, dab, edit world)
     :tapping => {
-      world.place_collar(@crayon)
+      if not world.has_collar { world.place_collar(@crayon) }
       @act = :leaving
     }
     :leaving | :watching => @act = :watching

@@ -22,12 +22,14 @@ const animation_period = 100 * tau
 
 // `opening` is where the face is, and it's the collar too once `has_collar` is true. A cardigan is
 // outgrown when its body, collar or gauge changes. It's then unraveled, and the next one is begun
-// at `cast_on_time`. A sheet `is_hand_drawn` once a person has made a mark on it.
+// at `cast_on_time`. A sheet `is_hand_drawn` once a person has made a mark on it, and
+// `is_played_with` once they've placed its collar, or chosen or snipped a ball.
 pub type World {
   pub readonly stage: Stage,
   pub readonly sheet_number: Int,
   pub readonly drawing: Drawing,
   pub readonly is_hand_drawn: Bool = false,
+  pub readonly is_played_with: Bool = false,
   pub readonly basket: Basket,
   pub readonly gauge: Gauge = :plump,
   pub readonly knitter: Knitter? = none,
@@ -120,7 +122,9 @@ pub fn World.set_gauge(edit self, gauge: Gauge) {
 // Returns false if there's no ball there to choose or to snip.
 pub fn World.tap_ball(edit self, at: Vec2) -> Bool {
   edit knitter = @knitter else return false
-  knitter.tap_ball(at, @drawing.body, edit @basket)
+  if not knitter.tap_ball(at, @drawing.body, edit @basket) { return false }
+  @is_played_with = true
+  true
 }
 
 // A person taps with this, where the show only places a collar. A tap that colors in a patch leaves
@@ -133,14 +137,16 @@ pub fn World.tap(edit self, at: Vec2) {
     if @has_collar { return }
   }
 
-  @place_collar(at)
+  if @place_collar(at) { @is_played_with = true }
 }
 
-pub fn World.place_collar(edit self, at: Vec2) {
-  collar = opening_near(@drawing.body, @dance().source_of(at)) else return
+// Returns false if the place is off the body.
+pub fn World.place_collar(edit self, at: Vec2) -> ignorable Bool {
+  collar = opening_near(@drawing.body, @dance().source_of(at)) else return false
   @start_over(0)
   @opening = collar
   @has_collar = true
+  true
 }
 
 // A collar stays where it was put, for as long as there's some body under it.
