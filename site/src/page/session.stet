@@ -4,6 +4,7 @@ import extra/gestures { Motion, Pointers }
 import ../fit/gauge { Gauge }
 import ../play/album { Album }
 import ../play/creatures { Species }
+import ../play/notation { WrittenRow, written_rows }
 import ../play/show { Show }
 import ../play/stage { Stage }
 import ../play/world { World }
@@ -16,6 +17,9 @@ var latest_sheet = 0
 // The show stops as soon as a person draws, so that it never clears their work away.
 pub var show: Show? = none
 var latest_species = Species.octopus
+
+// The written pattern, while it's open.
+pub var pattern: List<WrittenRow>? = none
 
 pub var viewport = Viewport {}
 pub var is_hurried = false
@@ -51,7 +55,8 @@ pub fn advance(seconds: F32, window: Vec2) {
   }
 
   @album.step(seconds)
-  if @show?.is_over() == true and not @viewport.is_zoomed() { surprise() }
+  is_being_studied = @viewport.is_zoomed() or @pattern is not none
+  if @show?.is_over() == true and not is_being_studied { surprise() }
 }
 
 pub fn crayon_tip() -> Vec2? {
@@ -215,6 +220,11 @@ pub fn undo() {
   @world.undo()
 }
 
+pub fn open_pattern() {
+  @pattern = if @world.knitter is some(knitter) { written_rows(knitter) } else { List<WrittenRow>() }
+}
+
+pub fn close_pattern() { @pattern = none }
 pub fn set_gauge(gauge: Gauge) { @world.set_gauge(gauge) }
 pub fn toggle_hurry() { @is_hurried = not @is_hurried }
 pub fn zoom_by(scale: F64) { @viewport.zoom_by(scale) }

@@ -1,21 +1,10 @@
 // The buttons below the table.
 import icons { Icon }
 import ../fit/gauge { Gauge }
-import ../play/notation { WrittenRow, written_rows }
 import ./pattern_sheet { PatternSheet }
 import ./session
 
 pub view Toolbar() {
-  var pattern: List<WrittenRow>? = none
-
-  fn open_pattern() {
-    @pattern = if session.world.knitter is some(knitter) {
-      written_rows(knitter)
-    } else {
-      List<WrittenRow>()
-    }
-  }
-
   <footer>
     <button class="primary" on.click={session.new_sheet()}>
       <Icon name={icons.pencil}/>"Draw my own"
@@ -36,9 +25,9 @@ pub view Toolbar() {
     <button class="ghost" aria-pressed={session.is_hurried} on.click={session.toggle_hurry()}>
       <Icon name={icons.rabbit}/>"Hurry"
     </button>
-    <button class="ghost" on.click={open_pattern()}>
+    <button class="ghost" on.click={session.open_pattern()}>
       <Icon name={icons.scroll_text}/>"Pattern"
     </button>
   </footer>
-  if @pattern is some(rows) { <PatternSheet rows={rows} on.close={@pattern = none}/> }
+  if session.pattern is some(rows) { <PatternSheet rows={rows} on.close={session.close_pattern()}/> }
 }
