@@ -116,9 +116,26 @@ pub fn Body.fill_loops(edit self, stroke: [Dab]) {
   }
 }
 
+// Nothing is taken away, and a cell is only added if there's now body on all four sides of it. So
+// each patch that's added is whole, and none was open to the sheet's edge.
+pub spec fn Body.only_adds_patches_to(self, before: Body) -> Bool {
+  (@width, @height) == (before.width, before.height) and every y in 0..@height {
+    every x in 0..@width {
+      if before.has_cell(x, y) {
+        @has_cell(x, y)
+      } else if @has_cell(x, y) {
+        @has_cell(x - 1, y) and @has_cell(x + 1, y) and @has_cell(x, y - 1) and @has_cell(x, y + 1)
+      }
+    }
+  }
+}
+
 // The body with the patch of paper round a place colored in, or none if that place is on the body
 // or open to the sheet's edge.
 pub fn Body.with_patch_filled(self, at: Vec2) -> Body? {
+  claim if result is some(after) { after.only_adds_patches_to(self) }
+  claim if result is some(after) { after.covers(at) and not @covers(at) }
+
   (x, y) = (cell_of(at.x), cell_of(at.y))
   if not (0 <= x < @width and 0 <= y < @height) or @has_cell(x, y) { return none }
   is_in_patch = @flood([(x, y)])
@@ -129,16 +146,64 @@ pub fn Body.with_patch_filled(self, at: Vec2) -> Body? {
   is_reached = @flood([(x, y)], deepest: outline_depth)
   var filled = copy self
   for index, depth in @depths {
-    if is_reached[index] and depth <= 0 and not is_spared[index] { filled.depths[index] = margin }
+    invariant (filled.width, filled.height) == (@width, @height)
+    invariant every cell in 0..@depths.size {
+      (filled.depths[cell] > 0)
+        == (@depths[cell] > 0 or (cell < index and is_reached[cell] and not is_spared[cell]))
+    }
+
+    if depth > 0 { continue }
+    if is_reached[index] and not is_spared[index] { filled.depths[index] = margin }
   }
 
   filled.rub_out_lines(is_reached)
+  proof fills_whole_patches(self, filled, is_reached, is_spared)
   filled
+}
+
+// The bare neighbors of a cell that's added were reached too, and weren't spared, or it would be.
+proof fn fills_whole_patches(before: Body, after: Body, is_reached: [Bool], is_spared: [Bool]) {
+  require (after.width, after.height) == (before.width, before.height)
+  require is_reached.size == before.depths.size and is_spared.size == before.depths.size
+  require before.has_spread(is_reached, outline_depth, []) and before.has_spread(is_spared, 0, [])
+  require every (x, y) in before.edge_cells() { before.is_settled(x, y, is_spared, 0, []) }
+  require every cell, depth in before.depths {
+    (after.depths[cell] > 0) == (depth > 0 or (is_reached[cell] and not is_spared[cell]))
+  }
+
+  claim after.only_adds_patches_to(before)
+
+  prove every y in 0..before.height {
+    every x in 0..before.width {
+      if after.has_cell(x, y) and not before.has_cell(x, y) {
+        0 < x < before.width - 1 and 0 < y < before.height - 1
+      }
+    }
+  }
+
+  prove every y in 1..before.height - 1 {
+    every x in 1..before.width - 1 {
+      if after.has_cell(x, y) and not before.has_cell(x, y) {
+        after.has_cell(x - 1, y) and after.has_cell(x + 1, y)
+      }
+    }
+  }
+
+  prove every y in 1..before.height - 1 {
+    every x in 1..before.width - 1 {
+      if after.has_cell(x, y) and not before.has_cell(x, y) {
+        after.has_cell(x, y - 1) and after.has_cell(x, y + 1)
+      }
+    }
+  }
 }
 
 // Deepens some of the body's cells by how far they are from any paper, so that no line is left
 // where there's no longer an edge.
 fn Body.rub_out_lines(edit self, is_chosen: [Bool]) {
+  claim (@width, @height) == old (@width, @height)
+  claim every cell, depth in @depths { (depth > 0) == ((old @depths)[cell] > 0) }
+
   for index, room in @clearances() {
     depth = room - outline_depth
     if is_chosen[index] and 0 < @depths[index] < depth { @depths[index] = depth }
@@ -156,6 +221,9 @@ fn Body.paper_that_shows(self, is_left_out: [Bool]) -> List<(Int, Int)> {
 }
 
 fn Body.edge_cells(self) -> List<(Int, Int)> {
+  claim every x in 0..@width { result.has((x, 0)) and result.has((x, @height - 1)) }
+  claim every y in 0..@height { result.has((0, y)) and result.has((@width - 1, y)) }
+
   var cells = List<(Int, Int)>()
   for x in 0..@width { cells.extend([(x, 0), (x, @height - 1)]) }
   for y in 0..@height { cells.extend([(0, y), (@width - 1, y)]) }
@@ -165,14 +233,51 @@ fn Body.edge_cells(self) -> List<(Int, Int)> {
 // Whether each cell can be reached from one of these, going no farther into the body than
 // `deepest`.
 fn Body.flood(self, take next: List<(Int, Int)>, deepest: F32 = 0) -> List<Bool> {
+  claim result.size == @depths.size
+  claim every (x, y) in old next { @is_settled(x, y, result, deepest, []) }
+  claim @has_spread(result, deepest, [])
+
   var is_reached = List.filled(@depths.size, false)
   while next.pop() is some((x, y)) {
+    invariant is_reached.size == @depths.size
+    invariant every (a, b) in old next { @is_settled(a, b, is_reached, deepest, next) }
+    invariant @has_spread(is_reached, deepest, next)
+
     if not (0 <= x < @width and 0 <= y < @height) or @depths[y * @width + x] > deepest { continue }
     if replace(edit is_reached[y * @width + x], true) { continue }
     next.extend([(x - 1, y), (x + 1, y), (x, y - 1), (x, y + 1)])
   }
 
   is_reached
+}
+
+// A flood can't enter this cell, or else it has reached it or is about to.
+spec fn Body.is_settled(
+  self,
+  x: Int,
+  y: Int,
+  is_reached: [Bool],
+  deepest: F32,
+  next: [(Int, Int)],
+) -> Bool {
+  not (0 <= x < @width and 0 <= y < @height)
+    or @depths[y * @width + x] > deepest
+    or is_reached.get(y * @width + x) == true
+    or next.has((x, y))
+}
+
+// So is each cell that's beside one that it has reached.
+spec fn Body.has_spread(self, is_reached: [Bool], deepest: F32, next: [(Int, Int)]) -> Bool {
+  every y in 0..@height {
+    every x in 0..@width {
+      if is_reached.get(y * @width + x) == true {
+        @is_settled(x - 1, y, is_reached, deepest, next)
+          and @is_settled(x + 1, y, is_reached, deepest, next)
+          and @is_settled(x, y - 1, is_reached, deepest, next)
+          and @is_settled(x, y + 1, is_reached, deepest, next)
+      }
+    }
+  }
 }
 
 data Crossing { x: F32, is_downward: Bool }

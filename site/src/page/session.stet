@@ -221,7 +221,11 @@ pub fn undo() {
 }
 
 pub fn open_pattern() {
-  @pattern = if @world.knitter is some(knitter) { written_rows(knitter) } else { List<WrittenRow>() }
+  @pattern = if @world.knitter is some(knitter) {
+    written_rows(knitter)
+  } else {
+    List<WrittenRow>()
+  }
 }
 
 pub fn close_pattern() { @pattern = none }

@@ -29,5 +29,7 @@ pub view Toolbar() {
       <Icon name={icons.scroll_text}/>"Pattern"
     </button>
   </footer>
-  if session.pattern is some(rows) { <PatternSheet rows={rows} on.close={session.close_pattern()}/> }
+  if session.pattern is some(rows) {
+    <PatternSheet rows={rows} on.close={session.close_pattern()}/>
+  }
 }

@@ -42,6 +42,8 @@ pub fn Show.crayon_tip(self) -> Vec2? {
 pub fn Show.is_over(self) -> Bool { @admired > seconds_to_admire }
 
 pub fn Show.step(edit self, seconds: F32, edit world: World) {
+  claim if old world.is_played_with { not @is_over() }
+
   @admired = if world.is_dressed() and not world.is_played_with { @admired + seconds } else { 0 }
 
   var travel = crayon_speed * seconds

@@ -59,6 +59,10 @@ pub type World {
   claim every method {
     (old @basket.first_lengths).is_prefix_of(@basket.first_lengths)
   }
+  // Nothing that happens later gives a sheet back to the show.
+  claim every method {
+    (@is_hand_drawn or not old @is_hand_drawn) and (@is_played_with or not old @is_played_with)
+  }
 
 spec fn knitted_into(cardigans: [Knitting], id: Int) -> Int {
   cardigans.sum(cardigan => cardigan.yarn_from(id))
@@ -121,6 +125,9 @@ pub fn World.set_gauge(edit self, gauge: Gauge) {
 
 // Returns false if there's no ball there to choose or to snip.
 pub fn World.tap_ball(edit self, at: Vec2) -> Bool {
+  claim @is_played_with == (result or old @is_played_with)
+  claim @is_hand_drawn == old @is_hand_drawn
+
   edit knitter = @knitter else return false
   if not knitter.tap_ball(at, @drawing.body, edit @basket) { return false }
   @is_played_with = true
@@ -130,6 +137,12 @@ pub fn World.tap_ball(edit self, at: Vec2) -> Bool {
 // A person taps with this, where the show only places a collar. A tap that colors in a patch leaves
 // the collar alone, if there is one.
 pub fn World.tap(edit self, at: Vec2) {
+  claim @drawing.body.only_adds_patches_to(old @drawing.body)
+
+  // Only coloring makes the sheet a person's own, but any tap that changes it is noticed.
+  claim @is_hand_drawn == (old @is_hand_drawn or not identical(@drawing, old @drawing))
+  claim identical(self, old self) or @is_hand_drawn or @is_played_with
+
   if @drawing.body.with_patch_filled(@place_seen_at(at)) is some(filled) {
     @start_over(patience)
     @drawing.change_to(filled)
