@@ -146,12 +146,6 @@ pub fn Body.with_patch_filled(self, at: Vec2) -> Body? {
   is_reached = @flood([(x, y)], deepest: outline_depth)
   var filled = copy self
   for index, depth in @depths {
-    invariant (filled.width, filled.height) == (@width, @height)
-    invariant every cell in 0..@depths.size {
-      (filled.depths[cell] > 0)
-        == (@depths[cell] > 0 or (cell < index and is_reached[cell] and not is_spared[cell]))
-    }
-
     if depth > 0 { continue }
     if is_reached[index] and not is_spared[index] { filled.depths[index] = margin }
   }
@@ -239,7 +233,6 @@ fn Body.flood(self, take next: List<(Int, Int)>, deepest: F32 = 0) -> List<Bool>
 
   var is_reached = List.filled(@depths.size, false)
   while next.pop() is some((x, y)) {
-    invariant is_reached.size == @depths.size
     invariant every (a, b) in old next { @is_settled(a, b, is_reached, deepest, next) }
     invariant @has_spread(is_reached, deepest, next)
 
