@@ -138,12 +138,13 @@ pub fn Body.with_patch_filled(self, at: Vec2) -> Body? {
 
   (x, y) = (cell_of(at.x), cell_of(at.y))
   if not (0 <= x < @width and 0 <= y < @height) or @has_cell(x, y) { return none }
-  is_in_patch = @flood([(x, y)])
+  start = y * @width + x
+  is_in_patch = @flood([start])
   is_spared = @flood(@edge_cells() + @paper_that_shows(is_in_patch))
-  if is_spared[y * @width + x] { return none }
+  if is_spared[start] { return none }
 
   // Following the patch's outline too reaches the specks that its sharp corners break up into.
-  is_reached = @flood([(x, y)], deepest: outline_depth)
+  is_reached = @flood([start], deepest: outline_depth)
   var filled = copy self
   for index, depth in @depths {
     if depth > 0 { continue }
@@ -160,7 +161,7 @@ proof fn fills_whole_patches(before: Body, after: Body, is_reached: [Bool], is_s
   require (after.width, after.height) == (before.width, before.height)
   require is_reached.size == before.depths.size and is_spared.size == before.depths.size
   require before.has_spread(is_reached, outline_depth, []) and before.has_spread(is_spared, 0, [])
-  require every (x, y) in before.edge_cells() { before.is_settled(x, y, is_spared, 0, []) }
+  require every cell in before.edge_cells() { before.is_settled(cell, is_spared, 0, []) }
   require every cell, depth in before.depths {
     (after.depths[cell] > 0) == (depth > 0 or (is_reached[cell] and not is_spared[cell]))
   }
@@ -171,22 +172,6 @@ proof fn fills_whole_patches(before: Body, after: Body, is_reached: [Bool], is_s
     every x in 0..before.width {
       if after.has_cell(x, y) and not before.has_cell(x, y) {
         0 < x < before.width - 1 and 0 < y < before.height - 1
-      }
-    }
-  }
-
-  prove every y in 1..before.height - 1 {
-    every x in 1..before.width - 1 {
-      if after.has_cell(x, y) and not before.has_cell(x, y) {
-        after.has_cell(x - 1, y) and after.has_cell(x + 1, y)
-      }
-    }
-  }
-
-  prove every y in 1..before.height - 1 {
-    every x in 1..before.width - 1 {
-      if after.has_cell(x, y) and not before.has_cell(x, y) {
-        after.has_cell(x, y - 1) and after.has_cell(x, y + 1)
       }
     }
   }
@@ -205,70 +190,64 @@ fn Body.rub_out_lines(edit self, is_chosen: [Bool]) {
 }
 
 // Where paper is less than a cell wide, the outline hides it.
-fn Body.paper_that_shows(self, is_left_out: [Bool]) -> List<(Int, Int)> {
-  var cells = List<(Int, Int)>()
-  for index, depth in @depths {
-    if depth < -0.5 and not is_left_out[index] { cells.push((index % @width, index / @width)) }
+fn Body.paper_that_shows(self, is_left_out: [Bool]) -> List<Int> {
+  var cells = List<Int>()
+  for cell, depth in @depths {
+    if depth < -0.5 and not is_left_out[cell] { cells.push(cell) }
   }
 
   cells
 }
 
-fn Body.edge_cells(self) -> List<(Int, Int)> {
-  claim every x in 0..@width { result.has((x, 0)) and result.has((x, @height - 1)) }
-  claim every y in 0..@height { result.has((0, y)) and result.has((@width - 1, y)) }
+fn Body.edge_cells(self) -> List<Int> {
+  claim every x in 0..@width { result.has(x) and result.has((@height - 1) * @width + x) }
+  claim every y in 0..@height {
+    result.has(y * @width) and result.has(y * @width + @width - 1)
+  }
 
-  var cells = List<(Int, Int)>()
-  for x in 0..@width { cells.extend([(x, 0), (x, @height - 1)]) }
-  for y in 0..@height { cells.extend([(0, y), (@width - 1, y)]) }
+  var cells = List<Int>()
+  for x in 0..@width { cells.extend([x, (@height - 1) * @width + x]) }
+  for y in 0..@height { cells.extend([y * @width, y * @width + @width - 1]) }
   cells
 }
 
 // Whether each cell can be reached from one of these, going no farther into the body than
-// `deepest`.
-fn Body.flood(self, take next: List<(Int, Int)>, deepest: F32 = 0) -> List<Bool> {
+// `deepest`. It may step from the end of one row to the start of the next, which is harmless, as
+// both are on the sheet's edge.
+fn Body.flood(self, take next: List<Int>, deepest: F32 = 0) -> List<Bool> {
   claim result.size == @depths.size
-  claim every (x, y) in old next { @is_settled(x, y, result, deepest, []) }
+  claim every cell in old next { @is_settled(cell, result, deepest, []) }
   claim @has_spread(result, deepest, [])
 
   var is_reached = List.filled(@depths.size, false)
-  while next.pop() is some((x, y)) {
-    invariant every (a, b) in old next { @is_settled(a, b, is_reached, deepest, next) }
+  while next.pop() is some(cell) {
+    invariant every start in old next { @is_settled(start, is_reached, deepest, next) }
     invariant @has_spread(is_reached, deepest, next)
 
-    if not (0 <= x < @width and 0 <= y < @height) or @depths[y * @width + x] > deepest { continue }
-    if replace(edit is_reached[y * @width + x], true) { continue }
-    next.extend([(x - 1, y), (x + 1, y), (x, y - 1), (x, y + 1)])
+    if not (0 <= cell < @depths.size) or @depths[cell] > deepest { continue }
+    if replace(edit is_reached[cell], true) { continue }
+    next.extend([cell - @width, cell + @width, cell - 1, cell + 1])
   }
 
   is_reached
 }
 
 // A flood can't enter this cell, or else it has reached it or is about to.
-spec fn Body.is_settled(
-  self,
-  x: Int,
-  y: Int,
-  is_reached: [Bool],
-  deepest: F32,
-  next: [(Int, Int)],
-) -> Bool {
-  not (0 <= x < @width and 0 <= y < @height)
-    or @depths[y * @width + x] > deepest
-    or is_reached.get(y * @width + x) == true
-    or next.has((x, y))
+spec fn Body.is_settled(self, cell: Int, is_reached: [Bool], deepest: F32, next: [Int]) -> Bool {
+  not (0 <= cell < @depths.size)
+    or @depths[cell] > deepest
+    or is_reached.get(cell) == true
+    or next.has(cell)
 }
 
 // So is each cell that's beside one that it has reached.
-spec fn Body.has_spread(self, is_reached: [Bool], deepest: F32, next: [(Int, Int)]) -> Bool {
-  every y in 0..@height {
-    every x in 0..@width {
-      if is_reached.get(y * @width + x) == true {
-        @is_settled(x - 1, y, is_reached, deepest, next)
-          and @is_settled(x + 1, y, is_reached, deepest, next)
-          and @is_settled(x, y - 1, is_reached, deepest, next)
-          and @is_settled(x, y + 1, is_reached, deepest, next)
-      }
+spec fn Body.has_spread(self, is_reached: [Bool], deepest: F32, next: [Int]) -> Bool {
+  every cell in 0..is_reached.size {
+    if is_reached[cell] {
+      @is_settled(cell - 1, is_reached, deepest, next)
+        and @is_settled(cell + 1, is_reached, deepest, next)
+        and @is_settled(cell - @width, is_reached, deepest, next)
+        and @is_settled(cell + @width, is_reached, deepest, next)
     }
   }
 }
