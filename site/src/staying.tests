@@ -93,3 +93,18 @@ test "an animal that's been played with doesn't push out a person's creatures" {
     expect tab.is_visible("Tap a ball to change yarn, or drag to add a limb.")
   }
 }
+
+test "one of the show's animals keeps its own name until it's drawn on" {
+  set_time_limit(480s)
+  tab = open_page(is_drawn: false)
+  drag_through(tab, [(-30, 100), (-60, 120)])
+  expect tab.texts(css("h1")) == [octopus]
+  tab.click("Undo")
+  expect tab.texts(css("h1")) == [octopus]
+  tab.click("Draw my own")
+  expect tab.texts(css("h1")) == ["Cardigan for Your Creature"]
+  drag_through(tab, [(-54, 34)])
+  expect tab.texts(css("h1")) == [octopus]
+  drag_through(tab, [(180, 60), (260, 20)])
+  expect tab.texts(css("h1")) == ["Cardigan for Your Creature"]
+}

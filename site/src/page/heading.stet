@@ -10,7 +10,7 @@ pub view Heading() {
 
   <header>
     <div>
-      <h1>"Cardigan for {session.show?.species.title else "Your Creature"}"</h1>
+      <h1>"Cardigan for {wearer(session.world)}"</h1>
       <p class="muted" role="status">
         {@controls else hint(session.world, session.show?.crayon_tip() is not none)}
       </p>
@@ -19,6 +19,11 @@ pub view Heading() {
       <p class="tally"><span class="muted">{label}</span><strong>{figures}</strong></p>
     }
   </header>
+}
+
+fn wearer(world: World) -> Text {
+  if world.species is some(species) and not world.is_hand_drawn { return species.title }
+  "Your Creature"
 }
 
 // The usual hints take it that a drag draws.

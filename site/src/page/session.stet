@@ -45,7 +45,7 @@ const key_stride: F32 = 8
 pub fn advance(seconds: F32, window: Vec2) {
   @viewport.window = window
   if not replace(edit @has_begun, true) {
-    @world = World(Stage.to_suit(window), 0)
+    @world = World(Stage.to_suit(window), 0, species: :octopus)
     @show = Show.opening(edit @world)
   }
 
@@ -202,16 +202,16 @@ fn tap_by_key(at: Vec2) {
 
 // ## The buttons
 
-pub fn new_sheet() {
+pub fn new_sheet(species: Species? = none) {
   @latest_sheet += 1
-  var sheet = World(Stage.to_suit(@viewport.window), @latest_sheet)
+  var sheet = World(Stage.to_suit(@viewport.window), @latest_sheet, species: species)
   sheet.set_gauge(@world.gauge)
   change_to(sheet)
 }
 
 pub fn surprise() {
-  new_sheet()
   @latest_species = @latest_species.next()
+  new_sheet(species: @latest_species)
   @show = Show(@latest_species, Random.below(1_000_000), @world)
 }
 

@@ -14,7 +14,6 @@ const seconds_to_admire: F32 = 10
 type Act = drawing(Int, Int) | tapping | leaving | watching
 
 pub type Show {
-  pub readonly species: Species,
   creature: Creature,
   act: Act = :drawing(0, 0),
   crayon: Vec2,
@@ -24,7 +23,7 @@ pub type Show {
 // The world should have a blank sheet.
 pub fn Show.new(species: Species, seed: Int, world: World) -> Show {
   sheet = world.drawing.body.extent()
-  Show { species, creature: Creature(species, seed, sheet), crayon: offstage(world) }
+  Show { creature: Creature(species, seed, sheet), crayon: offstage(world) }
 }
 
 // The page opens on an octopus whose first few rows are already knitted.

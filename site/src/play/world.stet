@@ -6,6 +6,7 @@ import ../fit/gauge { Gauge }
 import ../fit/pattern { Pattern }
 import ../rules/knitting { Knitting }
 import ./basket { Basket }
+import ./creatures { Species }
 import ./dance { Dance }
 import ./drawing { Drawing }
 import ./face { Face, likeliest_opening, opening_near }
@@ -23,10 +24,12 @@ const animation_period = 100 * tau
 // `opening` is where the face is, and it's the collar too once `has_collar` is true. A cardigan is
 // outgrown when its body, collar or gauge changes. It's then unraveled, and the next one is begun
 // at `cast_on_time`. A sheet `is_hand_drawn` once a person has made a mark on it, and
-// `is_played_with` once they've placed its collar, or chosen or snipped a ball.
+// `is_played_with` once they've placed its collar, or chosen or snipped a ball. `species` is the
+// show's animal, if the sheet began as one.
 pub type World {
   pub readonly stage: Stage,
   pub readonly sheet_number: Int,
+  pub readonly species: Species? = none,
   pub readonly drawing: Drawing,
   pub readonly is_hand_drawn: Bool = false,
   pub readonly is_played_with: Bool = false,
@@ -68,9 +71,9 @@ spec fn knitted_into(cardigans: [Knitting], id: Int) -> Int {
   cardigans.sum(cardigan => cardigan.yarn_from(id))
 }
 
-pub fn World.new(stage: Stage, sheet_number: Int) -> World {
+pub fn World.new(stage: Stage, sheet_number: Int, species: Species? = none) -> World {
   basket = Basket(stage.basket, sheet_number)
-  World { stage, sheet_number, drawing: Drawing(stage, sheet_number), basket }
+  World { stage, sheet_number, species, drawing: Drawing(stage, sheet_number), basket }
 }
 
 pub fn World.needles(self) -> List<Needles> { @knitter?.needles.values() else [] }
