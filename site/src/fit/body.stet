@@ -23,6 +23,12 @@ pub fn Body.new(width: Size, height: Size) -> Body {
   Body { width, height, depths: List.filled(width * height, -margin) }
 }
 
+pub fn Body.of(width: Size, height: Size, take depths: List<F32>) -> Body {
+  require depths.size == width * height
+
+  Body { width, height, depths }
+}
+
 pub fn Body.extent(self) -> Vec2 { vec2(F32(@width), F32(@height)) }
 
 pub fn Body.is_on_sheet(self, at: Vec2, inset: F32 = 0) -> Bool {
