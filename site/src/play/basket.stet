@@ -2,7 +2,7 @@
 import math { tau }
 import random { Rng }
 import shading { Rgb, Vec2, direction, srgb }
-import ./leftovers { Leftover, Yarn, yarn_among }
+import ./leftovers { Leftover, Portion, Yarn, yarn_among, yarn_in }
 
 pub const basket_radius: F32 = 46
 const balls_on_top = 8
@@ -28,7 +28,7 @@ pub type Basket {
   pub readonly on_top: List<Leftover> = [],
   pub readonly returning: List<Leftover> = [],
   buried: List<Leftover> = [],
-  scraps: ProofOnly<List<Leftover>> = proof_only([]),
+  scraps: List<Portion> = [],
   pub readonly first_lengths: List<Size> = [],
   palette: List<Rgb>,
   rng: Rng,
@@ -45,7 +45,7 @@ pub spec fn Basket.lent(self, id: Int) -> Int {
   claim result <= @first_length(id)
 
   kept = yarn_among(@on_top, id) + yarn_among(@returning, id) + yarn_among(@buried, id)
-  @first_length(id) - kept - yarn_among(@scraps, id)
+  @first_length(id) - kept - yarn_in(@scraps, id)
 }
 
 pub fn Basket.new(center: Vec2, seed: Int) -> Basket {
@@ -64,6 +64,13 @@ pub fn Basket.new(center: Vec2, seed: Int) -> Basket {
   }
 
   basket
+}
+
+// All the yarn that's in the basket, and the scraps.
+pub fn Basket.portions(self) -> List<Portion> {
+  claim every id: Int { yarn_in(result, id) == @first_length(id) - @lent(id) }
+
+  (@on_top + @returning + @buried).map(ball => ball.portion()) + @scraps
 }
 
 // Picks the ball that's nearest to the length that's wanted. If it can, it avoids the color of the
@@ -100,7 +107,7 @@ pub fn Basket.put_back(edit self, ball: Leftover) {
   if ball.length >= shortest_ball {
     @returning.push(Leftover { ..ball, goal: @center })
   } else {
-    @scraps = proof_only(@scraps + [ball])
+    @scraps.push(ball.portion())
   }
 }
 

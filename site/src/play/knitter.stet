@@ -6,7 +6,7 @@ import ../fit/pattern { Pattern, Planned }
 import ../rules/knitting { Knitting }
 import ../rules/row { Row, Stitch }
 import ./basket { Basket }
-import ./leftovers { Leftover, Yarn }
+import ./leftovers { Leftover, Portion, Yarn, yarn_in }
 import ./needles { Needles }
 
 const seconds_to_unravel: F32 = 0.75
@@ -53,6 +53,14 @@ pub spec fn Knitter.yarn_from(self, id: Int) -> Int {
 // How much of a ball's yarn the basket has lent, and this knitter doesn't have.
 pub spec fn Knitter.elsewhere(self, basket: Basket, id: Int) -> Int {
   basket.lent(id) - @yarn_from(id)
+}
+
+// All the yarn that's in the stitches, and on the balls that are in use.
+pub fn Knitter.portions(self) -> List<Portion> {
+  claim every id: Int { yarn_in(result, id) == @yarn_from(id) }
+
+  @knitting.balls.map(ball => Portion { id: ball.id, length: ball.length - ball.left })
+    + @needles.values().map(pair => pair.ball.portion())
 }
 
 pub fn Knitter.new(body: Body, take pattern: Pattern) -> Knitter {

@@ -30,6 +30,29 @@ pub spec fn Leftover.yarn_from(self, id: Int) -> Int {
 
 pub spec fn yarn_among(balls: [Leftover], id: Int) -> Int { balls.sum(ball => ball.yarn_from(id)) }
 
+// Some of a ball's yarn, wherever it has gone.
+pub data Portion { id: Int, length: Size }
+
+pub spec fn yarn_in(portions: [Portion], id: Int) -> Int {
+  portions.sum(portion => if portion.id == id { portion.length } else { 0 })
+}
+
+pub fn Leftover.portion(self) -> Portion { Portion { id: @id, length: @length } }
+
+// Whether the portions come to just what each ball held, and none is from any other ball.
+pub fn add_up_to(portions: [Portion], take held: List<Size>) -> Bool {
+  claim if result {
+    every id: Int { yarn_in(portions, id) == ((old held).get(id) else 0) }
+  }
+
+  for portion in portions {
+    if not (0 <= portion.id < held.size) or held[portion.id] < portion.length { return false }
+    held[portion.id] -= portion.length
+  }
+
+  held.all(missing => missing == 0)
+}
+
 // A ball's volume goes with its length of yarn.
 pub fn Leftover.full_radius(self) -> F32 { 1.6 * F32(@length + 1).pow(1.0 / 3.0) }
 

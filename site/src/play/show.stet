@@ -13,12 +13,7 @@ const seconds_to_admire: F32 = 10
 // While it's drawing, the numbers are those of the next stroke and dab.
 type Act = drawing(Int, Int) | tapping | leaving | watching
 
-pub type Show {
-  creature: Creature,
-  act: Act = :drawing(0, 0),
-  crayon: Vec2,
-  admired: F32 = 0,
-}
+pub type Show { creature: Creature, act: Act = :drawing(0, 0), crayon: Vec2, admired: F32 = 0 }
 
 // The world should have a blank sheet.
 pub fn Show.new(species: Species, seed: Int, world: World) -> Show {

@@ -4,13 +4,13 @@ import shading { Vec2, smoothstep }
 import ../fit/body { Dab }
 import ../fit/gauge { Gauge }
 import ../fit/pattern { Pattern }
-import ../rules/knitting { Knitting }
 import ./basket { Basket }
 import ./creatures { Species }
 import ./dance { Dance }
 import ./drawing { Drawing }
 import ./face { Face, likeliest_opening, opening_near }
 import ./knitter { Knitter }
+import ./leftovers { Portion, add_up_to, yarn_in }
 import ./needles { Needles }
 import ./stage { Stage }
 
@@ -43,17 +43,16 @@ pub type World {
   pub readonly is_outgrown: Bool = false,
   pub readonly time: F64 = 0,
   cast_on_time: F64 = 0,
-  unraveled: ProofOnly<List<Knitting>> = proof_only([]),
+  unraveled: List<Portion> = [],
 }
   // All that a ball held when it was new is in the basket, at the needles, or has been knitted.
   claim every id: Int {
-    @basket.lent(id) == (@knitter?.yarn_from(id) else 0) + knitted_into(@unraveled, id)
+    @basket.lent(id) == (@knitter?.yarn_from(id) else 0) + yarn_in(@unraveled, id)
   }
   // So no ball gives more than it held, however often it's picked up, and for however many
   // cardigans.
   claim every id: Int {
-    (@knitter?.knitting.yarn_from(id) else 0) + knitted_into(@unraveled, id)
-      <= @basket.first_length(id)
+    (@knitter?.knitting.yarn_from(id) else 0) + yarn_in(@unraveled, id) <= @basket.first_length(id)
   }
   // A cardigan that isn't being unraveled was planned for this very body, collar and gauge.
   claim if @knitter is some(knitter) and not @is_outgrown {
@@ -67,8 +66,15 @@ pub type World {
     (@is_hand_drawn or not old @is_hand_drawn) and (@is_played_with or not old @is_played_with)
   }
 
-spec fn knitted_into(cardigans: [Knitting], id: Int) -> Int {
-  cardigans.sum(cardigan => cardigan.yarn_from(id))
+// Whether all that each ball held can be found, and no more.
+fn adds_up(basket: Basket, knitter: Knitter?, unraveled: [Portion]) -> Bool {
+  claim if result {
+    every id: Int {
+      basket.lent(id) == (knitter?.yarn_from(id) else 0) + yarn_in(unraveled, id)
+    }
+  }
+
+  add_up_to(basket.portions() + (knitter?.portions() else []) + unraveled, basket.first_lengths)
 }
 
 pub fn World.new(stage: Stage, sheet_number: Int, species: Species? = none) -> World {
@@ -206,7 +212,7 @@ fn World.knit_or_unravel(edit self, seconds: F32) {
   if not @is_outgrown {
     knitter.step(seconds, @drawing.body, edit @basket)
   } else if knitter.unravel(seconds, edit @basket) {
-    @unraveled = proof_only(@unraveled + [knitter.knitting])
+    @unraveled.append(knitter.portions())
     @knitter = none
     @is_outgrown = false
   }

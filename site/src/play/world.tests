@@ -250,6 +250,7 @@ test "whatever a person does, a creature with a collar ends up dressed" (deeds: 
     }
 
     world.step(0.1)
+    expect adds_up(world.basket, world.knitter, world.unraveled)
   }
 
   while world.has_collar and not world.is_dressed() {
