@@ -121,6 +121,11 @@ pub fn hoop() -> List<List<Vec2>> {
   }))
 }
 
+// The same oval in one closed stroke.
+pub fn egg() -> List<Vec2> {
+  List.filled_by(33, step => vec2(180, 120) + direction(tau * F32(step) / 32) * vec2(90, 60))
+}
+
 fn tap_anywhere(body: Body, edit rng: Rng) -> Dab {
   opening_near(body, somewhere_on(body, edit rng)) else panic("a tap on the body gave no collar")
 }

@@ -2,6 +2,7 @@
 import math { tau }
 import random { Rng }
 import shading { Rgb, Vec2, direction, srgb }
+import ./keepsake { KeptBasket }
 import ./leftovers { Leftover, Portion, Yarn, yarn_among, yarn_in }
 
 pub const basket_radius: F32 = 46
@@ -57,13 +58,44 @@ pub fn Basket.new(center: Vec2, seed: Int) -> Basket {
     rng: random.new(seed),
   }
 
-  for place in 0..balls_on_top {
-    around = direction(tau * F32(place) / F32(balls_on_top - 1))
-    at = if place == balls_on_top - 1 { center } else { center + around * 25 }
-    basket.on_top.push(basket.dig(at, 420))
-  }
-
+  for place in 0..balls_on_top { basket.on_top.push(basket.dig(spot(center, place), 420)) }
   basket
+}
+
+fn spot(center: Vec2, place: Int) -> Vec2 {
+  around = direction(tau * F32(place) / F32(balls_on_top - 1))
+  if place == balls_on_top - 1 { center } else { center + around * 25 }
+}
+
+// A ball that's on its way back is kept as if it had arrived.
+pub fn Basket.kept(self) -> KeptBasket {
+  KeptBasket {
+    first_lengths: @first_lengths,
+    on_top: @on_top.map(ball => ball.kept()),
+    buried: (@buried + @returning).map(ball => ball.kept()),
+    scraps: @scraps,
+    palette: @palette,
+  }
+}
+
+// This is none if no basket could have been like that.
+pub fn Basket.restored(kept: KeptBasket, center: Vec2) -> Basket? {
+  if kept.on_top.size != balls_on_top or kept.palette.size != palettes[0].size { return none }
+  if kept.first_lengths.any(length => length > longest_ball) { return none }
+  if (kept.on_top + kept.buried).any(ball => ball.length < shortest_ball) { return none }
+  if kept.scraps.any(scrap => scrap.length >= shortest_ball) { return none }
+
+  var on_top = List<Leftover>()
+  for place, ball in kept.on_top { on_top.push(Leftover.restored(ball, spot(center, place))) }
+  Basket {
+    center,
+    on_top,
+    buried: kept.buried.map(ball => Leftover.restored(ball, center)),
+    scraps: kept.scraps,
+    first_lengths: kept.first_lengths,
+    palette: kept.palette,
+    rng: random.new(kept.first_lengths.size),
+  }
 }
 
 // All the yarn that's in the basket, and the scraps.

@@ -31,6 +31,10 @@ pub fn Drawing.new(stage: Stage, sheet_number: Int) -> Drawing {
   }
 }
 
+pub fn Drawing.restored(take body: Body, color: Rgb) -> Drawing {
+  Drawing { body, color, history: History.new(max_steps: undo_steps) }
+}
+
 // Puts the crayon down, or moves it on if it's down already.
 pub fn Drawing.press(edit self, dab: Dab) {
   if @stroke.is_empty() {

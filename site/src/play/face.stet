@@ -2,12 +2,16 @@
 // cheers up as it gets warm.
 import shading { Vec2, mix, saturate }
 import ../fit/body { Body, Dab }
+import ./stage { Stage }
 
 // `gaze` is no longer than 1. `warmth` goes from 0 when it's bare to 1 when it's dressed.
 pub data Face { at: Vec2 = Vec2.zero(), radius: F32 = 0, gaze: Vec2 = Vec2.zero(), warmth: F32 = 0 }
 
 // A finger is blunt, so a collar may slide this far from a tap to find more room.
 const slide: F32 = 7
+
+const narrowest: F32 = 13
+const widest: F32 = 26
 
 // The opening that a face needs at about this place, or none if the place is off the body.
 pub fn opening_near(body: Body, place: Vec2) -> Dab? {
@@ -22,7 +26,14 @@ pub fn likeliest_opening(body: Body) -> Dab? {
 }
 
 fn opening_in(room: Dab) -> Dab {
-  Dab { at: room.at, radius: (room.radius * 0.6).clamp(13, 26) }
+  Dab { at: room.at, radius: (room.radius * 0.6).clamp(narrowest, widest) }
+}
+
+// Whether a tap on this stage's sheet could have made it.
+pub fn is_opening(dab: Dab, stage: Stage) -> Bool {
+  narrowest <= dab.radius <= widest
+    and 0 <= dab.at.x <= F32(stage.sheet_width)
+    and 0 <= dab.at.y <= F32(stage.sheet_height)
 }
 
 // With no `home`, the face shrinks away.

@@ -6,6 +6,7 @@ import ../fit/pattern { Pattern, Planned }
 import ../rules/knitting { Knitting }
 import ../rules/row { Row, Stitch }
 import ./basket { Basket }
+import ./keepsake { KeptBall, KeptKnitting, KeptNeedles }
 import ./leftovers { Leftover, Portion, Yarn, yarn_in }
 import ./needles { Needles }
 
@@ -202,4 +203,80 @@ pub fn Knitter.unravel(edit self, seconds: F32, edit basket: Basket) -> Bool {
   @needles.clear()
   @unraveled = min(@unraveled + seconds / seconds_to_unravel, 1)
   @unraveled == 1
+}
+
+// ## Keeping and fetching
+
+pub fn Knitter.kept(self) -> KeptKnitting {
+  KeptKnitting {
+    balls: List.filled_by(@knitting.balls.size, number => {
+      ball = @knitting.balls[number]
+      KeptBall { id: ball.id, yarn: @yarns[number], length: ball.length }
+    }),
+    rows: @knitting.rows.map(row => row.stitches.map(stitch => stitch.ball)),
+    current: @knitting.current.stitches.map(stitch => stitch.ball),
+    needles: @needles.map((sleeve, pair) => KeptNeedles { sleeve, ball_number: pair.ball_number }),
+  }
+}
+
+// Knits it all again at once, each stitch from the ball that it had. This is none if what was kept
+// doesn't follow the pattern, or a ball hasn't the yarn. `basket` is where a ball lies if
+// there's no room for it on the paper.
+pub fn Knitter.restored(kept: KeptKnitting, body: Body, take pattern: Pattern, basket: Vec2) -> Knitter? {
+  var knitter = Knitter(body, pattern)
+  for ball in kept.balls {
+    knitter.yarns.push(ball.yarn)
+    _ = knitter.knitting.add_ball(ball.id, ball.length)
+  }
+
+  for row in kept.rows {
+    is_whole = row.size == knitter.pattern.row(knitter.knitting.rows.size).size
+    if knitter.is_done() or not is_whole or not knitter.knit_again(row) { return none }
+    knitter.knitting.turn()
+  }
+
+  if not knitter.knit_again(kept.current) { return none }
+  for pair in kept.needles {
+    if not knitter.take_up(pair, body, basket) { return none }
+  }
+
+  latest = knitter.pattern.row(kept.rows.size).get(kept.current.size - 1)
+  knitter.through_row = if knitter.is_done() { 1 } else { latest?.when else 0 }
+  knitter
+}
+
+// Adds a stitch to this row from each of these balls. Returns false if it can't.
+fn Knitter.knit_again(edit self, balls: [Int]) -> Bool {
+  for ball in balls {
+    next = @pattern.row(@knitting.rows.size).get(@knitting.current.stitches.size) else return false
+    @knitting.work(Stitch { move: next.move, ball }) catch _ { return false }
+  }
+
+  true
+}
+
+// Puts a pair of needles back at its sleeve's latest stitch. Returns false if it can't have been
+// there.
+fn Knitter.take_up(edit self, kept: KeptNeedles, body: Body, basket: Vec2) -> Bool {
+  KeptNeedles { sleeve, ball_number } = kept
+  counted = @knitting.balls.get(ball_number) else return false
+  made = @pattern.row(@knitting.rows.size - 1)
+    + @pattern.row(@knitting.rows.size)[..@knitting.current.stitches.size]
+  latest = made.last_where(stitch => stitch.sleeve == sleeve) else return false
+  is_taken = @needles.any((other, pair) => other == sleeve or pair.ball_number == ball_number)
+  if is_taken or @stitches_in(sleeve) == 0 { return false }
+
+  ball = KeptBall { id: counted.id, yarn: @yarns[ball_number], length: counted.left }
+  var pair = Needles {
+    at: latest.at,
+    facing: latest.rise.normalize_or_zero(),
+    latest,
+    ball: Leftover.restored(ball, basket),
+    ball_number,
+  }
+
+  pair.fetch_ball(body, @balls())
+  pair.ball.at = pair.ball.goal
+  @needles[sleeve] = pair
+  true
 }

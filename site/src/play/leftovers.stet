@@ -1,5 +1,6 @@
 // A ball of leftover yarn, as a thing that rolls about on the table.
 import shading { Rgb, Vec2, mix, saturate }
+import ./keepsake { KeptBall }
 
 // A yarn has two plies, which are the same color unless it's marled.
 pub data Yarn { color: Rgb, second_ply: Rgb }
@@ -55,6 +56,13 @@ pub fn add_up_to(portions: [Portion], take held: List<Size>) -> Bool {
 
 // A ball's volume goes with its length of yarn.
 pub fn Leftover.full_radius(self) -> F32 { 1.6 * F32(@length + 1).pow(1.0 / 3.0) }
+
+pub fn Leftover.kept(self) -> KeptBall { KeptBall { id: @id, yarn: @yarn, length: @length } }
+
+pub fn Leftover.restored(kept: KeptBall, at: Vec2) -> Leftover {
+  ball = Leftover { id: kept.id, yarn: kept.yarn, length: kept.length, at, goal: at, turn: F32(kept.id) }
+  Leftover { ..ball, radius: ball.full_radius() }
+}
 
 pub fn Leftover.is_under(self, finger: Vec2) -> Bool { (finger - @at).length() < @radius + 2 }
 

@@ -3,12 +3,14 @@ import math { tau }
 import shading { Vec2, smoothstep }
 import ../fit/body { Dab }
 import ../fit/gauge { Gauge }
+import ../fit/packed_body { PackedBody }
 import ../fit/pattern { Pattern }
 import ./basket { Basket }
 import ./creatures { Species }
 import ./dance { Dance }
 import ./drawing { Drawing }
 import ./face { Face, likeliest_opening, opening_near }
+import ./keepsake { Keepsake, Sketch, Work }
 import ./knitter { Knitter }
 import ./leftovers { Portion, add_up_to, yarn_in }
 import ./needles { Needles }
@@ -224,4 +226,62 @@ fn World.warmth(self) -> F32 {
   if @is_outgrown { return 0 }
   if knitter.is_done() { return 1 }
   0.7 * F32(knitter.stitches_made()) / F32(max(knitter.stitches_planned(), 1))
+}
+
+// ## Keeping and fetching
+
+pub fn World.keepsake(self) -> Keepsake {
+  sketch = Sketch {
+    stage: @stage,
+    crayon: @drawing.color,
+    body: PackedBody(@drawing.body),
+    collar: if @has_collar { @opening } else { none },
+    gauge: @gauge,
+  }
+
+  Keepsake { sketch, work: @work() }
+}
+
+// A cardigan that's being unraveled is kept as if it had all gone.
+fn World.work(self) -> Work {
+  if @is_outgrown and @knitter is some(outgrown) {
+    var knitter = copy outgrown, basket = copy @basket
+    _ = knitter.unravel(0, edit basket)
+    return Work { basket: basket.kept(), knitting: none, unraveled: @unraveled + knitter.portions() }
+  }
+
+  Work { basket: @basket.kept(), knitting: @knitter?.kept(), unraveled: @unraveled }
+}
+
+// If its work doesn't fit or doesn't add up, it has a new basket and no cardigan.
+pub fn World.restored(kept: Keepsake, sheet_number: Int) -> World {
+  sketch = kept.sketch
+  var world = World {
+    stage: sketch.stage,
+    sheet_number,
+    drawing: Drawing.restored(sketch.unpack(), sketch.crayon),
+    is_hand_drawn: true,
+    basket: Basket(sketch.stage.basket, sheet_number),
+    gauge: sketch.gauge,
+    opening: sketch.collar,
+    has_collar: sketch.collar is not none,
+  }
+
+  world.refit()
+  if kept.work is some(work) and world.with_work(work) is some(resumed) { world = resumed }
+  world.face.step(1, world.opening, none, world.warmth())
+  world
+}
+
+fn World.with_work(self, work: Work) -> World? {
+  basket = try Basket.restored(work.basket, @stage.basket)
+  var knitter: Knitter? = none
+  if work.knitting is some(knitting) {
+    if not @has_collar { return none }
+    pattern = Pattern(@drawing.body, try @opening, @gauge)
+    knitter = try Knitter.restored(knitting, @drawing.body, pattern, basket.center)
+  }
+
+  if not adds_up(basket, knitter, work.unraveled) { return none }
+  World { ..self, basket, knitter, unraveled: work.unraveled }
 }
