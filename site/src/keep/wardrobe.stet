@@ -5,8 +5,12 @@ import ./tag { Id, Tag, Version }
 
 pub data Item { version: Version, contents: Contents }
 
-// `stored` are the files that the browser was last known to have.
-pub type Wardrobe { pub readonly items: Map<Id, Item> = Map(), pub readonly stored: List<Tag> = [] }
+// `tab` is unlike any other tab's. `stored` are the files that the browser was last known to have.
+pub type Wardrobe {
+  pub readonly tab: Text,
+  pub readonly items: Map<Id, Item> = Map(),
+  pub readonly stored: List<Tag> = [],
+}
   // Nothing is pushed out, and nothing goes back to how it was before.
   claim every method except [take_stock] {
     every id, item in old @items {
@@ -14,7 +18,7 @@ pub type Wardrobe { pub readonly items: Map<Id, Item> = Map(), pub readonly stor
     }
   }
 
-pub fn Wardrobe.new() -> Wardrobe { Wardrobe {} }
+pub fn Wardrobe.new(tab: Str) -> Wardrobe { Wardrobe { tab } }
 
 pub fn Wardrobe.hanger(self, id: Id) -> read Hanger? {
   if @items.get(id) is some(item) and item.contents is :creature(hanger) { hanger } else { none }
@@ -22,7 +26,7 @@ pub fn Wardrobe.hanger(self, id: Id) -> read Hanger? {
 
 // What it shows, damaged or not, newest first.
 pub fn Wardrobe.listed(self) -> List<Id> {
-  @items.keys().filter(id => @has(id)).sorted_by(id => (-id.born, id.mark[..]))
+  @items.keys().filter(id => @has(id)).sorted_by(id => (-id.born, id.tab[..]))
 }
 
 pub fn Wardrobe.has(self, id: Id) -> Bool {
@@ -32,17 +36,18 @@ pub fn Wardrobe.has(self, id: Id) -> Bool {
 // ## What a person does
 
 // Whatever the clock says, a new creature is newer than the others.
-pub fn Wardrobe.new_id(self, now: Size, mark: Str) -> Id {
+pub fn Wardrobe.new_id(self, now: Size) -> Id {
   var born = now
   for id, _ in @items { born = max(born, id.born + 1) }
-  Id { born, mark }
+  Id { born, tab: @tab }
 }
 
 // Likewise, a change is later than the version that it replaces.
 pub fn Wardrobe.change(edit self, id: Id, take contents: Contents, now: Size) -> ignorable Version {
   changed = if @items.get(id) is some(item) { max(now, item.version.changed + 1) } else { now }
-  @items[id] = Item { version: Version { changed }, contents }
-  Version { changed }
+  version = Version { changed, tab: @tab }
+  @items[id] = Item { version, contents }
+  version
 }
 
 pub fn Wardrobe.rename(edit self, id: Id, typed: Str, now: Size) {

@@ -44,13 +44,13 @@ fn names_in(wardrobe: Wardrobe) -> List<Text> {
 }
 
 fn add(edit wardrobe: Wardrobe, name: Str, now: Size) -> ignorable Id {
-  id = wardrobe.new_id(now, name)
+  id = wardrobe.new_id(now)
   wardrobe.change(id, named(name), now)
   id
 }
 
 test "the newest is first, whatever is changed later and whatever the clock does" {
-  var wardrobe = Wardrobe()
+  var wardrobe = Wardrobe("tab")
   first = add(edit wardrobe, "z", 500)
   add(edit wardrobe, "y", 500)
   add(edit wardrobe, "x", 100)
@@ -59,7 +59,7 @@ test "the newest is first, whatever is changed later and whatever the clock does
 }
 
 test "a creature can be thrown away to make room" {
-  var disk = Disk {}, here = Wardrobe(), there = Wardrobe()
+  var disk = Disk {}, here = Wardrobe("here"), there = Wardrobe("there")
   id = add(edit here, "a", 1)
   disk.sync(edit here)
   disk.sync(edit there)
@@ -74,7 +74,7 @@ test "a creature can be thrown away to make room" {
 }
 
 test "a later change stands, even if the files had gone before it could be stored" {
-  var disk = Disk {}, here = Wardrobe(), there = Wardrobe()
+  var disk = Disk {}, here = Wardrobe("here"), there = Wardrobe("there")
   id = add(edit here, "a", 1)
   disk.sync(edit here)
   disk.sync(edit there)
@@ -87,8 +87,8 @@ test "a later change stands, even if the files had gone before it could be store
 }
 
 test "a file that the browser wouldn't hand over is asked for again, and a damaged one is left" {
-  var wardrobe = Wardrobe()
-  tag = Tag { id: Id { born: 1, mark: "a" }, version: Version { changed: 1 } }
+  var wardrobe = Wardrobe("tab")
+  tag = Tag { id: Id { born: 1, tab: "a" }, version: Version { changed: 1, tab: "a" } }
   wardrobe.take_stock([tag])
   wardrobe.offer(tag, :unread)
   expect wardrobe.to_read() == [tag] and names_in(wardrobe) == ["damaged"]
@@ -113,7 +113,9 @@ type Step =
 test "however three tabs' steps are shuffled, the last thing that a person did to each stands" (
   steps: [(Tab, Step); 60],
 ) {
-  var disk = Disk {}, tabs = List.filled(3, Wardrobe()), model = Map<Id, Text?>()
+  var disk = Disk {}
+  var tabs = List.filled_by(3, number => Wardrobe("{number}"))
+  var model = Map<Id, Text?>()
   for index, (number, step) in steps {
     edit tab = tabs[number]
     (now, name) = (index * 100, "{index}")
@@ -130,7 +132,7 @@ test "however three tabs' steps are shuffled, the last thing that a person did t
       :knit(pick) => if tab.listed().get(pick) is some(id) {
         Item { version, contents } = copy tab.items[id]
         tab.offer(
-          Tag { id, version: Version { ..version, knitted: version.knitted + 1 } },
+          Tag { id, version: Version { ..version, knitted: version.knitted + 1, tab: tab.tab } },
           contents,
         )
       }
@@ -146,7 +148,7 @@ test "however three tabs' steps are shuffled, the last thing that a person did t
     for edit tab in tabs { disk.sync(edit tab) }
   }
 
-  var reloaded = Wardrobe()
+  var reloaded = Wardrobe("tab")
   disk.sync(edit reloaded)
   expect disk.files.size <= model.size
   for tab in tabs + [reloaded] {

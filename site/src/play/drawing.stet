@@ -35,6 +35,12 @@ pub fn Drawing.restored(take body: Body, color: Rgb) -> Drawing {
   Drawing { body, color, history: History.new(max_steps: undo_steps) }
 }
 
+// Undo doesn't reach back past a change that was made somewhere else.
+pub fn Drawing.carry_on_from(edit self, before: Drawing) {
+  @marks = before.marks + 1
+  if @body == before.body { @history = before.history }
+}
+
 // Puts the crayon down, or moves it on if it's down already.
 pub fn Drawing.press(edit self, dab: Dab) {
   if @stroke.is_empty() {

@@ -27,7 +27,8 @@ const animation_period = 100 * tau
 // outgrown when its body, collar or gauge changes. It's then unraveled, and the next one is begun
 // at `cast_on_time`. A sheet `is_hand_drawn` once a person has made a mark on it, and
 // `is_played_with` once they've placed its collar, or chosen or snipped a ball. `species` is the
-// show's animal, if the sheet began as one.
+// show's animal, if the sheet began as one. `changes` counts what's done to it, as opposed to what it
+// does by itself.
 pub type World {
   pub readonly stage: Stage,
   pub readonly sheet_number: Int,
@@ -35,6 +36,7 @@ pub type World {
   pub readonly drawing: Drawing,
   pub readonly is_hand_drawn: Bool = false,
   pub readonly is_played_with: Bool = false,
+  pub readonly changes: Int = 0,
   pub readonly basket: Basket,
   pub readonly gauge: Gauge = :plump,
   pub readonly knitter: Knitter? = none,
@@ -142,6 +144,7 @@ pub fn World.tap_ball(edit self, at: Vec2) -> Bool {
   edit knitter = @knitter else return false
   if not knitter.tap_ball(at, @drawing.body, edit @basket) { return false }
   @is_played_with = true
+  @changes += 1
   true
 }
 
@@ -185,6 +188,7 @@ fn World.refit(edit self) {
 fn World.start_over(edit self, delay: F64) {
   @is_outgrown = @knitter is not none
   @cast_on_time = @time + delay
+  @changes += 1
 }
 
 // ## Time passing
@@ -230,6 +234,12 @@ fn World.warmth(self) -> F32 {
 
 // ## Keeping and fetching
 
+// This grows with each stitch and each turn of the work, until the next change.
+pub fn World.knitted(self) -> Int {
+  knitter = @knitter else return 0
+  if @is_outgrown { 0 } else { knitter.stitches_made() + knitter.knitting.rows.size }
+}
+
 pub fn World.keepsake(self) -> Keepsake {
   sketch = Sketch {
     stage: @stage,
@@ -270,6 +280,14 @@ pub fn World.restored(kept: Keepsake, sheet_number: Int) -> World {
   world.refit()
   if kept.work is some(work) and world.with_work(work) is some(resumed) { world = resumed }
   world.face.step(1, world.opening, none, world.warmth())
+  world
+}
+
+// The same sheet, as another tab left it. Its counts go on, so that it's drawn afresh.
+pub fn World.replaced_by(self, kept: Keepsake) -> World {
+  var world = World.restored(kept, @sheet_number)
+  world.drawing.carry_on_from(@drawing)
+  (world.cardigans_begun, world.face, world.time) = (@cardigans_begun + 1, @face, @time)
   world
 }
 

@@ -1,0 +1,155 @@
+import shading { Vec2, vec2 }
+import ../fit/sketches { egg }
+import ./wardrobe { Disk }
+
+// A tab, with just the sheet that's on its table.
+data Table { sheet: World, wardrobe: Wardrobe, loans: Loans = Loans() }
+
+fn Table.new(tab: Str = "first") -> Table {
+  Table { sheet: World(:wide, 0), wardrobe: Wardrobe(tab) }
+}
+
+fn Table.keep(edit self, edit disk: Disk, now: Size) {
+  @loans.keep(@sheet, edit @wardrobe, now)
+  disk.sync(edit @wardrobe)
+  @loans.catch_up(edit @sheet, @wardrobe)
+}
+
+fn Table.draw(edit self, places: [Vec2]) {
+  for at in places { @sheet.drag_crayon(at) }
+  @sheet.lift_crayon(true)
+}
+
+fn Table.wait(edit self, seconds: Int) {
+  for _ in 0..seconds * 10 { @sheet.step(0.1) }
+}
+
+fn Table.opened_on(disk: Disk) -> Table {
+  var table = Table(tab: "later")
+  disk.read_into(edit table.wardrobe)
+  table.sheet =
+    table.loans.fetch(table.wardrobe.listed()[0], table.wardrobe, 1) else panic("it's damaged")
+  table
+}
+
+const limb = [vec2(180, 120), vec2(180, 20)]
+
+// Both have the egg, which has just been given its collar.
+fn two_tables(edit disk: Disk) -> (Table, Table) {
+  var first = Table()
+  first.draw(egg())
+  first.sheet.tap(vec2(180, 120))
+  first.keep(edit disk, 1)
+  (first, Table.opened_on(disk))
+}
+
+test "a sheet is kept once its first stroke is finished, until Undo empties it" {
+  var disk = Disk {}, table = Table()
+  table.sheet.set_gauge(:fine)
+  table.keep(edit disk, 1)
+  table.sheet.drag_crayon(vec2(50, 50))
+  table.keep(edit disk, 2)
+  expect disk.files.size == 0
+
+  table.sheet.lift_crayon(true)
+  table.keep(edit disk, 3)
+  table.loans.rename(table.wardrobe.listed()[0], "Dot", edit table.wardrobe, 4)
+  table.draw(limb)
+  table.keep(edit disk, 5)
+  expect table.wardrobe.listed().map(id => table.wardrobe.hanger(id)?.name) == [some("Dot")]
+
+  for _ in 0..2 { table.sheet.undo() }
+  table.keep(edit disk, 6)
+  expect table.wardrobe.listed().is_empty()
+  table.draw(limb)
+  table.keep(edit disk, 7)
+  expect table.wardrobe.listed().map(id => (id.born, table.wardrobe.hanger(id)?.name))
+    == [(7, some(""))]
+}
+
+test "a tab that knits on, and hasn't heard, doesn't overwrite a change" {
+  var disk = Disk {}
+  var (idle, busy) = two_tables(edit disk)
+  busy.draw(limb)
+  busy.keep(edit disk, 2)
+  idle.wait(5)
+  idle.loans.keep(idle.sheet, edit idle.wardrobe, 3)
+  disk.write_from(edit idle.wardrobe)
+  disk.tidy_for(edit idle.wardrobe)
+  expect Table.opened_on(disk).sheet.drawing.body == busy.sheet.drawing.body
+
+  // Once it hears, it follows, and its Undo can't take the limb away.
+  idle.keep(edit disk, 4)
+  expect idle.sheet.drawing.body == busy.sheet.drawing.body and not idle.sheet.drawing.can_undo()
+}
+
+test "nor does it bring back what was thrown away" {
+  var disk = Disk {}
+  var (idle, busy) = two_tables(edit disk)
+  busy.wardrobe.change(busy.wardrobe.listed()[0], :thrown_away, 2)
+  disk.is_full = each(false, true)
+  busy.keep(edit disk, 2)
+  disk.is_full = false
+  idle.wait(5)
+  idle.keep(edit disk, 3)
+  expect idle.loans.is_thrown_away(idle.sheet, idle.wardrobe)
+  idle.wait(5)
+  idle.keep(edit disk, 4)
+  expect disk.files.all((_, contents) => contents == :thrown_away)
+}
+
+test "a stroke that's under way outlasts another tab's change, and then stands" {
+  var disk = Disk {}
+  var (slow, quick) = two_tables(edit disk)
+  slow.sheet.drag_crayon(vec2(20, 20))
+  quick.draw(limb)
+  quick.keep(edit disk, 2)
+  slow.keep(edit disk, 3)
+  slow.draw([vec2(60, 20)])
+  slow.keep(edit disk, 4)
+  body = Table.opened_on(disk).sheet.drawing.body
+  expect body.covers(vec2(40, 20)) and not body.covers(vec2(180, 30))
+}
+
+test "a tab that's behind with the knitting puts no yarn back, but catches up and can still undo" {
+  var disk = Disk {}
+  var (behind, ahead) = two_tables(edit disk)
+  ahead.wait(each(10, 100))
+  ahead.keep(edit disk, 2)
+  behind.wait(1)
+  behind.keep(edit disk, 3)
+  expect Table.opened_on(disk).sheet.keepsake() == ahead.sheet.keepsake()
+  expect behind.sheet.keepsake() == ahead.sheet.keepsake() and behind.sheet.drawing.can_undo()
+}
+
+test "tabs that knit side by side leave each other alone until it's cast off, and then agree" {
+  var disk = Disk {}
+  var (one, other) = two_tables(edit disk)
+  one.sheet.step(0.3)
+  while not one.sheet.is_dressed() {
+    expect (one.sheet.cardigans_begun, other.sheet.cardigans_begun) is (1, 0 | 1)
+    one.wait(1)
+    one.keep(edit disk, 2)
+    other.wait(1)
+    other.keep(edit disk, 2)
+  }
+
+  one.keep(edit disk, 2)
+  expect one.sheet.keepsake() == other.sheet.keepsake()
+}
+
+test "a creature that's dressed afresh is kept in its new cardigan" {
+  var disk = Disk {}
+  var (table, _) = two_tables(edit disk)
+  table.wait(100)
+  table.keep(edit disk, 2)
+  for _, edit contents in disk.files {
+    if edit contents is :creature(hanger) { hanger.keepsake.work = none }
+  }
+
+  table = Table.opened_on(disk)
+  table.wait(3)
+  table.keep(edit disk, 3)
+  expect table.sheet.knitted() > 0
+  expect Table.opened_on(disk).sheet.keepsake() == table.sheet.keepsake()
+}
