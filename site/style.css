@@ -42,7 +42,8 @@ main > footer {
 .tabletop canvas { position: absolute; width: 100%; height: 100%; touch-action: none; cursor: crosshair; }
 .tabletop canvas:focus-visible { outline-offset: -4px; }
 .tabletop canvas.zoomed { cursor: grab; }
-.tabletop > p { position: absolute; inset: 40% 1rem auto; text-align: center; color: white; }
+.tabletop > p:not(.refusal) { position: absolute; inset: 40% 1rem auto; text-align: center; color: white; }
+.tabletop > .refusal { position: absolute; inset: 0.25rem 0.5rem auto; width: fit-content; margin: 0 auto; pointer-events: none; }
 
 .tally { display: grid; text-align: right; white-space: nowrap; font-variant-numeric: tabular-nums; }
 .tally strong { font-size: 1.1rem; }

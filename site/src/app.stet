@@ -5,6 +5,7 @@ import graphics
 import shading { vec2 }
 import extra/zoomable/buttons
 import ./draw/painter { Painter }
+import ./page/cupboard { Refusal }
 import ./page/heading { Heading }
 import ./page/session
 import ./page/toolbar { Toolbar }
@@ -84,6 +85,7 @@ view Tabletop() {
         on.zoom={session.zoom_by(value)}
       />
     </div>
+    <Refusal/>
     if @has_gpu == false { <p>"This page needs WebGPU."</p> }
   </div>
 }

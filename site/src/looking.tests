@@ -1,6 +1,7 @@
 // Helpers for the tests that look at the page's picture. Their places are in the sheet's cells.
 import shading { Rgb }
 import test_tabs { BrowserTab, TestColor, css, open_blank_tab, wait }
+import ./fit/sketches { egg }
 
 // A test that only reads the page's words is far quicker if nothing is drawn.
 pub fn open_page(is_drawn: Bool = true) -> BrowserTab {
@@ -82,4 +83,14 @@ pub fn drag_through(tab: BrowserTab, places: [(F64, F64)]) {
   }
 
   tab.pointer_up()
+}
+
+pub fn draw_egg(tab: BrowserTab) { drag_through(tab, egg().map(at => (F64(at.x), F64(at.y)))) }
+
+pub fn tally(tab: BrowserTab) -> List<Text> { tab.texts(css(".tally > *")) }
+
+pub fn reload(tab: BrowserTab, after: Duration = 3s) {
+  wait(after)
+  tab.reload()
+  wait(300ms)
 }

@@ -2,12 +2,14 @@
 import shading { Vec2, vec2 }
 import extra/gestures { Motion, Pointers }
 import ../fit/gauge { Gauge }
-import ../play/album { Album }
+import ../keep/tag { Id }
+import ../play/album { Album, most_sheets }
 import ../play/creatures { Species }
 import ../play/notation { WrittenRow, written_rows }
 import ../play/show { Show }
 import ../play/stage { Stage }
 import ../play/world { World }
+import ./cupboard
 import ./viewport { Viewport }
 
 pub var world = World(:wide, 0)
@@ -41,13 +43,10 @@ var undrawn: List<Motion> = []
 pub var key_crayon: Vec2? = none
 const key_stride: F32 = 8
 
-// Moves everything on by one frame. The first one is when the window's shape is known.
+// Moves everything on by one frame. The window's shape isn't known until the first.
 pub fn advance(seconds: F32, window: Vec2) {
   @viewport.window = window
-  if not replace(edit @has_begun, true) {
-    @world = World(Stage.to_suit(window), 0, species: :octopus)
-    @show = Show.opening(edit @world)
-  }
+  if cupboard.looks > 0 and not replace(edit @has_begun, true) { begin() }
 
   for _ in 0..(if @is_hurried and not @world.is_dressed() { 4 } else { 1 }) {
     if edit @show is some(show) { show.step(seconds, edit @world) }
@@ -57,6 +56,25 @@ pub fn advance(seconds: F32, window: Vec2) {
   @album.step(seconds)
   is_being_studied = @viewport.is_zoomed() or @pattern is not none
   if @show?.is_over() == true and not is_being_studied { surprise() }
+}
+
+// If the wardrobe was slow to open, a person may have begun without it.
+fn begin() {
+  if @latest_sheet > 0 or @world.is_hand_drawn { return }
+  last = cupboard.last_on_table()
+  if last is some(id) and fetch(id) is some(sheet) {
+    @world = sheet
+  } else {
+    @world = World(Stage.to_suit(@viewport.window), 0, species: :octopus)
+    @show = Show.opening(edit @world)
+  }
+
+  var others = List<World>()
+  for id in cupboard.wardrobe.listed() {
+    if others.size < most_sheets and id != last and fetch(id) is some(sheet) { others.push(sheet) }
+  }
+
+  @album = Album.of(others)
 }
 
 pub fn crayon_tip() -> Vec2? {
@@ -79,6 +97,8 @@ pub fn press(event: PointerEvent) {
   } else {
     :drag
   }
+
+  if @gesture == :touching_ball { keep() }
 }
 
 // A drag draws, unless the viewer has zoomed in, when it moves the table.
@@ -98,12 +118,14 @@ pub fn lift(event: PointerEvent) {
   draw()
   finish_stroke()
   if @pointers.lift(event) and @gesture == :drag { tap(place_at(event.x, event.y)) }
+  keep()
 }
 
 pub fn cancel(event: PointerEvent) {
   @pointers.cancel(event)
   @undrawn.clear()
   if @show is none { @world.lift_crayon(false) }
+  keep()
 }
 
 pub fn turn_wheel(event: PointerEvent) {
@@ -123,8 +145,9 @@ fn tap(at: Vec2) {
 
 fn change_to(sheet: World) {
   stop_show()
-  var put_away = replace(edit @world, sheet)
-  put_away.lift_crayon(true)
+  finish_stroke()
+  put_away = replace(edit @world, sheet)
+  if put_away.is_hand_drawn or @world.is_hand_drawn { cupboard.note_on_table(@world) }
   @album.keep(put_away)
   @viewport.zoom_by(0)
 }
@@ -141,6 +164,7 @@ fn mark(x: F64, y: F64) { @world.drag_crayon(place_at(x, y)) }
 
 fn finish_stroke() {
   if @show is none { @world.lift_crayon(true) }
+  keep()
 }
 
 fn stop_show() {
@@ -198,15 +222,18 @@ fn lower_or_lift(at: Vec2) {
 fn tap_by_key(at: Vec2) {
   finish_stroke()
   if not @world.tap_ball(at) { tap(at) }
+  keep()
 }
 
 // ## The buttons
 
-pub fn new_sheet(species: Species? = none) {
+pub fn new_sheet(species: Species? = none) { change_to(blank_sheet(species)) }
+
+fn blank_sheet(species: Species?) -> World {
   @latest_sheet += 1
   var sheet = World(Stage.to_suit(@viewport.window), @latest_sheet, species: species)
   sheet.set_gauge(@world.gauge)
-  change_to(sheet)
+  sheet
 }
 
 pub fn surprise() {
@@ -218,6 +245,7 @@ pub fn surprise() {
 pub fn undo() {
   stop_show()
   @world.undo()
+  keep()
 }
 
 pub fn open_pattern() {
@@ -229,6 +257,51 @@ pub fn open_pattern() {
 }
 
 pub fn close_pattern() { @pattern = none }
-pub fn set_gauge(gauge: Gauge) { @world.set_gauge(gauge) }
+
+pub fn set_gauge(gauge: Gauge) {
+  @world.set_gauge(gauge)
+  keep()
+}
+
 pub fn toggle_hurry() { @is_hurried = not @is_hurried }
 pub fn zoom_by(scale: F64) { @viewport.zoom_by(scale) }
+
+// ## The wardrobe
+
+// This follows whatever a person does, and comes before a sheet can leave the table.
+fn keep() {
+  has_changed = cupboard.loans.has_changed(@world) and @world.drawing.stroke.is_empty()
+  cupboard.keep(@world)
+  if has_changed { cupboard.note_on_table(@world) }
+  for sheet in @album.sheets { cupboard.keep(sheet) }
+}
+
+task keep_knitting {
+  loop {
+    await sleep(1s)
+    keep()
+  }
+}
+
+task follow_other_tabs {
+  restart on cupboard.looks
+
+  catch_up()
+}
+
+fn catch_up() {
+  while @album.pick(sheet => cupboard.is_thrown_away(sheet)) is not none {}
+  if cupboard.is_thrown_away(@world) {
+    @world = blank_sheet(none)
+    @viewport.zoom_by(0)
+  }
+
+  cupboard.catch_up(edit @world)
+  @album.revise((edit sheet) => cupboard.catch_up(edit sheet))
+}
+
+fn fetch(id: Id) -> World? {
+  sheet = try cupboard.fetch(id, @latest_sheet + 1)
+  @latest_sheet += 1
+  sheet
+}

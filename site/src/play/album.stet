@@ -3,7 +3,7 @@ import shading { Quad, Vec2, mix, smoothstep, vec2 }
 import ./stage { Stage }
 import ./world { World }
 
-const most_sheets = 2
+pub const most_sheets = 2
 
 // The newest sheet is first. `age` is the seconds since it was put away, and `moving` counts
 // it and those that it pushed along.
@@ -11,6 +11,20 @@ pub type Album { pub readonly sheets: List<World> = [], age: F32 = 0, moving: In
   claim @sheets.size <= most_sheets
 
 pub fn Album.new() -> Album { Album {} }
+
+// These are lying there already, and don't shrink into place.
+pub fn Album.of(take sheets: List<World>) -> Album {
+  sheets.truncate(most_sheets)
+  Album { sheets }
+}
+
+pub fn Album.revise(edit self, change: fn(edit World)) {
+  for edit sheet in @sheets { change(edit sheet) }
+}
+
+pub fn Album.pick(edit self, is_wanted: fn(World) -> Bool) -> World? {
+  @sheets.remove(try @sheets.find_where(is_wanted))
+}
 
 // A creature that's put away half dressed still gets the rest of its cardigan.
 pub fn Album.step(edit self, seconds: F32) {

@@ -222,7 +222,12 @@ pub fn Knitter.kept(self) -> KeptKnitting {
 // Knits it all again at once, each stitch from the ball that it had. This is none if what was kept
 // doesn't follow the pattern, or a ball hasn't the yarn. `basket` is where a ball lies if
 // there's no room for it on the paper.
-pub fn Knitter.restored(kept: KeptKnitting, body: Body, take pattern: Pattern, basket: Vec2) -> Knitter? {
+pub fn Knitter.restored(
+  kept: KeptKnitting,
+  body: Body,
+  take pattern: Pattern,
+  basket: Vec2,
+) -> Knitter? {
   var knitter = Knitter(body, pattern)
   for ball in kept.balls {
     knitter.yarns.push(ball.yarn)

@@ -60,7 +60,15 @@ pub fn Leftover.full_radius(self) -> F32 { 1.6 * F32(@length + 1).pow(1.0 / 3.0)
 pub fn Leftover.kept(self) -> KeptBall { KeptBall { id: @id, yarn: @yarn, length: @length } }
 
 pub fn Leftover.restored(kept: KeptBall, at: Vec2) -> Leftover {
-  ball = Leftover { id: kept.id, yarn: kept.yarn, length: kept.length, at, goal: at, turn: F32(kept.id) }
+  ball = Leftover {
+    id: kept.id,
+    yarn: kept.yarn,
+    length: kept.length,
+    at,
+    goal: at,
+    turn: F32(kept.id),
+  }
+
   Leftover { ..ball, radius: ball.full_radius() }
 }
 

@@ -27,8 +27,8 @@ const animation_period = 100 * tau
 // outgrown when its body, collar or gauge changes. It's then unraveled, and the next one is begun
 // at `cast_on_time`. A sheet `is_hand_drawn` once a person has made a mark on it, and
 // `is_played_with` once they've placed its collar, or chosen or snipped a ball. `species` is the
-// show's animal, if the sheet began as one. `changes` counts what's done to it, as opposed to what it
-// does by itself.
+// show's animal, if the sheet began as one. `changes` counts what's done to it, as opposed to what
+// it does by itself.
 pub type World {
   pub readonly stage: Stage,
   pub readonly sheet_number: Int,
@@ -257,7 +257,11 @@ fn World.work(self) -> Work {
   if @is_outgrown and @knitter is some(outgrown) {
     var knitter = copy outgrown, basket = copy @basket
     _ = knitter.unravel(0, edit basket)
-    return Work { basket: basket.kept(), knitting: none, unraveled: @unraveled + knitter.portions() }
+    return Work {
+      basket: basket.kept(),
+      knitting: none,
+      unraveled: @unraveled + knitter.portions(),
+    }
   }
 
   Work { basket: @basket.kept(), knitting: @knitter?.kept(), unraveled: @unraveled }

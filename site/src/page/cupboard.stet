@@ -1,0 +1,117 @@
+// The page's wardrobe, and the browser's storage behind it.
+import browser
+import page
+import storage
+import ../keep/hanger { Contents }
+import ../keep/loans { Loans }
+import ../keep/tag { Id, Tag, folder }
+import ../keep/wardrobe { Wardrobe }
+import ../play/world { World }
+
+const table_key = "table"
+
+pub var wardrobe = Wardrobe(page.uuid())
+pub var loans = Loans()
+
+// How many times the browser has been asked what it has.
+pub var looks = 0
+var is_due = true
+var is_unavailable = false
+
+// Whether there's something that the browser wouldn't store.
+pub var is_refused = false
+
+// What was last put on the table, until that's stored. It's empty for a sheet that isn't kept.
+var unstored_table: Text? = none
+
+live other_tabs = storage.watch(folder, on.outside_change: @is_due = true)
+
+fn now() -> Size { max(Clock.now().ms(), 0) }
+
+pub fn keep(sheet: World) {
+  @loans.keep(sheet, edit @wardrobe, now())
+  if not @wardrobe.to_write().is_empty() { @is_due = true }
+}
+
+pub fn fetch(id: Id, sheet_number: Int) -> World? { @loans.fetch(id, @wardrobe, sheet_number) }
+pub fn catch_up(edit sheet: World) { @loans.catch_up(edit sheet, @wardrobe) }
+pub fn is_thrown_away(sheet: World) -> Bool { @loans.is_thrown_away(sheet, @wardrobe) }
+
+pub fn note_on_table(sheet: World) {
+  @unstored_table = @loans.id_of(sheet)?.text() else ""
+  @is_due = true
+}
+
+pub fn last_on_table() -> Id? {
+  stored = Storage.get(:local, table_key)
+  @wardrobe.listed().first_where(id => id.text() == stored)
+}
+
+task stay_in_step {
+  loop {
+    await until @is_due
+    @is_due = false
+    await read_files()
+    @looks += 1
+    @is_refused = not await write_files()
+  }
+}
+
+task try_again {
+  run while @is_refused or @is_unavailable
+
+  loop {
+    await sleep(1s)
+    @is_due = true
+  }
+}
+
+fn read_files() {
+  listing = await Storage.files(folder)
+  @is_unavailable = listing is none
+  var files = Map<Tag, File>()
+  for (key, file) in listing else return {
+    if Tag.parse(key) is some(tag) { files[tag] = file }
+  }
+
+  @wardrobe.take_stock(files.keys())
+  for tag in @wardrobe.to_read() {
+    bytes = await Files.read_bytes(files[tag])
+    @wardrobe.offer(tag, if bytes is some(read) { Contents.parse(read) } else { :unread })
+  }
+}
+
+// Returns false if the browser refused anything.
+fn write_files() -> Bool {
+  if @unstored_table is some(id) and Storage.set(:local, table_key, id) { @unstored_table = none }
+  var is_stored = @unstored_table is none
+  for Tag { id, .. } in @wardrobe.to_write() {
+    // There may be a later version by now.
+    item = @wardrobe.items[id]
+    tag = Tag { id, version: item.version }
+    text = item.contents.text() else continue
+    if await Storage.set_file(tag.key(), File([text], "creature.json")) {
+      @wardrobe.note_written(tag)
+    } else {
+      is_stored = false
+    }
+  }
+
+  for tag in @wardrobe.to_remove() {
+    if await Storage.set_file(tag.key(), none) {
+      @wardrobe.note_removed(tag)
+    } else {
+      is_stored = false
+    }
+  }
+
+  is_stored
+}
+
+pub view Refusal() {
+  if @is_refused {
+    <p class="alert warning refusal" role="alert">
+      "Your latest work can't be kept, as this browser won't store it. Still trying."
+    </p>
+  }
+}
