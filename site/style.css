@@ -51,6 +51,15 @@ main > footer {
 dialog.pattern { width: 60rem; max-width: calc(100vw - 1rem); }
 dialog.pattern .directions { white-space: normal; }
 
+dialog.wardrobe { width: 60rem; max-width: calc(100vw - 1rem); }
+#rail { outline: none; }
+#rail ul { display: grid; grid-template-columns: repeat(auto-fill, minmax(min(12rem, 45%), 1fr)); gap: 0.6rem; margin: 0; padding: 0; list-style: none; }
+#rail li { display: grid; grid-template: 1fr auto auto / minmax(0, 1fr); gap: 0.4rem; margin: 0; padding: 0.5rem; }
+#rail input { width: 100%; min-width: 0; }
+#rail .choose, #rail .damaged { display: grid; gap: 0.3rem; text-align: center; white-space: normal; overflow-wrap: anywhere; }
+#rail .choose { grid-template-columns: minmax(0, 1fr); align-content: start; }
+#rail .damaged { grid-row: span 2; align-content: center; min-height: 6rem; }
+
 @media (max-width: 44rem) {
   main > header { flex-direction: column; justify-content: start; height: 5rem; padding: 0.5rem 0.25rem 0; text-align: center; }
   main > header h1 { font-size: 1.15rem; }

@@ -3,7 +3,7 @@ import json { Json }
 import unicode
 import ../play/keepsake { Keepsake, Sketch }
 
-const longest_name = 24
+pub const longest_name = 24
 
 // A creature that's thrown away leaves this behind, so that no other tab brings it back.
 pub const thrown_away_note = "thrown away"
@@ -39,6 +39,10 @@ pub fn Contents.text(self) -> Text? {
     :thrown_away => thrown_away_note
     :damaged | :unread => none
   }
+}
+
+pub fn title_for(name: Str) -> Text {
+  if name.is_empty() { "Your Creature" } else { name }
 }
 
 pub fn name_from(typed: Str) -> Text {

@@ -37,6 +37,21 @@ pub fn fetch(id: Id, sheet_number: Int) -> World? { @loans.fetch(id, @wardrobe, 
 pub fn catch_up(edit sheet: World) { @loans.catch_up(edit sheet, @wardrobe) }
 pub fn is_thrown_away(sheet: World) -> Bool { @loans.is_thrown_away(sheet, @wardrobe) }
 
+pub fn name_of(sheet: World) -> Text {
+  id = @loans.id_of(sheet) else return ""
+  @wardrobe.hanger(id)?.name else ""
+}
+
+pub fn rename(id: Id, typed: Str) {
+  @loans.rename(id, typed, edit @wardrobe, now())
+  @is_due = true
+}
+
+pub fn throw_away(id: Id) {
+  @wardrobe.change(id, :thrown_away, now())
+  @is_due = true
+}
+
 pub fn note_on_table(sheet: World) {
   @unstored_table = @loans.id_of(sheet)?.text() else ""
   @is_due = true

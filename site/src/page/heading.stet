@@ -1,7 +1,9 @@
 // The words above the table: a title, what to do next, and the count of the latest row.
+import ../keep/hanger { title_for }
 import ../play/knitter { Knitter }
 import ../play/notation
 import ../play/world { World }
+import ./cupboard
 import ./session
 
 pub view Heading() {
@@ -23,7 +25,7 @@ pub view Heading() {
 
 fn wearer(world: World) -> Text {
   if world.species is some(species) and not world.is_hand_drawn { return species.title }
-  "Your Creature"
+  title_for(cupboard.name_of(world))
 }
 
 // The usual hints take it that a drag draws.

@@ -23,6 +23,7 @@ var latest_species = Species.octopus
 // The written pattern, while it's open.
 pub var pattern: List<WrittenRow>? = none
 
+pub var is_wardrobe_open = false
 pub var viewport = Viewport {}
 pub var is_hurried = false
 var has_begun = false
@@ -54,7 +55,7 @@ pub fn advance(seconds: F32, window: Vec2) {
   }
 
   @album.step(seconds)
-  is_being_studied = @viewport.is_zoomed() or @pattern is not none
+  is_being_studied = @viewport.is_zoomed() or @pattern is not none or @is_wardrobe_open
   if @show?.is_over() == true and not is_being_studied { surprise() }
 }
 
@@ -267,6 +268,30 @@ pub fn toggle_hurry() { @is_hurried = not @is_hurried }
 pub fn zoom_by(scale: F64) { @viewport.zoom_by(scale) }
 
 // ## The wardrobe
+
+pub fn open_wardrobe() {
+  finish_stroke()
+  @is_wardrobe_open = true
+}
+
+pub fn close_wardrobe() { @is_wardrobe_open = false }
+
+pub fn choose(id: Id) {
+  close_wardrobe()
+  if cupboard.loans.id_of(@world) == id { return }
+  small = @album.pick(sheet => cupboard.loans.id_of(sheet) == id)
+  change_to(small else fetch(id) else return)
+}
+
+pub fn rename(id: Id, typed: Str) {
+  keep()
+  cupboard.rename(id, typed)
+}
+
+pub fn throw_away(id: Id) {
+  cupboard.throw_away(id)
+  catch_up()
+}
 
 // This follows whatever a person does, and comes before a sheet can leave the table.
 fn keep() {

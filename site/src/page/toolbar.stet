@@ -1,8 +1,10 @@
 // The buttons below the table.
 import icons { Icon }
+import widgets/dialog
 import ../fit/gauge { Gauge }
 import ./pattern_sheet { PatternSheet }
 import ./session
+import ./wardrobe_sheet { WardrobeSheet }
 
 pub view Toolbar() {
   <footer>
@@ -28,7 +30,12 @@ pub view Toolbar() {
     <button class="ghost" on.click={session.open_pattern()}>
       <Icon name={icons.scroll_text}/>"Pattern"
     </button>
+    <button class="ghost" on.click={session.open_wardrobe()}>
+      <Icon name={icons.shirt}/>"Wardrobe"
+    </button>
   </footer>
+  if session.is_wardrobe_open { <WardrobeSheet on.close={session.close_wardrobe()}/> }
+  <dialog.ConfirmDialog/>
   if session.pattern is some(rows) {
     <PatternSheet rows={rows} on.close={session.close_pattern()}/>
   }

@@ -1,0 +1,132 @@
+// Listing, choosing, naming and throwing away.
+import test_tabs { BrowserTab, becomes_true, css, wait }
+import ./looking {
+  choose, color_of, drag_through, draw_egg, in_wardrobe, is_cloth, name_newest, names_in_wardrobe,
+  open_page, reload, skip, tally,
+}
+
+with test_tabs
+
+const unnamed = "Your Creature"
+
+const what_its_for =
+  "Every creature that you draw is kept here, with its cardigan. There are none yet."
+
+const asks_for_drawing = "Drag to draw a creature. A closed shape is colored in."
+
+fn heading(tab: BrowserTab) -> Text { tab.texts(css("h1")).join("") }
+
+fn draw_worm(tab: BrowserTab, y: F64) {
+  tab.click("Draw my own")
+  drag_through(tab, [(40, y), (160, y)])
+}
+
+test "the show's animals aren't kept until they're drawn on, and nor are blank sheets" {
+  set_time_limit(480s)
+  tab = open_page(is_drawn: false)
+  drag_through(tab, [(-54, 192)])
+  tab.click("Draw my own")
+  tab.click("Wardrobe")
+  expect tab.is_visible(what_its_for) and tab.count(css("#rail li")) == 0
+  tab.click("Close")
+
+  drag_through(tab, [(-54, 34)])
+  expect heading(tab) == "Cardigan for an Octopus"
+  drag_through(tab, [(180, 60), (260, 20)])
+  expect heading(tab) == "Cardigan for Your Creature" and names_in_wardrobe(tab) == [unnamed]
+
+  tab.click("Draw my own")
+  draw_egg(tab)
+  expect names_in_wardrobe(tab) == [unnamed, unnamed]
+  tab.click("Undo")
+  expect names_in_wardrobe(tab) == [unnamed]
+  reload(tab)
+  expect names_in_wardrobe(tab) == [unnamed] and heading(tab) == "Cardigan for an Octopus"
+}
+
+test "throwing away asks first, and clears the small sheets and the table too" {
+  set_time_limit(480s)
+  tab = open_page(is_drawn: false)
+  tab.click("Draw my own")
+  draw_egg(tab)
+  name_newest(tab, "Biscuit")
+  draw_worm(tab, 60)
+
+  tab.click("Wardrobe")
+  tab.click("Throw away Biscuit")
+  tab.click("No, keep it")
+  expect tab.texts(css("#rail strong")) == [unnamed, "Biscuit"]
+  skip(tab, 1s)
+  expect not is_cloth(color_of(tab, -54, 104))
+
+  // The octopus moves up into Biscuit's place.
+  tab.click("Throw away Biscuit")
+  tab.click("Yes, throw it away")
+  expect tab.texts(css("#rail strong")) == [unnamed]
+  skip(tab, 1s)
+  expect is_cloth(color_of(tab, -54, 104))
+  tab.set_gpu_drawing(false)
+
+  tab.click("Throw away Your Creature")
+  tab.click("Yes, throw it away")
+  tab.click("Close")
+  expect tab.is_visible(asks_for_drawing)
+  drag_through(tab, [(-54, 34)])
+  expect heading(tab) == "Cardigan for an Octopus"
+
+  reload(tab)
+  tab.click("Hurry")
+  tab.click("Wardrobe")
+  expect tab.is_visible(what_its_for)
+  wait(1m)
+  expect heading(tab) == "Cardigan for an Octopus"
+  tab.click("Close")
+  expect becomes_true(15s, () => heading(tab) != "Cardigan for an Octopus")
+}
+
+test "one that's chosen leaves the small sheets, and can still be undone" {
+  set_time_limit(480s)
+  tab = open_page(is_drawn: false)
+  for name in ["Ann", "Bo", "Cy"] {
+    draw_worm(tab, 60)
+    name_newest(tab, name)
+  }
+
+  for _ in 0..2 { choose(tab, 3) }
+  expect heading(tab) == "Cardigan for Ann" and tab.is_enabled("Undo")
+  expect names_in_wardrobe(tab) == ["Cy", "Bo", "Ann"]
+  for (y, name) in [(104.0, "Bo"), (104.0, "Cy"), (104.0, "Ann"), (34.0, "Cy")] {
+    drag_through(tab, [(-54, y)])
+    expect heading(tab) == "Cardigan for {name}"
+  }
+}
+
+test "a name is trimmed and cut to 24 characters, may be shared, and may be taken away" {
+  set_time_limit(480s)
+  tab = open_page(is_drawn: false)
+  for y in [60.0, 180.0] {
+    draw_worm(tab, y)
+    name_newest(tab, "  Sir Reginald Wigglebottom")
+  }
+
+  expect names_in_wardrobe(tab) == List.filled(2, Text("Sir Reginald Wigglebotto"))
+  expect heading(tab) == "Cardigan for Sir Reginald Wigglebotto" and tab.is_enabled("Undo")
+  name_newest(tab, "   ")
+  expect heading(tab) == "Cardigan for Your Creature"
+}
+
+test "it can all be done by keyboard" {
+  set_time_limit(480s)
+  tab = open_page(is_drawn: false)
+  for y in [60.0, 180.0] { draw_worm(tab, y) }
+  tab.press_in("Wardrobe", "enter")
+  for key in ["tab", "tab", "a", "space", "b", "tab", "enter"] { tab.press(key) }
+  expect tab.is_visible("Throw away a b?")
+  tab.press("escape")
+  expect tab.is_focused("Throw away a b")
+  tab.press("enter")
+  tab.press_in("Yes, throw it away", "enter")
+  expect tab.texts(css("#rail strong")) == [unnamed]
+  for key in ["tab", "enter"] { tab.press(key) }
+  expect tab.is_focused("Wardrobe") and not tab.is_visible(asks_for_drawing)
+}
