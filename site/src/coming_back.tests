@@ -1,8 +1,12 @@
 // What a reload, a second tab or a full browser does to a person's creatures.
-import test_tabs { BrowserTab, becomes_true, css, wait }
+import json
+import shading { vec2 }
+import test_tabs { BrowserTab, becomes_true, css, role, wait }
+import ./fit/sketches { sheet_with }
+import ./keep/hanger { Hanger }
 import ./looking {
-  color_of, drag_through, draw_egg, is_paper, is_yellow_crayon, open_page, pixel_of, reload, skip,
-  tally,
+  choose, color_of, drag_through, draw_egg, in_wardrobe, is_paper, is_yellow_crayon, name_newest,
+  names_in_wardrobe, open_page, pixel_of, reload, skip, tally,
 }
 
 with test_tabs
@@ -73,4 +77,151 @@ test "a tab that's left on the show doesn't change which sheet the page opens wi
   expect becomes_true(30s, () => not idle.is_visible("Cardigan for an Octopus"))
   reload(tab)
   expect tab.is_visible("Cardigan for Your Creature")
+}
+
+fn written_pattern(tab: BrowserTab) -> List<Text> {
+  tab.click("Pattern")
+  rows = tab.texts(css("tbody tr"))
+  tab.click("Close")
+  rows
+}
+
+test "a named creature comes back dressed in a window of another shape, and stays" {
+  set_time_limit(480s)
+  tab = open_page(is_drawn: false)
+  tab.click("Draw my own")
+  draw_egg(tab)
+  tab.click("Chunky")
+  drag_through(tab, [(180, 120)])
+  wait(2s)
+  drag_through(tab, [(-54, 192)])
+  expect becomes_true(60s, () => tab.is_visible("Cast off"))
+  name_newest(tab, "  Biscuit ")
+  (dressed, pattern) = (tally(tab), written_pattern(tab))
+
+  tab.resize(390, 800)
+  reload(tab)
+  expect tab.texts(css("h1")) == ["Cardigan for Biscuit"] and tally(tab) == dressed
+  expect tab.attribute("Chunky", "aria-pressed") == "true"
+  wait(2m)
+  expect tab.texts(css("h1")) == ["Cardigan for Biscuit"]
+  tab.resize(956, 680)
+  expect written_pattern(tab) == pattern
+
+  // A tall sheet doesn't reach this far to the right.
+  skip(tab, 0s)
+  expect is_paper(color_of(tab, 355, 5))
+}
+
+fn draw_named(tab: BrowserTab, name: Str) {
+  tab.click("Draw my own")
+  draw_egg(tab)
+  name_newest(tab, name)
+}
+
+test "two tabs keep each other's creatures, and each other's changes" {
+  set_time_limit(480s)
+  first = open_page(is_drawn: false)
+  draw_named(first, "Biscuit")
+
+  // With a collar, the first tab goes on storing Biscuit while the second changes it.
+  if each(false, true) { drag_through(first, [(180, 120)]) }
+  second = open_page(is_drawn: false)
+  expect second.texts(css("h1")) == ["Cardigan for Biscuit"]
+  drag_through(second, [(260, 120), (350, 120)])
+  draw_named(second, "Second")
+  draw_named(first, "Third")
+  for tab in [first, second] {
+    reload(tab)
+    expect names_in_wardrobe(tab) == ["Third", "Second", "Biscuit"]
+    choose(tab, 3)
+    skip(tab, 1s)
+    expect not is_paper(color_of(tab, 330, 120)) and is_paper(color_of(tab, 330, 150))
+    tab.set_gpu_drawing(false)
+  }
+}
+
+test "a tab that's left knitting follows a new name, and lets go of what's thrown away" {
+  set_time_limit(480s)
+  idle = open_page(is_drawn: false)
+  draw_named(idle, "Biscuit")
+  drag_through(idle, [(180, 120)])
+  tab = open_page(is_drawn: false)
+  name_newest(tab, "Crumb")
+  wait(2s)
+  expect idle.texts(css("h1")) == ["Cardigan for Crumb"] and idle.is_enabled("Undo")
+
+  tab.click("Wardrobe")
+  tab.click("Throw away Crumb")
+  tab.click("Yes, throw it away")
+  wait(3s)
+  expect idle.is_visible("Drag to draw a creature. A closed shape is colored in.")
+  reload(idle)
+  expect names_in_wardrobe(idle) == []
+}
+
+test "while the browser won't store a creature the page says so, dresses it and tries again" {
+  set_time_limit(480s)
+  tab = open_page(is_drawn: false)
+  draw_named(tab, "Biscuit")
+  wait(1s)
+  tab.set_storage_full(true)
+  expect tab.count(role(:alert)) == 0
+  tab.click("Draw my own")
+  draw_egg(tab)
+  drag_through(tab, [(180, 120)])
+  tab.click("Hurry")
+  expect becomes_true(60s, () => tab.is_visible("Cast off"))
+  wait(15s)
+  expect tab.has_text(role(:alert), "can't be kept")
+
+  tab.set_storage_full(false)
+  expect becomes_true(10s, () => tab.count(role(:alert)) == 0)
+  reload(tab)
+  expect names_in_wardrobe(tab) == ["Your Creature", "Biscuit"] and tab.is_visible("Cast off")
+}
+
+// It's the worm of app.tests.
+fn dressed_worm(name: Str) -> Hanger {
+  var world = sheet_with([[vec2(40, 60), vec2(100, 60), vec2(160, 60)]])
+  world.tap(vec2(40, 60))
+  while not world.is_dressed() { world.step(0.1) }
+  Hanger { name, keepsake: world.keepsake() }
+}
+
+test "one that's cut short is damaged, one that overdrew a ball is knitted again, and others open" {
+  set_time_limit(480s)
+  dressed: List<Text> = ["Cast off", "84 stitches, 3.4 m of yarn"]
+  var overdrawn = dressed_worm("Second")
+  if edit overdrawn.keepsake.work is some(work) and work.knitting is some(knitting) {
+    work.basket.first_lengths[knitting.balls[0].id] = 50
+  }
+
+  newest = json.encode(dressed_worm("Newest"))
+  tab = open_page(is_drawn: false)
+  tab.store_file("wardrobe/1/a/1/0/a", json.encode(dressed_worm("Oldest")).bytes)
+  tab.store_file("wardrobe/2/a/2/0/a", json.encode(overdrawn).bytes)
+  tab.store_file("wardrobe/3/a/3/0/a", newest.bytes[..newest.size / 2])
+  tab.store(:local, "table", "3/a")
+  for _ in 0..2 {
+    reload(tab, after: 0s)
+    expect tab.is_visible("Cardigan for an Octopus")
+    tab.click("Wardrobe")
+    expect tab.texts(css("#rail strong")) == ["Damaged creature", "Second", "Oldest"]
+    expect tab.texts(in_wardrobe(1, ":is(button, input)")) == ["Throw away"]
+    tab.click("Close")
+  }
+
+  choose(tab, 2)
+  expect tab.is_visible("Cardigan for Second") and not tab.is_visible("Cast off")
+  expect becomes_true(30s, () => tally(tab) == dressed)
+  choose(tab, 3)
+  expect tab.is_visible("Cardigan for Oldest") and tally(tab) == dressed
+
+  tab.click("Wardrobe")
+  tab.click("Throw away Damaged creature")
+  tab.click("Yes, throw it away")
+  reload(tab)
+  expect names_in_wardrobe(tab) == ["Second", "Oldest"]
+  expect tab.stored_file("wardrobe/3/a/3/0/a") is none
 }
