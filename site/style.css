@@ -26,7 +26,8 @@ main > header {
   overflow: hidden;
 }
 
-main > header h1 { margin: 0; font-size: 1.3rem; line-height: 1.3; }
+main > header > div { min-width: 0; max-width: 100%; }
+main > header h1 { margin: 0; font-size: 1.3rem; line-height: 1.3; white-space: nowrap; overflow: hidden; text-overflow: ellipsis; }
 main > header p { margin: 0; line-height: 1.3; }
 
 main > footer {
@@ -55,6 +56,7 @@ dialog.wardrobe { width: 60rem; max-width: calc(100vw - 1rem); }
 #rail { outline: none; }
 #rail ul { display: grid; grid-template-columns: repeat(auto-fill, minmax(min(12rem, 45%), 1fr)); gap: 0.6rem; margin: 0; padding: 0; list-style: none; }
 #rail li { display: grid; grid-template: 1fr auto auto / minmax(0, 1fr); gap: 0.4rem; margin: 0; padding: 0.5rem; }
+#rail canvas { width: 100%; height: auto; border-radius: 0.4rem; background: #2b4f59; }
 #rail input { width: 100%; min-width: 0; }
 #rail .choose, #rail .damaged { display: grid; gap: 0.3rem; text-align: center; white-space: normal; overflow-wrap: anywhere; }
 #rail .choose { grid-template-columns: minmax(0, 1fr); align-content: start; }

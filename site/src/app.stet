@@ -1,34 +1,20 @@
 // The page. It steps the world and draws it on each frame.
 import browser
-import gpu
 import graphics
 import shading { vec2 }
 import extra/zoomable/buttons
 import ./draw/painter { Painter }
 import ./page/cupboard { Refusal }
+import ./page/graphics_card
 import ./page/heading { Heading }
 import ./page/session
 import ./page/toolbar { Toolbar }
 import ./page/viewport { closest_zoom }
 
 var screen: HTMLCanvasElement? = none
-var has_gpu: Bool? = none
-
-// A browser may take its GPU away, as after a long sleep, and then have none for a while.
-task find_gpu {
-  loop {
-    @has_gpu = await gpu.start()
-    if @has_gpu == true {
-      await gpu.lost()
-      @has_gpu = none
-    }
-
-    await sleep(2s)
-  }
-}
 
 task play {
-  run while @has_gpu == true and @screen is some(canvas)
+  run while graphics_card.is_there == true and @screen is some(canvas)
 
   var painter = Painter()
   var last_frame = await Window.next_frame()
@@ -86,6 +72,6 @@ view Tabletop() {
       />
     </div>
     <Refusal/>
-    if @has_gpu == false { <p>"This page needs WebGPU."</p> }
+    if graphics_card.is_there == false { <p>"This page needs WebGPU."</p> }
   </div>
 }

@@ -1,8 +1,8 @@
 // Listing, choosing, naming and throwing away.
-import test_tabs { BrowserTab, becomes_true, css, wait }
+import test_tabs { BrowserTab, TestColor, becomes_true, css, wait }
 import ./looking {
-  choose, color_of, drag_through, draw_egg, in_wardrobe, is_cloth, name_newest, names_in_wardrobe,
-  open_page, reload, skip, tally,
+  choose, color_of, drag_through, draw_egg, in_wardrobe, is_cloth, is_paper, is_yellow_crayon,
+  name_newest, names_in_wardrobe, open_page, reload, skip, tally,
 }
 
 with test_tabs
@@ -129,4 +129,72 @@ test "it can all be done by keyboard" {
   expect tab.texts(css("#rail strong")) == [unnamed]
   for key in ["tab", "enter"] { tab.press(key) }
   expect tab.is_focused("Wardrobe") and not tab.is_visible(asks_for_drawing)
+}
+
+// The picture shows 376 cells across and 282 down, with the wide sheet in their middle.
+fn color_in_picture(tab: BrowserTab, place: Int, x: F64, y: F64) -> TestColor {
+  picture = in_wardrobe(place, "canvas")
+  scale = tab.bounding_box(picture).width / 376
+  tab.color_at(picture, (x + 8) * scale, (y + 21) * scale)
+}
+
+const heights = [200.0, 160.0, 120.0, 80.0, 40.0]
+
+// For each picture, the heights at which it has a worm.
+fn worms_in_pictures(tab: BrowserTab) -> List<List<F64>> {
+  List.filled_by(
+    tab.count(css("#rail li")),
+    place => heights.filter(y => not is_paper(color_in_picture(tab, place + 1, 100, y))),
+  )
+}
+
+test "five creatures are all kept, in order, each with a picture of it as it now is" {
+  set_time_limit(480s)
+  tab = open_page(is_drawn: false)
+  for y in reverse heights { draw_worm(tab, y) }
+  tab.click("Draw my own")
+  reload(tab)
+  expect heading(tab) == "Cardigan for an Octopus" and tally(tab)[0].starts_with("Row")
+
+  // A small sheet is 82 cells wide, and these are the middles of the fifth worm and the fourth.
+  skip(tab, 0s)
+  expect not is_paper(color_of(tab, -72, 52)) and is_paper(color_of(tab, -72, 43))
+  expect is_paper(color_of(tab, -72, 122)) and not is_paper(color_of(tab, -72, 113))
+
+  tab.click("Wardrobe")
+  wait(200ms)
+  expect worms_in_pictures(tab) == heights.map(y => List.filled(1, y))
+  expect is_paper(color_in_picture(tab, 5, 240, 40))
+  tab.set_gpu_drawing(false)
+  tab.click(in_wardrobe(5, ".choose"))
+  skip(tab, 1s)
+  expect is_yellow_crayon(color_of(tab, 100, 40)) and is_paper(color_of(tab, 240, 40))
+
+  tab.set_gpu_drawing(false)
+  drag_through(tab, [(160, 40), (280, 40)])
+  tab.set_gpu_drawing(true)
+  tab.click("Wardrobe")
+  wait(200ms)
+  expect worms_in_pictures(tab) == heights.map(y => List.filled(1, y))
+  expect is_yellow_crayon(color_in_picture(tab, 5, 240, 40))
+}
+
+test "a picture follows the knitting, and the wardrobe fits a phone" {
+  set_time_limit(480s)
+  tab = open_page(is_drawn: false)
+  draw_worm(tab, 60)
+  name_newest(tab, "W".repeat(24))
+  drag_through(tab, [(40, 60)])
+  tab.resize(390, 800)
+  tab.click("Wardrobe")
+  skip(tab, 0s)
+  expect is_yellow_crayon(color_in_picture(tab, 1, 100, 60))
+  expect not tab.overflows_horizontally(css("dialog, header"))
+  box = tab.bounding_box(css("dialog"))
+  expect box.x >= 0 and box.x + box.width <= 390
+
+  skip(tab, 10s)
+  wait(1s)
+  knitted = color_in_picture(tab, 1, 100, 60)
+  expect not is_yellow_crayon(knitted) and not is_paper(knitted) and knitted.a == 255
 }

@@ -1,4 +1,5 @@
-// The album's sheets. Each is drawn into a small texture, which is then laid on the table.
+// The album's sheets. Each is drawn into a small texture, which is then laid on the table. The
+// wardrobe's pictures are drawn here too.
 import gpu
 import graphics { Fragment, Frame, RenderPass, Sampler, Texture }
 import shading { Camera2d, Quad, Rgba, Vec2, transparent, vec2 }
@@ -18,6 +19,21 @@ pub fn snapshot(edit frame: Frame, portrait: Portrait, sheet: World) -> Texture 
   frame.render_to_texture(width, height, transparent, sampler: sampler, (edit pass) => {
     pass.camera = Camera2d { top_left: Vec2.zero(), size: body.extent() }
     portrait.draw(edit pass, sheet, 2.0 / 3.0)
+  })
+}
+
+pub const likeness_width = 384
+pub const likeness_height = 288
+
+// A sheet of either shape in the middle of a picture, with room round it to dance in.
+pub fn likeness(sheet: World) -> Texture {
+  var portrait = Portrait()
+  portrait.catch_up(sheet)
+  (extent, frame) = (sheet.drawing.body.extent(), vec2(likeness_width, likeness_height))
+  blur = ((extent + 16) / frame).max_abs_component()
+  graphics.create_texture_by_drawing(likeness_width, likeness_height, transparent, (edit pass) => {
+    pass.camera = Camera2d { top_left: (extent - frame * blur) / 2, size: frame * blur }
+    portrait.draw(edit pass, sheet, blur)
   })
 }
 

@@ -4,6 +4,7 @@ import widgets/dialog
 import ../keep/hanger { longest_name, title_for }
 import ../keep/tag { Id }
 import ./cupboard { Refusal }
+import ./picture { Picture }
 import ./session
 
 pub view WardrobeSheet(on.close) {
@@ -55,6 +56,7 @@ view Peg(id: Id) {
   <li class="card">
     if @name is some(name) {
       <button class="plain choose" on.click={session.choose(id)}>
+        <Picture id={id}/>
         <strong>{@title}</strong>
       </button>
       <input
