@@ -353,3 +353,23 @@ test "touching a ball in the basket sends it to the needles, and doesn't draw" {
   skip(tab, 500ms)
   expect hue(color_of(tab, -54, 192)) != before and is_paper(color_of(tab, 15, 230))
 }
+
+test "an ear that dances past the sheet's edge is shown whole" {
+  set_time_limit(480s)
+  tab = open_page(is_drawn: false)
+  tab.click("Draw my own")
+  drag_through(tab, [(100, 160), (100, 9)])
+  drag_through(tab, [(100, 160)])
+  tab.click("Hurry")
+  skip(tab, 12s)
+
+  // A swing takes under two seconds, and the tip is only over the cloth for part of it.
+  var has_skin = List<Bool>()
+  for _ in 0..6 {
+    skip(tab, 100ms)
+    has_skin.push([96.0, 100.0, 104.0].any(x => is_yellow_crayon(color_of(tab, x, -1.5))))
+    expect is_cloth(color_of(tab, 130, -1.5))
+  }
+
+  expect has_skin.has(true) and has_skin.has(false)
+}
