@@ -39,6 +39,9 @@ main > footer {
   padding: 0.5rem;
 }
 
+main > footer > button[aria-pressed="true"] { background: #2b4f59; color: white; }
+main > footer > .zoom > * { position: static; }
+
 .tabletop { position: relative; background: #2b4f59; }
 .tabletop canvas { position: absolute; width: 100%; height: 100%; touch-action: none; cursor: crosshair; }
 .tabletop canvas:focus-visible { outline-offset: -4px; }
@@ -68,4 +71,10 @@ dialog.wardrobe { width: 60rem; max-width: calc(100vw - 1rem); }
   main > header p { font-size: 0.85rem; }
   .tally { display: flex; gap: 0.5rem; }
   .tally strong { font-size: inherit; }
+}
+
+/* The buttons then take two rows on a phone. */
+@media (max-width: 30rem) {
+  main > footer { column-gap: 0.15rem; padding-inline: 0.15rem; }
+  main > footer > button { padding-inline: 0.35rem; gap: 0.2rem; font-size: 0.8rem; }
 }

@@ -2,14 +2,12 @@
 import browser
 import graphics
 import shading { vec2 }
-import extra/zoomable/buttons
 import ./draw/painter { Painter }
 import ./page/cupboard { Refusal }
 import ./page/graphics_card
 import ./page/heading { Heading }
 import ./page/session
 import ./page/toolbar { Toolbar }
-import ./page/viewport { closest_zoom }
 
 var screen: HTMLCanvasElement? = none
 
@@ -52,7 +50,7 @@ view Tabletop() {
     <canvas
       role="application"
       tabindex="0"
-      aria-label="A creature in crayon, and its knitting. Drag to draw, and tap the creature to place its collar."
+      aria-label="A creature in crayon, and its knitting. Drag to draw, and tap its head. The collar goes round the face."
       class.zoomed={session.viewport.is_zoomed()}
       on.mount={@screen = element}
       on.pointerdown={session.press(event)}
@@ -64,13 +62,6 @@ view Tabletop() {
       on.blur={session.leave_keys()}
       on.wheel.prevent={session.turn_wheel(event)}
     ></canvas>
-    <div class="wide-only">
-      <buttons.Buttons
-        can_zoom_in={session.viewport.zoom.scale < closest_zoom}
-        can_zoom_out={session.viewport.is_zoomed()}
-        on.zoom={session.zoom_by(value)}
-      />
-    </div>
     <Refusal/>
     if graphics_card.is_there == false { <p>"This page needs WebGPU."</p> }
   </div>

@@ -283,7 +283,7 @@ test "a crayon is seen for as long as it's drawing" {
 test "the page says what to do next, counts the stitches and writes out the pattern" {
   set_time_limit(480s)
   tab = open_worm()
-  expect tab.is_visible("Add any number of limbs, then tap where its collar goes.")
+  expect tab.is_visible("Add limbs, then tap its head. The collar goes round the face.")
   drag_through(tab, [(40, 60)])
   skip(tab, 500ms)
   expect tab.texts(css(".tally > *")) == ["Row 1", "0 + 3 − 0 = 3 stitches"]
@@ -327,7 +327,7 @@ test "a child's creature is still on the table after the crayon has drawn two mo
 
   // Only the child's has no collar yet.
   drag_through(tab, [(-54, 104)])
-  expect tab.is_visible("Add any number of limbs, then tap where its collar goes.")
+  expect tab.is_visible("Add limbs, then tap its head. The collar goes round the face.")
 }
 
 test "a sheet that's put away in mid-stroke still gets its cardigan" {
@@ -372,4 +372,14 @@ test "an ear that dances past the sheet's edge is shown whole" {
   }
 
   expect has_skin.has(true) and has_skin.has(false)
+}
+
+test "the zoom buttons cover no part of the table" {
+  set_time_limit(480s)
+  tab = open_page(is_drawn: false)
+  (width, height) = each((956, 600), (1280, 720), (800, 1000))
+  tab.resize(width, height)
+  for button in ["Zoom in", "Zoom out", "Show all"] {
+    expect not tab.bounding_box(button).overlaps(tab.bounding_box(css("canvas")))
+  }
 }

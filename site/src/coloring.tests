@@ -8,7 +8,7 @@ import ./looking {
 
 with test_tabs
 
-const asks_for_collar = "Add any number of limbs, then tap where its collar goes."
+const asks_for_collar = "Add limbs, then tap its head. The collar goes round the face."
 
 fn open_hoop() -> BrowserTab {
   tab = open_page(is_drawn: false)

@@ -88,7 +88,7 @@ test "an animal that's been played with doesn't push out a person's creatures" {
   // Each comes back with no collar, and has its line where it was drawn.
   for y in [180.0, 60.0] {
     drag_through(tab, [(-54, 34)])
-    expect tab.is_visible("Add any number of limbs, then tap where its collar goes.")
+    expect tab.is_visible("Add limbs, then tap its head. The collar goes round the face.")
     drag_through(tab, [(70, y)])
     expect tab.is_visible("Tap a ball to change yarn, or drag to add a limb.")
   }

@@ -22,12 +22,22 @@ pub fn Cardigan.catch_up(edit self, id: (Int, Int), knitter: Knitter, body: Body
   if id != @id { self = Cardigan { ..Cardigan(), id } }
   rows = knitter.knitting.rows
   if @rows == rows.size { return }
-  for number in @rows..rows.size { @strands.append(strands_of(knitter, body, number, rows[number])) }
+  for number in @rows..rows.size {
+    @strands.append(strands_of(knitter, body, number, rows[number]))
+  }
+
   @rows = rows.size
   @on_gpu = gpu.Buffer.of(@strands)
 }
 
-pub fn Cardigan.draw(self, edit pass: RenderPass, knitter: Knitter, body: Body, dance: Dance, blur: F32) {
+pub fn Cardigan.draw(
+  self,
+  edit pass: RenderPass,
+  knitter: Knitter,
+  body: Body,
+  dance: Dance,
+  blur: F32,
+) {
   on_needles = gpu.Buffer.of(strands_of(knitter, body, @rows, knitter.knitting.current))
   progress = knitter.progress()
   wool.draw_shade(edit pass, @on_gpu, progress, dance)

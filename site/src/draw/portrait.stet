@@ -29,6 +29,9 @@ pub fn Portrait.catch_up(edit self, world: World) {
 
 pub fn Portrait.draw(self, edit pass: RenderPass, world: World, blur: F32) {
   paper.draw(edit pass, @depths, world.drawing.color, world.dance(), blur)
-  if world.knitter is some(knitter) { @cardigan.draw(edit pass, knitter, world.drawing.body, world.dance(), blur) }
+  if world.knitter is some(knitter) {
+    @cardigan.draw(edit pass, knitter, world.drawing.body, world.dance(), blur)
+  }
+
   features.draw(edit pass, world.face, world.animation_time(), blur)
 }

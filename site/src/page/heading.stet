@@ -43,7 +43,7 @@ fn hint(world: World, is_drawing_itself: Bool) -> Text {
   }
 
   if not world.has_collar {
-    return "Add any number of limbs, then tap where its collar goes."
+    return "Add limbs, then tap its head. The collar goes round the face."
   }
 
   if not world.is_dressed() { return "Tap a ball to change yarn, or drag to add a limb." }

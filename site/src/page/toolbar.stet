@@ -1,9 +1,11 @@
 // The buttons below the table.
 import icons { Icon }
+import extra/zoomable/buttons
 import widgets/dialog
 import ../fit/gauge { Gauge }
 import ./pattern_sheet { PatternSheet }
 import ./session
+import ./viewport { closest_zoom }
 import ./wardrobe_sheet { WardrobeSheet }
 
 pub view Toolbar() {
@@ -13,6 +15,9 @@ pub view Toolbar() {
     </button>
     <button class="ghost" on.click={session.surprise()}>
       <Icon name={icons.sparkles}/>"Surprise me"
+    </button>
+    <button class="ghost" on.click={session.open_wardrobe()}>
+      <Icon name={icons.shirt}/>"Wardrobe"
     </button>
     <button class="ghost" disabled={not session.world.drawing.can_undo()} on.click={session.undo()}>
       <Icon name={icons.undo_2}/>"Undo"
@@ -30,9 +35,13 @@ pub view Toolbar() {
     <button class="ghost" on.click={session.open_pattern()}>
       <Icon name={icons.scroll_text}/>"Pattern"
     </button>
-    <button class="ghost" on.click={session.open_wardrobe()}>
-      <Icon name={icons.shirt}/>"Wardrobe"
-    </button>
+    <div class="zoom wide-only">
+      <buttons.Buttons
+        can_zoom_in={session.viewport.zoom.scale < closest_zoom}
+        can_zoom_out={session.viewport.is_zoomed()}
+        on.zoom={session.zoom_by(value)}
+      />
+    </div>
   </footer>
   if session.is_wardrobe_open { <WardrobeSheet on.close={session.close_wardrobe()}/> }
   <dialog.ConfirmDialog/>
