@@ -13,9 +13,12 @@ pub fn draw(edit pass: RenderPass, depths: Grid<F32>, crayon: Rgb, dance: Dance,
     at = pixel.position_2d()
     source = dance.source_of(at)
     on_sheet = inside(distance_to_box(at - sheet / 2, sheet / 2), blur)
-    from_sheet = inside(distance_to_box(source - sheet / 2, sheet / 2), blur)
+    beyond_edge = distance_to_box(source - sheet / 2, sheet / 2)
+    from_sheet = inside(beyond_edge, blur)
     if on_sheet == 0 and from_sheet == 0 { return cloth_at(at, sheet) }
-    depth = depths.sample(source / sheet, mix)
+
+    // The drawing is rounded off where it ends, or a tip that swings inward would leave a streak.
+    depth = depths.sample(source / sheet, mix) - max(beyond_edge, 0)
     drawn = sheet_at(source, depth, crayon)
     if on_sheet == 1 { return drawn }
 
