@@ -13,10 +13,14 @@ const table_key = "table"
 pub var wardrobe = Wardrobe(page.uuid())
 pub var loans = Loans()
 
-// How many times the browser has been asked what it has.
+// How many times the browser has been asked what it has. That takes longer the more there is, so
+// it's only asked again if another tab has been busy.
 pub var looks = 0
-var is_due = true
+var is_stale = true
 var is_unavailable = false
+
+// Whether there may be something to store.
+var is_due = false
 
 // Whether there's something that the browser wouldn't store.
 pub var is_refused = false
@@ -24,7 +28,7 @@ pub var is_refused = false
 // What was last put on the table, until that's stored. It's empty for a sheet that isn't kept.
 var unstored_table: Text? = none
 
-live other_tabs = storage.watch(folder, on.outside_change: @is_due = true)
+live other_tabs = storage.watch(folder, on.outside_change: @is_stale = true)
 
 fn now() -> Size { max(Clock.now().ms(), 0) }
 
@@ -64,10 +68,13 @@ pub fn last_on_table() -> Id? {
 
 task stay_in_step {
   loop {
-    await until @is_due
+    await until @is_stale or @is_due
+    if replace(edit @is_stale, false) {
+      await read_files()
+      @looks += 1
+    }
+
     @is_due = false
-    await read_files()
-    @looks += 1
     @is_refused = not await write_files()
   }
 }
@@ -77,6 +84,7 @@ task try_again {
 
   loop {
     await sleep(1s)
+    if @is_unavailable { @is_stale = true }
     @is_due = true
   }
 }
@@ -92,6 +100,7 @@ fn read_files() {
   @wardrobe.take_stock(files.keys())
   for tag in @wardrobe.to_read() {
     bytes = await Files.read_bytes(files[tag])
+    if bytes is none { @is_unavailable = true }
     @wardrobe.offer(tag, if bytes is some(read) { Contents.parse(read) } else { :unread })
   }
 }

@@ -301,10 +301,16 @@ fn keep() {
   for sheet in @album.sheets { cupboard.keep(sheet) }
 }
 
+// The sheets take turns, so that no frame has to wait for all three.
 task keep_knitting {
   loop {
-    await sleep(1s)
-    keep()
+    for place in 0..most_sheets {
+      await sleep(333ms)
+      if @album.sheets.get(place) is some(sheet) { cupboard.keep(sheet) }
+    }
+
+    await sleep(333ms)
+    cupboard.keep(@world)
   }
 }
 
