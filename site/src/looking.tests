@@ -17,12 +17,12 @@ pub fn open_page(is_drawn: Bool = true) -> BrowserTab {
 
 // The wide stage is 478 cells by 256, and in this window a cell is two pixels.
 pub fn pixel_of(tab: BrowserTab, x: F64, y: F64) -> (F64, F64) {
-  ((x + 108) * 2, (y - 120) * 2 + tab.bounding_box(css("canvas")).height / 2)
+  ((x + 108) * 2, (y - 120) * 2 + tab.bounding_box(css(".tabletop canvas")).height / 2)
 }
 
 pub fn color_of(tab: BrowserTab, x: F64, y: F64) -> TestColor {
   (across, down) = pixel_of(tab, x, y)
-  tab.color_at(css("canvas"), across, down)
+  tab.color_at(css(".tabletop canvas"), across, down)
 }
 
 pub fn is_paper(color: TestColor) -> Bool {
