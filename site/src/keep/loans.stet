@@ -41,6 +41,19 @@ pub fn Loans.fetch(edit self, id: Id, wardrobe: Wardrobe, sheet_number: Int) -> 
 
 // Tells the wardrobe how a sheet is now.
 pub fn Loans.keep(edit self, sheet: World, edit wardrobe: Wardrobe, now: Size) {
+  // A sheet that's only left out adds no creature, overwrites no later change, and brings back
+  // nothing that was thrown away.
+  spec loan = (old @by_sheet).get(sheet.sheet_number)
+  claim if not old @has_changed(sheet) {
+    every id, item in wardrobe.items {
+      (old wardrobe.items).get(id) is some(before)
+        and (identical(item, before)
+          or (loan?.id == id
+            and before.contents is :creature(_)
+            and before.version.changed <= (loan?.version.changed else -1)))
+    }
+  }
+
   if not sheet.drawing.stroke.is_empty() { return }
   if not @has_changed(sheet) { return @keep_knitting(sheet, edit wardrobe) }
 

@@ -44,6 +44,15 @@ pub fn Wardrobe.new_id(self, now: Size) -> Id {
 
 // Likewise, a change is later than the version that it replaces.
 pub fn Wardrobe.change(edit self, id: Id, take contents: Contents, now: Size) -> ignorable Version {
+  claim identical(@items.get(id), some(Item { version: result, contents: old contents }))
+  claim every other, item in old @items {
+    if other == id {
+      item.version.changed < result.changed
+    } else {
+      identical(@items.get(other), some(item))
+    }
+  }
+
   changed = if @items.get(id) is some(item) { max(now, item.version.changed + 1) } else { now }
   version = Version { changed, tab: @tab }
   @items[id] = Item { version, contents }
@@ -60,6 +69,11 @@ pub fn Wardrobe.rename(edit self, id: Id, typed: Str, now: Size) {
 
 // Takes in a version, unless a later one is known.
 pub fn Wardrobe.offer(edit self, tag: Tag, take contents: Contents) {
+  claim @items.get(tag.id) is some(item) and not item.version.is_before(tag.version)
+  claim every id, item in old @items {
+    if id != tag.id or tag.version.is_before(item.version) { identical(@items.get(id), some(item)) }
+  }
+
   if @wants(tag) { @items[tag.id] = Item { version: tag.version, contents } }
 }
 
@@ -71,6 +85,12 @@ pub fn Wardrobe.wants(self, tag: Tag) -> Bool {
 // A creature whose files have all gone was thrown away by a tab that had no room to leave a note.
 // If a person has changed it here since it was stored, that may have come later, so it stays.
 pub fn Wardrobe.take_stock(edit self, take stored: List<Tag>) {
+  claim every id, item in old @items {
+    identical(@items.get(id), some(item))
+      or ((any tag in old @stored { tag.id == id and tag.version.changed == item.version.changed })
+        and every tag in @stored { tag.id != id })
+  }
+
   for before in replace(edit @stored, stored) {
     is_unchanged = @items.get(before.id)?.version.changed == before.version.changed
     if is_unchanged and not @stored.any(tag => tag.id == before.id) {
@@ -91,6 +111,12 @@ pub fn Wardrobe.to_write(self) -> List<Tag> {
 
 // What's thrown away doesn't wait for its note to be stored, since the browser may be full.
 pub fn Wardrobe.to_remove(self) -> List<Tag> {
+  // A creature's last file is never removed, unless the creature has been thrown away.
+  claim every tag in result {
+    (any later in @stored { later.id == tag.id and tag.version.is_before(later.version) })
+      or (@items.get(tag.id) is some(item) and item.contents is :thrown_away)
+  }
+
   @stored.filter(tag => @is_superseded(tag) or @was_thrown_away(tag))
 }
 

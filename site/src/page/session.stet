@@ -147,7 +147,10 @@ fn tap(at: Vec2) {
 fn change_to(sheet: World) {
   stop_show()
   finish_stroke()
-  put_away = replace(edit @world, sheet)
+  var put_away = replace(edit @world, sheet)
+
+  // It's lifted already, but a proof can't follow that through a var.
+  put_away.lift_crayon(true)
   if put_away.is_hand_drawn or @world.is_hand_drawn { cupboard.note_on_table(@world) }
   @album.keep(put_away)
   @viewport.zoom_by(0)

@@ -41,12 +41,15 @@ pub type Basket {
 
 pub spec fn Basket.first_length(self, id: Int) -> Int { @first_lengths.get(id) else 0 }
 
+pub spec fn Basket.yarn_left(self, id: Int) -> Int {
+  yarn_among(@on_top, id) + yarn_among(@returning, id) + yarn_among(@buried, id)
+}
+
 // How much of a ball's yarn has left the basket, and hasn't come back.
 pub spec fn Basket.lent(self, id: Int) -> Int {
   claim result <= @first_length(id)
 
-  kept = yarn_among(@on_top, id) + yarn_among(@returning, id) + yarn_among(@buried, id)
-  @first_length(id) - kept - yarn_in(@scraps, id)
+  @first_length(id) - @yarn_left(id) - yarn_in(@scraps, id)
 }
 
 pub fn Basket.new(center: Vec2, seed: Int) -> Basket {
@@ -69,6 +72,8 @@ fn spot(center: Vec2, place: Int) -> Vec2 {
 
 // A ball that's on its way back is kept as if it had arrived.
 pub fn Basket.kept(self) -> KeptBasket {
+  claim every id: Int { result.yarn_left(id) == @yarn_left(id) }
+
   KeptBasket {
     first_lengths: @first_lengths,
     on_top: @on_top.map(ball => ball.kept()),
@@ -80,6 +85,10 @@ pub fn Basket.kept(self) -> KeptBasket {
 
 // This is none if no basket could have been like that.
 pub fn Basket.restored(kept: KeptBasket, center: Vec2) -> Basket? {
+  claim if result is some(basket) {
+    every id: Int { basket.yarn_left(id) == kept.yarn_left(id) }
+  }
+
   if kept.on_top.size != balls_on_top or kept.palette.size != palettes[0].size { return none }
   if kept.first_lengths.any(length => length > longest_ball) { return none }
   if (kept.on_top + kept.buried).any(ball => ball.length < shortest_ball) { return none }
@@ -135,6 +144,9 @@ fn Basket.lift_out(edit self, place: Int, next_length: Int) -> Leftover {
 
 pub fn Basket.put_back(edit self, ball: Leftover) {
   claim every id: Int { @lent(id) == (old self).lent(id) - ball.yarn_from(id) }
+  claim every id: Int {
+    @yarn_left(id) <= (old self).yarn_left(id) + ball.yarn_from(id)
+  }
 
   if ball.length >= shortest_ball {
     @returning.push(Leftover { ..ball, goal: @center })

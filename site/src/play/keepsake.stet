@@ -35,7 +35,24 @@ pub data KeptKnitting {
   needles: List<KeptNeedles>,
 }
 
-pub data KeptNeedles { sleeve: Int, ball_number: Int }
+pub data KeptNeedles { sleeve: Int, ball_number: Int, ball: KeptBall }
+
+// These give the centimeters that are still on a ball.
+pub spec fn KeptBall.yarn_left(self, id: Int) -> Int {
+  if @id == id { @length } else { 0 }
+}
+
+pub spec fn KeptBasket.yarn_left(self, id: Int) -> Int {
+  @on_top.sum(ball => ball.yarn_left(id)) + @buried.sum(ball => ball.yarn_left(id))
+}
+
+pub spec fn KeptKnitting.yarn_left(self, id: Int) -> Int {
+  @needles.sum(pair => pair.ball.yarn_left(id))
+}
+
+pub spec fn Work.yarn_left(self, id: Int) -> Int {
+  @basket.yarn_left(id) + (@knitting?.yarn_left(id) else 0)
+}
 
 pub fn Sketch.is_readable(self) -> Bool {
   @body.is_drawing_of(@stage.sheet_width * @stage.sheet_height)

@@ -47,8 +47,10 @@ spec fn follows(row: Row, planned: [Planned]) -> Bool {
 }
 
 // How much of a ball's yarn is in the stitches, or on its way to the needles.
-pub spec fn Knitter.yarn_from(self, id: Int) -> Int {
-  @knitting.yarn_from(id) + @needles.values().sum(pair => pair.ball.yarn_from(id))
+pub spec fn Knitter.yarn_from(self, id: Int) -> Int { @knitting.yarn_from(id) + @yarn_left(id) }
+
+pub spec fn Knitter.yarn_left(self, id: Int) -> Int {
+  @needles.values().sum(pair => pair.ball.yarn_from(id))
 }
 
 // How much of a ball's yarn the basket has lent, and this knitter doesn't have.
@@ -197,6 +199,10 @@ fn Knitter.turn(edit self, body: Body, edit basket: Basket) {
 // Pulls out some more of the knitting, latest stitch first. Returns true once it has all gone.
 pub fn Knitter.unravel(edit self, seconds: F32, edit basket: Basket) -> Bool {
   claim @needles.size == 0
+  claim every id: Int {
+    basket.yarn_left(id) <= old (basket.yarn_left(id) + @yarn_left(id))
+  }
+
   claim every id: Int { @elsewhere(basket, id) == old @elsewhere(basket, id) }
 
   for _, pair in @needles { basket.put_back(pair.ball) }
@@ -208,6 +214,8 @@ pub fn Knitter.unravel(edit self, seconds: F32, edit basket: Basket) -> Bool {
 // ## Keeping and fetching
 
 pub fn Knitter.kept(self) -> KeptKnitting {
+  claim every id: Int { result.yarn_left(id) == @yarn_left(id) }
+
   KeptKnitting {
     balls: List.filled_by(@knitting.balls.size, number => {
       ball = @knitting.balls[number]
@@ -215,7 +223,11 @@ pub fn Knitter.kept(self) -> KeptKnitting {
     }),
     rows: @knitting.rows.map(row => row.stitches.map(stitch => stitch.ball)),
     current: @knitting.current.stitches.map(stitch => stitch.ball),
-    needles: @needles.map((sleeve, pair) => KeptNeedles { sleeve, ball_number: pair.ball_number }),
+    needles: @needles.map((sleeve, pair) => KeptNeedles {
+      sleeve,
+      ball_number: pair.ball_number,
+      ball: pair.ball.kept(),
+    }),
   }
 }
 
@@ -228,6 +240,11 @@ pub fn Knitter.restored(
   take pattern: Pattern,
   basket: Vec2,
 ) -> Knitter? {
+  claim if result is some(knitter) {
+    identical(knitter.pattern, old pattern)
+      and every id: Int { knitter.yarn_left(id) == kept.yarn_left(id) }
+  }
+
   var knitter = Knitter(body, pattern)
   for ball in kept.balls {
     knitter.yarns.push(ball.yarn)
@@ -235,13 +252,18 @@ pub fn Knitter.restored(
   }
 
   for row in kept.rows {
-    is_whole = row.size == knitter.pattern.row(knitter.knitting.rows.size).size
-    if knitter.is_done() or not is_whole or not knitter.knit_again(row) { return none }
-    knitter.knitting.turn()
+    invariant knitter.needles.size == 0 and identical(knitter.pattern, old pattern)
+
+    if not knitter.knit_again(row) or not knitter.turn_again() { return none }
   }
 
   if not knitter.knit_again(kept.current) { return none }
-  for pair in kept.needles {
+  for done, pair in kept.needles {
+    invariant identical(knitter.pattern, old pattern)
+    invariant every id: Int {
+      knitter.yarn_left(id) == kept.needles[..done].sum(taken => taken.ball.yarn_left(id))
+    }
+
     if not knitter.take_up(pair, body, basket) { return none }
   }
 
@@ -252,6 +274,9 @@ pub fn Knitter.restored(
 
 // Adds a stitch to this row from each of these balls. Returns false if it can't.
 fn Knitter.knit_again(edit self, balls: [Int]) -> Bool {
+  proved require @needles.size == 0
+  claim @needles.size == 0 and identical(@pattern, old @pattern)
+
   for ball in balls {
     next = @pattern.row(@knitting.rows.size).get(@knitting.current.stitches.size) else return false
     @knitting.work(Stitch { move: next.move, ball }) catch _ { return false }
@@ -260,10 +285,27 @@ fn Knitter.knit_again(edit self, balls: [Int]) -> Bool {
   true
 }
 
+// Returns false if the row isn't whole, or the pattern has no more.
+fn Knitter.turn_again(edit self) -> Bool {
+  claim @needles.size == old @needles.size and identical(@pattern, old @pattern)
+
+  is_whole = @knitting.current.stitches.size == @pattern.row(@knitting.rows.size).size
+  if @is_done() or not is_whole { return false }
+  @knitting.turn()
+  true
+}
+
 // Puts a pair of needles back at its sleeve's latest stitch. Returns false if it can't have been
 // there.
 fn Knitter.take_up(edit self, kept: KeptNeedles, body: Body, basket: Vec2) -> Bool {
-  KeptNeedles { sleeve, ball_number } = kept
+  claim identical(@pattern, old @pattern)
+  claim if result {
+    every id: Int {
+      @yarn_left(id) == old @yarn_left(id) + kept.ball.yarn_left(id)
+    }
+  }
+
+  KeptNeedles { sleeve, ball_number, ball } = kept
   counted = @knitting.balls.get(ball_number) else return false
   made = @pattern.row(@knitting.rows.size - 1)
     + @pattern.row(@knitting.rows.size)[..@knitting.current.stitches.size]
@@ -271,7 +313,10 @@ fn Knitter.take_up(edit self, kept: KeptNeedles, body: Body, basket: Vec2) -> Bo
   is_taken = @needles.any((other, pair) => other == sleeve or pair.ball_number == ball_number)
   if is_taken or @stitches_in(sleeve) == 0 { return false }
 
-  ball = KeptBall { id: counted.id, yarn: @yarns[ball_number], length: counted.left }
+  if ball != KeptBall { id: counted.id, yarn: @yarns[ball_number], length: counted.left } {
+    return false
+  }
+
   var pair = Needles {
     at: latest.at,
     facing: latest.rise.normalize_or_zero(),

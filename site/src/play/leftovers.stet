@@ -46,7 +46,12 @@ pub fn add_up_to(portions: [Portion], take held: List<Size>) -> Bool {
     every id: Int { yarn_in(portions, id) == ((old held).get(id) else 0) }
   }
 
-  for portion in portions {
+  for done, portion in portions {
+    invariant held.size == (old held).size
+    invariant every id: Int {
+      yarn_in(portions[..done], id) + (held.get(id) else 0) == ((old held).get(id) else 0)
+    }
+
     if not (0 <= portion.id < held.size) or held[portion.id] < portion.length { return false }
     held[portion.id] -= portion.length
   }

@@ -240,7 +240,15 @@ pub fn World.knitted(self) -> Int {
   if @is_outgrown { 0 } else { knitter.stitches_made() + knitter.knitting.rows.size }
 }
 
+// How much is still on a ball, in the basket or at the needles.
+spec fn World.yarn_left(self, id: Int) -> Int {
+  @basket.yarn_left(id) + (@knitter?.yarn_left(id) else 0)
+}
+
 pub fn World.keepsake(self) -> Keepsake {
+  // Keeping puts no yarn back on a ball.
+  claim result.work is some(work) and every id: Int { work.yarn_left(id) <= @yarn_left(id) }
+
   sketch = Sketch {
     stage: @stage,
     crayon: @drawing.color,
@@ -269,6 +277,12 @@ fn World.work(self) -> Work {
 
 // If its work doesn't fit or doesn't add up, it has a new basket and no cardigan.
 pub fn World.restored(kept: Keepsake, sheet_number: Int) -> World {
+  // Nor does fetching. The type's own claims say that whatever comes back fits, and adds up.
+  spec is_afresh = result.knitter is none
+    and identical(result.basket, Basket(kept.sketch.stage.basket, sheet_number))
+  claim is_afresh
+    or (kept.work is some(work) and every id: Int { result.yarn_left(id) == work.yarn_left(id) })
+
   sketch = kept.sketch
   var world = World {
     stage: sketch.stage,
