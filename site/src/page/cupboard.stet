@@ -99,9 +99,13 @@ fn read_files() {
 
   @wardrobe.take_stock(files.keys())
   for tag in @wardrobe.to_read() {
-    bytes = await Files.read_bytes(files[tag])
-    if bytes is none { @is_unavailable = true }
-    @wardrobe.offer(tag, if bytes is some(read) { Contents.parse(read) } else { :unread })
+    if await Files.read_bytes(files[tag]) is some(bytes) {
+      @wardrobe.offer(tag, Contents.parse(bytes))
+    } else {
+      // Another tab may just have replaced it, so the version that's known will do till next time.
+      @is_unavailable = true
+      if not @wardrobe.has(tag.id) { @wardrobe.offer(tag, :unread) }
+    }
   }
 }
 
