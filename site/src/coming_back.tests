@@ -40,7 +40,7 @@ test "half-done knitting carries on after a reload, and ends as it would have" {
   expect becomes_true(60s, () => tab.is_visible("Row 15"))
   reload(tab, after: 0s)
 
-  // A row takes well over two seconds here.
+  // A row takes about two seconds here.
   expect tally(tab)[0] is "Row 14" | "Row 15"
   tab.click("Hurry")
   expect becomes_true(60s, () => tab.is_visible("Cast off"))
@@ -224,4 +224,20 @@ test "one that's cut short is damaged, one that overdrew a ball is knitted again
   reload(tab)
   expect names_in_wardrobe(tab) == ["Second", "Oldest"]
   expect tab.stored_file("wardrobe/3/a/3/0/a") is none
+}
+
+test "with fifty kept, another pushes none out" {
+  set_time_limit(480s)
+  var hanger = dressed_worm("")
+  tab = open_page(is_drawn: false)
+  for number in 1..=50 {
+    hanger.name = "Worm {number}"
+    tab.store_file("wardrobe/{number}/a/1/0/a", json.encode(hanger).bytes)
+  }
+
+  draw_named(tab, "Biscuit")
+  reload(tab)
+  expect names_in_wardrobe(tab) == ["Biscuit"] + List.filled_by(50, older => "Worm {50 - older}")
+  choose(tab, 51)
+  expect tab.is_visible("Cardigan for Worm 1") and tab.is_visible("Cast off")
 }

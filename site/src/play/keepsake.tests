@@ -88,6 +88,8 @@ test "whatever was done to a sheet, it comes back as it was left" (
 test "a dressed creature is dressed at once, with the same written pattern" {
   var world = egg_after(20)
   expect world.tap_ball(world.basket.center)
+  wait(edit world, 30)
+  expect world.tap_ball(world.needles()[0].ball.at)
   finish(edit world)
   back = World.restored(world.keepsake(), 7)
   expect_same(back, world)
