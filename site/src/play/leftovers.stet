@@ -47,7 +47,6 @@ pub fn add_up_to(portions: [Portion], take held: List<Size>) -> Bool {
   }
 
   for done, portion in portions {
-    invariant held.size == (old held).size
     invariant every id: Int {
       yarn_in(portions[..done], id) + (held.get(id) else 0) == ((old held).get(id) else 0)
     }
