@@ -80,7 +80,7 @@ test "a tab that knits on, and hasn't heard, doesn't overwrite a change" {
 
   // Once it hears, it follows, and its Undo can't take the limb away.
   idle.keep(edit disk, 4)
-  expect idle.sheet.drawing.body == busy.sheet.drawing.body and not idle.sheet.drawing.can_undo()
+  expect idle.sheet.drawing.body == busy.sheet.drawing.body and not idle.sheet.can_undo()
 }
 
 test "nor does it bring back what was thrown away" {
@@ -119,7 +119,7 @@ test "a tab that's behind with the knitting puts no yarn back, but catches up an
   behind.wait(1)
   behind.keep(edit disk, 3)
   expect Table.opened_on(disk).sheet.keepsake() == ahead.sheet.keepsake()
-  expect behind.sheet.keepsake() == ahead.sheet.keepsake() and behind.sheet.drawing.can_undo()
+  expect behind.sheet.keepsake() == ahead.sheet.keepsake() and behind.sheet.can_undo()
 }
 
 test "tabs that knit side by side leave each other alone until it's cast off, and then agree" {

@@ -19,7 +19,7 @@ pub view Toolbar() {
     <button class="ghost" on.click={session.open_wardrobe()}>
       <Icon name={icons.shirt}/>"Wardrobe"
     </button>
-    <button class="ghost" disabled={not session.world.drawing.can_undo()} on.click={session.undo()}>
+    <button class="ghost" disabled={not session.world.can_undo()} on.click={session.undo()}>
       <Icon name={icons.undo_2}/>"Undo"
     </button>
     <div class="segmented" role="group" aria-label="Stitch size">

@@ -1,6 +1,5 @@
 // What's been drawn on the sheet.
 import shading { Rgb, Vec2, mix, saturate, srgb }
-import extra/undo { History }
 import ../fit/body { Body, Dab }
 import ./stage { Stage }
 
@@ -8,8 +7,6 @@ const crayons = [
   srgb(0xf79a86), srgb(0xf5c451), srgb(0xf59a4e), srgb(0xef7a6d), srgb(0xc7a2e8), srgb(0xc99a6b),
   srgb(0x9fd06c),
 ]
-
-const undo_steps = 30
 
 // `marks` counts the changes to the body, so that it's only sent to the GPU when it's new. `stroke`
 // is the one that's being drawn, and is empty while the crayon is off the paper.
@@ -19,7 +16,6 @@ pub type Drawing {
   pub readonly marks: Int = 0,
   pub readonly stroke: List<Dab> = [],
   is_limb: Bool = false,
-  history: History<Body>,
 }
 
 // Each sheet is drawn on with the next crayon in the box.
@@ -27,27 +23,16 @@ pub fn Drawing.new(stage: Stage, sheet_number: Int) -> Drawing {
   Drawing {
     body: Body(stage.sheet_width, stage.sheet_height),
     color: crayons[sheet_number % crayons.size],
-    history: History.new(max_steps: undo_steps),
   }
 }
 
-pub fn Drawing.restored(take body: Body, color: Rgb) -> Drawing {
-  Drawing { body, color, history: History.new(max_steps: undo_steps) }
-}
+pub fn Drawing.restored(take body: Body, color: Rgb) -> Drawing { Drawing { body, color } }
 
-// Undo doesn't reach back past a change that was made somewhere else.
-pub fn Drawing.carry_on_from(edit self, before: Drawing) {
-  @marks = before.marks + 1
-  if @body == before.body { @history = before.history }
-}
+pub fn Drawing.carry_on_from(edit self, before: Drawing) { @marks = before.marks + 1 }
 
 // Puts the crayon down, or moves it on if it's down already.
 pub fn Drawing.press(edit self, dab: Dab) {
-  if @stroke.is_empty() {
-    @history.record(@body)
-    @is_limb = @body.covers(dab.at)
-  }
-
+  if @stroke.is_empty() { @is_limb = @body.covers(dab.at) }
   @body.paint(@stroke.last() else dab, dab)
   @stroke.push(dab)
   @marks += 1
@@ -78,21 +63,12 @@ pub fn Drawing.color_in(edit self) {
   @marks += 1
 }
 
-// Changes the whole body at once, as one step for Undo.
 pub fn Drawing.change_to(edit self, take body: Body) {
-  @history.record(replace(edit @body, body))
+  @body = body
   @marks += 1
 }
 
 pub fn Drawing.lift(edit self) { @stroke.clear() }
-
-pub fn Drawing.can_undo(self) -> Bool { @history.can_undo() }
-
-pub fn Drawing.undo(edit self) {
-  @lift()
-  @history.undo(edit @body)
-  @marks += 1
-}
 
 fn Drawing.stroke_length(self) -> F32 {
   var length: F32 = 0

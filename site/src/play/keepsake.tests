@@ -75,7 +75,7 @@ test "whatever was done to a sheet, it comes back as it was left" (
       :tap(x, y) => world.tap(vec2(F32(x), F32(y)))
       :choose_ball => _ = world.tap_ball(world.basket.center)
       :snip => if world.needles().first() is some(pair) { _ = world.tap_ball(pair.ball.at) }
-      :undo => if world.drawing.can_undo() { world.undo() }
+      :undo => if world.can_undo() { world.undo() }
       :set_gauge(gauge) => world.set_gauge(gauge)
       :wait(tenths) => wait(edit world, tenths)
     }

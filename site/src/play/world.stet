@@ -10,6 +10,7 @@ import ./creatures { Species }
 import ./dance { Dance }
 import ./drawing { Drawing }
 import ./face { Face, likeliest_opening, opening_near }
+import ./history { History, Step }
 import ./keepsake { Keepsake, Sketch, Work }
 import ./knitter { Knitter }
 import ./leftovers { Portion, add_up_to, yarn_in }
@@ -47,6 +48,7 @@ pub type World {
   pub readonly is_outgrown: Bool = false,
   pub readonly time: F64 = 0,
   cast_on_time: F64 = 0,
+  history: History = History(),
   unraveled: List<Portion> = [],
 }
   // All that a ball held when it was new is in the basket, at the needles, or has been knitted.
@@ -106,7 +108,11 @@ fn World.place_seen_at(self, at: Vec2) -> Vec2 {
 
 // A stroke doesn't begin until it reaches the paper, so a slip on the cloth unravels nothing.
 pub fn World.press_crayon(edit self, dab: Dab) {
-  if @drawing.stroke.is_empty() and not @drawing.body.is_on_sheet(dab.at) { return }
+  if @drawing.stroke.is_empty() {
+    if not @drawing.body.is_on_sheet(dab.at) { return }
+    @record_step()
+  }
+
   @start_over(patience)
   @drawing.press(dab)
 }
@@ -125,9 +131,12 @@ pub fn World.lift_crayon(edit self, colors_in: Bool) {
   @refit()
 }
 
+pub fn World.can_undo(self) -> Bool { not @history.steps.is_empty() }
+
 pub fn World.undo(edit self) {
   @start_over(patience)
-  @drawing.undo()
+  @drawing.lift()
+  if @history.pop() is some(step) { @drawing.change_to(step.body) }
   @refit()
 }
 
@@ -158,6 +167,7 @@ pub fn World.tap(edit self, at: Vec2) {
   claim identical(self, old self) or @is_hand_drawn or @is_played_with
 
   if @drawing.body.with_patch_filled(@place_seen_at(at)) is some(filled) {
+    @record_step()
     @start_over(patience)
     @drawing.change_to(filled)
     @is_hand_drawn = true
@@ -183,6 +193,8 @@ fn World.refit(edit self) {
   if @opening is some(opening) and not @drawing.body.covers(opening.at) { @has_collar = false }
   if not @has_collar { @opening = likeliest_opening(@drawing.body) }
 }
+
+fn World.record_step(edit self) { @history.record(Step { body: @drawing.body }) }
 
 // This comes before any change to the body, the collar or the gauge.
 fn World.start_over(edit self, delay: F64) {
@@ -302,10 +314,13 @@ pub fn World.restored(kept: Keepsake, sheet_number: Int) -> World {
 }
 
 // The same sheet, as another tab left it. Its counts go on, so that it's drawn afresh.
-pub fn World.replaced_by(self, kept: Keepsake) -> World {
+pub fn World.replaced_by(take self, kept: Keepsake) -> World {
   var world = World.restored(kept, @sheet_number)
   world.drawing.carry_on_from(@drawing)
   (world.cardigans_begun, world.face, world.time) = (@cardigans_begun + 1, @face, @time)
+
+  // Undo doesn't reach back past a drawing that was changed somewhere else.
+  if world.drawing.body == @drawing.body { world.history = @history }
   world
 }
 
