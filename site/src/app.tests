@@ -137,6 +137,10 @@ test "a new collar unravels the knitting, and it starts again from there" {
   skip(tab, 4s)
   expect is_bare(tab, 60) and not is_bare(tab, 135)
 
+  // Undo brings the first cardigan back, and only then takes the worm away.
+  tab.click("Undo")
+  skip(tab, 500ms)
+  expect not is_bare(tab, 60) and is_bare(tab, 140)
   tab.click("Undo")
   skip(tab, 1s)
   expect is_paper(color_of(tab, 135, 60))

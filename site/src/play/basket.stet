@@ -155,6 +155,25 @@ pub fn Basket.put_back(edit self, ball: Leftover) {
   }
 }
 
+// Finds a ball that was put back, with whatever is on it now, even if that's only a scrap.
+pub fn Basket.take_back(edit self, ball: Leftover) -> Leftover? {
+  claim every id: Int {
+    @lent(id) == (old self).lent(id) + (result?.yarn_from(id) else 0)
+  }
+
+  if @returning.find_where(it => it.id == ball.id) is some(place) {
+    return @returning.remove(place)
+  }
+
+  if @buried.find_where(it => it.id == ball.id) is some(place) { return @buried.remove(place) }
+  if @on_top.find_where(it => it.id == ball.id) is some(place) {
+    return @lift_out(place, @on_top[place].length)
+  }
+
+  scrap = @scraps.remove(try @scraps.find_where(it => it.id == ball.id))
+  Leftover { ..ball, length: scrap.length }
+}
+
 pub fn Basket.step(edit self, seconds: F32) {
   claim every id: Int { @lent(id) == (old self).lent(id) }
 

@@ -1,10 +1,195 @@
 // What Undo takes back, and what it brings back.
 import shading { Vec2, vec2 }
+import ../fit/sketches { egg, sheet_with }
+import ./keepsake { KeptBall }
+import ./leftovers { Yarn }
+import ./notation { written_rows }
 import ./world { World }
+
+const middle = vec2(180, 120)
+const limb = [vec2(260, 120), vec2(350, 120)]
+const other_limb = [vec2(100, 120), vec2(10, 120)]
 
 fn draw(edit world: World, places: [Vec2]) {
   for at in places { world.drag_crayon(at) }
   world.lift_crayon(true)
+}
+
+fn wait(edit world: World, tenths: Int) {
+  for _ in 0..tenths { world.step(0.1) }
+}
+
+fn knit_until(edit world: World, is_enough: fn(World) -> Bool) {
+  deadline = world.time + 300
+  while not is_enough(world) {
+    world.step(0.1)
+    expect world.time < deadline
+  }
+}
+
+fn finish(edit world: World) { knit_until(edit world, now => now.is_dressed()) }
+
+fn knit_to_row(edit world: World, row: Int) {
+  knit_until(edit world, now => not now.is_outgrown and now.knitter?.knitting.rows.size == row)
+}
+
+fn begun_egg() -> World {
+  var world = sheet_with([egg()])
+  world.tap(middle)
+  world
+}
+
+fn dressed_egg() -> World {
+  var world = begun_egg()
+  wait(edit world, 30)
+  expect world.tap_ball(world.basket.center)
+  finish(edit world)
+  world
+}
+
+// Each stitch's place and color.
+fn stitches_of(world: World) -> List<(Vec2, Yarn)> {
+  var stitches = List<(Vec2, Yarn)>()
+  knitter = world.knitter else return []
+  if world.is_outgrown { return [] }
+  for number, row in knitter.knitting.rows + [knitter.knitting.current] {
+    for index, stitch in row.stitches {
+      stitches.push((knitter.pattern.rows[number][index].at, knitter.yarns[stitch.ball]))
+    }
+  }
+
+  stitches
+}
+
+// Each sleeve with its ball, beginning with the one that has had it the longest.
+fn balls_of(world: World) -> List<(Int, KeptBall)> {
+  pairs = world.needles().sorted_by(pair => pair.ball_number)
+  pairs.map(pair => (pair.latest.sleeve, pair.ball.kept()))
+}
+
+fn expect_back(world: World, before: World) {
+  expect world.drawing.body == before.drawing.body and world.has_collar
+  expect (world.opening, world.gauge) == (before.opening, before.gauge)
+  expect stitches_of(world) == stitches_of(before) and not stitches_of(world).is_empty()
+  expect world.knitter?.progress() == before.knitter?.progress()
+  expect world.knitter.map(written_rows) == before.knitter.map(written_rows)
+  expect world.is_dressed() == before.is_dressed() and balls_of(world) == balls_of(before)
+}
+
+type Slip = stroke | collar | same_collar | size
+
+fn Slip.make(self, edit world: World) {
+  match self {
+    :stroke => draw(edit world, limb)
+    :collar => world.tap(vec2(120, 120))
+    :same_collar => world.tap(middle)
+    :size => world.set_gauge(:chunky)
+  }
+}
+
+test "Undo brings a cardigan back at once, however far the next one has got" {
+  before = dressed_egg()
+  var world = copy before
+  each(Slip.all).make(edit world)
+  wait(edit world, each(0, 5, 60, 600))
+  expect stitches_of(world) != stitches_of(before)
+  world.undo()
+  expect_back(world, before)
+  wait(edit world, 30)
+  expect stitches_of(world) == stitches_of(before)
+
+  world.undo()
+  expect world.drawing.body.is_empty() and not world.can_undo()
+}
+
+test "a half-done cardigan carries on from its ball, and ends with as many stitches" {
+  var before = begun_egg()
+  knit_to_row(edit before, 5)
+  var world = copy before
+  draw(edit world, limb)
+  wait(edit world, 5)
+  world.undo()
+  expect_back(world, before)
+
+  made = stitches_of(world).size
+  knit_until(edit world, now => stitches_of(now).size > made)
+  knitting = world.knitter?.knitting else panic("nothing was knitted")
+  next = knitting.current.stitches[0]
+  expect knitting.balls[next.ball].id == before.needles()[0].ball.id
+  finish(edit world)
+  finish(edit before)
+  expect stitches_of(world).size == stitches_of(before).size
+}
+
+test "a ball that was down to a scrap comes back too" {
+  var before = begun_egg()
+  knit_until(edit before, now => now.needles().any(pair => 4 < pair.ball.length < 50))
+  var world = copy before
+  draw(edit world, limb)
+  wait(edit world, 10)
+  world.undo()
+  expect_back(world, before)
+}
+
+test "each Undo brings back the cardigan before" {
+  plain = dressed_egg()
+  var one_limb = copy plain
+  draw(edit one_limb, limb)
+  finish(edit one_limb)
+  var world = copy one_limb
+  draw(edit world, other_limb)
+  finish(edit world)
+  for before in [one_limb, plain] {
+    world.undo()
+    expect_back(world, before)
+  }
+}
+
+test "a collar or a size that unravels nothing is no step, and nor is a ball" {
+  var world = sheet_with([egg()])
+  world.set_gauge(:fine)
+  world.tap(vec2(120, 120))
+
+  // The needles are out, but haven't made a stitch.
+  world.step(0)
+  expect world.knitter?.stitches_made() == 0
+  world.tap(middle)
+  wait(edit world, 30)
+  world.set_gauge(:fine)
+  expect world.tap_ball(world.basket.center) and world.tap_ball(world.needles()[0].ball.at)
+  world.undo()
+  expect world.drawing.body.is_empty() and world.gauge == :fine and not world.can_undo()
+}
+
+test "a collar and a size that are chosen while a cardigan unravels go with the step" {
+  before = dressed_egg()
+  var world = copy before
+  draw(edit world, limb)
+  world.tap(vec2(120, 120))
+  world.set_gauge(:fine)
+  wait(edit world, 50)
+  world.undo()
+  expect_back(world, before)
+}
+
+test "undoing a stroke that unraveled nothing leaves the collar, and the knitting starts again" {
+  var world = sheet_with([egg(), limb])
+  world.tap(middle)
+  finish(edit world)
+  collar = copy world.opening
+  world.undo()
+  expect world.drawing.body == begun_egg().drawing.body and stitches_of(world).is_empty()
+  expect world.has_collar and world.opening == collar
+  knit_to_row(edit world, 1)
+}
+
+test "a stroke that's still being drawn is undone too" {
+  before = dressed_egg()
+  var world = copy before
+  for at in limb { world.drag_crayon(at) }
+  world.undo()
+  world.lift_crayon(true)
+  expect_back(world, before)
 }
 
 test "Undo reaches back thirty strokes, and no further" {

@@ -196,8 +196,8 @@ fn Knitter.turn(edit self, body: Body, edit basket: Basket) {
   }
 }
 
-// Pulls out some more of the knitting, latest stitch first. Returns true once it has all gone.
-pub fn Knitter.unravel(edit self, seconds: F32, edit basket: Basket) -> Bool {
+// Sends the balls back to the basket, and returns the needles as they were.
+pub fn Knitter.put_down(edit self, edit basket: Basket) -> ignorable List<Needles> {
   claim @needles.size == 0
   claim every id: Int {
     basket.yarn_left(id) <= old (basket.yarn_left(id) + @yarn_left(id))
@@ -205,8 +205,25 @@ pub fn Knitter.unravel(edit self, seconds: F32, edit basket: Basket) -> Bool {
 
   claim every id: Int { @elsewhere(basket, id) == old @elsewhere(basket, id) }
 
-  for _, pair in @needles { basket.put_back(pair.ball) }
+  pairs = @needles.values()
+  for pair in pairs { basket.put_back(pair.ball) }
   @needles.clear()
+  pairs
+}
+
+// Gives each pair that was put down its ball again, the one that had had it the longest first.
+pub fn Knitter.pick_up(edit self, pairs: [Needles], body: Body, edit basket: Basket) {
+  claim every id: Int { @elsewhere(basket, id) == old @elsewhere(basket, id) }
+
+  for pair in pairs.sorted_by(pair => pair.ball_number) {
+    if basket.take_back(pair.ball) is some(ball) {
+      @join_ball(ball, pair.latest, body, edit basket)
+    }
+  }
+}
+
+// Pulls out some more of the knitting, latest stitch first. Returns true once it has all gone.
+pub fn Knitter.unravel(edit self, seconds: F32) -> Bool {
   @unraveled = min(@unraveled + seconds / seconds_to_unravel, 1)
   @unraveled == 1
 }

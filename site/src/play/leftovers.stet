@@ -58,6 +58,21 @@ pub fn add_up_to(portions: [Portion], take held: List<Size>) -> Bool {
   held.all(missing => missing == 0)
 }
 
+// This is none unless all of `parts` are among the portions.
+pub fn without(take portions: List<Portion>, parts: [Portion]) -> List<Portion>? {
+  claim if result is some(rest) {
+    every id: Int {
+      yarn_in(rest, id) + yarn_in(parts, id) == yarn_in(old portions, id)
+    }
+  }
+
+  for part in reverse parts {
+    portions.remove(try portions.find_last_where(it => it == part))
+  }
+
+  portions
+}
+
 // A ball's volume goes with its length of yarn.
 pub fn Leftover.full_radius(self) -> F32 { 1.6 * F32(@length + 1).pow(1.0 / 3.0) }
 

@@ -115,7 +115,7 @@ fn stitches_near(world: World, place: Vec2) -> Int {
   rows.sum(row => row.count(stitch => (stitch.at - place).length() < 5))
 }
 
-test "a doughnut's cardigan is knitted again to cover its middle, and again after Undo" {
+test "a doughnut's cardigan is knitted again to cover its middle, and Undo brings the first back" {
   var world = sheet_with(hoop())
   world.tap(vec2(92, 120))
   dress(edit world)
@@ -128,7 +128,7 @@ test "a doughnut's cardigan is knitted again to cover its middle, and again afte
   expect world.opening == doughnut.opening and stitches_near(world, vec2(180, 120)) > 0
 
   world.undo()
-  dress(edit world)
+  expect world.is_dressed()
   expect world.drawing.body == doughnut.drawing.body
   expect world.knitter?.stitches_made() == doughnut.knitter?.stitches_made()
 }

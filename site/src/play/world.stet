@@ -13,7 +13,7 @@ import ./face { Face, likeliest_opening, opening_near }
 import ./history { History, Step }
 import ./keepsake { Keepsake, Sketch, Work }
 import ./knitter { Knitter }
-import ./leftovers { Portion, add_up_to, yarn_in }
+import ./leftovers { Portion, add_up_to, without, yarn_in }
 import ./needles { Needles }
 import ./stage { Stage }
 
@@ -29,7 +29,8 @@ const animation_period = 100 * tau
 // at `cast_on_time`. A sheet `is_hand_drawn` once a person has made a mark on it, and
 // `is_played_with` once they've placed its collar, or chosen or snipped a ball. `species` is the
 // show's animal, if the sheet began as one. `changes` counts what's done to it, as opposed to what
-// it does by itself.
+// it does by itself. The yarn of an outgrown cardigan is counted in `history` for as long as Undo
+// could bring it back, and otherwise in `unraveled`.
 pub type World {
   pub readonly stage: Stage,
   pub readonly sheet_number: Int,
@@ -53,12 +54,18 @@ pub type World {
 }
   // All that a ball held when it was new is in the basket, at the needles, or has been knitted.
   claim every id: Int {
-    @basket.lent(id) == (@knitter?.yarn_from(id) else 0) + yarn_in(@unraveled, id)
+    @basket.lent(id)
+      == (if @is_outgrown { 0 } else { @knitter?.yarn_from(id) else 0 })
+        + @history.yarn_from(id)
+        + yarn_in(@unraveled, id)
   }
   // So no ball gives more than it held, however often it's picked up, and for however many
   // cardigans.
   claim every id: Int {
-    (@knitter?.knitting.yarn_from(id) else 0) + yarn_in(@unraveled, id) <= @basket.first_length(id)
+    (if @is_outgrown { 0 } else { @knitter?.knitting.yarn_from(id) else 0 })
+        + @history.yarn_from(id)
+        + yarn_in(@unraveled, id)
+      <= @basket.first_length(id)
   }
   // A cardigan that isn't being unraveled was planned for this very body, collar and gauge.
   claim if @knitter is some(knitter) and not @is_outgrown {
@@ -134,10 +141,17 @@ pub fn World.lift_crayon(edit self, colors_in: Bool) {
 pub fn World.can_undo(self) -> Bool { not @history.steps.is_empty() }
 
 pub fn World.undo(edit self) {
-  @start_over(patience)
+  if not @can_undo() { return }
+  @outgrow(patience)
   @drawing.lift()
-  if @history.pop() is some(step) { @drawing.change_to(step.body) }
-  @refit()
+  Step { body, knitter, needles } = @history.pop()
+  @drawing.change_to(body)
+
+  var back = knitter else return @refit()
+  back.pick_up(needles, @drawing.body, edit @basket)
+  (@opening, @has_collar, @gauge) = (back.pattern.collar, true, back.pattern.gauge)
+  (@knitter, @is_outgrown) = (back, false)
+  @cardigans_begun += 1
 }
 
 pub fn World.set_gauge(edit self, gauge: Gauge) {
@@ -194,11 +208,37 @@ fn World.refit(edit self) {
   if not @has_collar { @opening = likeliest_opening(@drawing.body) }
 }
 
-fn World.record_step(edit self) { @history.record(Step { body: @drawing.body }) }
-
 // This comes before any change to the body, the collar or the gauge.
 fn World.start_over(edit self, delay: F64) {
-  @is_outgrown = @knitter is not none
+  if @has_stitches() { @record_step() }
+  @outgrow(delay)
+}
+
+// Whether there are any to unravel.
+fn World.has_stitches(self) -> Bool {
+  not @is_outgrown and @knitter is some(knitter) and knitter.stitches_made() > 0
+}
+
+// Begins a step for Undo, which takes the cardigan with it.
+fn World.record_step(edit self) {
+  var step = Step { body: @drawing.body }
+  if @has_stitches() and edit @knitter is some(knitter) {
+    step.needles = knitter.put_down(edit @basket)
+    step.knitter = knitter
+    @is_outgrown = true
+  }
+
+  @history.record(step, edit @unraveled)
+}
+
+// A cardigan that no step has taken is gone for good.
+fn World.outgrow(edit self, delay: F64) {
+  if not @is_outgrown and edit @knitter is some(knitter) {
+    knitter.put_down(edit @basket)
+    @unraveled.append(knitter.portions())
+    @is_outgrown = true
+  }
+
   @cast_on_time = @time + delay
   @changes += 1
 }
@@ -229,8 +269,7 @@ fn World.knit_or_unravel(edit self, seconds: F32) {
   edit knitter = @knitter else return
   if not @is_outgrown {
     knitter.step(seconds, @drawing.body, edit @basket)
-  } else if knitter.unravel(seconds, edit @basket) {
-    @unraveled.append(knitter.portions())
+  } else if knitter.unravel(seconds) {
     @knitter = none
     @is_outgrown = false
   }
@@ -272,19 +311,13 @@ pub fn World.keepsake(self) -> Keepsake {
   Keepsake { sketch, work: @work() }
 }
 
-// A cardigan that's being unraveled is kept as if it had all gone.
+// A cardigan that's being unraveled, or that Undo could bring back, is kept as if it had all gone.
 fn World.work(self) -> Work {
-  if @is_outgrown and @knitter is some(outgrown) {
-    var knitter = copy outgrown, basket = copy @basket
-    _ = knitter.unravel(0, edit basket)
-    return Work {
-      basket: basket.kept(),
-      knitting: none,
-      unraveled: @unraveled + knitter.portions(),
-    }
+  Work {
+    basket: @basket.kept(),
+    knitting: if @is_outgrown { none } else { @knitter?.kept() },
+    unraveled: @unraveled + @history.portions(),
   }
-
-  Work { basket: @basket.kept(), knitting: @knitter?.kept(), unraveled: @unraveled }
 }
 
 // If its work doesn't fit or doesn't add up, it has a new basket and no cardigan.
@@ -320,8 +353,11 @@ pub fn World.replaced_by(take self, kept: Keepsake) -> World {
   (world.cardigans_begun, world.face, world.time) = (@cardigans_begun + 1, @face, @time)
 
   // Undo doesn't reach back past a drawing that was changed somewhere else.
-  if world.drawing.body == @drawing.body { world.history = @history }
-  world
+  if world.drawing.body != @drawing.body { return world }
+
+  // Nor past a change that knew nothing of its cardigans, whose yarn may be back on the balls.
+  rest = without(world.unraveled, @history.portions()) else return world
+  World { ..world, history: @history, unraveled: rest }
 }
 
 fn World.with_work(self, work: Work) -> World? {

@@ -250,7 +250,8 @@ test "whatever a person does, a creature with a collar ends up dressed" (deeds: 
     }
 
     world.step(0.1)
-    expect adds_up(world.basket, world.knitter, world.unraveled)
+    worn = if world.is_outgrown { none } else { world.knitter }
+    expect adds_up(world.basket, worn, world.unraveled + world.history.portions())
   }
 
   while world.has_collar and not world.is_dressed() {
