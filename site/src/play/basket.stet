@@ -23,12 +23,14 @@ const palettes: [[u32; 7]; 4] = [
 ]
 
 // `returning` are on their way back from the needles. They're then `buried`, and come up again
-// before any new ball does. `first_lengths` has what each ball held when it was new, by its id.
+// before any new ball does, unless their ids are `reserved`. `first_lengths` has what each ball
+// held when it was new, by its id.
 pub type Basket {
   pub readonly center: Vec2,
   pub readonly on_top: List<Leftover> = [],
   pub readonly returning: List<Leftover> = [],
   buried: List<Leftover> = [],
+  reserved: List<Int> = [],
   scraps: List<Portion> = [],
   pub readonly first_lengths: List<Size> = [],
   palette: List<Rgb>,
@@ -155,6 +157,9 @@ pub fn Basket.put_back(edit self, ball: Leftover) {
   }
 }
 
+// These balls stay buried, and any that were reserved before needn't.
+pub fn Basket.reserve(edit self, take ids: List<Int>) { @reserved = ids }
+
 // Finds a ball that was put back, with whatever is on it now, even if that's only a scrap.
 pub fn Basket.take_back(edit self, ball: Leftover) -> Leftover? {
   claim every id: Int {
@@ -186,7 +191,9 @@ pub fn Basket.step(edit self, seconds: F32) {
 
 // Brings a ball up to the top of the heap. A new one is very roughly of the length that's given.
 fn Basket.dig(edit self, at: Vec2, about: Int) -> Leftover {
-  if @buried.pop() is some(ball) { return Leftover { ..ball, at, goal: at, radius: 0, lift: 0 } }
+  if @buried.find_last_where(ball => not @reserved.has(ball.id)) is some(place) {
+    return Leftover { ..@buried.remove(place), at, goal: at, radius: 0, lift: 0 }
+  }
 
   // A color goes to the back of the line once it's used, so they all get their turn.
   color = @palette.remove(@rng.below(3))

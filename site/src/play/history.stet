@@ -28,6 +28,12 @@ pub fn History.portions(self) -> List<Portion> {
   @steps.flat_map(step => step.portions())
 }
 
+// The balls that half-done cardigans would carry on from. If they were knitted with meanwhile, they
+// couldn't give that yarn a second time.
+pub fn History.ball_ids(self) -> List<Int> {
+  @steps.flat_map(step => step.needles.map(pair => pair.ball.id))
+}
+
 // If there's no room, the oldest step is forgotten, and its cardigan is `unraveled` for good.
 pub fn History.record(edit self, take step: Step, edit unraveled: List<Portion>) {
   if @steps.size == most_steps { unraveled.append(@steps.remove(0).portions()) }

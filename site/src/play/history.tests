@@ -1,9 +1,11 @@
 // What Undo takes back, and what it brings back.
 import shading { Vec2, vec2 }
+import ../fit/gauge { Gauge }
 import ../fit/sketches { egg, sheet_with }
 import ./keepsake { KeptBall }
 import ./leftovers { Yarn }
 import ./notation { written_rows }
+import ./show { Show }
 import ./world { World }
 
 const middle = vec2(180, 120)
@@ -119,6 +121,35 @@ test "a half-done cardigan carries on from its ball, and ends with as many stitc
   finish(edit world)
   finish(edit before)
   expect stitches_of(world).size == stitches_of(before).size
+}
+
+fn half_done_octopus() -> World {
+  var world = World(:wide, 0)
+  _ = Show.opening(edit world)
+  knit_until(edit world, now => now.needles().size == 8)
+  world
+}
+
+test "a half-done cardigan's balls wait for it, however much is knitted meanwhile" {
+  before = half_done_octopus()
+  var world = copy before
+  for gauge in [Gauge.chunky, :fine] {
+    world.set_gauge(gauge)
+    finish(edit world)
+  }
+
+  for _ in 0..2 { world.undo() }
+  expect_back(world, before)
+}
+
+test "once a step is forgotten, its balls come up again" {
+  var world = begun_egg()
+  knit_until(edit world, now => now.needles().any(pair => pair.ball.length >= 50))
+  ball = world.needles()[0].ball
+  for _ in 0..=most_steps { draw(edit world, limb) }
+  finish(edit world)
+  expect world.basket.on_top.any(it => it.id == ball.id)
+    or world.knitter?.knitting.balls.any(it => it.id == ball.id) == true
 }
 
 test "a ball that was down to a scrap comes back too" {

@@ -145,6 +145,7 @@ pub fn World.undo(edit self) {
   @outgrow(patience)
   @drawing.lift()
   Step { body, knitter, needles } = @history.pop()
+  @basket.reserve(@history.ball_ids())
   @drawing.change_to(body)
 
   var back = knitter else return @refit()
@@ -229,6 +230,7 @@ fn World.record_step(edit self) {
   }
 
   @history.record(step, edit @unraveled)
+  @basket.reserve(@history.ball_ids())
 }
 
 // A cardigan that no step has taken is gone for good.
@@ -357,6 +359,7 @@ pub fn World.replaced_by(take self, kept: Keepsake) -> World {
 
   // Nor past a change that knew nothing of its cardigans, whose yarn may be back on the balls.
   rest = without(world.unraveled, @history.portions()) else return world
+  world.basket.reserve(@history.ball_ids())
   World { ..world, history: @history, unraveled: rest }
 }
 
