@@ -1,4 +1,5 @@
 import shading { Vec2, vec2 }
+import ../fit/gauge { Gauge }
 import ../fit/sketches { egg }
 import ./wardrobe { Disk }
 
@@ -152,4 +153,98 @@ test "a creature that's dressed afresh is kept in its new cardigan" {
   table.keep(edit disk, 3)
   expect table.sheet.knitted() > 0
   expect Table.opened_on(disk).sheet.keepsake() == table.sheet.keepsake()
+}
+
+// Keeping and fetching check that each ball's yarn adds up, and dress it afresh if it doesn't.
+fn expect_kept_as_it_is(table: Table, disk: Disk) {
+  expect Table.opened_on(disk).sheet.keepsake() == table.sheet.keepsake()
+}
+
+test "a cardigan that Undo brings back is kept, and another tab follows" {
+  var disk = Disk {}
+  var (table, other) = two_tables(edit disk)
+  table.wait(each(5, 100))
+  table.keep(edit disk, 2)
+  before = copy table.sheet
+  table.sheet.set_gauge(:chunky)
+  table.keep(edit disk, 3)
+
+  // The other tab gets ahead with the new cardigan, and this one takes that up.
+  other.keep(edit disk, 3)
+  other.wait(100)
+  other.keep(edit disk, 4)
+  table.keep(edit disk, 4)
+  expect table.sheet.is_dressed()
+
+  table.sheet.undo()
+  table.keep(edit disk, 5)
+  other.keep(edit disk, 5)
+  expect_kept_as_it_is(table, disk)
+  for sheet in [table.sheet, other.sheet] {
+    expect sheet.gauge == :plump and sheet.knitter?.knitting.rows == before.knitter?.knitting.rows
+  }
+}
+
+test "a ball that another tab has dug up comes back with only what's left on it" {
+  var disk = Disk {}
+  var (table, other) = two_tables(edit disk)
+  while not table.sheet.needles().any(pair => pair.ball.length > 200) { table.sheet.step(0.1) }
+  ball = table.sheet.needles()[0].ball
+  table.sheet.set_gauge(:fine)
+  table.keep(edit disk, 2)
+  other.keep(edit disk, 2)
+  other.wait(2)
+  dug_up = other.sheet.basket.on_top.first_where(it => it.id == ball.id) else panic("it's buried")
+  is_chosen = each(false, true)
+  if is_chosen { expect other.sheet.tap_ball(dug_up.at) }
+  other.wait(100)
+  other.keep(edit disk, 3)
+  table.keep(edit disk, 3)
+  balls = other.sheet.knitter?.knitting.balls else []
+  used = balls.filter(it => it.id == ball.id).sum(it => it.length - it.left)
+  expect (used > 0) == is_chosen
+
+  table.sheet.undo()
+  expect table.sheet.needles().map(pair => (pair.ball.id, pair.ball.length))
+    == [(ball.id, ball.length - used)]
+  table.wait(100)
+  table.keep(edit disk, 4)
+  expect table.sheet.is_dressed()
+  expect_kept_as_it_is(table, disk)
+}
+
+test "Undo doesn't reach back past a change that knew nothing of its cardigan" {
+  var disk = Disk {}
+  var (table, unaware) = two_tables(edit disk)
+  table.wait(10)
+  table.sheet.set_gauge(:fine)
+  table.keep(edit disk, 2)
+  unaware.sheet.set_gauge(:chunky)
+  unaware.keep(edit disk, 3)
+  table.keep(edit disk, 3)
+  expect table.sheet.gauge == :chunky and not table.sheet.can_undo()
+  expect_kept_as_it_is(table, disk)
+}
+
+type Deed = limb | set_gauge(Gauge) | undo | wait(u8) | keep
+
+test "whatever two tabs do and undo, each ball's yarn adds up" (deeds: [(Bool, Deed); 12]) {
+  set_time_limit(120s)
+  var disk = Disk {}
+  (first, second) = two_tables(edit disk)
+  var tables = [first, second]
+  for now, (is_first, deed) in deeds {
+    edit table = tables[Int(is_first)]
+    match deed {
+      :limb => table.draw(limb)
+      :set_gauge(gauge) => table.sheet.set_gauge(gauge)
+      :undo => table.sheet.undo()
+      :wait(seconds) => table.wait(seconds % 40)
+      :keep => table.keep(edit disk, 2 + now)
+    }
+
+    table.wait(1)
+    kept = table.sheet.keepsake()
+    expect World.restored(kept, 7).keepsake() == kept
+  }
 }
