@@ -6,7 +6,7 @@ import ./fit/sketches { sheet_with }
 import ./keep/hanger { Hanger }
 import ./looking {
   choose, color_of, drag_through, draw_egg, in_wardrobe, is_paper, is_yellow_crayon, name_newest,
-  names_in_wardrobe, open_page, pixel_of, reload, skip, tally,
+  names_in_wardrobe, open_page, pixel_of, reload, skip, tally, written_pattern,
 }
 
 with test_tabs
@@ -77,13 +77,6 @@ test "a tab that's left on the show doesn't change which sheet the page opens wi
   expect becomes_true(30s, () => not idle.is_visible("Cardigan for an Octopus"))
   reload(tab)
   expect tab.is_visible("Cardigan for Your Creature")
-}
-
-fn written_pattern(tab: BrowserTab) -> List<Text> {
-  tab.click("Pattern")
-  rows = tab.texts(css("tbody tr"))
-  tab.click("Close")
-  rows
 }
 
 test "a named creature comes back dressed in a window of another shape, and stays" {

@@ -89,6 +89,13 @@ pub fn draw_egg(tab: BrowserTab) { drag_through(tab, egg().map(at => (F64(at.x),
 
 pub fn tally(tab: BrowserTab) -> List<Text> { tab.texts(css(".tally > *")) }
 
+pub fn written_pattern(tab: BrowserTab) -> List<Text> {
+  tab.click("Pattern")
+  rows = tab.texts(css("tbody tr"))
+  tab.click("Close")
+  rows
+}
+
 pub fn reload(tab: BrowserTab, after: Duration = 3s) {
   wait(after)
   tab.reload()

@@ -174,6 +174,8 @@ test "each Undo brings back the cardigan before" {
     world.undo()
     expect_back(world, before)
   }
+
+  expect stitches_of(World.restored(world.keepsake(), 7)) == stitches_of(plain)
 }
 
 test "a collar or a size that unravels nothing is no step, and nor is a ball" {
