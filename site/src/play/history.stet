@@ -1,14 +1,24 @@
 // The steps that Undo can take back.
-import ../fit/body { Body }
+import ../fit/body { Body, Dab }
+import ../fit/gauge { Gauge }
+import ../fit/pattern { Pattern }
 import ./knitter { Knitter }
 import ./leftovers { Portion, yarn_in }
 import ./needles { Needles }
 
 pub const most_steps = 30
 
-// `body` is as it was before the step, and `knitter` has the cardigan that the step unraveled, if
-// there was one. Its balls have gone back to the basket, and `needles` says which they were.
-pub data Step { body: Body, knitter: Knitter? = none, needles: List<Needles> = [] }
+// How things were before a step. `knitter` has the cardigan that the step unraveled, if there was
+// one. Its balls have gone back to the basket, and `needles` says which they were.
+pub data Step { body: Body, opening: Dab?, gauge: Gauge, knitter: Knitter?, needles: List<Needles> }
+
+// Its cardigan was planned for this very body, collar and gauge, and holds no ball.
+spec fn Step.is_sound(self) -> Bool {
+  knitter = @knitter else return true
+  @opening is some(collar)
+    and identical(knitter.pattern, Pattern(@body, collar, @gauge))
+    and knitter.needles.size == 0
+}
 
 spec fn Step.yarn_from(self, id: Int) -> Int { @knitter?.yarn_from(id) else 0 }
 
@@ -16,6 +26,7 @@ fn Step.portions(self) -> List<Portion> { @knitter?.portions() else [] }
 
 // The latest step is last.
 pub type History { pub readonly steps: List<Step> = [] }
+  claim every step in @steps { step.is_sound() }
 
 pub fn History.new() -> History { History {} }
 
@@ -34,8 +45,16 @@ pub fn History.ball_ids(self) -> List<Int> {
   @steps.flat_map(step => step.needles.map(pair => pair.ball.id))
 }
 
+// Whether this is the other with one more step, and without its oldest if there was no room.
+pub spec fn History.is_a_step_past(self, other: History) -> Bool {
+  forgotten = if other.steps.size == most_steps { 1 } else { 0 }
+  @steps.size > 0 and identical(@steps[..@steps.size - 1], other.steps[forgotten..])
+}
+
 // If there's no room, the oldest step is forgotten, and its cardigan is `unraveled` for good.
 pub fn History.record(edit self, take step: Step, edit unraveled: List<Portion>) {
+  proved require step.is_sound()
+
   if @steps.size == most_steps { unraveled.append(@steps.remove(0).portions()) }
   @steps.push(step)
 }

@@ -58,6 +58,14 @@ pub spec fn Knitter.elsewhere(self, basket: Basket, id: Int) -> Int {
   basket.lent(id) - @yarn_from(id)
 }
 
+// Whether it has just the other's stitches, each in the same place and of the same color.
+pub spec fn Knitter.has_stitches_of(self, other: Knitter) -> Bool {
+  identical(@pattern, other.pattern)
+    and identical(@knitting.rows, other.knitting.rows)
+    and identical(@knitting.current, other.knitting.current)
+    and other.yarns.is_prefix_of(@yarns)
+}
+
 // All the yarn that's in the stitches, and on the balls that are in use.
 pub fn Knitter.portions(self) -> List<Portion> {
   claim every id: Int { yarn_in(result, id) == @yarn_from(id) }
@@ -198,7 +206,7 @@ fn Knitter.turn(edit self, body: Body, edit basket: Basket) {
 
 // Sends the balls back to the basket, and returns the needles as they were.
 pub fn Knitter.put_down(edit self, edit basket: Basket) -> ignorable List<Needles> {
-  claim @needles.size == 0
+  claim @needles.size == 0 and identical(self, Knitter { ..old self, needles: @needles })
   claim every id: Int {
     basket.yarn_left(id) <= old (basket.yarn_left(id) + @yarn_left(id))
   }
@@ -213,6 +221,8 @@ pub fn Knitter.put_down(edit self, edit basket: Basket) -> ignorable List<Needle
 
 // Gives each pair that was put down its ball again, the one that had had it the longest first.
 pub fn Knitter.pick_up(edit self, pairs: [Needles], body: Body, edit basket: Basket) {
+  claim @has_stitches_of(old self)
+  claim every id: Int { @knitting.yarn_from(id) == old @knitting.yarn_from(id) }
   claim every id: Int { @elsewhere(basket, id) == old @elsewhere(basket, id) }
 
   for pair in pairs.sorted_by(pair => pair.ball_number) {

@@ -30,7 +30,8 @@ const animation_period = 100 * tau
 // `is_played_with` once they've placed its collar, or chosen or snipped a ball. `species` is the
 // show's animal, if the sheet began as one. `changes` counts what's done to it, as opposed to what
 // it does by itself. The yarn of an outgrown cardigan is counted in `history` for as long as Undo
-// could bring it back, and otherwise in `unraveled`.
+// could bring it back, and otherwise in `unraveled`. One that comes back counts as begun again, so
+// that it's drawn afresh.
 pub type World {
   pub readonly stage: Stage,
   pub readonly sheet_number: Int,
@@ -61,15 +62,26 @@ pub type World {
   }
   // So no ball gives more than it held, however often it's picked up, and for however many
   // cardigans.
-  claim every id: Int {
-    (if @is_outgrown { 0 } else { @knitter?.knitting.yarn_from(id) else 0 })
-        + @history.yarn_from(id)
-        + yarn_in(@unraveled, id)
-      <= @basket.first_length(id)
-  }
+  claim every id: Int { @yarn_knitted(id) <= @basket.first_length(id) }
   // A cardigan that isn't being unraveled was planned for this very body, collar and gauge.
   claim if @knitter is some(knitter) and not @is_outgrown {
     @opening is some(collar) and identical(knitter.pattern, Pattern(@drawing.body, collar, @gauge))
+  }
+  // One that is has given its balls back.
+  claim if @is_outgrown { @knitter?.needles.size == 0 }
+  // Apart from Undo, nothing unravels a stitch without leaving a step that has all of them.
+  claim every pub method except [undo] {
+    if old @has_stitches() and (@is_outgrown or @knitter is none) {
+      @history.is_a_step_past(old @history)
+        and @history.steps.last() is some(step)
+        and identical((step.body, step.opening, step.gauge), old (@drawing.body, @opening, @gauge))
+        and (step.knitter, old @knitter) is (some(kept), some(worn))
+        and kept.has_stitches_of(worn)
+    }
+  }
+  // A step then stays as it is, until it's undone or there's no room for it.
+  claim every pub method except [undo] {
+    identical(@history, old @history) or @history.is_a_step_past(old @history)
   }
   claim every method {
     (old @basket.first_lengths).is_prefix_of(@basket.first_lengths)
@@ -78,6 +90,12 @@ pub type World {
   claim every method {
     (@is_hand_drawn or not old @is_hand_drawn) and (@is_played_with or not old @is_played_with)
   }
+
+// How much of a ball's yarn has gone into stitches, whether or not they've been unraveled since.
+spec fn World.yarn_knitted(self, id: Int) -> Int {
+  worn = if @is_outgrown { 0 } else { @knitter?.knitting.yarn_from(id) else 0 }
+  worn + @history.yarn_from(id) + yarn_in(@unraveled, id)
+}
 
 // Whether all that each ball held can be found, and no more.
 fn adds_up(basket: Basket, knitter: Knitter?, unraveled: [Portion]) -> Bool {
@@ -141,21 +159,42 @@ pub fn World.lift_crayon(edit self, colors_in: Bool) {
 pub fn World.can_undo(self) -> Bool { not @history.steps.is_empty() }
 
 pub fn World.undo(edit self) {
+  claim if (old @history.steps).last() is some(step) {
+    identical(@drawing.body, step.body)
+      and identical(@history.steps[..], (old @history.steps)[..old @history.steps.size - 1])
+  }
+
+  // The type's own claims say that the cardigan fits.
+  claim if (old @history.steps).last() is some(step) and step.knitter is some(kept) {
+    @knitter is some(knitter)
+      and knitter.has_stitches_of(kept)
+      and not @is_outgrown
+      and @has_collar
+      and identical(@opening, step.opening)
+      and @gauge == step.gauge
+  }
+
+  // No yarn is wound back to be given again, and no animal becomes a person's own.
+  claim every id: Int { @yarn_knitted(id) == old @yarn_knitted(id) }
+  claim @is_hand_drawn == old @is_hand_drawn
+
   if not @can_undo() { return }
   @outgrow(patience)
   @drawing.lift()
-  Step { body, knitter, needles } = @history.pop()
+  Step { body, opening, gauge, knitter, needles } = @history.pop()
   @basket.reserve(@history.ball_ids())
   @drawing.change_to(body)
 
   var back = knitter else return @refit()
   back.pick_up(needles, @drawing.body, edit @basket)
-  (@opening, @has_collar, @gauge) = (back.pattern.collar, true, back.pattern.gauge)
+  (@opening, @has_collar, @gauge) = (opening, true, gauge)
   (@knitter, @is_outgrown) = (back, false)
   @cardigans_begun += 1
 }
 
 pub fn World.set_gauge(edit self, gauge: Gauge) {
+  claim if gauge == old @gauge or not old @has_stitches() { identical(@history, old @history) }
+
   if gauge != @gauge { @start_over(0) }
   @gauge = gauge
 }
@@ -163,7 +202,7 @@ pub fn World.set_gauge(edit self, gauge: Gauge) {
 // Returns false if there's no ball there to choose or to snip.
 pub fn World.tap_ball(edit self, at: Vec2) -> Bool {
   claim @is_played_with == (result or old @is_played_with)
-  claim @is_hand_drawn == old @is_hand_drawn
+  claim @is_hand_drawn == old @is_hand_drawn and identical(@history, old @history)
 
   edit knitter = @knitter else return false
   if not knitter.tap_ball(at, @drawing.body, edit @basket) { return false }
@@ -194,6 +233,8 @@ pub fn World.tap(edit self, at: Vec2) {
 
 // Returns false if the place is off the body.
 pub fn World.place_collar(edit self, at: Vec2) -> ignorable Bool {
+  claim if not result or not old @has_stitches() { identical(@history, old @history) }
+
   collar = opening_near(@drawing.body, @dance().source_of(at)) else return false
   @start_over(0)
   @opening = collar
@@ -217,18 +258,25 @@ fn World.start_over(edit self, delay: F64) {
 
 // Whether there are any to unravel.
 fn World.has_stitches(self) -> Bool {
+  claim if @knitter is some(knitter) and not @is_outgrown {
+    result
+      == (knitter.knitting.current.stitches.size > 0
+        or any row in knitter.knitting.rows { row.stitches.size > 0 })
+  }
+
   not @is_outgrown and @knitter is some(knitter) and knitter.stitches_made() > 0
 }
 
 // Begins a step for Undo, which takes the cardigan with it.
 fn World.record_step(edit self) {
-  var step = Step { body: @drawing.body }
+  var cardigan: Knitter? = none, needles = List<Needles>()
   if @has_stitches() and edit @knitter is some(knitter) {
-    step.needles = knitter.put_down(edit @basket)
-    step.knitter = knitter
+    needles = knitter.put_down(edit @basket)
+    cardigan = knitter
     @is_outgrown = true
   }
 
+  step = Step { body: @drawing.body, opening: @opening, gauge: @gauge, knitter: cardigan, needles }
   @history.record(step, edit @unraveled)
   @basket.reserve(@history.ball_ids())
 }
@@ -364,6 +412,8 @@ pub fn World.replaced_by(take self, kept: Keepsake) -> World {
 }
 
 fn World.with_work(self, work: Work) -> World? {
+  proved require @history.steps.is_empty() and not @is_outgrown
+
   basket = try Basket.restored(work.basket, @stage.basket)
   var knitter: Knitter? = none
   if work.knitting is some(knitting) {
