@@ -1,7 +1,7 @@
 // What Undo takes back, and what it brings back.
 import shading { Vec2, vec2 }
 import ../fit/gauge { Gauge }
-import ../fit/sketches { egg, sheet_with }
+import ../fit/sketches { egg, hoop, sheet_with }
 import ./keepsake { KeptBall }
 import ./leftovers { Yarn }
 import ./notation { written_rows }
@@ -223,6 +223,44 @@ test "a stroke that's still being drawn is undone too" {
   world.undo()
   world.lift_crayon(true)
   expect_back(world, before)
+}
+
+type Deed = draw(u8, u8) | tap(u8, u8) | set_gauge(Gauge) | choose_ball | snip | undo | wait(u8)
+
+// The model has a copy of the whole sheet from before each step. The hoop has a patch to color in.
+test "whatever a person does, Undo goes back through just their steps" (deeds: [Deed; 14]) {
+  set_time_limit(120s)
+  var world = World.restored(sheet_with(hoop()).keepsake(), 0), model = List<World>()
+  world.tap(vec2(92, 120))
+  wait(edit world, 20)
+  for deed in deeds {
+    before = copy world
+    match deed {
+      :draw(x, y) => draw(edit world, [vec2(92, 120), vec2(F32(x), F32(y))])
+      :tap(x, y) => world.tap(vec2(90 + F32(x), 120 - F32(y % 64)))
+      :set_gauge(gauge) => world.set_gauge(gauge)
+      :choose_ball => _ = world.tap_ball(world.basket.center)
+      :snip => if world.needles().first() is some(pair) { _ = world.tap_ball(pair.ball.at) }
+      :wait(tenths) => wait(edit world, tenths)
+      :undo => if model.pop() is some(step) { expect_undone(edit world, step) }
+    }
+
+    has_unraveled = not stitches_of(before).is_empty() and stitches_of(world).is_empty()
+    has_drawn = world.drawing.marks != before.drawing.marks
+    if deed != :undo and (has_unraveled or has_drawn) { model.push(before) }
+    wait(edit world, 3)
+  }
+
+  for step in reverse model { expect_undone(edit world, step) }
+  expect not world.can_undo()
+}
+
+fn expect_undone(edit world: World, step: World) {
+  gauge = copy world.gauge
+  world.undo()
+  if not stitches_of(step).is_empty() { return expect_back(world, step) }
+  expect world.drawing.body == step.drawing.body and world.gauge == gauge
+  expect stitches_of(world).is_empty()
 }
 
 test "Undo reaches back thirty strokes, and no further" {
