@@ -219,6 +219,9 @@ pub fn World.tap(edit self, at: Vec2) {
   // Only coloring makes the sheet a person's own, but any tap that changes it is noticed.
   claim @is_hand_drawn == (old @is_hand_drawn or not identical(@drawing, old @drawing))
   claim identical(self, old self) or @is_hand_drawn or @is_played_with
+  claim if identical(@drawing, old @drawing) and not old @has_stitches() {
+    identical(@history, old @history)
+  }
 
   if @drawing.body.with_patch_filled(@place_seen_at(at)) is some(filled) {
     @record_step()
