@@ -1,0 +1,64 @@
+# Reviews
+
+## 2027-01-08, at 34a1542
+
+Tried on the built page in Chromium: 31 strokes and sizes of stitch over half-done cardigans and then
+30 Undos, compared stitch by stitch; a second tab that's hidden, closed or beside the first; leaving
+the site and coming back; reloads; odd names; pinches; outlines that hang off the sheet; and a net of
+7,830 stitches in Fine. Without a browser, 270 nets, spirals, combs, dots, scribbles and full sheets
+were knitted, stored, fetched and undone. Nothing panicked, and no proved rule failed. I didn't try a
+real GPU, a real touch screen or a full disk.
+
+Places are in cells of the wide sheet. "The egg" is one closed stroke round the oval whose middle is
+(180, 120), and which is 180 wide and 120 high. Each case starts with nothing stored.
+
+### Bugs, worst first
+
+**1. Naming a half-done creature just after using another tab can lose all the rest of its knitting.**
+
+- Input: draw the egg and tap (180, 120). Two seconds later open the page in a second tab, which
+  hides the first, and leave it for six seconds. Close it. Half a second after you're back in the
+  first, open the wardrobe and type Biscuit. Close that, wait for "Cast off" and five seconds more,
+  and reload.
+- Right: Biscuit is dressed, in the same stripes. README.md says that knitting is stored every
+  second, and that a creature stays just as it was left.
+- Seen: Biscuit is back at row 6 of a cardigan that had been finished, with 971 stitches, and the
+  rest is knitted again in other colors. No knitting was stored after the name, and nothing said so.
+  It depends on timing: with the second tab open for 6 to 11 seconds it happened in 4 runs of 6, and
+  in 1 of 4 if that tab was only switched away from. A page test shows it too, with `hide` on the
+  first tab, eight seconds in the second, `close`, `show`, one second, and `name_newest`.
+
+**2. A pinch whose first finger lands on a ball changes the yarn, and stops the show.**
+
+- Input: draw the egg and tap (180, 120). At row 4, put one finger on the basket at (-54, 192) and at
+  once another on the paper, and spread them. Or do that to the opening octopus, and zoom out again.
+- Right: it only zooms. README.md says that it's a tap that chooses a ball, and that zooming doesn't
+  make an animal stay.
+- Seen: the egg's needles drop their ball for the one under the finger, which Undo can't take back.
+  The octopus is still on the table long after it's dressed. After the same pinch from (20, 192), the
+  show has gone on to the giraffe.
+
+**3. A closed outline isn't colored in if it begins well out on the cloth.**
+
+- Input: on a blank sheet, draw one stroke round the oval whose middle is (50, 120), and which is 180
+  wide and 140 high, beginning and ending at (-40, 120).
+- Right: the part that's on the paper is colored in, as it is if the same oval begins and ends at
+  (140, 120). README.md says that a stroke that ends near where it began is colored in.
+- Seen: a hollow C. A tap inside doesn't fill it either, since it's open to the sheet's edge.
+
+### For the owner to decide
+
+These look deliberate. I saw each, and each could cost a child something.
+
+- **Should Undo ask before it deletes a creature?** Draw the egg, dress it and name it. Make a stray
+  stroke, and press Undo twice in place of once. The egg, its name and its cardigan are gone from the
+  wardrobe for good. Throw away asks first, but this doesn't, and there's no redo.
+- **Should one tab's Undo reach past another tab's work?** Draw and dress the egg in one tab. In a
+  second, name it and make a stray tap at (120, 120). One Undo in the first tab then deletes the egg
+  in both, and the second's step that had its cardigan goes too.
+- **Should two windows knit the same stripes?** With the half-done egg showing in both, each picks
+  its own balls. At the cast-off, one window's finished stripes change under the child's eyes, with
+  nobody having touched it. In one run 386 of the 971 stored stitches changed color.
+- **Should another window leave alone the balls that Undo is saving?** With the egg in two windows,
+  choose a ball at row 5, draw a limb, let that finish, and press Undo. The chosen ball had about 2 m
+  and comes back with 3 cm, too little for a stitch, so the cardigan doesn't carry on from it.
