@@ -62,3 +62,71 @@ These look deliberate. I saw each, and each could cost a child something.
 - **Should another window leave alone the balls that Undo is saving?** With the egg in two windows,
   choose a ball at row 5, draw a limb, let that finish, and press Undo. The chosen ball had about 2 m
   and comes back with 3 cm, too little for a stitch, so the cardigan doesn't carry on from it.
+
+## 2027-01-08, a second review, at f7e7027
+
+The code is as it was, so the bugs above are still open. I looked elsewhere, and all of this held up:
+
+- On the built page in Chromium: a full storage quota, storage cleared while the page is open, a
+  wardrobe of 300, a GPU lost while the wardrobe's pictures are drawn, going offline, windows from
+  320 by 100 to 9000 by 300, a pattern of 406 rows, and a double click on Throw away with "Yes" coming
+  up under it. Nothing panicked in 3,500 random taps, drags, pinches, keys and turns of the screen.
+- Without a browser: 1,400 of the show's animals, on both sheets, were each drawn in one piece,
+  dressed, and fetched back dressed. On 6,400 new generated bodies, no loop was dropped, nothing was
+  cast on in mid-air, and no patch was left bare.
+
+The GPU was in software and the touch screen was emulated. I left two tabs to the review above.
+Places and "the egg" are as they are there, and each case starts with nothing stored.
+
+### Bugs, worst first
+
+**4. A double click on a creature in the wardrobe unravels its cardigan.**
+
+- Input: in a window of 1280 by 720, draw the egg, tap (180, 120), and wait for "Cast off". Press Draw
+  my own, and draw a stroke. Open the wardrobe, and double-click the middle of the egg's picture.
+- Right: the egg comes to the table in its cardigan. README.md says that a creature stays just as it
+  was left until a person changes it, and this person only chose it.
+- Seen: the second click lands on the egg, behind where the wardrobe was. Its face jumps to its left
+  edge, its 974 stitches unravel, and the wardrobe stores that. Undo brings them back, but after a
+  reload they're gone for good. It happened with the clicks 80, 200 and 350 ms apart, and needs only
+  that the creature lies behind the click. On a phone of 390 by 844, with one egg in the middle of the
+  tall sheet, a double tap on its picture does it, and so does one on the wardrobe's Close.
+
+**5. A slip on the cloth stops the show, and leaves its animal half drawn.**
+
+- Input: press Surprise me. A second later tap the giraffe's head at (60, 58), and at once drag from
+  (-54, 130) to (-46, 122), which is bare cloth. Or make only that drag, beside the opening octopus.
+- Right: nothing, since the drag draws nothing and touches nothing. README.md says that the crayon
+  finishes an animal whose collar you've placed, and that the show goes on ten seconds after one that
+  nobody has played with is dressed. After a tap on that spot, it does go on.
+- Seen: the crayon vanishes, and "a Giraffe with Extra Legs" is a head and a stump of neck, cast off
+  at 100 stitches. The octopus is still on the table 30 seconds after it's dressed.
+
+**6. While you're zoomed in, a drag that begins on a ball changes the yarn, and doesn't move the table.**
+
+- Input: draw the egg and tap (180, 120). At row 3, scroll to zoom in over (-54, 192), and drag from
+  there with the mouse.
+- Right: the table moves, and the knitting is left alone. README.md says that a drag moves the table
+  while you're zoomed in, and the heading says "Drag to look around".
+- Seen: the table stays where it is, and the needles drop their ball for the one under the pointer,
+  which Undo can't take back. This is like bug 2, but with no pinch.
+
+**7. A stroke that crosses itself isn't colored in if its loop pokes off the paper.**
+
+- Input: on a blank sheet, draw a fish in one stroke through (260, 70), (180, 120), (120, 165),
+  (40, 170), (-20, 120), (40, 70), (120, 75), (180, 120) and (260, 170).
+- Right: its body is colored in, as it is if the same fish is drawn 40 cells to the right. README.md
+  says that a stroke that closes a shape is colored in.
+- Seen: it's hollow, and a tap inside does nothing. Unlike bug 3, this stroke begins and ends on the
+  paper.
+
+### For the owner to decide
+
+These look deliberate, and I saw each.
+
+- **Should a brush of the other hand end a stroke?** Halfway round the egg, touch a corner of the
+  paper with a second finger for an instant. The first finger draws no more, though it never left the
+  paper, so the egg is a U.
+- **Should an animal be kept once a child has chosen its stripes?** Draw two creatures. Press
+  Surprise me, choose balls for the giraffe, let it finish, and press Draw my own. The giraffe is gone
+  for good, with no warning. It's neither a small sheet nor in the wardrobe.
