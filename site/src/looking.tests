@@ -1,23 +1,27 @@
 // Helpers for the tests that look at the page's picture. Their places are in the sheet's cells.
 import shading { Rgb }
-import test_tabs { BrowserTab, TestColor, css, open_blank_tab, wait }
+import test_tabs { BrowserTab, TestColor, becomes_true, css, open_blank_tab, wait }
 import ./fit/sketches { egg }
 
 // A test that only reads the page's words is far quicker if nothing is drawn.
-pub fn open_page(is_drawn: Bool = true) -> BrowserTab {
+pub fn open_page(is_drawn: Bool = true, window: (Int, Int) = (956, 680)) -> BrowserTab {
   tab = open_blank_tab()
   tab.add_gpu()
   tab.set_gpu_drawing(is_drawn)
-  tab.resize(956, 680)
+  tab.resize(window.0, window.1)
   tab.set_frame_rate(10)
   tab.visit("/")
   wait(300ms)
   tab
 }
 
-// The wide stage is 478 cells by 256, and in this window a cell is two pixels.
+pub const laptop = (1280, 820)
+
+// The wide stage is 478 cells by 256, and these windows are just as wide as it is.
 pub fn pixel_of(tab: BrowserTab, x: F64, y: F64) -> (F64, F64) {
-  ((x + 108) * 2, (y - 120) * 2 + tab.bounding_box(css(".tabletop canvas")).height / 2)
+  canvas = tab.bounding_box(css(".tabletop canvas"))
+  cell = canvas.width / 478
+  ((x + 108) * cell, (y - 120) * cell + canvas.height / 2)
 }
 
 pub fn color_of(tab: BrowserTab, x: F64, y: F64) -> TestColor {
@@ -88,6 +92,14 @@ pub fn drag_through(tab: BrowserTab, places: [(F64, F64)]) {
 pub fn draw_egg(tab: BrowserTab) { drag_through(tab, egg().map(at => (F64(at.x), F64(at.y)))) }
 
 pub fn tally(tab: BrowserTab) -> List<Text> { tab.texts(css(".tally > *")) }
+
+// Lets the knitting finish, and returns its figures.
+pub fn finish_knitting(tab: BrowserTab) -> List<Text> {
+  tab.click("Hurry")
+  expect becomes_true(90s, () => tab.is_visible("Cast off"))
+  tab.click("Hurry")
+  tally(tab)
+}
 
 pub fn written_pattern(tab: BrowserTab) -> List<Text> {
   tab.click("Pattern")

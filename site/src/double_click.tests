@@ -1,0 +1,100 @@
+// The second half of a double click does nothing to what the first half uncovered.
+import math { tau }
+import test_tabs { BrowserTab, css, wait }
+import ./looking {
+  drag_through, draw_egg, finish_knitting, in_wardrobe, laptop, open_page, reload, tally,
+}
+
+with test_tabs
+
+// These places are in pixels from the window's corner.
+fn middle_of(tab: BrowserTab, target: Str) -> (F64, F64) {
+  box = tab.bounding_box(target)
+  (box.x + box.width / 2, box.y + box.height / 2)
+}
+
+type Pointer = mouse | finger
+
+fn Pointer.press(self, tab: BrowserTab, at: (F64, F64), held: Duration = 0s) {
+  front = css(if tab.count(css("dialog")) > 0 { "dialog" } else { "main" })
+  box = tab.bounding_box(front)
+  (x, y) = (at.0 - box.x, at.1 - box.y)
+  match self {
+    :mouse => {
+      tab.point_at(front, x, y)
+      tab.pointer_down()
+      wait(held)
+      tab.pointer_up()
+    }
+    :finger => {
+      tab.finger_down(front, x, y)
+      wait(held)
+      tab.finger_up()
+    }
+  }
+}
+
+fn dress_egg(tab: BrowserTab) -> List<Text> {
+  tab.click("Draw my own")
+  draw_egg(tab)
+  drag_through(tab, [(180, 120)])
+  finish_knitting(tab)
+}
+
+// Puts the egg away, and returns where its picture is.
+fn find_in_wardrobe(tab: BrowserTab) -> (F64, F64) {
+  tab.click("Draw my own")
+  drag_through(tab, [(40, 60), (160, 60)])
+  tab.click("Wardrobe")
+  middle_of(tab, in_wardrobe(2, "canvas"))
+}
+
+test "a double click on a creature in the wardrobe brings it to the table in its cardigan" {
+  set_time_limit(480s)
+  tab = open_page(is_drawn: false, window: laptop)
+  dressed = dress_egg(tab)
+  picture = find_in_wardrobe(tab)
+  Pointer.mouse.press(tab, picture)
+  wait(each(80ms, 200ms, 450ms))
+  Pointer.mouse.press(tab, picture)
+  expect tally(tab) == dressed
+  wait(3s)
+  expect tally(tab) == dressed
+  reload(tab)
+  expect tally(tab) == dressed
+}
+
+test "a tap that comes a second after a creature is chosen moves its collar" {
+  set_time_limit(480s)
+  tab = open_page(is_drawn: false, window: laptop)
+  dressed = dress_egg(tab)
+  Pointer.mouse.press(tab, find_in_wardrobe(tab))
+  wait(1s)
+  expect tally(tab) == dressed
+  drag_through(tab, [(120, 120)])
+  expect tally(tab) == [] and finish_knitting(tab) != dressed
+}
+
+test "on a phone, a double tap on Close only closes the wardrobe" {
+  set_time_limit(480s)
+  tab = open_page(is_drawn: false, window: (390, 844))
+  tab.click("Draw my own")
+
+  // The tall sheet is 368 pixels by 450 here, and its middle is 68 above the canvas's.
+  (x, y) = middle_of(tab, css("canvas"))
+  for step in 0..=32 {
+    angle = tau * F64(step) / 32
+    tab.point_at(css("main"), x + 175 * angle.cos(), y - 68 + 215 * angle.sin())
+    if step == 0 { tab.pointer_down() }
+  }
+
+  tab.pointer_up()
+  Pointer.finger.press(tab, (x, y - 68))
+  dressed = finish_knitting(tab)
+  tab.click("Wardrobe")
+  close = middle_of(tab, "Close")
+  Pointer.finger.press(tab, close)
+  wait(200ms)
+  Pointer.finger.press(tab, close)
+  expect tab.count(css("dialog")) == 0 and tally(tab) == dressed
+}
