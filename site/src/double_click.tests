@@ -98,3 +98,48 @@ test "on a phone, a double tap on Close only closes the wardrobe" {
   Pointer.finger.press(tab, close)
   expect tab.count(css("dialog")) == 0 and tally(tab) == dressed
 }
+
+// Each way for a pointer to close a dialog. A press outside one lands on its backdrop.
+table Exit            | opener: Str | target: Str {
+  picture             | "Wardrobe"  | ".choose"
+  wardrobe_close      | "Wardrobe"  | "dialog header button"
+  pattern_close       | "Pattern"   | "dialog header button"
+  over_new_sheet      | "Wardrobe"  | "main > footer > button.primary"
+  over_size_of_stitch | "Pattern"   | ".segmented > button:first-child"
+  over_zoom           | "Wardrobe"  | ".zoom button:first-child"
+}
+
+// How long after the last press it comes, how long it's held, and how many pixels off it lands.
+data Repeat { pause: Duration, held: Duration = 0s, drift: F64 = 0 }
+
+const repeats: List<List<Repeat>> = [
+  [Repeat { pause: 0s }],
+  [Repeat { pause: 200ms, drift: 12 }],
+  [Repeat { pause: 490ms, held: 200ms }],
+  [Repeat { pause: 300ms }, Repeat { pause: 300ms }],
+]
+
+test "however a dialog is closed, more presses there leave the page as one press does" {
+  set_time_limit(480s)
+  pointer = each(Pointer.all)
+  tab = open_page(is_drawn: false, window: laptop)
+  tab.click("Draw my own")
+  tab.click("Chunky")
+  drag_through(tab, [(0, 0), (360, 0), (360, 240), (0, 240), (0, 0)])
+  drag_through(tab, [(180, 120)])
+  finish_knitting(tab)
+  before = tab.screen()
+  for exit in Exit.all {
+    for presses in repeats {
+      tab.press_in(exit.opener, "enter")
+      (x, y) = middle_of(tab, css(exit.target))
+      pointer.press(tab, (x, y))
+      expect tab.screen() == before
+      for Repeat { pause, held, drift } in presses {
+        wait(pause)
+        pointer.press(tab, (x + drift, y), held: held)
+        expect tab.screen() == before
+      }
+    }
+  }
+}

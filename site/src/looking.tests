@@ -94,7 +94,7 @@ pub fn draw_egg(tab: BrowserTab) { drag_through(tab, egg().map(at => (F64(at.x),
 pub fn tally(tab: BrowserTab) -> List<Text> { tab.texts(css(".tally > *")) }
 
 // Lets the knitting finish, and returns its figures.
-pub fn finish_knitting(tab: BrowserTab) -> List<Text> {
+pub fn finish_knitting(tab: BrowserTab) -> ignorable List<Text> {
   tab.click("Hurry")
   expect becomes_true(90s, () => tab.is_visible("Cast off"))
   tab.click("Hurry")
