@@ -4,6 +4,7 @@ import graphics
 import shading { vec2 }
 import ./draw/painter { Painter }
 import ./page/cupboard { Refusal }
+import ./page/echoes
 import ./page/graphics_card
 import ./page/heading { Heading }
 import ./page/session
@@ -38,7 +39,12 @@ task play {
 }
 
 view Page() {
-  <main class="light">
+  <main
+    class="light"
+    on.mount={echoes.keep_from_buttons()}
+    on.pointerdown={echoes.press(event)}
+    on.pointerup={echoes.lift(event)}
+  >
     <Heading/>
     <Tabletop/>
     <Toolbar/>
@@ -53,7 +59,7 @@ view Tabletop() {
       aria-label="A creature in crayon, and its knitting. Drag to draw, and tap its head. The collar goes round the face."
       class.zoomed={session.viewport.is_zoomed()}
       on.mount={@screen = element}
-      on.pointerdown={session.press(event)}
+      on.pointerdown={if not echoes.is_echo(event) { session.press(event) }}
       on.pointermove={session.move(event)}
       on.pointerup={session.lift(event)}
       on.pointercancel={session.cancel(event)}

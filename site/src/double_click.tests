@@ -105,7 +105,7 @@ table Exit            | opener: Str | target: Str {
   wardrobe_close      | "Wardrobe"  | "dialog header button"
   pattern_close       | "Pattern"   | "dialog header button"
   over_new_sheet      | "Wardrobe"  | "main > footer > button.primary"
-  over_size_of_stitch | "Pattern"   | ".segmented > button:first-child"
+  over_size_of_stitch | "Wardrobe"  | ".segmented > button:first-child"
   over_zoom           | "Wardrobe"  | ".zoom button:first-child"
 }
 
@@ -140,6 +140,29 @@ test "however a dialog is closed, more presses there leave the page as one press
         pointer.press(tab, (x + drift, y), held: held)
         expect tab.screen() == before
       }
+    }
+  }
+}
+
+test "a press that's later or somewhere else counts, and so does a key" {
+  set_time_limit(480s)
+  tab = open_page(is_drawn: false, window: laptop)
+  (x, y) = middle_of(tab, "Hurry")
+  for pointer in Pointer.all {
+    for (pause, drift, counts) in [
+      (0s, 38.0, false),
+      (0s, 42.0, true),
+      (500ms, 0.0, false),
+      (510ms, 0.0, true),
+    ] {
+      tab.press_in("Wardrobe", "enter")
+      pointer.press(tab, (x - drift, y))
+      wait(pause)
+      pointer.press(tab, (x, y))
+      expect (tab.attribute("Hurry", "aria-pressed") == "true") == counts
+      if not counts { tab.press_in("Hurry", "enter") }
+      expect tab.attribute("Hurry", "aria-pressed") == "true"
+      tab.press_in("Hurry", "enter")
     }
   }
 }

@@ -2,6 +2,7 @@
 import extra/data_table
 import widgets/dialog
 import ../play/notation { WrittenRow }
+import ./echoes
 
 pub view PatternSheet(rows: List<WrittenRow>, on.close) {
   live columns = [
@@ -13,7 +14,12 @@ pub view PatternSheet(rows: List<WrittenRow>, on.close) {
   ]
   live table = data_table.table(rows, row => "{row.number}", @columns)
 
-  <dialog.Dialog class="pattern" aria-label="The pattern so far" on.close={on.close()}>
+  <dialog.Dialog
+    class="pattern"
+    aria-label="The pattern so far"
+    on.pointerup={echoes.expect_after(event)}
+    on.close={on.close()}
+  >
     <header class="row">
       <h2>"The pattern so far"</h2>
       <button class="end" on.click={on.close()}>"Close"</button>

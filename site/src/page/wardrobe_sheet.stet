@@ -4,13 +4,19 @@ import widgets/dialog
 import ../keep/hanger { longest_name, title_for }
 import ../keep/tag { Id }
 import ./cupboard { Refusal }
+import ./echoes
 import ./picture { Picture }
 import ./session
 
 pub view WardrobeSheet(on.close) {
   live listed = cupboard.wardrobe.listed()
 
-  <dialog.Dialog class="wardrobe" aria-label="Your wardrobe" on.close={on.close()}>
+  <dialog.Dialog
+    class="wardrobe"
+    aria-label="Your wardrobe"
+    on.pointerup={echoes.expect_after(event)}
+    on.close={on.close()}
+  >
     <header class="row">
       <h2>"Your wardrobe"</h2>
       <button class="end" on.click={on.close()}>"Close"</button>
