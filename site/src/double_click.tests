@@ -2,7 +2,7 @@
 import math { tau }
 import test_tabs { BrowserTab, css, wait }
 import ./looking {
-  drag_through, draw_egg, finish_knitting, in_wardrobe, laptop, open_page, reload, tally,
+  drag_through, draw_egg, finish_knitting, in_wardrobe, laptop, open_page, pixel_of, reload, tally,
 }
 
 with test_tabs
@@ -165,4 +165,26 @@ test "a press that's later or somewhere else counts, and so does a key" {
       tab.press_in("Hurry", "enter")
     }
   }
+}
+
+test "a double click on a small sheet that zooms the table out only brings that sheet back" {
+  set_time_limit(480s)
+  tab = open_page(is_drawn: false, window: laptop)
+  dressed = dress_egg(tab)
+  tab.click("Draw my own")
+
+  // The table grows about the small sheet, and is then moved until that's where the egg will be.
+  (x, y) = pixel_of(tab, -54, 34)
+  tab.finger_down(css("canvas"), x - 10, y)
+  tab.finger_down(css("canvas"), x + 10, y, finger: 2)
+  tab.finger_move(css("canvas"), x - 60, y)
+  tab.finger_move(css("canvas"), x + 60, y, finger: 2)
+  for finger in 1..=2 { tab.finger_up(finger: finger) }
+  drag_through(tab, [(-54, 34), (120, 120)])
+  expect tally(tab) == []
+  drag_through(tab, [(120, 120)])
+  expect tally(tab) == dressed
+  wait(200ms)
+  drag_through(tab, [(120, 120)])
+  expect tally(tab) == dressed
 }
