@@ -10,6 +10,7 @@ import ../play/show { Show }
 import ../play/stage { Stage }
 import ../play/world { World }
 import ./cupboard
+import ./echoes
 import ./viewport { Viewport }
 
 pub var world = World(:wide, 0)
@@ -118,8 +119,12 @@ pub fn move(event: PointerEvent) {
 pub fn lift(event: PointerEvent) {
   draw()
   finish_stroke()
-  if @pointers.lift(event) and @gesture == :drag { tap(place_at(event.x, event.y)) }
+  at = place_at(event.x, event.y)
+  if @pointers.lift(event) and @gesture == :drag { tap(at) }
   keep()
+
+  // A sheet that's brought back may zoom the table out, or be of the other shape.
+  if place_at(event.x, event.y) != at { echoes.expect_after(event) }
 }
 
 pub fn cancel(event: PointerEvent) {
