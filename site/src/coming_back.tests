@@ -5,8 +5,9 @@ import test_tabs { BrowserTab, becomes_true, css, role, wait }
 import ./fit/sketches { sheet_with }
 import ./keep/hanger { Hanger }
 import ./looking {
-  choose, color_of, drag_through, draw_egg, in_wardrobe, is_paper, is_yellow_crayon, name_newest,
-  names_in_wardrobe, open_page, pixel_of, reload, skip, tally, written_pattern,
+  choose, color_of, drag_through, draw_egg, finish_knitting, in_wardrobe, is_paper,
+  is_yellow_crayon, laptop, name_newest, names_in_wardrobe, open_page, pixel_of, reload, skip,
+  tally, written_pattern,
 }
 
 with test_tabs
@@ -151,6 +152,25 @@ test "a tab that's left knitting follows a new name, and lets go of what's throw
   expect idle.is_visible("Drag to draw a creature. A closed shape is colored in.")
   reload(idle)
   expect names_in_wardrobe(idle) == []
+}
+
+test "a creature that's named just after a look in another tab is stored until it's cast off" {
+  set_time_limit(480s)
+  first = open_page(is_drawn: false, window: laptop)
+  first.click("Draw my own")
+  draw_egg(first)
+  drag_through(first, [(180, 120)])
+  wait(2s)
+  first.hide()
+  second = open_page(is_drawn: false, window: laptop)
+  wait(1s * each(6..=11))
+  second.close()
+  first.show()
+  wait(1s)
+  name_newest(first, "Biscuit")
+  dressed = finish_knitting(first)
+  reload(first, after: 5s)
+  expect first.is_visible("Cardigan for Biscuit") and tally(first) == dressed
 }
 
 test "while the browser won't store a creature the page says so, dresses it and tries again" {

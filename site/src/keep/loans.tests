@@ -139,6 +139,20 @@ test "tabs that knit side by side leave each other alone until it's cast off, an
   expect one.sheet.keepsake() == other.sheet.keepsake()
 }
 
+test "a creature that's named while another tab is a little ahead is kept in its own stripes" {
+  var disk = Disk {}
+  var (table, ahead) = two_tables(edit disk)
+  ahead.wait(1)
+  ahead.keep(edit disk, 2)
+  table.keep(edit disk, 2)
+  table.loans.rename(table.wardrobe.listed()[0], "Biscuit", edit table.wardrobe, 3)
+  table.wait(100)
+  table.loans.keep(table.sheet, edit table.wardrobe, 4)
+  disk.write_from(edit table.wardrobe)
+  expect table.sheet.is_dressed()
+  expect_kept_as_it_is(table, disk)
+}
+
 test "a creature that's dressed afresh is kept in its new cardigan" {
   var disk = Disk {}
   var (table, _) = two_tables(edit disk)
