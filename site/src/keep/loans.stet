@@ -12,6 +12,11 @@ const rows_of_slack = 1
 // The sheet was just like this version when it had these counts.
 data Loan { id: Id, version: Version, changes: Int, knitted: Int }
 
+// Whether the sheet has the latest change, without which none of its knitting is stored.
+spec fn Loan.is_current(self, wardrobe: Wardrobe) -> Bool {
+  wardrobe.items.get(@id)?.version.changed == @version.changed
+}
+
 pub type Loans { by_sheet: Map<Int, Loan> = Map() }
 
 pub fn Loans.new() -> Loans { Loans {} }
@@ -78,6 +83,11 @@ fn Loans.keep_knitting(edit self, sheet: World, edit wardrobe: Wardrobe) {
 
 // Keep the sheets first, so that one that's out doesn't have to be fetched again for its new name.
 pub fn Loans.rename(edit self, id: Id, typed: Str, edit wardrobe: Wardrobe, now: Size) {
+  // Every sheet whose knitting could be stored still can.
+  claim every number, loan in old @by_sheet {
+    if loan.is_current(old wardrobe) { @by_sheet.get(number)?.is_current(wardrobe) == true }
+  }
+
   before = wardrobe.items.get(id)?.version else return
   wardrobe.rename(id, typed, now)
   for _, edit loan in @by_sheet {

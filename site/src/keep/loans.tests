@@ -25,8 +25,8 @@ fn Table.wait(edit self, seconds: Int) {
   for _ in 0..seconds * 10 { @sheet.step(0.1) }
 }
 
-fn Table.opened_on(disk: Disk) -> Table {
-  var table = Table(tab: "later")
+fn Table.opened_on(disk: Disk, tab: Str = "later") -> Table {
+  var table = Table(tab: tab)
   disk.read_into(edit table.wardrobe)
   table.sheet =
     table.loans.fetch(table.wardrobe.listed()[0], table.wardrobe, 1) else panic("it's damaged")
@@ -260,5 +260,43 @@ test "whatever two tabs do and undo, each ball's yarn adds up" (deeds: [(Bool, D
     table.wait(1)
     kept = table.sheet.keepsake()
     expect World.restored(kept, 7).keepsake() == kept
+  }
+}
+
+type Errand = knit(u8) | name | choose_ball | set_gauge(Gauge) | reload
+
+// As on the page, a tab only reads the files and catches up if another has written some. It may act
+// before that news has reached it.
+test "whatever two tabs do, one that has heard the news loses no stitch to a reload" (
+  errands: [(Bool, Bool, Errand); 24],
+) {
+  set_time_limit(120s)
+  var disk = Disk {}, has_news = [false, false]
+  (first, second) = two_tables(edit disk)
+  var tables = [first, second]
+  for step, (is_first, is_slow_to_hear, errand) in errands {
+    (here, now) = (Int(is_first), 2 + step)
+    edit table = tables[here]
+    if not is_slow_to_hear and replace(edit has_news[here], false) {
+      disk.read_into(edit table.wardrobe)
+      table.loans.catch_up(edit table.sheet, table.wardrobe)
+    }
+
+    match errand {
+      :knit(tenths) => for _ in 0..tenths { table.sheet.step(0.1) }
+      :name => table.loans.rename(table.wardrobe.listed()[0], "{now}", edit table.wardrobe, now)
+      :choose_ball => _ = table.sheet.tap_ball(table.sheet.basket.center)
+      :set_gauge(gauge) => table.sheet.set_gauge(gauge)
+      :reload => table = Table.opened_on(disk, tab: "{now}")
+    }
+
+    for _ in 0..3 { table.sheet.step(0.1) }
+    table.loans.keep(table.sheet, edit table.wardrobe, now)
+    if not table.wardrobe.to_write().is_empty() { has_news[1 - here] = true }
+    disk.write_from(edit table.wardrobe)
+    disk.tidy_for(edit table.wardrobe)
+    if not has_news[here] {
+      expect Table.opened_on(disk).sheet.knitted() >= table.sheet.knitted()
+    }
   }
 }
