@@ -90,8 +90,13 @@ pub fn Loans.rename(edit self, id: Id, typed: Str, edit wardrobe: Wardrobe, now:
 
   before = wardrobe.items.get(id)?.version else return
   wardrobe.rename(id, typed, now)
+  named = wardrobe.items[id].version
+
+  // If another tab's knitting is a little ahead, a sheet stays just that far behind.
   for _, edit loan in @by_sheet {
-    if loan.id == id and loan.version == before { loan.version = wardrobe.items[id].version }
+    if loan.id == id and loan.version.changed == before.changed {
+      loan.version = Version { ..named, knitted: loan.version.knitted }
+    }
   }
 }
 

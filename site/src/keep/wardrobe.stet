@@ -43,7 +43,13 @@ pub fn Wardrobe.new_id(self, now: Size) -> Id {
 }
 
 // Likewise, a change is later than the version that it replaces.
-pub fn Wardrobe.change(edit self, id: Id, take contents: Contents, now: Size) -> ignorable Version {
+pub fn Wardrobe.change(
+  edit self,
+  id: Id,
+  take contents: Contents,
+  now: Size,
+  knitted: Size = 0,
+) -> ignorable Version {
   claim identical(@items.get(id), some(Item { version: result, contents: old contents }))
   claim every other, item in old @items {
     if other == id {
@@ -54,15 +60,17 @@ pub fn Wardrobe.change(edit self, id: Id, take contents: Contents, now: Size) ->
   }
 
   changed = if @items.get(id) is some(item) { max(now, item.version.changed + 1) } else { now }
-  version = Version { changed, tab: @tab }
+  version = Version { changed, knitted, tab: @tab }
   @items[id] = Item { version, contents }
   version
 }
 
+// A name leaves the knitting as it was, so its count goes on.
 pub fn Wardrobe.rename(edit self, id: Id, typed: Str, now: Size) {
   hanger = @hanger(id) else return
   name = name_from(typed)
-  if name != hanger.name { @change(id, :creature(Hanger { ..hanger, name }), now) }
+  if name == hanger.name { return }
+  @change(id, :creature(Hanger { ..hanger, name }), now, knitted: @items[id].version.knitted)
 }
 
 // ## What the browser has
