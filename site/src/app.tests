@@ -1,10 +1,8 @@
 import shading { Vec2, direction, srgb, vec2 }
 import test_tabs { BrowserTab, TestColor, becomes_true, css, wait }
-import ./play/show { Show }
-import ./play/world { World }
 import ./looking {
   color_of, colors_down, drag_through, pixel_of, hue, hue_of, is_dyed, is_ink, is_white, is_steel,
-  is_cloth, is_paper, is_pink_crayon, is_yellow_crayon, open_page, skip,
+  is_cloth, is_paper, is_pink_crayon, is_yellow_crayon, open_page, skip, twin_after,
 }
 
 with test_tabs
@@ -34,14 +32,6 @@ test "stripes of knitting spread over the body, and buttons are sewn on" {
   for button in buttons {
     expect colors_round(tab, button.at, 3.2, 4).all(color => is_dyed(color, srgb(0xc98a45)))
   }
-}
-
-// The page's first creature is always the same, so a twin of its world says where to look.
-fn twin_after(frames: Int) -> World {
-  var twin = World(:wide, 0)
-  _ = Show.opening(edit twin)
-  for _ in 0..frames { twin.step(0.1) }
-  twin
 }
 
 fn colors_round(tab: BrowserTab, center: Vec2, radius: F32, count: Int) -> List<TestColor> {

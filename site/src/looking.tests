@@ -2,6 +2,8 @@
 import shading { Rgb }
 import test_tabs { BrowserTab, TestColor, becomes_true, css, open_blank_tab, wait }
 import ./fit/sketches { egg }
+import ./play/show { Show }
+import ./play/world { World }
 
 // A test that only reads the page's words is far quicker if nothing is drawn.
 pub fn open_page(is_drawn: Bool = true, window: (Int, Int) = (956, 680)) -> BrowserTab {
@@ -13,6 +15,14 @@ pub fn open_page(is_drawn: Bool = true, window: (Int, Int) = (956, 680)) -> Brow
   tab.visit("/")
   wait(300ms)
   tab
+}
+
+// The page's first creature is always the same, so a twin of its world says where to look.
+pub fn twin_after(frames: Int) -> World {
+  var twin = World(:wide, 0)
+  _ = Show.opening(edit twin)
+  for _ in 0..frames { twin.step(0.1) }
+  twin
 }
 
 pub const laptop = (1280, 820)
@@ -99,6 +109,16 @@ pub fn finish_knitting(tab: BrowserTab) -> ignorable List<Text> {
   expect becomes_true(90s, () => tab.is_visible("Cast off"))
   tab.click("Hurry")
   tally(tab)
+}
+
+// The show's animal is dressed, and the next comes ten seconds later. Returns the first's figures.
+pub fn expect_show_to_go_on(tab: BrowserTab, next: Str) -> ignorable List<Text> {
+  (heading, dressed) = (tab.texts(css("h1")), finish_knitting(tab))
+  wait(9500ms)
+  expect tab.texts(css("h1")) == heading
+  wait(1s)
+  expect tab.texts(css("h1")) == ["Cardigan for {next}"]
+  dressed
 }
 
 pub fn written_pattern(tab: BrowserTab) -> List<Text> {
