@@ -4,7 +4,7 @@ import test_tabs { BrowserTab, becomes_true, css, wait }
 import ./fit/sketches { egg, sheet_with }
 import ./looking {
   color_of, drag_through, draw_egg, expect_show_to_go_on, is_dyed, laptop, open_page, pixel_of,
-  skip,
+  skip, tally, twin_after,
 }
 
 with test_tabs
@@ -74,4 +74,65 @@ test "while zoomed in, a drag from a ball moves the table, and a tap takes the b
   expect shows_yarn(tab, -9, 192, ball)
   drag_through(tab, [(-9, 192)])
   expect not shows_yarn(tab, -9, 192, ball)
+}
+
+type Look =
+  | mouse_drag
+  | finger_drag
+  | drag_that_outlasts_the_zoom
+  | pinch_by_second_finger
+  | slipping_pinch
+  | slow_pinch
+  | interrupted_pinch
+
+// Each begins at the place, with the whole table in sight.
+fn Look.take_from(self, tab: BrowserTab, at: (F64, F64)) {
+  near = (at.0 + 10, at.1 - 10)
+  far = (at.0 + 40, at.1 - 30)
+  other = (at.0 + 70, at.1)
+  match self {
+    :mouse_drag => {
+      zoom_about(tab, at.0, at.1)
+      drag_through(tab, [at, near, far])
+    }
+    :finger_drag | :drag_that_outlasts_the_zoom => {
+      zoom_about(tab, at.0, at.1)
+      touch(tab, at)
+      slide(tab, near)
+      if self == :drag_that_outlasts_the_zoom { tab.press_in(css("canvas"), "0") }
+      slide(tab, far)
+      tab.finger_up()
+    }
+    :pinch_by_second_finger => {
+      touch(tab, other)
+      touch(tab, at, finger: 2)
+      lift_both(tab)
+    }
+    :slipping_pinch | :slow_pinch | :interrupted_pinch => {
+      touch(tab, at)
+      if self == :slipping_pinch { slide(tab, near) }
+      if self == :slow_pinch { wait(400ms) }
+      touch(tab, other, finger: 2)
+      slide(tab, (other.0 + 30, other.1), finger: 2)
+      if self == :interrupted_pinch { tab.cancel_touch() } else { lift_both(tab) }
+    }
+  }
+
+  tab.press_in(css("canvas"), "0")
+}
+
+// The show only goes on from an animal that nobody has drawn on, or given a collar or a ball.
+test "no way of looking around changes anything, wherever it begins" {
+  set_time_limit(480s)
+  tab = open_page(is_drawn: false)
+  wait(1800ms)
+  in_use = twin_after(20).needles()[0].ball.at
+
+  // The others are a ball in the basket, the creature, the paper and the cloth.
+  for at in [(F64(in_use.x), F64(in_use.y)), (-54, 192), (180, 120), (20, 60), (-50, 100)] {
+    for look in Look.all { look.take_from(tab, at) }
+  }
+
+  expect tally(tab)[0].starts_with("Row") and tab.is_visible("Cardigan for an Octopus")
+  expect_show_to_go_on(tab, giraffe)
 }
