@@ -5,6 +5,7 @@ import ../fit/gauge { Gauge }
 import ../keep/tag { Id }
 import ../play/album { Album, most_sheets }
 import ../play/creatures { Species }
+import ../play/knitter { TouchedBall }
 import ../play/notation { WrittenRow, written_rows }
 import ../play/show { Show }
 import ../play/stage { Stage }
@@ -30,10 +31,11 @@ pub var is_hurried = false
 var has_begun = false
 var pointers = Pointers.new()
 
-// A pinch lasts until all of its fingers are lifted, so that the last one leaves no mark.
-type Gesture = drag | touching_ball | pinch
+// A pinch, or a drag while zoomed in, is only `looking`. That lasts until all of its fingers are
+// lifted, so that the last one leaves no mark.
+type Gesture = drag | touching_ball(TouchedBall) | looking
 
-var gesture = Gesture.drag
+var gesture = Gesture.looking
 
 // A finger waits this many milliseconds before it draws, in case it's the first of a pinch.
 const pinch_delay = 150.0
@@ -85,7 +87,7 @@ pub fn crayon_tip() -> Vec2? {
 
 // ## The pointer
 
-// A ball answers as soon as it's touched, so that trying to drag one doesn't draw.
+// A ball isn't taken until it's let go, since a touch may yet turn out to be a look around.
 pub fn press(event: PointerEvent) {
   if event.button != 0 { return }
   leave_keys()
@@ -93,26 +95,25 @@ pub fn press(event: PointerEvent) {
   @undrawn.clear()
   @draw_time = event.time_stamp + if event.touch { pinch_delay } else { 0.0 }
   @gesture = if @pointers.count() > 1 {
-    :pinch
-  } else if @world.tap_ball(place_at(event.x, event.y)) {
-    :touching_ball
+    :looking
+  } else if @world.ball_under(place_at(event.x, event.y)) is some(ball) {
+    :touching_ball(ball)
   } else {
     :drag
   }
-
-  if @gesture == :touching_ball { keep() }
 }
 
 // A drag draws, unless the viewer has zoomed in, when it moves the table.
 pub fn move(event: PointerEvent) {
   motion = @pointers.move(event) else return
+  if @viewport.is_zoomed() { @gesture = :looking }
   match @gesture {
-    :touching_ball => {}
-    :drag if not @viewport.is_zoomed() => {
+    :touching_ball(_) => {}
+    :drag => {
       @undrawn.push(motion)
       if event.time_stamp >= @draw_time { draw() }
     }
-    :drag | :pinch => @viewport.follow(motion)
+    :looking => @viewport.follow(motion)
   }
 }
 
@@ -120,7 +121,13 @@ pub fn lift(event: PointerEvent) {
   draw()
   finish_stroke()
   at = place_at(event.x, event.y)
-  if @pointers.lift(event) and @gesture == :drag { tap(at) }
+  is_tap = @pointers.lift(event)
+  match replace(edit @gesture, :looking) {
+    :drag => if is_tap { tap(at) }
+    :touching_ball(ball) => @world.take_ball(ball)
+    :looking => {}
+  }
+
   keep()
 
   // A sheet that's brought back may zoom the table out, or be of the other shape.
@@ -129,6 +136,7 @@ pub fn lift(event: PointerEvent) {
 
 pub fn cancel(event: PointerEvent) {
   @pointers.cancel(event)
+  @gesture = :looking
   @undrawn.clear()
   if @show is none { @world.lift_crayon(false) }
   keep()
@@ -152,6 +160,7 @@ fn tap(at: Vec2) {
 fn change_to(sheet: World) {
   stop_show()
   finish_stroke()
+  if @gesture is :touching_ball(_) { @gesture = :looking }
   var put_away = replace(edit @world, sheet)
 
   // It's lifted already, but a proof can't follow that through a var.

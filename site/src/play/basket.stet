@@ -130,12 +130,12 @@ pub fn Basket.pick(edit self, wanted: Int, last: Yarn?) -> Leftover {
   @lift_out(best, wanted)
 }
 
-pub fn Basket.pick_under(edit self, finger: Vec2) -> Leftover? {
+pub fn Basket.pick_from_top(edit self, ball_id: Int) -> Leftover? {
   claim every id: Int {
     @lent(id) == (old self).lent(id) + (result?.yarn_from(id) else 0)
   }
 
-  place = try @on_top.find_last_where(ball => ball.is_under(finger))
+  place = try @on_top.find_last_where(ball => ball.id == ball_id)
   @lift_out(place, @on_top[place].length)
 }
 

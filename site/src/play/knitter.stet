@@ -12,6 +12,9 @@ import ./needles { Needles }
 
 const seconds_to_unravel: F32 = 0.75
 
+// This has a ball's id, since it may hop out from under a finger before that's lifted.
+pub type TouchedBall = in_use(Int) | in_basket(Int)
+
 // `yarns` has the yarn of each of the knitting's balls, and `needles` a pair for each sleeve that's
 // under way. `through_row` goes from 0 to 1 as a row is knitted, and `unraveled` as all of it is
 // pulled out.
@@ -140,20 +143,31 @@ fn Knitter.knit(edit self, planned: Planned, body: Body, edit basket: Basket) {
   pair.ball.unwind_to(@knitting.balls[pair.ball_number].left)
 }
 
-// A tap on a ball that's in use snips its yarn, and one on a ball in the basket sends that to the
-// needles that have had theirs the longest. Returns false if the tap did neither.
-pub fn Knitter.tap_ball(edit self, finger: Vec2, body: Body, edit basket: Basket) -> Bool {
+// A ball in the basket only counts while there are needles to take it.
+pub fn Knitter.ball_under(self, finger: Vec2, basket: Basket) -> TouchedBall? {
+  if @balls().first_where(ball => ball.is_under(finger)) is some(ball) { return :in_use(ball.id) }
+  if @needles.size == 0 { return none }
+  :in_basket((try basket.on_top.last_where(ball => ball.is_under(finger))).id)
+}
+
+// A ball that's in use is snipped, and one in the basket is sent to the needles that have had
+// theirs the longest. Returns false if it's too late for that.
+pub fn Knitter.take_ball(edit self, touched: TouchedBall, body: Body, edit basket: Basket) -> Bool {
   claim every id: Int { @elsewhere(basket, id) == old @elsewhere(basket, id) }
 
   pairs = @needles.values()
-  if pairs.first_where(pair => pair.ball.is_under(finger)) is some(pair) {
-    @change_ball(pair.latest, body, edit basket)
-    return true
+  match touched {
+    :in_use(ball_id) => {
+      snipped = pairs.first_where(pair => pair.ball.id == ball_id) else return false
+      @change_ball(snipped.latest, body, edit basket)
+    }
+    :in_basket(ball_id) => {
+      longest = pairs.min_by(pair => pair.ball_number) else return false
+      chosen = basket.pick_from_top(ball_id) else return false
+      @join_ball(chosen, longest.latest, body, edit basket)
+    }
   }
 
-  longest = pairs.min_by(pair => pair.ball_number) else return false
-  chosen = basket.pick_under(finger) else return false
-  @join_ball(chosen, longest.latest, body, edit basket)
   true
 }
 

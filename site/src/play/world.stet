@@ -12,7 +12,7 @@ import ./drawing { Drawing }
 import ./face { Face, likeliest_opening, opening_near }
 import ./history { History, Step }
 import ./keepsake { Keepsake, Sketch, Work }
-import ./knitter { Knitter }
+import ./knitter { Knitter, TouchedBall }
 import ./leftovers { Portion, add_up_to, without, yarn_in }
 import ./needles { Needles }
 import ./stage { Stage }
@@ -199,13 +199,22 @@ pub fn World.set_gauge(edit self, gauge: Gauge) {
   @gauge = gauge
 }
 
+pub fn World.ball_under(self, at: Vec2) -> TouchedBall? { (try @knitter).ball_under(at, @basket) }
+
 // Returns false if there's no ball there to choose or to snip.
 pub fn World.tap_ball(edit self, at: Vec2) -> Bool {
   claim @is_played_with == (result or old @is_played_with)
   claim @is_hand_drawn == old @is_hand_drawn and identical(@history, old @history)
 
+  @take_ball(@ball_under(at) else return false)
+}
+
+pub fn World.take_ball(edit self, ball: TouchedBall) -> ignorable Bool {
+  claim @is_played_with == (result or old @is_played_with)
+  claim @is_hand_drawn == old @is_hand_drawn and identical(@history, old @history)
+
   edit knitter = @knitter else return false
-  if not knitter.tap_ball(at, @drawing.body, edit @basket) { return false }
+  if not knitter.take_ball(ball, @drawing.body, edit @basket) { return false }
   @is_played_with = true
   @changes += 1
   true

@@ -174,6 +174,20 @@ test "a ball that's tapped in the basket is knitted with, until it's tapped agai
   expect world.basket.returning.map(ball => ball.length) == [in_use.length]
 }
 
+test "the ball that was touched is the one that's snipped, even if it has hopped away" {
+  var world = blob()
+  world.place_collar(vec2(100, 100))
+  world.wait(1)
+  expect world.tap_ball(world.basket.center)
+  hopping = world.needles()[0].ball
+  touched = world.ball_under(hopping.at) else panic("there's no ball there")
+  world.step(0.1)
+  expect world.ball_under(hopping.at) != touched
+
+  expect world.take_ball(touched) and world.needles()[0].ball.id != hopping.id
+  expect not world.take_ball(touched)
+}
+
 test "unraveling sends a ball back once, with just the yarn that it had left" {
   var world = blob()
   world.place_collar(vec2(100, 100))
