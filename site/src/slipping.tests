@@ -1,6 +1,8 @@
 // A drag that never touches the paper does nothing.
-import test_tabs { wait }
-import ./looking { drag_through, expect_show_to_go_on, laptop, names_in_wardrobe, open_page }
+import test_tabs { BrowserTab, css, wait }
+import ./looking {
+  drag_through, expect_show_to_go_on, laptop, names_in_wardrobe, open_page, pixel_of, tally,
+}
 
 with test_tabs
 
@@ -24,4 +26,54 @@ test "after a slip beside the opening octopus, the giraffe follows" {
   tab = open_page(is_drawn: false, window: laptop)
   drag_through(tab, slip)
   expect_show_to_go_on(tab, "a Giraffe with Extra Legs")
+}
+
+// A scribble, a closed loop, a graze along the edge, a cut past a corner and a lap of the sheet.
+const slips: List<List<(F64, F64)>> = [
+  [(-54, 130), (-20, 90), (-90, 100), (-15, 130)],
+  [(-54, 130), (-20, 100), (-90, 100), (-54, 130)],
+  [(-1, 20), (-1, 220)],
+  [(-20, 5), (5, -20)],
+  [(-5, -5), (365, -5), (365, 245), (-5, 245), (-5, -5)],
+]
+
+type Hand = mouse | finger | interrupted_finger
+
+fn Hand.drag(self, tab: BrowserTab, places: [(F64, F64)]) {
+  if self == :mouse { return drag_through(tab, places) }
+  for index, (x, y) in places {
+    (across, down) = pixel_of(tab, x, y)
+    if index == 0 {
+      tab.finger_down(css("canvas"), across, down)
+      wait(200ms)
+    } else {
+      tab.finger_move(css("canvas"), across, down)
+    }
+  }
+
+  if self == :finger { tab.finger_up() } else { tab.cancel_touch() }
+}
+
+fn slip_in_every_way(tab: BrowserTab) {
+  for places in slips {
+    for hand in Hand.all { hand.drag(tab, places) }
+  }
+
+  // The keys' crayon starts at (180, 120), and is left just off the paper.
+  tab.focus(css("canvas"))
+  for _ in 0..16 { tab.press("up") }
+  for key in ["space", "left", "left", "space", "tab"] { tab.press(key) }
+}
+
+test "no slip of any shape, by mouse, finger or keys, disturbs the crayon or the needles" {
+  set_time_limit(480s)
+  tab = open_page(is_drawn: false, window: laptop)
+  slip_in_every_way(tab)
+  expect tally(tab)[0].starts_with("Row") and tab.is_visible("Cardigan for an Octopus")
+  expect_show_to_go_on(tab, "a Giraffe with Extra Legs")
+
+  expect tab.is_visible(crayon_is_drawing)
+  slip_in_every_way(tab)
+  expect_show_to_go_on(tab, "a Lopsided Starfish")
+  expect names_in_wardrobe(tab) == []
 }
