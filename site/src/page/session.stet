@@ -172,13 +172,17 @@ fn change_to(sheet: World) {
 
 fn draw() {
   for motion in replace(edit @undrawn, []) {
-    stop_show()
-    if @world.drawing.stroke.is_empty() { mark(motion.x - motion.dx, motion.y - motion.dy) }
-    mark(motion.x, motion.y)
+    if not is_drawing() { mark(place_at(motion.x - motion.dx, motion.y - motion.dy)) }
+    mark(place_at(motion.x, motion.y))
   }
 }
 
-fn mark(x: F64, y: F64) { @world.drag_crayon(place_at(x, y)) }
+// A slip on the cloth isn't drawing, so the show goes on.
+fn mark(at: Vec2) {
+  if not is_drawing() and not @world.drawing.body.is_on_sheet(at) { return }
+  stop_show()
+  @world.drag_crayon(at)
+}
 
 fn finish_stroke() {
   if @show is none { @world.lift_crayon(true) }
@@ -233,8 +237,7 @@ fn is_drawing() -> Bool { @show is none and not @world.drawing.stroke.is_empty()
 
 fn lower_or_lift(at: Vec2) {
   if is_drawing() or @viewport.is_zoomed() { return finish_stroke() }
-  stop_show()
-  @world.drag_crayon(at)
+  mark(at)
 }
 
 fn tap_by_key(at: Vec2) {
