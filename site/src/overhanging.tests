@@ -1,0 +1,69 @@
+// A stroke is colored in as it would be on a bigger sheet, and then cut off at the edge.
+import math { tau }
+import test_tabs { BrowserTab, css }
+import ./looking {
+  color_of, drag_through, finish_knitting, is_paper, is_yellow_crayon, laptop, open_page, skip,
+}
+
+with test_tabs
+
+fn open_blank_sheet() -> BrowserTab {
+  tab = open_page(is_drawn: false, window: laptop)
+  tab.click("Draw my own")
+  tab
+}
+
+fn expect_sheet(tab: BrowserTab, colored: [(F64, F64)], bare: [(F64, F64)]) {
+  skip(tab, 1s)
+  for (x, y) in colored { expect is_yellow_crayon(color_of(tab, x, y)) }
+  for (x, y) in bare { expect is_paper(color_of(tab, x, y)) }
+  tab.set_gpu_drawing(false)
+}
+
+fn expect_undo_to_empty(tab: BrowserTab) {
+  tab.click("Undo")
+  expect tab.is_visible("Drag to draw a creature. A closed shape is colored in.")
+  expect tab.is_disabled("Undo")
+}
+
+test "an oval that begins on the cloth is colored in, and an open stroke isn't" {
+  set_time_limit(480s)
+  tab = open_blank_sheet()
+  angles = List.filled_by(33, step => tau * F64(step) / 32)
+  drag_through(tab, angles.map(angle => (50 - 90 * angle.cos(), 120 + 70 * angle.sin())))
+  expect_sheet(tab, [(3, 120), (60, 165)], [(160, 120)])
+  expect not is_paper(color_of(tab, 60, 120))
+  expect_undo_to_empty(tab)
+
+  drag_through(tab, [(-30, 90), (100, 40), (100, 200), (-30, 160)])
+  drag_through(tab, [(50, 120)])
+  expect_sheet(tab, [(20, 71), (20, 175)], [(3, 120), (50, 120)])
+  expect_undo_to_empty(tab)
+}
+
+test "a fish whose nose pokes off the paper is colored in, and can be dressed" {
+  set_time_limit(480s)
+  tab = open_blank_sheet()
+  drag_through(tab, [
+    (260, 70), (180, 120), (120, 165), (40, 170), (-20, 120), (40, 70), (120, 75), (180, 120),
+    (260, 170),
+  ])
+  expect_sheet(tab, [(3, 120), (80, 155)], [(245, 120)])
+  expect not is_paper(color_of(tab, 80, 120))
+  drag_through(tab, [(80, 120)])
+  expect finish_knitting(tab)[0] == "Cast off"
+}
+
+// The keys' crayon starts at (180, 120), and an arrow moves it by eight cells.
+test "keys can begin a closed shape on the cloth too" {
+  set_time_limit(480s)
+  tab = open_blank_sheet()
+  tab.focus(css("canvas"))
+  moves = [("left", 28), ("space", 1), ("up", 8), ("right", 12), ("down", 8), ("left", 12)]
+  for (key, times) in moves {
+    for _ in 0..times { tab.press(key) }
+  }
+
+  tab.press("space")
+  expect_sheet(tab, [(3, 70), (3, 105)], [(3, 140), (70, 90)])
+}
