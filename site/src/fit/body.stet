@@ -1,12 +1,16 @@
 // The shape of a creature, on a sheet of square cells. A cell is the world's unit of length.
 import math { tau }
-import shading { Vec2, direction, mix, saturate, vec2 }
+import shading { Vec2, direction, floor, mix, saturate, vec2 }
 
 // Depths are only worked out this far beyond the body's edge.
 const margin: F32 = 6
 
 // The outline that's drawn round the body goes no deeper than this.
 const outline_depth: F32 = 2
+
+// A mouse can be dragged far out of the window. If a stroke ranges over more cells than this, its
+// loops are found on coarser ones, so that it can't use up the page's memory.
+const longest_fence: F32 = 1500
 
 // One touch of the crayon. A stroke is a list of them.
 pub data Dab { at: Vec2, radius: F32 }
@@ -33,6 +37,22 @@ pub fn Body.extent(self) -> Vec2 { vec2(F32(@width), F32(@height)) }
 
 pub fn Body.is_on_sheet(self, at: Vec2, inset: F32 = 0) -> Bool {
   inset <= at.x <= F32(@width) - inset and inset <= at.y <= F32(@height) - inset
+}
+
+// Whether a path meets the sheet, at one of its places or on the way to the next.
+pub fn Body.is_on_path(self, path: [Vec2]) -> Bool {
+  half = @extent() / 2
+  for index, to in path {
+    from = path[max(index - 1, 0)]
+    (offset, reach) = (from.mix(to, 0.5) - half, (to - from) / 2)
+    is_level = offset.x.abs() <= half.x + reach.x.abs() and offset.y.abs() <= half.y + reach.y.abs()
+
+    // A slanting line may still pass to one side of all four corners.
+    aside = reach.perpendicular()
+    if is_level and offset.dot(aside).abs() <= half.dot(aside.abs()) { return true }
+  }
+
+  false
 }
 
 pub fn Body.is_empty(self) -> Bool { @depths.all(depth => depth <= 0) }
@@ -104,22 +124,39 @@ pub fn Body.fill(edit self, outline: [Dab]) {
   }
 }
 
-// Colors in the paper that a stroke has shut in, wherever its ends are.
+// Colors in the paper that a stroke has shut in, wherever its ends are. A loop may close off the
+// paper, so the stroke is drawn again on a sheet that holds all of it.
 pub fn Body.fill_loops(edit self, stroke: [Dab]) {
-  var fence = Body(@width, @height)
-  fence.paint_stroke(stroke)
-  is_outside = fence.flood(fence.edge_cells())
-  for index, depth in fence.depths {
-    if depth > 0 or is_outside[index] { continue }
+  var low = Vec2.zero(), high = @extent()
+  for dab in stroke { (low, high) = (low.min(dab.at), high.max(dab.at)) }
+  grain = max((high - low).max_abs_component() / longest_fence, 1)
+  corner = low.map(floor) - margin * grain
+  size = (high - corner) / grain + margin
+  var fence = Body(cell_of(size.x), cell_of(size.y))
+  fence.paint_stroke(stroke.map(dab => Dab {
+    at: (dab.at - corner) / grain,
+    radius: max(dab.radius / grain, 1),
+  }))
 
-    // The color laps over the stroke, so that no line shows between them.
-    (column, row) = (index % @width, index / @width)
-    for y in max(row - 2, 0)..min(row + 3, @height) {
-      for x in max(column - 2, 0)..min(column + 3, @width) {
-        if not is_outside[y * @width + x] { @deepen(x, y, margin) }
-      }
+  is_outside = fence.flood(fence.edge_cells())
+  for y in 0..@height {
+    for x in 0..@width {
+      at = (middle_of(x, y) - corner) / grain
+      if fence.is_in_loop(cell_of(at.x), cell_of(at.y), is_outside) { @deepen(x, y, margin) }
     }
   }
+}
+
+// A loop's color laps over its stroke by two cells, so that no line shows between them.
+fn Body.is_in_loop(self, column: Int, row: Int, is_outside: [Bool]) -> Bool {
+  if is_outside[row * @width + column] { return false }
+  for y in row - 2..=row + 2 {
+    for x in column - 2..=column + 2 {
+      if not @has_cell(x, y) and not is_outside[y * @width + x] { return true }
+    }
+  }
+
+  false
 }
 
 // Nothing is taken away, and a cell is only added if there's now body on all four sides of it. So

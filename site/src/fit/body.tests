@@ -36,6 +36,24 @@ test "an outline that crosses itself is colored in, whichever way each part goes
   expect not bow_tie.covers(vec2(50, 20))
 }
 
+test "a loop is colored in, and no more, even if it closes far off the sheet" {
+  far = each(F32(-30), -1400, -5000)
+  var body = Body(100, 100)
+  hairpin = [dab(90, 5, 8), dab(far, 5, 8), dab(far, 50, 8), dab(70, 50, 8), dab(70, 5, 8)]
+  body.paint_stroke(hairpin)
+  body.fill_loops(hairpin)
+  expect body.covers(vec2(30, 28))
+  expect not body.covers(vec2(30, 62)) and not body.covers(vec2(90, 30))
+}
+
+test "a loop that's a million cells across is colored in too" {
+  var body = Body(100, 100)
+  body.fill_loops([
+    dab(-500_000, -9000, 8), dab(500_000, -9000, 8), dab(0, 900_000, 8), dab(-500_000, -9000, 8),
+  ])
+  expect body.covers(vec2(50, 50))
+}
+
 test "the roomiest place is the middle of the largest lump within reach" {
   var body = Body(120, 60)
   expect body.roomiest_near(vec2(0, 0), 500) is none

@@ -47,7 +47,7 @@ fn patchwork(seed: u32) -> (Body, Dab) {
 pub fn sheet_with(strokes: [List<Vec2>], sheet_number: Int = 0) -> World {
   var world = World(:wide, sheet_number)
   for stroke in strokes {
-    for at in stroke { world.drag_crayon(at) }
+    world.drag_crayon(stroke)
     world.lift_crayon(true)
   }
 

@@ -17,7 +17,7 @@ fn Table.keep(edit self, edit disk: Disk, now: Size) {
 }
 
 fn Table.draw(edit self, places: [Vec2]) {
-  for at in places { @sheet.drag_crayon(at) }
+  @sheet.drag_crayon(places)
   @sheet.lift_crayon(true)
 }
 
@@ -48,7 +48,7 @@ test "a sheet is kept once its first stroke is finished, until Undo empties it" 
   var disk = Disk {}, table = Table()
   table.sheet.set_gauge(:fine)
   table.keep(edit disk, 1)
-  table.sheet.drag_crayon(vec2(50, 50))
+  table.sheet.drag_crayon([vec2(50, 50)])
   table.keep(edit disk, 2)
   expect disk.files.size == 0
 
@@ -102,7 +102,7 @@ test "nor does it bring back what was thrown away" {
 test "a stroke that's under way outlasts another tab's change, and then stands" {
   var disk = Disk {}
   var (slow, quick) = two_tables(edit disk)
-  slow.sheet.drag_crayon(vec2(20, 20))
+  slow.sheet.drag_crayon([vec2(20, 20)])
   quick.draw(limb)
   quick.keep(edit disk, 2)
   slow.keep(edit disk, 3)

@@ -1,6 +1,6 @@
 // The page's state, and what the pointer and the buttons do to it.
 import shading { Vec2, vec2 }
-import extra/gestures { Motion, Pointers }
+import extra/gestures { Pointers }
 import ../fit/gauge { Gauge }
 import ../keep/tag { Id }
 import ../play/album { Album, most_sheets }
@@ -41,7 +41,9 @@ var gesture = Gesture.looking
 const pinch_delay = 150.0
 
 var draw_time = 0.0
-var undrawn: List<Motion> = []
+
+// The path that a person's crayon has taken while it waits, or before it has reached the paper.
+var undrawn: List<Vec2> = []
 
 // Where the crayon is while the keyboard has it, and how many cells an arrow moves it by.
 pub var key_crayon: Vec2? = none
@@ -110,7 +112,11 @@ pub fn move(event: PointerEvent) {
   match @gesture {
     :touching_ball(_) => {}
     :drag => {
-      @undrawn.push(motion)
+      if not is_crayon_down() {
+        @undrawn.push(place_at(motion.x - motion.dx, motion.y - motion.dy))
+      }
+
+      @undrawn.push(place_at(motion.x, motion.y))
       if event.time_stamp >= @draw_time { draw() }
     }
     :looking => @viewport.follow(motion)
@@ -119,7 +125,7 @@ pub fn move(event: PointerEvent) {
 
 pub fn lift(event: PointerEvent) {
   draw()
-  finish_stroke()
+  lift_crayon()
   at = place_at(event.x, event.y)
   is_tap = @pointers.lift(event)
   match replace(edit @gesture, :looking) {
@@ -170,18 +176,17 @@ fn change_to(sheet: World) {
   @viewport.zoom_by(0)
 }
 
+// A slip on the cloth isn't drawing, so the show goes on.
 fn draw() {
-  for motion in replace(edit @undrawn, []) {
-    if not is_drawing() { mark(place_at(motion.x - motion.dx, motion.y - motion.dy)) }
-    mark(place_at(motion.x, motion.y))
-  }
+  if @undrawn.is_empty() { return }
+  if not is_drawing() and not @world.drawing.body.is_on_path(@undrawn) { return }
+  stop_show()
+  @world.drag_crayon(replace(edit @undrawn, []))
 }
 
-// A slip on the cloth isn't drawing, so the show goes on.
-fn mark(at: Vec2) {
-  if not is_drawing() and not @world.drawing.body.is_on_sheet(at) { return }
-  stop_show()
-  @world.drag_crayon(at)
+fn lift_crayon() {
+  @undrawn.clear()
+  finish_stroke()
 }
 
 fn finish_stroke() {
@@ -202,7 +207,7 @@ pub fn use_keys() -> ignorable Vec2 {
 }
 
 pub fn leave_keys() {
-  if @key_crayon.take() is not none { finish_stroke() }
+  if @key_crayon.take() is not none { lift_crayon() }
 }
 
 // As a drag does, the arrows move the table if the viewer has zoomed in.
@@ -211,7 +216,7 @@ pub fn press_key(event: KeyEvent) {
   if way_of(event.key) is some(way) and not @viewport.is_zoomed() {
     at = @world.stage.clamp(use_keys() + way * key_stride)
     @key_crayon = at
-    if is_drawing() { @world.drag_crayon(at) }
+    if is_crayon_down() { draw_by_key(at) }
   } else if gestures.key(event, F64(@viewport.window.x), F64(@viewport.window.y)) is some(motion) {
     @viewport.follow(motion)
   } else if event.key == " " {
@@ -234,14 +239,19 @@ table way_of(key: Str) -> Vec2? {
 }
 
 fn is_drawing() -> Bool { @show is none and not @world.drawing.stroke.is_empty() }
+fn is_crayon_down() -> Bool { is_drawing() or not @undrawn.is_empty() }
 
 fn lower_or_lift(at: Vec2) {
-  if is_drawing() or @viewport.is_zoomed() { return finish_stroke() }
-  mark(at)
+  if is_crayon_down() or @viewport.is_zoomed() { lift_crayon() } else { draw_by_key(at) }
+}
+
+fn draw_by_key(at: Vec2) {
+  @undrawn.push(at)
+  draw()
 }
 
 fn tap_by_key(at: Vec2) {
-  finish_stroke()
+  lift_crayon()
   if not @world.tap_ball(at) { tap(at) }
   keep()
 }

@@ -19,7 +19,7 @@ test "the show's animals make way first, and never push out a person's creature"
   for number, is_by_hand in [true, false, false, true, false, true] {
     var sheet = World(:wide, number)
     sheet.press_crayon(Dab { at: vec2(50, 50), radius: 9 })
-    if is_by_hand { sheet.drag_crayon(vec2(90, 50)) }
+    if is_by_hand { sheet.drag_crayon([vec2(90, 50)]) }
     sheet.lift_crayon(false)
     album.keep(sheet)
     kept.push(album.sheets.map(small => small.sheet_number))

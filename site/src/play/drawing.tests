@@ -29,7 +29,7 @@ fn reaches(stroke: [Vec2], inset: F32) -> Bool {
   false
 }
 
-type Shape = scribble | closed | limb
+type Shape = scribble | closed | limb | by_a_corner
 
 test "a stroke is what it would be on a bigger sheet, or nothing if it misses the paper" (
   shape: Shape,
@@ -45,6 +45,7 @@ test "a stroke is what it would be on a bigger sheet, or nothing if it misses th
   match shape {
     :scribble => {}
     :closed => stroke.push(stroke[0] + vec2(F32(rng.between(-30, 30)), 0))
+    :by_a_corner => for edit at in stroke { at = at / 4 - 60 }
     :limb => {
       stroke.insert(0, vec2(30, 30))
       strokes.push([vec2(30, 30)])

@@ -13,7 +13,7 @@ const limb = [vec2(260, 120), vec2(350, 120)]
 const other_limb = [vec2(100, 120), vec2(10, 120)]
 
 fn draw(edit world: World, places: [Vec2]) {
-  for at in places { world.drag_crayon(at) }
+  world.drag_crayon(places)
   world.lift_crayon(true)
 }
 
@@ -219,7 +219,7 @@ test "undoing a stroke that unraveled nothing leaves the collar, and the knittin
 test "a stroke that's still being drawn is undone too" {
   before = dressed_egg()
   var world = copy before
-  for at in limb { world.drag_crayon(at) }
+  world.drag_crayon(limb)
   world.undo()
   world.lift_crayon(true)
   expect_back(world, before)

@@ -60,7 +60,7 @@ test "whatever was done to a sheet, it comes back as it was left" (
   set_time_limit(120s)
   var world = World(if is_tall { :tall } else { :wide }, 2)
   for step in 0..=20 {
-    world.drag_crayon(vec2(100, 100) + direction(tau * F32(step) / 20) * 40)
+    world.drag_crayon([vec2(100, 100) + direction(tau * F32(step) / 20) * 40])
   }
 
   world.lift_crayon(true)
@@ -69,7 +69,7 @@ test "whatever was done to a sheet, it comes back as it was left" (
   for deed in deeds {
     match deed {
       :limb(x, y) => {
-        for at in [vec2(100, 100), vec2(F32(x), F32(y))] { world.drag_crayon(at) }
+        world.drag_crayon([vec2(100, 100), vec2(F32(x), F32(y))])
         world.lift_crayon(true)
       }
       :tap(x, y) => world.tap(vec2(F32(x), F32(y)))

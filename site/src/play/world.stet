@@ -131,21 +131,28 @@ fn World.place_seen_at(self, at: Vec2) -> Vec2 {
 
 // ## What a person can do
 
-// A stroke doesn't begin until it reaches the paper, so a slip on the cloth unravels nothing.
 pub fn World.press_crayon(edit self, dab: Dab) {
-  if @drawing.stroke.is_empty() {
-    if not @drawing.body.is_on_sheet(dab.at) { return }
-    @record_step()
-  }
-
-  @start_over(patience)
+  @make_way_for_crayon()
   @drawing.press(dab)
 }
 
-// A person draws with this, where the show presses dabs of its own.
-pub fn World.drag_crayon(edit self, to: Vec2) {
-  @press_crayon(@drawing.freehand_dab(@place_seen_at(to)))
-  if not @drawing.stroke.is_empty() { @is_hand_drawn = true }
+// A person draws with this, where the show presses dabs of its own. A stroke only begins with a
+// path that meets the paper, but then has all of that, so that it keeps its shape.
+pub fn World.drag_crayon(edit self, path: [Vec2]) {
+  // A slip on the cloth changes nothing.
+  claim if old (@drawing.stroke.is_empty() and not @drawing.body.is_on_path(path)) {
+    identical(self, old self)
+  }
+
+  if @drawing.stroke.is_empty() and not @drawing.body.is_on_path(path) { return }
+  @make_way_for_crayon()
+  for at in path { @drawing.press(@drawing.freehand_dab(@place_seen_at(at))) }
+  @is_hand_drawn = true
+}
+
+fn World.make_way_for_crayon(edit self) {
+  if @drawing.stroke.is_empty() { @record_step() }
+  @start_over(patience)
 }
 
 pub fn World.lift_crayon(edit self, colors_in: Bool) {

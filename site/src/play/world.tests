@@ -2,7 +2,7 @@ import shading { direction, vec2 }
 import ../fit/body { middle_of }
 
 fn World.drag(edit self, places: [Vec2]) {
-  for at in places { @drag_crayon(at) }
+  @drag_crayon(places)
   @lift_crayon(true)
 }
 
@@ -131,7 +131,7 @@ fn dancer() -> World {
 // Whether a stroke from where a place on the creature is seen grows out of that place as a limb.
 fn grows_from(take world: World, place: Vec2) -> Bool {
   seen = world.dance().moved(place)
-  for at in [seen, seen + vec2(0, 5)] { world.drag_crayon(at) }
+  world.drag_crayon([seen, seen + vec2(0, 5)])
   (world.drawing.stroke[0].at - place).length() < 0.5 and world.drawing.stroke[1].radius > 12
 }
 
