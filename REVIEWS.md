@@ -1,5 +1,8 @@
 # Reviews
 
+Bugs 1 to 7 below have since been fixed. The owner has left all that was asked about as it is, and
+README.md gives each.
+
 ## 2027-01-08, at 34a1542
 
 Tried on the built page in Chromium: 31 strokes and sizes of stitch over half-done cardigans and then
