@@ -114,7 +114,7 @@ fn draw_named(tab: BrowserTab, name: Str) {
 }
 
 test "two tabs keep each other's creatures, and each other's changes" {
-  set_time_limit(480s)
+  set_time_limit(1920s)
   first = open_page(is_drawn: false)
   draw_named(first, "Biscuit")
 

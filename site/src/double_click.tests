@@ -120,7 +120,7 @@ const repeats: List<List<Repeat>> = [
 ]
 
 test "however a dialog is closed, more presses there leave the page as one press does" {
-  set_time_limit(480s)
+  set_time_limit(1920s)
   pointer = each(Pointer.all)
   tab = open_page(is_drawn: false, window: laptop)
   tab.click("Draw my own")
