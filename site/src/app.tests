@@ -1,9 +1,11 @@
 import shading { Vec2, direction, srgb, vec2 }
 import test_tabs { BrowserTab, TestColor, becomes_true, css, wait }
-import ./looking {
-  color_of, colors_down, drag_through, pixel_of, hue, hue_of, is_dyed, is_ink, is_white, is_steel,
-  is_cloth, is_paper, is_pink_crayon, is_yellow_crayon, open_page, skip, twin_after,
+import ./testing/hands { drag_through }
+import ./testing/pixels {
+  color_of, colors_down, hue, hue_of, is_cloth, is_dyed, is_ink, is_paper, is_pink_crayon, is_steel,
+  is_white, is_yellow_crayon, pixel_of,
 }
+import ./testing/tabs { open_page, skip, twin_after }
 
 with test_tabs
 

@@ -2,9 +2,9 @@
 import shading { vec2 }
 import test_tabs { BrowserTab, becomes_true, css, wait }
 import ./fit/sketches { hoop, sheet_with }
-import ./looking {
-  color_of, colors_down, drag_through, is_paper, is_yellow_crayon, open_page, skip,
-}
+import ./testing/hands { drag_through }
+import ./testing/pixels { color_of, colors_down, is_paper, is_yellow_crayon }
+import ./testing/tabs { open_page, skip }
 
 with test_tabs
 

@@ -4,11 +4,11 @@ import shading { vec2 }
 import test_tabs { BrowserTab, becomes_true, css, role, wait }
 import ./fit/sketches { sheet_with }
 import ./keep/hanger { Hanger }
-import ./looking {
-  choose, color_of, drag_through, draw_egg, finish_knitting, in_wardrobe, is_paper,
-  is_yellow_crayon, laptop, name_newest, names_in_wardrobe, open_page, pixel_of, reload, skip,
-  tally, written_pattern,
-}
+import ./testing/hands { drag_through, draw_egg }
+import ./testing/pixels { color_of, is_paper, is_yellow_crayon, pixel_of }
+import ./testing/rail { choose, in_wardrobe, name_newest, names_in_wardrobe }
+import ./testing/tabs { laptop, open_page, reload, skip }
+import ./testing/words { finish_knitting, tally, written_pattern }
 
 with test_tabs
 

@@ -1,9 +1,11 @@
 // The second half of a double click does nothing to what the first half uncovered.
 import math { tau }
 import test_tabs { BrowserTab, css, wait }
-import ./looking {
-  drag_through, draw_egg, finish_knitting, in_wardrobe, laptop, open_page, pixel_of, reload, tally,
-}
+import ./testing/hands { drag_through, draw_egg }
+import ./testing/pixels { pixel_of }
+import ./testing/rail { in_wardrobe }
+import ./testing/tabs { laptop, open_page, reload }
+import ./testing/words { finish_knitting, tally }
 
 with test_tabs
 

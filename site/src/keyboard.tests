@@ -1,6 +1,7 @@
 // Whatever the pointer can do on the table, the keyboard can too.
 import test_tabs { BrowserTab, css, wait }
-import ./looking { color_of, hue, is_cloth, open_page, skip }
+import ./testing/pixels { color_of, hue, is_cloth }
+import ./testing/tabs { open_page, skip }
 
 with test_tabs
 

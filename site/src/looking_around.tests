@@ -2,10 +2,10 @@
 import shading { Rgb, vec2 }
 import test_tabs { BrowserTab, becomes_true, css, wait }
 import ./fit/sketches { egg, sheet_with }
-import ./looking {
-  color_of, drag_through, draw_egg, expect_show_to_go_on, is_dyed, laptop, open_page, pixel_of,
-  skip, tally, twin_after,
-}
+import ./testing/hands { drag_through, draw_egg }
+import ./testing/pixels { color_of, is_dyed, pixel_of }
+import ./testing/tabs { laptop, open_page, skip, twin_after }
+import ./testing/words { expect_show_to_go_on, tally }
 
 with test_tabs
 

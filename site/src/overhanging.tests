@@ -1,9 +1,10 @@
 // A stroke is colored in as it would be on a bigger sheet, and then cut off at the edge.
 import math { tau }
 import test_tabs { BrowserTab, css }
-import ./looking {
-  color_of, drag_through, finish_knitting, is_paper, is_yellow_crayon, laptop, open_page, skip,
-}
+import ./testing/hands { drag_through }
+import ./testing/pixels { color_of, is_paper, is_yellow_crayon }
+import ./testing/tabs { laptop, open_page, skip }
+import ./testing/words { finish_knitting }
 
 with test_tabs
 

@@ -1,8 +1,10 @@
 // A drag that never touches the paper does nothing.
 import test_tabs { BrowserTab, css, wait }
-import ./looking {
-  drag_through, expect_show_to_go_on, laptop, names_in_wardrobe, open_page, pixel_of, tally,
-}
+import ./testing/hands { drag_through }
+import ./testing/pixels { pixel_of }
+import ./testing/rail { names_in_wardrobe }
+import ./testing/tabs { laptop, open_page }
+import ./testing/words { expect_show_to_go_on, tally }
 
 with test_tabs
 

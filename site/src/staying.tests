@@ -1,6 +1,7 @@
 // The show leaves an animal that's being played with.
 import test_tabs { BrowserTab, becomes_true, css, wait }
-import ./looking { drag_through, open_page }
+import ./testing/hands { drag_through }
+import ./testing/tabs { open_page }
 
 with test_tabs
 

@@ -1,9 +1,10 @@
 // Undo brings the cardigan back. play/history.tests has the same cases, stitch by stitch.
-import test_tabs { BrowserTab, TestColor, becomes_true, css, wait }
-import ./looking {
-  color_of, colors_down, drag_through, draw_egg, is_paper, is_yellow_crayon, name_newest,
-  names_in_wardrobe, open_page, reload, skip, tally, written_pattern,
-}
+import test_tabs { BrowserTab, TestColor, becomes_true, wait }
+import ./testing/hands { drag_through, draw_egg }
+import ./testing/pixels { color_of, colors_down, is_paper, is_yellow_crayon }
+import ./testing/rail { name_newest, names_in_wardrobe }
+import ./testing/tabs { open_page, reload, skip }
+import ./testing/words { tally, written_pattern }
 
 with test_tabs
 

@@ -1,9 +1,10 @@
 // Listing, choosing, naming and throwing away.
 import test_tabs { BrowserTab, TestColor, becomes_true, css, wait }
-import ./looking {
-  choose, color_of, drag_through, draw_egg, in_wardrobe, is_cloth, is_paper, is_yellow_crayon,
-  name_newest, names_in_wardrobe, open_page, reload, skip, tally,
-}
+import ./testing/hands { drag_through, draw_egg }
+import ./testing/pixels { color_of, is_cloth, is_paper, is_yellow_crayon }
+import ./testing/rail { choose, in_wardrobe, name_newest, names_in_wardrobe }
+import ./testing/tabs { open_page, reload, skip }
+import ./testing/words { tally }
 
 with test_tabs
 
