@@ -1,11 +1,15 @@
 import shading { Vec2, direction, srgb, vec2 }
-import test_tabs { BrowserTab, TestColor, becomes_true, css, wait }
+import test_tabs { BrowserTab, TestColor, css, wait }
 import ./testing/hands { drag_through }
 import ./testing/pixels {
   color_of, colors_down, hue, hue_of, is_cloth, is_dyed, is_ink, is_paper, is_pink_crayon, is_steel,
   is_white, is_yellow_crayon, pixel_of,
 }
 import ./testing/tabs { open_page, skip, twin_after }
+import ./testing/words {
+  asks_for_collar, finish_knitting, giraffe, has_tally, heading, is_snug, octopus, offers_a_look,
+  offers_balls, tally, wait_for,
+}
 
 with test_tabs
 
@@ -97,7 +101,7 @@ test "a drag draws a creature, and knitting spreads from a tap to a cuff" {
   // The first row shows while it's still on the needles, which are at its far end by now.
   drag_through(tab, [(40, 60)])
   wait(600ms)
-  expect tab.count(css(".tally")) == 0
+  expect not has_tally(tab)
   expect not colors_down(tab, 52, 54, 58).any(is_yellow_crayon)
 
   skip(tab, 2400ms)
@@ -189,7 +193,7 @@ test "a pinch whose first finger slips doesn't unravel the cardigan" {
   set_time_limit(480s)
   tab = open_page(is_drawn: false)
   pinch(tab, (180, 120), (280, 60), 20)
-  expect tab.count(css(".tally")) == 1
+  expect has_tally(tab)
 }
 
 test "a pinch zooms and never draws, wherever its fingers land" {
@@ -202,7 +206,7 @@ test "a pinch zooms and never draws, wherever its fingers land" {
     for first in places {
       for second in places.filter(place => place != first) {
         pinch(tab, first, second, slip)
-        expect tab.is_visible("Cardigan for an Octopus") and tab.count(css(".tally")) == 1
+        expect tab.is_visible(octopus) and has_tally(tab)
         expect tab.is_enabled("Show all")
         tab.click("Show all")
       }
@@ -219,16 +223,15 @@ test "the page doesn't say that a drag draws while it moves the table" {
   expect_zoom_to_change_hint(tab)
   drag_through(tab, [(40, 60)])
   expect_zoom_to_change_hint(tab)
-  expect becomes_true(30s, () => tab.is_visible("Cast off"))
+  finish_knitting(tab, hurries: false, within: 30s)
   expect_zoom_to_change_hint(tab)
 }
 
 fn expect_zoom_to_change_hint(tab: BrowserTab) {
-  hint = "Drag to look around, or zoom out to draw."
   tab.click("Zoom in")
-  expect tab.is_visible(hint)
+  expect tab.is_visible(offers_a_look)
   tab.click("Show all")
-  expect not tab.is_visible(hint)
+  expect not tab.is_visible(offers_a_look)
 }
 
 test "one finger draws, whether it flicks or takes its time" {
@@ -250,7 +253,7 @@ test "one finger draws, whether it flicks or takes its time" {
 
   // The start of the stroke is there to put a collar on.
   drag_through(tab, [(100, 60)])
-  expect tab.is_visible("Tap a ball to change yarn, or drag to add a limb.")
+  expect tab.is_visible(offers_balls)
 }
 
 test "left alone, a crayon draws the next creature" {
@@ -258,7 +261,7 @@ test "left alone, a crayon draws the next creature" {
   tab = open_page()
   tab.click("Hurry")
   skip(tab, 25s)
-  expect tab.texts(css("h1")) == ["Cardigan for a Giraffe with Extra Legs"]
+  expect heading(tab) == giraffe
   expect is_yellow_crayon(color_of(tab, 270, 135)) and is_paper(color_of(tab, 200, 40))
 }
 
@@ -279,15 +282,15 @@ test "a crayon is seen for as long as it's drawing" {
 test "the page says what to do next, counts the stitches and writes out the pattern" {
   set_time_limit(480s)
   tab = open_worm()
-  expect tab.is_visible("Add limbs, then tap its head. The collar goes round the face.")
+  expect tab.is_visible(asks_for_collar)
   drag_through(tab, [(40, 60)])
   skip(tab, 500ms)
-  expect tab.texts(css(".tally > *")) == ["Row 1", "0 + 3 − 0 = 3 stitches"]
+  expect tally(tab) == ["Row 1", "0 + 3 − 0 = 3 stitches"]
 
   // Three are cast on at 5 cm each, and the other 81 take 4 cm.
   skip(tab, 20s)
-  expect tab.texts(css(".tally > *")) == ["Cast off", "84 stitches, 3.4 m of yarn"]
-  expect tab.is_visible("Snug at last. Draw another limb, or tap for a new collar.")
+  expect tally(tab) == ["Cast off", "84 stitches, 3.4 m of yarn"]
+  expect tab.is_visible(is_snug)
 
   tab.click("Pattern")
   expect tab.texts(css("thead th")) == ["Row", "Increases", "Decreases", "Stitches", "Directions"]
@@ -319,11 +322,11 @@ test "a child's creature is still on the table after the crayon has drawn two mo
   drag_through(tab, [(40, 60), (100, 60), (160, 60)])
   tab.click("Surprise me")
   tab.click("Hurry")
-  expect becomes_true(90s, () => tab.is_visible("Cardigan for a Crab"))
+  wait_for(tab, "Cardigan for a Crab", within: 90s)
 
   // Only the child's has no collar yet.
   drag_through(tab, [(-54, 104)])
-  expect tab.is_visible("Add limbs, then tap its head. The collar goes round the face.")
+  expect tab.is_visible(asks_for_collar)
 }
 
 test "a sheet that's put away in mid-stroke still gets its cardigan" {
@@ -338,7 +341,7 @@ test "a sheet that's put away in mid-stroke still gets its cardigan" {
 
   drag_through(tab, [(-54, 34)])
   wait(5s)
-  expect tab.count(css(".tally")) == 1
+  expect has_tally(tab)
 }
 
 test "touching a ball in the basket sends it to the needles, and doesn't draw" {

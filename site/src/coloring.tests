@@ -1,14 +1,15 @@
 // A tap inside an outline colors it in.
 import shading { vec2 }
-import test_tabs { BrowserTab, becomes_true, css, wait }
+import test_tabs { BrowserTab, css, wait }
 import ./fit/sketches { hoop, sheet_with }
 import ./testing/hands { drag_through }
 import ./testing/pixels { color_of, colors_down, is_paper, is_yellow_crayon }
 import ./testing/tabs { open_page, skip }
+import ./testing/words {
+  asks_for_collar, expect_undo_to_empty, finish_knitting, has_tally, your_creature,
+}
 
 with test_tabs
-
-const asks_for_collar = "Add limbs, then tap its head. The collar goes round the face."
 
 fn open_hoop() -> BrowserTab {
   tab = open_page(is_drawn: false)
@@ -23,7 +24,7 @@ test "a tap in the middle of a hoop gives it a collar, and one Undo takes that b
   expect tab.is_visible(asks_for_collar)
   drag_through(tab, [(180, 120)])
   wait(2s)
-  expect tab.count(css(".tally")) == 1
+  expect has_tally(tab)
 
   // This goes across the place where the inside of the line was.
   skip(tab, 0s)
@@ -35,21 +36,15 @@ test "a tap in the middle of a hoop gives it a collar, and one Undo takes that b
   expect is_paper(color_of(tab, 180, 120)) and is_yellow_crayon(color_of(tab, 180, 180))
 }
 
-fn finished_tally(tab: BrowserTab) -> List<Text> {
-  expect becomes_true(60s, () => tab.is_visible("Cast off"))
-  tab.texts(css(".tally > *"))
-}
-
 test "a hoop that's tapped on its line is a doughnut, until it's tapped inside" {
   set_time_limit(480s)
   tab = open_hoop()
-  tab.click("Hurry")
   drag_through(tab, [(92, 120)])
-  doughnut = finished_tally(tab)
+  doughnut = finish_knitting(tab)
   drag_through(tab, [(180, 120)])
-  expect tab.count(css(".tally")) == 0 and finished_tally(tab) != doughnut
+  expect not has_tally(tab) and finish_knitting(tab) != doughnut
   tab.click("Undo")
-  expect finished_tally(tab) == doughnut
+  expect finish_knitting(tab) == doughnut
 }
 
 test "a tap colors in one half of a hoop, and Enter the other" {
@@ -76,9 +71,7 @@ test "the sheet's edge doesn't shut a patch in" {
   drag_through(tab, [(100, 1), (100, 80), (260, 80), (260, 1)])
   drag_through(tab, [(180, 40)])
   expect tab.is_visible(asks_for_collar)
-  tab.click("Undo")
-  expect tab.is_visible("Drag to draw a creature. A closed shape is colored in.")
-  expect tab.is_disabled("Undo")
+  expect_undo_to_empty(tab)
 }
 
 test "a tap on a ball that lies over a hollow only snips it" {
@@ -97,9 +90,9 @@ test "a tap on a ball that lies over a hollow only snips it" {
     else panic("no ball lies over the hollow")
 
   drag_through(tab, [(F64(ball.x), F64(ball.y))])
-  expect tab.count(css(".tally")) == 1
+  expect has_tally(tab)
   drag_through(tab, [(220, 120)])
-  expect tab.count(css(".tally")) == 0
+  expect not has_tally(tab)
 }
 
 test "coloring in the show's doughnut makes it yours" {
@@ -109,7 +102,7 @@ test "coloring in the show's doughnut makes it yours" {
   wait(5s)
   expect tab.is_visible("Cardigan for a Walking Doughnut")
   drag_through(tab, [(180, 85)])
-  expect tab.is_visible("Cardigan for Your Creature")
+  expect tab.is_visible(your_creature)
 
   // Two more animals don't push it off the table.
   for _ in 0..3 {

@@ -8,7 +8,10 @@ import ./testing/hands { drag_through, draw_egg }
 import ./testing/pixels { color_of, is_paper, is_yellow_crayon, pixel_of }
 import ./testing/rail { choose, in_wardrobe, name_newest, names_in_wardrobe }
 import ./testing/tabs { laptop, open_page, reload, skip }
-import ./testing/words { finish_knitting, tally, written_pattern }
+import ./testing/words {
+  asks_for_drawing, finish_knitting, heading, is_pressed, octopus, tally, wait_for, written_pattern,
+  your_creature,
+}
 
 with test_tabs
 
@@ -18,15 +21,13 @@ test "the page opens with the sheet that was on the table, or else with the show
   tab.click("Draw my own")
   draw_egg(tab)
   drag_through(tab, [(180, 120)])
-  tab.click("Hurry")
-  expect becomes_true(60s, () => tab.is_visible("Cast off"))
-  dressed = tally(tab)
+  dressed = finish_knitting(tab)
   reload(tab)
-  expect tab.is_visible("Cardigan for Your Creature") and tally(tab) == dressed
+  expect tab.is_visible(your_creature) and tally(tab) == dressed
 
   tab.click("Draw my own")
   reload(tab)
-  expect tab.is_visible("Cardigan for an Octopus")
+  expect tab.is_visible(octopus)
   drag_through(tab, [(-54, 34)])
   expect tally(tab) == dressed
 }
@@ -38,20 +39,17 @@ test "half-done knitting carries on after a reload, and ends as it would have" {
   draw_egg(tab)
   tab.click("Fine")
   drag_through(tab, [(180, 120)])
-  expect becomes_true(60s, () => tab.is_visible("Row 15"))
+  wait_for(tab, "Row 15")
   reload(tab, after: 0s)
 
   // A row takes about two seconds here.
   expect tally(tab)[0] is "Row 14" | "Row 15"
-  tab.click("Hurry")
-  expect becomes_true(60s, () => tab.is_visible("Cast off"))
-  resumed = tally(tab)
+  resumed = finish_knitting(tab)
 
   tab.click("Draw my own")
   draw_egg(tab)
   drag_through(tab, [(180, 120)])
-  expect becomes_true(60s, () => tab.is_visible("Cast off"))
-  expect tally(tab) == resumed
+  expect finish_knitting(tab) == resumed
 }
 
 test "a reload loses a stroke that's being drawn, but not the one just before it" {
@@ -75,9 +73,9 @@ test "a tab that's left on the show doesn't change which sheet the page opens wi
   tab = open_page(is_drawn: false)
   tab.click("Draw my own")
   draw_egg(tab)
-  expect becomes_true(30s, () => not idle.is_visible("Cardigan for an Octopus"))
+  expect becomes_true(30s, () => not idle.is_visible(octopus))
   reload(tab)
-  expect tab.is_visible("Cardigan for Your Creature")
+  expect tab.is_visible(your_creature)
 }
 
 test "a named creature comes back dressed in a window of another shape, and stays" {
@@ -89,16 +87,16 @@ test "a named creature comes back dressed in a window of another shape, and stay
   drag_through(tab, [(180, 120)])
   wait(2s)
   drag_through(tab, [(-54, 192)])
-  expect becomes_true(60s, () => tab.is_visible("Cast off"))
+  finish_knitting(tab, hurries: false)
   name_newest(tab, "  Biscuit ")
   (dressed, pattern) = (tally(tab), written_pattern(tab))
 
   tab.resize(390, 800)
   reload(tab)
-  expect tab.texts(css("h1")) == ["Cardigan for Biscuit"] and tally(tab) == dressed
-  expect tab.attribute("Chunky", "aria-pressed") == "true"
+  expect heading(tab) == "Cardigan for Biscuit" and tally(tab) == dressed
+  expect is_pressed(tab, "Chunky")
   wait(2m)
-  expect tab.texts(css("h1")) == ["Cardigan for Biscuit"]
+  expect heading(tab) == "Cardigan for Biscuit"
   tab.resize(956, 680)
   expect written_pattern(tab) == pattern
 
@@ -121,7 +119,7 @@ test "two tabs keep each other's creatures, and each other's changes" {
   // With a collar, the first tab goes on storing Biscuit while the second changes it.
   if each(false, true) { drag_through(first, [(180, 120)]) }
   second = open_page(is_drawn: false)
-  expect second.texts(css("h1")) == ["Cardigan for Biscuit"]
+  expect heading(second) == "Cardigan for Biscuit"
   drag_through(second, [(260, 120), (350, 120)])
   draw_named(second, "Second")
   draw_named(first, "Third")
@@ -143,13 +141,13 @@ test "a tab that's left knitting follows a new name, and lets go of what's throw
   tab = open_page(is_drawn: false)
   name_newest(tab, "Crumb")
   wait(2s)
-  expect idle.texts(css("h1")) == ["Cardigan for Crumb"] and idle.is_enabled("Undo")
+  expect heading(idle) == "Cardigan for Crumb" and idle.is_enabled("Undo")
 
   tab.click("Wardrobe")
   tab.click("Throw away Crumb")
   tab.click("Yes, throw it away")
   wait(3s)
-  expect idle.is_visible("Drag to draw a creature. A closed shape is colored in.")
+  expect idle.is_visible(asks_for_drawing)
   reload(idle)
   expect names_in_wardrobe(idle) == []
 }
@@ -183,8 +181,7 @@ test "while the browser won't store a creature the page says so, dresses it and 
   tab.click("Draw my own")
   draw_egg(tab)
   drag_through(tab, [(180, 120)])
-  tab.click("Hurry")
-  expect becomes_true(60s, () => tab.is_visible("Cast off"))
+  finish_knitting(tab)
   wait(15s)
   expect tab.has_text(role(:alert), "can't be kept")
 
@@ -218,7 +215,7 @@ test "one that's cut short is damaged, one that overdrew a ball is knitted again
   tab.store(:local, "table", "3/a")
   for _ in 0..2 {
     reload(tab, after: 0s)
-    expect tab.is_visible("Cardigan for an Octopus")
+    expect tab.is_visible(octopus)
     tab.click("Wardrobe")
     expect tab.texts(css("#rail strong")) == ["Damaged creature", "Second", "Oldest"]
     expect tab.texts(in_wardrobe(1, ":is(button, input)")) == ["Throw away"]
@@ -227,7 +224,7 @@ test "one that's cut short is damaged, one that overdrew a ball is knitted again
 
   choose(tab, 2)
   expect tab.is_visible("Cardigan for Second") and not tab.is_visible("Cast off")
-  expect becomes_true(30s, () => tally(tab) == dressed)
+  expect finish_knitting(tab, hurries: false, within: 30s) == dressed
   choose(tab, 3)
   expect tab.is_visible("Cardigan for Oldest") and tally(tab) == dressed
 

@@ -5,7 +5,7 @@ import ./testing/hands { drag_through, draw_egg }
 import ./testing/pixels { pixel_of }
 import ./testing/rail { in_wardrobe }
 import ./testing/tabs { laptop, open_page, reload }
-import ./testing/words { finish_knitting, tally }
+import ./testing/words { finish_knitting, is_pressed, tally }
 
 with test_tabs
 
@@ -161,9 +161,9 @@ test "a press that's later or somewhere else counts, and so does a key" {
       pointer.press(tab, (x - drift, y))
       wait(pause)
       pointer.press(tab, (x, y))
-      expect (tab.attribute("Hurry", "aria-pressed") == "true") == counts
+      expect is_pressed(tab, "Hurry") == counts
       if not counts { tab.press_in("Hurry", "enter") }
-      expect tab.attribute("Hurry", "aria-pressed") == "true"
+      expect is_pressed(tab, "Hurry")
       tab.press_in("Hurry", "enter")
     }
   }

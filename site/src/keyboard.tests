@@ -2,6 +2,7 @@
 import test_tabs { BrowserTab, css, wait }
 import ./testing/pixels { color_of, hue, is_cloth }
 import ./testing/tabs { open_page, skip }
+import ./testing/words { has_tally, octopus, tally }
 
 with test_tabs
 
@@ -37,7 +38,7 @@ test "keys draw a creature and place its collar" {
 
   // It's the worm that the pointer draws in app.tests, with its collar at the same end.
   wait(22s)
-  expect tab.texts(css(".tally > *")) == ["Cast off", "84 stitches, 3.4 m of yarn"]
+  expect tally(tab) == ["Cast off", "84 stitches, 3.4 m of yarn"]
 }
 
 test "keys bring back a sheet" {
@@ -47,9 +48,9 @@ test "keys bring back a sheet" {
   tab.focus(css("canvas"))
   press_times(tab, "left", 29)
   press_times(tab, "up", 10)
-  expect tab.count(css(".tally")) == 0
+  expect not has_tally(tab)
   tab.press("enter")
-  expect tab.count(css(".tally")) == 1
+  expect has_tally(tab)
 }
 
 test "keys choose a ball" {
@@ -72,8 +73,7 @@ test "keys zoom in and look around" {
   expect not is_cloth(color_of(tab, -50, 100))
   tab.set_gpu_drawing(false)
   tab.press("space")
-  expect tab.is_visible("Cardigan for an Octopus")
-    and tab.is_visible("Arrows look around, and 0 zooms out.")
+  expect tab.is_visible(octopus) and tab.is_visible("Arrows look around, and 0 zooms out.")
   press_times(tab, "left", 20)
   skip(tab, 0s)
   expect is_cloth(color_of(tab, -50, 100))
@@ -84,8 +84,8 @@ test "leaving the table lifts the crayon, so the needles don't wait for ever" {
   tab = open_table()
   tab.press("space")
   wait(4s)
-  expect tab.count(css(".tally")) == 0
+  expect not has_tally(tab)
   tab.press("tab")
   wait(4s)
-  expect tab.count(css(".tally")) == 1
+  expect has_tally(tab)
 }

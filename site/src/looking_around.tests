@@ -1,15 +1,13 @@
 // A pinch only zooms, and a drag while zoomed in only moves the table.
 import shading { Rgb, vec2 }
-import test_tabs { BrowserTab, becomes_true, css, wait }
+import test_tabs { BrowserTab, css, wait }
 import ./fit/sketches { egg, sheet_with }
 import ./testing/hands { drag_through, draw_egg }
 import ./testing/pixels { color_of, is_dyed, pixel_of }
 import ./testing/tabs { laptop, open_page, skip, twin_after }
-import ./testing/words { expect_show_to_go_on, tally }
+import ./testing/words { expect_show_to_go_on, giraffe, octopus, tally, wait_for }
 
 with test_tabs
-
-const giraffe = "a Giraffe with Extra Legs"
 
 fn touch(tab: BrowserTab, at: (F64, F64), finger: Int = 1) {
   (x, y) = pixel_of(tab, at.0, at.1)
@@ -60,7 +58,7 @@ test "while zoomed in, a drag from a ball moves the table, and a tap takes the b
   tab.click("Draw my own")
   draw_egg(tab)
   drag_through(tab, [(180, 120)])
-  expect becomes_true(30s, () => tab.is_visible("Row 3"))
+  wait_for(tab, "Row 3", within: 30s)
 
   // A twin of the page's world says which ball is in the middle of the basket.
   var twin = sheet_with([egg()], sheet_number: 1)
@@ -133,6 +131,6 @@ test "no way of looking around changes anything, wherever it begins" {
     for look in Look.all { look.take_from(tab, at) }
   }
 
-  expect tally(tab)[0].starts_with("Row") and tab.is_visible("Cardigan for an Octopus")
+  expect tally(tab)[0].starts_with("Row") and tab.is_visible(octopus)
   expect_show_to_go_on(tab, giraffe)
 }

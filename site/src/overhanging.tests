@@ -4,7 +4,7 @@ import test_tabs { BrowserTab, css }
 import ./testing/hands { drag_through }
 import ./testing/pixels { color_of, is_paper, is_yellow_crayon }
 import ./testing/tabs { laptop, open_page, skip }
-import ./testing/words { finish_knitting }
+import ./testing/words { expect_undo_to_empty, finish_knitting }
 
 with test_tabs
 
@@ -19,12 +19,6 @@ fn expect_sheet(tab: BrowserTab, colored: [(F64, F64)], bare: [(F64, F64)]) {
   for (x, y) in colored { expect is_yellow_crayon(color_of(tab, x, y)) }
   for (x, y) in bare { expect is_paper(color_of(tab, x, y)) }
   tab.set_gpu_drawing(false)
-}
-
-fn expect_undo_to_empty(tab: BrowserTab) {
-  tab.click("Undo")
-  expect tab.is_visible("Drag to draw a creature. A closed shape is colored in.")
-  expect tab.is_disabled("Undo")
 }
 
 test "an oval that begins on the cloth is colored in, and an open stroke isn't" {

@@ -4,12 +4,13 @@ import ./testing/hands { drag_through }
 import ./testing/pixels { pixel_of }
 import ./testing/rail { names_in_wardrobe }
 import ./testing/tabs { laptop, open_page }
-import ./testing/words { expect_show_to_go_on, tally }
+import ./testing/words {
+  crayon_is_drawing, expect_show_to_go_on, giraffe, octopus, starfish, tally,
+}
 
 with test_tabs
 
 const slip = [(-54.0, 130.0), (-46.0, 122.0)]
-const crayon_is_drawing = "Here comes somebody who's feeling the cold."
 
 // The crayon only places a collar once it has drawn every leg.
 test "after a slip on the cloth the crayon finishes the giraffe, and the starfish follows" {
@@ -19,7 +20,7 @@ test "after a slip on the cloth the crayon finishes the giraffe, and the starfis
   wait(2s)
   drag_through(tab, slip)
   expect tab.is_visible(crayon_is_drawing)
-  expect_show_to_go_on(tab, "a Lopsided Starfish")
+  expect_show_to_go_on(tab, starfish)
   expect names_in_wardrobe(tab) == []
 }
 
@@ -27,7 +28,7 @@ test "after a slip beside the opening octopus, the giraffe follows" {
   set_time_limit(480s)
   tab = open_page(is_drawn: false, window: laptop)
   drag_through(tab, slip)
-  expect_show_to_go_on(tab, "a Giraffe with Extra Legs")
+  expect_show_to_go_on(tab, giraffe)
 }
 
 // A scribble, a closed loop, a graze along the edge, a cut past a corner and a lap of the sheet.
@@ -71,11 +72,11 @@ test "no slip of any shape, by mouse, finger or keys, disturbs the crayon or the
   set_time_limit(480s)
   tab = open_page(is_drawn: false, window: laptop)
   slip_in_every_way(tab)
-  expect tally(tab)[0].starts_with("Row") and tab.is_visible("Cardigan for an Octopus")
-  expect_show_to_go_on(tab, "a Giraffe with Extra Legs")
+  expect tally(tab)[0].starts_with("Row") and tab.is_visible(octopus)
+  expect_show_to_go_on(tab, giraffe)
 
   expect tab.is_visible(crayon_is_drawing)
   slip_in_every_way(tab)
-  expect_show_to_go_on(tab, "a Lopsided Starfish")
+  expect_show_to_go_on(tab, starfish)
   expect names_in_wardrobe(tab) == []
 }

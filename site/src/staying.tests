@@ -2,11 +2,12 @@
 import test_tabs { BrowserTab, becomes_true, css, wait }
 import ./testing/hands { drag_through }
 import ./testing/tabs { open_page }
+import ./testing/words {
+  asks_for_collar, giraffe, has_tally, heading, octopus, offers_balls, starfish, wait_for,
+  your_creature,
+}
 
 with test_tabs
-
-const octopus = "Cardigan for an Octopus"
-const giraffe = "Cardigan for a Giraffe with Extra Legs"
 
 test "the octopus stays once it's been given a ball or a collar" {
   set_time_limit(480s)
@@ -14,12 +15,12 @@ test "the octopus stays once it's been given a ball or a collar" {
   drag_through(tab, [each((-54.0, 192.0), (180.0, 50.0))])
   tab.click("Hurry")
   wait(2m)
-  expect tab.texts(css("h1")) == [octopus] and tab.is_visible("Cast off")
+  expect heading(tab) == octopus and tab.is_visible("Cast off")
 
   // The show starts again, and goes on by itself.
   tab.click("Surprise me")
   expect tab.is_visible(giraffe)
-  expect becomes_true(60s, () => tab.is_visible("Cardigan for a Lopsided Starfish"))
+  wait_for(tab, starfish)
 }
 
 test "the show waits while the written pattern is open" {
@@ -28,9 +29,9 @@ test "the show waits while the written pattern is open" {
   tab.click("Hurry")
   tab.click("Pattern")
   wait(1m)
-  expect tab.texts(css("h1")) == [octopus]
+  expect heading(tab) == octopus
   if each(true, false) { tab.click("Close") } else { tab.press("escape") }
-  expect becomes_true(15s, () => tab.is_visible(giraffe))
+  wait_for(tab, giraffe, within: 15s)
 }
 
 // What can be done on the first screen, short of drawing or asking for another sheet.
@@ -83,15 +84,15 @@ test "an animal that's been played with doesn't push out a person's creatures" {
   tab.click("Surprise me")
   wait(8s)
   drag_through(tab, [(270, 135)])
-  expect tab.count(css(".tally")) == 0 and tab.is_visible(giraffe)
+  expect not has_tally(tab) and tab.is_visible(giraffe)
   tab.click("Draw my own")
 
   // Each comes back with no collar, and has its line where it was drawn.
   for y in [180.0, 60.0] {
     drag_through(tab, [(-54, 34)])
-    expect tab.is_visible("Add limbs, then tap its head. The collar goes round the face.")
+    expect tab.is_visible(asks_for_collar)
     drag_through(tab, [(70, y)])
-    expect tab.is_visible("Tap a ball to change yarn, or drag to add a limb.")
+    expect tab.is_visible(offers_balls)
   }
 }
 
@@ -99,13 +100,13 @@ test "one of the show's animals keeps its own name until it's drawn on" {
   set_time_limit(480s)
   tab = open_page(is_drawn: false)
   drag_through(tab, [(-30, 100), (-60, 120)])
-  expect tab.texts(css("h1")) == [octopus]
+  expect heading(tab) == octopus
   tab.click("Undo")
-  expect tab.texts(css("h1")) == [octopus]
+  expect heading(tab) == octopus
   tab.click("Draw my own")
-  expect tab.texts(css("h1")) == ["Cardigan for Your Creature"]
+  expect heading(tab) == your_creature
   drag_through(tab, [(-54, 34)])
-  expect tab.texts(css("h1")) == [octopus]
+  expect heading(tab) == octopus
   drag_through(tab, [(180, 60), (260, 20)])
-  expect tab.texts(css("h1")) == ["Cardigan for Your Creature"]
+  expect heading(tab) == your_creature
 }

@@ -1,10 +1,12 @@
 // Undo brings the cardigan back. play/history.tests has the same cases, stitch by stitch.
-import test_tabs { BrowserTab, TestColor, becomes_true, wait }
+import test_tabs { BrowserTab, TestColor, wait }
 import ./testing/hands { drag_through, draw_egg }
 import ./testing/pixels { color_of, colors_down, is_paper, is_yellow_crayon }
 import ./testing/rail { name_newest, names_in_wardrobe }
 import ./testing/tabs { open_page, reload, skip }
-import ./testing/words { tally, written_pattern }
+import ./testing/words {
+  expect_undo_to_empty, finish_knitting, is_pressed, octopus, tally, wait_for, written_pattern,
+}
 
 with test_tabs
 
@@ -18,26 +20,13 @@ fn open_egg() -> BrowserTab {
   tab
 }
 
-fn wait_for(tab: BrowserTab, words: Str) { expect becomes_true(90s, () => tab.is_visible(words)) }
-
 fn what_it_says(tab: BrowserTab) -> List<Text> { tally(tab) + written_pattern(tab) }
 
-fn finish(tab: BrowserTab) -> List<Text> {
-  tab.click("Hurry")
-  wait_for(tab, "Cast off")
-  tab.click("Hurry")
-  what_it_says(tab)
-}
+fn what_it_ends_as(tab: BrowserTab) -> List<Text> { finish_knitting(tab) + written_pattern(tab) }
 
 fn dress(tab: BrowserTab) -> List<Text> {
   drag_through(tab, middle)
-  finish(tab)
-}
-
-fn expect_undo_to_empty(tab: BrowserTab) {
-  tab.click("Undo")
-  expect tab.is_visible("Drag to draw a creature. A closed shape is colored in.")
-  expect tab.is_disabled("Undo")
+  what_it_ends_as(tab)
 }
 
 test "a stray stroke is undone, and the egg is dressed as it was" {
@@ -46,7 +35,7 @@ test "a stray stroke is undone, and the egg is dressed as it was" {
   drag_through(tab, middle)
   wait(3s)
   drag_through(tab, [(-54, 192)])
-  dressed = finish(tab)
+  dressed = what_it_ends_as(tab)
   drag_through(tab, limb)
   wait(500ms)
   expect tally(tab) == []
@@ -61,7 +50,7 @@ test "a stray tap is undone, and only then the egg" {
   tab = open_egg()
   dressed = dress(tab)
   drag_through(tab, [(120, 120)])
-  expect finish(tab) != dressed
+  expect what_it_ends_as(tab) != dressed
   tab.click("Undo")
   expect what_it_says(tab) == dressed
 
@@ -79,7 +68,7 @@ test "a size of stitch is undone, and one that changes nothing is no step" {
   tab.click("Chunky")
   wait_for(tab, "Row 3")
   tab.click("Undo")
-  expect tab.attribute("Plump", "aria-pressed") == "true" and what_it_says(tab) == dressed
+  expect is_pressed(tab, "Plump") and what_it_says(tab) == dressed
   tab.click("Plump")
   expect_undo_to_empty(tab)
 }
@@ -94,7 +83,7 @@ test "half-done knitting is where it was, and ends as it would have" {
   wait(500ms)
   tab.click("Undo")
   expect what_it_says(tab) == half_done
-  resumed = finish(tab)
+  resumed = what_it_ends_as(tab)
 
   tab.click("Draw my own")
   draw_egg(tab)
@@ -128,9 +117,9 @@ test "each Undo brings back the cardigan before, and the wardrobe keeps that" {
   tab = open_egg()
   first = dress(tab)
   drag_through(tab, limb)
-  second = finish(tab)
+  second = what_it_ends_as(tab)
   drag_through(tab, [(100, 120), (10, 120)])
-  expect finish(tab) != second and second != first
+  expect what_it_ends_as(tab) != second and second != first
   for before in [second, first] {
     tab.click("Undo")
     expect what_it_says(tab) == before
@@ -150,7 +139,7 @@ test "after a stroke that unraveled nothing is undone, the egg is knitted from i
   tab.click("Undo")
   expect tally(tab) == []
   wait_for(tab, "Row 1")
-  plain = finish(tab)
+  plain = what_it_ends_as(tab)
 
   tab.click("Draw my own")
   draw_egg(tab)
@@ -160,13 +149,13 @@ test "after a stroke that unraveled nothing is undone, the egg is knitted from i
 test "the octopus gets its cardigan back, and stays without becoming yours" {
   set_time_limit(480s)
   tab = open_page(is_drawn: false)
-  wait_for(tab, "Cast off")
+  finish_knitting(tab, hurries: false)
   dressed = what_it_says(tab)
   if each(true, false) { drag_through(tab, [(180, 128)]) } else { tab.click("Fine") }
   wait_for(tab, "Row 3")
   tab.click("Undo")
   expect what_it_says(tab) == dressed and dressed[1].starts_with("1,291 stitches")
-  expect tab.is_visible("Cardigan for an Octopus") and names_in_wardrobe(tab) == []
+  expect tab.is_visible(octopus) and names_in_wardrobe(tab) == []
   wait(1m)
-  expect tab.is_visible("Cardigan for an Octopus") and what_it_says(tab) == dressed
+  expect tab.is_visible(octopus) and what_it_says(tab) == dressed
 }

@@ -4,7 +4,7 @@ import ./testing/hands { drag_through, draw_egg }
 import ./testing/pixels { color_of, is_cloth, is_paper, is_yellow_crayon }
 import ./testing/rail { choose, in_wardrobe, name_newest, names_in_wardrobe }
 import ./testing/tabs { open_page, reload, skip }
-import ./testing/words { tally }
+import ./testing/words { asks_for_drawing, heading, octopus, tally, your_creature }
 
 with test_tabs
 
@@ -12,10 +12,6 @@ const unnamed = "Your Creature"
 
 const what_its_for =
   "Every creature that you draw is kept here, with its cardigan. There are none yet."
-
-const asks_for_drawing = "Drag to draw a creature. A closed shape is colored in."
-
-fn heading(tab: BrowserTab) -> Text { tab.texts(css("h1")).join("") }
 
 fn draw_worm(tab: BrowserTab, y: F64) {
   tab.click("Draw my own")
@@ -32,9 +28,9 @@ test "the show's animals aren't kept until they're drawn on, and nor are blank s
   tab.click("Close")
 
   drag_through(tab, [(-54, 34)])
-  expect heading(tab) == "Cardigan for an Octopus"
+  expect heading(tab) == octopus
   drag_through(tab, [(180, 60), (260, 20)])
-  expect heading(tab) == "Cardigan for Your Creature" and names_in_wardrobe(tab) == [unnamed]
+  expect heading(tab) == your_creature and names_in_wardrobe(tab) == [unnamed]
 
   tab.click("Draw my own")
   draw_egg(tab)
@@ -42,7 +38,7 @@ test "the show's animals aren't kept until they're drawn on, and nor are blank s
   tab.click("Undo")
   expect names_in_wardrobe(tab) == [unnamed]
   reload(tab)
-  expect names_in_wardrobe(tab) == [unnamed] and heading(tab) == "Cardigan for an Octopus"
+  expect names_in_wardrobe(tab) == [unnamed] and heading(tab) == octopus
 }
 
 test "throwing away asks first, and clears the small sheets and the table too" {
@@ -73,16 +69,16 @@ test "throwing away asks first, and clears the small sheets and the table too" {
   tab.click("Close")
   expect tab.is_visible(asks_for_drawing)
   drag_through(tab, [(-54, 34)])
-  expect heading(tab) == "Cardigan for an Octopus"
+  expect heading(tab) == octopus
 
   reload(tab)
   tab.click("Hurry")
   tab.click("Wardrobe")
   expect tab.is_visible(what_its_for)
   wait(1m)
-  expect heading(tab) == "Cardigan for an Octopus"
+  expect heading(tab) == octopus
   tab.click("Close")
-  expect becomes_true(15s, () => heading(tab) != "Cardigan for an Octopus")
+  expect becomes_true(15s, () => heading(tab) != octopus)
 }
 
 test "one that's chosen leaves the small sheets, and can still be undone" {
@@ -113,7 +109,7 @@ test "a name is trimmed and cut to 24 characters, may be shared, and may be take
   expect names_in_wardrobe(tab) == List.filled(2, Text("Sir Reginald Wigglebotto"))
   expect heading(tab) == "Cardigan for Sir Reginald Wigglebotto" and tab.is_enabled("Undo")
   name_newest(tab, "   ")
-  expect heading(tab) == "Cardigan for Your Creature"
+  expect heading(tab) == your_creature
 }
 
 test "it can all be done by keyboard" {
@@ -155,7 +151,7 @@ test "five creatures are all kept, in order, each with a picture of it as it now
   for y in reverse heights { draw_worm(tab, y) }
   tab.click("Draw my own")
   reload(tab)
-  expect heading(tab) == "Cardigan for an Octopus" and tally(tab)[0].starts_with("Row")
+  expect heading(tab) == octopus and tally(tab)[0].starts_with("Row")
 
   // A small sheet is 82 cells wide, and these are the middles of the fifth worm and the fourth.
   skip(tab, 0s)
