@@ -1,14 +1,13 @@
 import shading { Vec2, direction, srgb, vec2 }
 import test_tabs { BrowserTab, TestColor, css, wait }
-import ./testing/hands { drag_through }
+import ./testing/hands { Hand, drag_through }
 import ./testing/pixels {
   color_of, colors_down, hue, hue_of, is_cloth, is_dyed, is_ink, is_paper, is_pink_crayon, is_steel,
-  is_white, is_yellow_crayon, pixel_of,
+  is_white, is_yellow_crayon,
 }
-import ./testing/tabs { open_page, skip, twin_after }
+import ./testing/tabs { open_blank_sheet, open_page, open_worm, skip, twin_after }
 import ./testing/words {
-  asks_for_collar, finish_knitting, giraffe, has_tally, heading, is_snug, octopus, offers_a_look,
-  offers_balls, tally, wait_for,
+  asks_for_collar, giraffe, has_tally, heading, is_snug, offers_balls, tally, wait_for,
 }
 
 with test_tabs
@@ -81,16 +80,6 @@ test "the face looks out of the collar, and grins once it's dressed" {
   expect is_ink(color_of(tab, F64(chin.x), F64(chin.y)))
 }
 
-fn open_worm() -> BrowserTab {
-  tab = open_page()
-  tab.click("Draw my own")
-  drag_through(tab, [(40, 60), (100, 60), (160, 60)])
-
-  // The octopus's sheet takes a moment to shrink out of the way.
-  skip(tab, 1s)
-  tab
-}
-
 fn is_bare(tab: BrowserTab, x: F64) -> Bool { colors_down(tab, x, 57, 63).all(is_yellow_crayon) }
 
 test "a drag draws a creature, and knitting spreads from a tap to a cuff" {
@@ -154,102 +143,18 @@ test "the drawing and its knitting outlast the GPU" {
   expect is_bare(tab, 140) and not is_bare(tab, 60)
 }
 
-test "a pinch zooms in, and then a drag moves the table without drawing" {
-  set_time_limit(480s)
-  tab = open_worm()
-  expect is_paper(color_of(tab, 100, 72))
-  (x, y) = pixel_of(tab, 100, 60)
-  tab.finger_down(css("canvas"), x - 20, y)
-  tab.finger_down(css("canvas"), x + 20, y, finger: 2)
-  tab.finger_move(css("canvas"), x - 60, y)
-  tab.finger_move(css("canvas"), x + 60, y, finger: 2)
-  tab.finger_up()
-  tab.finger_up(finger: 2)
-  wait(200ms)
-  expect is_yellow_crayon(color_of(tab, 100, 72))
-
-  drag_through(tab, [(100, 60), (100, 140)])
-  wait(200ms)
-  expect is_paper(color_of(tab, 100, 72)) and is_yellow_crayon(color_of(tab, 100, 152))
-}
-
-// Fingers never land together, and the first one slips by some pixels before the second arrives.
-fn pinch(tab: BrowserTab, first: (F64, F64), second: (F64, F64), slip: F64) {
-  ((x, y), (other_x, other_y)) =
-    (pixel_of(tab, first.0, first.1), pixel_of(tab, second.0, second.1))
-  tab.finger_down(css("canvas"), x, y)
-  tab.finger_move(css("canvas"), x, y + slip)
-  wait(60ms)
-  tab.finger_down(css("canvas"), other_x, other_y, finger: 2)
-  (dx, dy) = ((other_x - x) / 10, (other_y - y) / 10)
-  tab.finger_move(css("canvas"), x - dx, y - dy)
-  tab.finger_move(css("canvas"), other_x + dx, other_y + dy, finger: 2)
-  tab.finger_up()
-  tab.finger_up(finger: 2)
-  wait(200ms)
-}
-
-test "a pinch whose first finger slips doesn't unravel the cardigan" {
-  set_time_limit(480s)
-  tab = open_page(is_drawn: false)
-  pinch(tab, (180, 120), (280, 60), 20)
-  expect has_tally(tab)
-}
-
-test "a pinch zooms and never draws, wherever its fingers land" {
-  set_time_limit(480s)
-  tab = open_page(is_drawn: false)
-
-  // These are on the creature, the paper, the cloth and a ball.
-  places = [(180.0, 120.0), (20.0, 20.0), (-50.0, 100.0), (-54.0, 192.0)]
-  for slip in [0.0, 20.0] {
-    for first in places {
-      for second in places.filter(place => place != first) {
-        pinch(tab, first, second, slip)
-        expect tab.is_visible(octopus) and has_tally(tab)
-        expect tab.is_enabled("Show all")
-        tab.click("Show all")
-      }
-    }
-  }
-}
-
-test "the page doesn't say that a drag draws while it moves the table" {
-  set_time_limit(480s)
-  tab = open_page(is_drawn: false)
-  tab.click("Draw my own")
-  expect_zoom_to_change_hint(tab)
-  drag_through(tab, [(40, 60), (100, 60)])
-  expect_zoom_to_change_hint(tab)
-  drag_through(tab, [(40, 60)])
-  expect_zoom_to_change_hint(tab)
-  finish_knitting(tab, hurries: false, within: 30s)
-  expect_zoom_to_change_hint(tab)
-}
-
-fn expect_zoom_to_change_hint(tab: BrowserTab) {
-  tab.click("Zoom in")
-  expect tab.is_visible(offers_a_look)
-  tab.click("Show all")
-  expect not tab.is_visible(offers_a_look)
-}
-
 test "one finger draws, whether it flicks or takes its time" {
   set_time_limit(480s)
-  tab = open_page(is_drawn: false)
-  tab.click("Draw my own")
-  (x, y) = pixel_of(tab, 100, 60)
-  tab.finger_down(css("canvas"), x, y)
-  tab.finger_move(css("canvas"), x + 100, y)
-  tab.finger_up()
+  tab = open_blank_sheet()
+  Hand.finger.trace(tab, [(100, 60), (150, 60)])
+  Hand.finger.lift(tab)
   tab.click("Undo")
 
-  tab.finger_down(css("canvas"), x, y)
-  tab.finger_move(css("canvas"), x + 100, y)
+  Hand.finger.trace(tab, [(100, 60), (150, 60)])
   wait(300ms)
-  tab.finger_move(css("canvas"), x + 200, y)
+  Hand.finger.move(tab, (200, 60))
   expect tab.is_enabled("Undo")
-  tab.finger_up()
+  Hand.finger.lift(tab)
 
   // The start of the stroke is there to put a collar on.
   drag_through(tab, [(100, 60)])
@@ -268,12 +173,10 @@ test "left alone, a crayon draws the next creature" {
 test "a crayon is seen for as long as it's drawing" {
   set_time_limit(480s)
   tab = open_worm()
-  tab.pointer_down()
-  (x, y) = pixel_of(tab, 200, 100)
-  tab.point_at(css("canvas"), x, y)
+  Hand.mouse.trace(tab, [(160, 60), (200, 100)])
   wait(200ms)
   expect not is_paper(color_of(tab, 224, 68))
-  tab.pointer_up()
+  Hand.mouse.lift(tab)
   wait(200ms)
   expect is_paper(color_of(tab, 224, 68))
 }
@@ -317,8 +220,7 @@ test "the last sheet lies beside the new one, and a tap brings it back" {
 
 test "a child's creature is still on the table after the crayon has drawn two more" {
   set_time_limit(480s)
-  tab = open_page(is_drawn: false)
-  tab.click("Draw my own")
+  tab = open_blank_sheet()
   drag_through(tab, [(40, 60), (100, 60), (160, 60)])
   tab.click("Surprise me")
   tab.click("Hurry")
@@ -332,12 +234,9 @@ test "a child's creature is still on the table after the crayon has drawn two mo
 test "a sheet that's put away in mid-stroke still gets its cardigan" {
   set_time_limit(480s)
   tab = open_page(is_drawn: false)
-  (x, y) = pixel_of(tab, 180, 120)
-  tab.finger_down(css("canvas"), x, y)
-  wait(300ms)
-  tab.finger_move(css("canvas"), x + 50, y)
+  Hand.finger.trace(tab, [(180, 120), (205, 120)], pause_at_start: 300ms)
   tab.press_in("Draw my own", "enter")
-  tab.finger_up()
+  Hand.finger.lift(tab)
 
   drag_through(tab, [(-54, 34)])
   wait(5s)
@@ -355,8 +254,7 @@ test "touching a ball in the basket sends it to the needles, and doesn't draw" {
 
 test "an ear that dances past the sheet's edge is shown whole" {
   set_time_limit(480s)
-  tab = open_page(is_drawn: false)
-  tab.click("Draw my own")
+  tab = open_blank_sheet()
   drag_through(tab, [(100, 160), (100, 9)])
   drag_through(tab, [(100, 160)])
   tab.click("Hurry")

@@ -2,9 +2,9 @@
 import shading { vec2 }
 import test_tabs { BrowserTab, css, wait }
 import ./fit/sketches { hoop, sheet_with }
-import ./testing/hands { drag_through }
+import ./testing/hands { drag_through, place_of }
 import ./testing/pixels { color_of, colors_down, is_paper, is_yellow_crayon }
-import ./testing/tabs { open_page, skip }
+import ./testing/tabs { open_blank_sheet, open_page, skip }
 import ./testing/words {
   asks_for_collar, expect_undo_to_empty, finish_knitting, has_tally, your_creature,
 }
@@ -12,9 +12,8 @@ import ./testing/words {
 with test_tabs
 
 fn open_hoop() -> BrowserTab {
-  tab = open_page(is_drawn: false)
-  tab.click("Draw my own")
-  for stroke in hoop() { drag_through(tab, stroke.map(at => (F64(at.x), F64(at.y)))) }
+  tab = open_blank_sheet()
+  for stroke in hoop() { drag_through(tab, stroke.map(place_of)) }
   tab
 }
 
@@ -66,8 +65,7 @@ test "a tap colors in one half of a hoop, and Enter the other" {
 
 test "the sheet's edge doesn't shut a patch in" {
   set_time_limit(480s)
-  tab = open_page(is_drawn: false)
-  tab.click("Draw my own")
+  tab = open_blank_sheet()
   drag_through(tab, [(100, 1), (100, 80), (260, 80), (260, 1)])
   drag_through(tab, [(180, 40)])
   expect tab.is_visible(asks_for_collar)
@@ -89,7 +87,7 @@ test "a tap on a ball that lies over a hollow only snips it" {
       .first_where(at => { twin.drawing.body.with_patch_filled(at) is not none })
     else panic("no ball lies over the hollow")
 
-  drag_through(tab, [(F64(ball.x), F64(ball.y))])
+  drag_through(tab, [place_of(ball)])
   expect has_tally(tab)
   drag_through(tab, [(220, 120)])
   expect not has_tally(tab)

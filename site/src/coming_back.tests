@@ -4,10 +4,10 @@ import shading { vec2 }
 import test_tabs { BrowserTab, becomes_true, css, role, wait }
 import ./fit/sketches { sheet_with }
 import ./keep/hanger { Hanger }
-import ./testing/hands { drag_through, draw_egg }
-import ./testing/pixels { color_of, is_paper, is_yellow_crayon, pixel_of }
+import ./testing/hands { Hand, drag_through, draw_egg }
+import ./testing/pixels { color_of, is_paper, is_yellow_crayon }
 import ./testing/rail { choose, in_wardrobe, name_newest, names_in_wardrobe }
-import ./testing/tabs { laptop, open_page, reload, skip }
+import ./testing/tabs { laptop, open_blank_sheet, open_page, reload, skip }
 import ./testing/words {
   asks_for_drawing, finish_knitting, heading, is_pressed, octopus, tally, wait_for, written_pattern,
   your_creature,
@@ -17,8 +17,7 @@ with test_tabs
 
 test "the page opens with the sheet that was on the table, or else with the show" {
   set_time_limit(480s)
-  tab = open_page(is_drawn: false)
-  tab.click("Draw my own")
+  tab = open_blank_sheet()
   draw_egg(tab)
   drag_through(tab, [(180, 120)])
   dressed = finish_knitting(tab)
@@ -34,8 +33,7 @@ test "the page opens with the sheet that was on the table, or else with the show
 
 test "half-done knitting carries on after a reload, and ends as it would have" {
   set_time_limit(480s)
-  tab = open_page(is_drawn: false)
-  tab.click("Draw my own")
+  tab = open_blank_sheet()
   draw_egg(tab)
   tab.click("Fine")
   drag_through(tab, [(180, 120)])
@@ -54,14 +52,11 @@ test "half-done knitting carries on after a reload, and ends as it would have" {
 
 test "a reload loses a stroke that's being drawn, but not the one just before it" {
   set_time_limit(480s)
-  tab = open_page(is_drawn: false)
-  tab.click("Draw my own")
+  tab = open_blank_sheet()
   drag_through(tab, [(40, 60), (160, 60)])
-  tab.pointer_down()
-  (x, y) = pixel_of(tab, 160, 200)
-  tab.point_at(css("canvas"), x, y)
+  Hand.mouse.trace(tab, [(160, 60), (160, 200)])
   reload(tab)
-  tab.pointer_up()
+  Hand.mouse.lift(tab)
   skip(tab, 0s)
   expect is_yellow_crayon(color_of(tab, 100, 60)) and is_paper(color_of(tab, 160, 150))
 }
@@ -70,8 +65,7 @@ test "a tab that's left on the show doesn't change which sheet the page opens wi
   set_time_limit(480s)
   idle = open_page(is_drawn: false)
   idle.click("Hurry")
-  tab = open_page(is_drawn: false)
-  tab.click("Draw my own")
+  tab = open_blank_sheet()
   draw_egg(tab)
   expect becomes_true(30s, () => not idle.is_visible(octopus))
   reload(tab)
@@ -80,8 +74,7 @@ test "a tab that's left on the show doesn't change which sheet the page opens wi
 
 test "a named creature comes back dressed in a window of another shape, and stays" {
   set_time_limit(480s)
-  tab = open_page(is_drawn: false)
-  tab.click("Draw my own")
+  tab = open_blank_sheet()
   draw_egg(tab)
   tab.click("Chunky")
   drag_through(tab, [(180, 120)])
@@ -154,8 +147,7 @@ test "a tab that's left knitting follows a new name, and lets go of what's throw
 
 test "a creature that's named just after a look in another tab is stored until it's cast off" {
   set_time_limit(480s)
-  first = open_page(is_drawn: false, window: laptop)
-  first.click("Draw my own")
+  first = open_blank_sheet(window: laptop)
   draw_egg(first)
   drag_through(first, [(180, 120)])
   wait(2s)

@@ -1,39 +1,17 @@
 // The second half of a double click does nothing to what the first half uncovered.
 import math { tau }
 import test_tabs { BrowserTab, css, wait }
-import ./testing/hands { drag_through, draw_egg }
-import ./testing/pixels { pixel_of }
+import ./testing/hands { Hand, Place, drag_through, draw_egg, pinch }
 import ./testing/rail { in_wardrobe }
-import ./testing/tabs { laptop, open_page, reload }
+import ./testing/tabs { laptop, open_blank_sheet, open_page, reload }
 import ./testing/words { finish_knitting, is_pressed, tally }
 
 with test_tabs
 
 // These places are in pixels from the window's corner.
-fn middle_of(tab: BrowserTab, target: Str) -> (F64, F64) {
+fn middle_of(tab: BrowserTab, target: Str) -> Place {
   box = tab.bounding_box(target)
   (box.x + box.width / 2, box.y + box.height / 2)
-}
-
-type Pointer = mouse | finger
-
-fn Pointer.press(self, tab: BrowserTab, at: (F64, F64), held: Duration = 0s) {
-  front = css(if tab.count(css("dialog")) > 0 { "dialog" } else { "main" })
-  box = tab.bounding_box(front)
-  (x, y) = (at.0 - box.x, at.1 - box.y)
-  match self {
-    :mouse => {
-      tab.point_at(front, x, y)
-      tab.pointer_down()
-      wait(held)
-      tab.pointer_up()
-    }
-    :finger => {
-      tab.finger_down(front, x, y)
-      wait(held)
-      tab.finger_up()
-    }
-  }
 }
 
 fn dress_egg(tab: BrowserTab) -> List<Text> {
@@ -44,7 +22,7 @@ fn dress_egg(tab: BrowserTab) -> List<Text> {
 }
 
 // Puts the egg away, and returns where its picture is.
-fn find_in_wardrobe(tab: BrowserTab) -> (F64, F64) {
+fn find_in_wardrobe(tab: BrowserTab) -> Place {
   tab.click("Draw my own")
   drag_through(tab, [(40, 60), (160, 60)])
   tab.click("Wardrobe")
@@ -56,9 +34,9 @@ test "a double click on a creature in the wardrobe brings it to the table in its
   tab = open_page(is_drawn: false, window: laptop)
   dressed = dress_egg(tab)
   picture = find_in_wardrobe(tab)
-  Pointer.mouse.press(tab, picture)
+  Hand.mouse.click(tab, picture)
   wait(each(80ms, 200ms, 450ms))
-  Pointer.mouse.press(tab, picture)
+  Hand.mouse.click(tab, picture)
   expect tally(tab) == dressed
   wait(3s)
   expect tally(tab) == dressed
@@ -70,7 +48,7 @@ test "a tap that comes a second after a creature is chosen moves its collar" {
   set_time_limit(480s)
   tab = open_page(is_drawn: false, window: laptop)
   dressed = dress_egg(tab)
-  Pointer.mouse.press(tab, find_in_wardrobe(tab))
+  Hand.mouse.click(tab, find_in_wardrobe(tab))
   wait(1s)
   expect tally(tab) == dressed
   drag_through(tab, [(120, 120)])
@@ -79,8 +57,7 @@ test "a tap that comes a second after a creature is chosen moves its collar" {
 
 test "on a phone, a double tap on Close only closes the wardrobe" {
   set_time_limit(480s)
-  tab = open_page(is_drawn: false, window: (390, 844))
-  tab.click("Draw my own")
+  tab = open_blank_sheet(window: (390, 844))
 
   // The tall sheet is 368 pixels by 450 here, and its middle is 68 above the canvas's.
   (x, y) = middle_of(tab, css("canvas"))
@@ -91,13 +68,13 @@ test "on a phone, a double tap on Close only closes the wardrobe" {
   }
 
   tab.pointer_up()
-  Pointer.finger.press(tab, (x, y - 68))
+  Hand.finger.click(tab, (x, y - 68))
   dressed = finish_knitting(tab)
   tab.click("Wardrobe")
   close = middle_of(tab, "Close")
-  Pointer.finger.press(tab, close)
+  Hand.finger.click(tab, close)
   wait(200ms)
-  Pointer.finger.press(tab, close)
+  Hand.finger.click(tab, close)
   expect tab.count(css("dialog")) == 0 and tally(tab) == dressed
 }
 
@@ -123,9 +100,8 @@ const repeats: List<List<Repeat>> = [
 
 test "however a dialog is closed, more presses there leave the page as one press does" {
   set_time_limit(1920s)
-  pointer = each(Pointer.all)
-  tab = open_page(is_drawn: false, window: laptop)
-  tab.click("Draw my own")
+  hand = each(Hand.mouse, :finger)
+  tab = open_blank_sheet(window: laptop)
   tab.click("Chunky")
   drag_through(tab, [(0, 0), (360, 0), (360, 240), (0, 240), (0, 0)])
   drag_through(tab, [(180, 120)])
@@ -135,11 +111,11 @@ test "however a dialog is closed, more presses there leave the page as one press
     for presses in repeats {
       tab.press_in(exit.opener, "enter")
       (x, y) = middle_of(tab, css(exit.target))
-      pointer.press(tab, (x, y))
+      hand.click(tab, (x, y))
       expect tab.screen() == before
       for Repeat { pause, held, drift } in presses {
         wait(pause)
-        pointer.press(tab, (x + drift, y), held: held)
+        hand.click(tab, (x + drift, y), held: held)
         expect tab.screen() == before
       }
     }
@@ -150,7 +126,7 @@ test "a press that's later or somewhere else counts, and so does a key" {
   set_time_limit(480s)
   tab = open_page(is_drawn: false, window: laptop)
   (x, y) = middle_of(tab, "Hurry")
-  for pointer in Pointer.all {
+  for hand in [Hand.mouse, :finger] {
     for (pause, drift, counts) in [
       (0s, 38.0, false),
       (0s, 42.0, true),
@@ -158,9 +134,9 @@ test "a press that's later or somewhere else counts, and so does a key" {
       (510ms, 0.0, true),
     ] {
       tab.press_in("Wardrobe", "enter")
-      pointer.press(tab, (x - drift, y))
+      hand.click(tab, (x - drift, y))
       wait(pause)
-      pointer.press(tab, (x, y))
+      hand.click(tab, (x, y))
       expect is_pressed(tab, "Hurry") == counts
       if not counts { tab.press_in("Hurry", "enter") }
       expect is_pressed(tab, "Hurry")
@@ -176,12 +152,7 @@ test "a double click on a small sheet that zooms the table out only brings that 
   tab.click("Draw my own")
 
   // The table grows about the small sheet, and is then moved until that's where the egg will be.
-  (x, y) = pixel_of(tab, -54, 34)
-  tab.finger_down(css("canvas"), x - 10, y)
-  tab.finger_down(css("canvas"), x + 10, y, finger: 2)
-  tab.finger_move(css("canvas"), x - 60, y)
-  tab.finger_move(css("canvas"), x + 60, y, finger: 2)
-  for finger in 1..=2 { tab.finger_up(finger: finger) }
+  pinch(tab, ((-58, 34), (-50, 34)), ((-78, 34), (-30, 34)))
   drag_through(tab, [(-54, 34), (120, 120)])
   expect tally(tab) == []
   drag_through(tab, [(120, 120)])

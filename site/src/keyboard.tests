@@ -1,5 +1,6 @@
 // Whatever the pointer can do on the table, the keyboard can too.
 import test_tabs { BrowserTab, css, wait }
+import ./testing/hands { press_times }
 import ./testing/pixels { color_of, hue, is_cloth }
 import ./testing/tabs { open_page, skip }
 import ./testing/words { has_tally, octopus, tally }
@@ -13,15 +14,10 @@ test "Tab reaches the table" {
   expect tab.is_focused(css("canvas"))
 }
 
-// The crayon starts at (180, 120), and an arrow moves it by eight cells.
 fn open_table() -> BrowserTab {
   tab = open_page(is_drawn: false)
   tab.press("tab")
   tab
-}
-
-fn press_times(tab: BrowserTab, key: Str, times: Int) {
-  for _ in 0..times { tab.press(key) }
 }
 
 test "keys draw a creature and place its collar" {

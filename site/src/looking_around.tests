@@ -2,47 +2,92 @@
 import shading { Rgb, vec2 }
 import test_tabs { BrowserTab, css, wait }
 import ./fit/sketches { egg, sheet_with }
-import ./testing/hands { drag_through, draw_egg }
-import ./testing/pixels { color_of, is_dyed, pixel_of }
-import ./testing/tabs { laptop, open_page, skip, twin_after }
-import ./testing/words { expect_show_to_go_on, giraffe, octopus, tally, wait_for }
+import ./testing/hands { Hand, Place, drag_through, draw_egg, lift_both_fingers, pinch, place_of }
+import ./testing/pixels { color_of, is_dyed, is_paper, is_yellow_crayon }
+import ./testing/tabs { laptop, open_blank_sheet, open_page, open_worm, skip, twin_after }
+import ./testing/words {
+  expect_show_to_go_on, finish_knitting, giraffe, has_tally, octopus, offers_a_look, tally,
+  wait_for,
+}
 
 with test_tabs
 
-fn touch(tab: BrowserTab, at: (F64, F64), finger: Int = 1) {
-  (x, y) = pixel_of(tab, at.0, at.1)
-  tab.finger_down(css("canvas"), x, y, finger: finger)
+test "a pinch zooms in, and then a drag moves the table without drawing" {
+  set_time_limit(480s)
+  tab = open_worm()
+  expect is_paper(color_of(tab, 100, 72))
+  pinch(tab, ((90, 60), (110, 60)), ((70, 60), (130, 60)))
+  wait(200ms)
+  expect is_yellow_crayon(color_of(tab, 100, 72))
+
+  drag_through(tab, [(100, 60), (100, 140)])
+  wait(200ms)
+  expect is_paper(color_of(tab, 100, 72)) and is_yellow_crayon(color_of(tab, 100, 152))
 }
 
-fn slide(tab: BrowserTab, to: (F64, F64), finger: Int = 1) {
-  (x, y) = pixel_of(tab, to.0, to.1)
-  tab.finger_move(css("canvas"), x, y, finger: finger)
+// Fingers never land together, and the first one slips before the second arrives.
+fn pinch_clumsily(tab: BrowserTab, first: Place, second: Place, slip: F64) {
+  (dx, dy) = ((second.0 - first.0) / 10, (second.1 - first.1) / 10)
+  apart = ((first.0 - dx, first.1 - dy), (second.0 + dx, second.1 + dy))
+  pinch(tab, (first, second), apart, lag: 60ms, slip: slip)
+  wait(200ms)
 }
 
-fn lift_both(tab: BrowserTab) {
-  for finger in 1..=2 { tab.finger_up(finger: finger) }
+test "a pinch whose first finger slips doesn't unravel the cardigan" {
+  set_time_limit(480s)
+  tab = open_page(is_drawn: false)
+  pinch_clumsily(tab, (180, 120), (280, 60), 10)
+  expect has_tally(tab)
 }
 
-// Doubles the table's size, and leaves this place where it was.
-fn zoom_about(tab: BrowserTab, x: F64, y: F64) {
-  touch(tab, (x + 50, y))
-  touch(tab, (x - 25, y), finger: 2)
-  slide(tab, (x + 100, y))
-  slide(tab, (x - 50, y), finger: 2)
-  lift_both(tab)
+test "a pinch zooms and never draws, wherever its fingers land" {
+  set_time_limit(480s)
+  tab = open_page(is_drawn: false)
+
+  // These are on the creature, the paper, the cloth and a ball.
+  places = [(180.0, 120.0), (20.0, 20.0), (-50.0, 100.0), (-54.0, 192.0)]
+  for slip in [0.0, 10.0] {
+    for first in places {
+      for second in places.filter(place => place != first) {
+        pinch_clumsily(tab, first, second, slip)
+        expect tab.is_visible(octopus) and has_tally(tab)
+        expect tab.is_enabled("Show all")
+        tab.click("Show all")
+      }
+    }
+  }
+}
+
+test "the page doesn't say that a drag draws while it moves the table" {
+  set_time_limit(480s)
+  tab = open_blank_sheet()
+  expect_zoom_to_change_hint(tab)
+  drag_through(tab, [(40, 60), (100, 60)])
+  expect_zoom_to_change_hint(tab)
+  drag_through(tab, [(40, 60)])
+  expect_zoom_to_change_hint(tab)
+  finish_knitting(tab, hurries: false, within: 30s)
+  expect_zoom_to_change_hint(tab)
+}
+
+fn expect_zoom_to_change_hint(tab: BrowserTab) {
+  tab.click("Zoom in")
+  expect tab.is_visible(offers_a_look)
+  tab.click("Show all")
+  expect not tab.is_visible(offers_a_look)
 }
 
 test "a pinch that begins on a ball doesn't keep the octopus on the table" {
   set_time_limit(480s)
   tab = open_page(is_drawn: false, window: laptop)
-  touch(tab, (-54, 192))
-  wait(100ms)
-  touch(tab, (60, 150), finger: 2)
-  slide(tab, (-80, 202))
-  slide(tab, (110, 130), finger: 2)
-  lift_both(tab)
+  pinch(tab, ((-54, 192), (60, 150)), ((-80, 202), (110, 130)), lag: 100ms)
   tab.click("Show all")
   expect_show_to_go_on(tab, giraffe)
+}
+
+// Doubles the table's size, and leaves this place where it was.
+fn zoom_about(tab: BrowserTab, x: F64, y: F64) {
+  pinch(tab, ((x + 50, y), (x - 25, y)), ((x + 100, y), (x - 50, y)))
 }
 
 fn shows_yarn(tab: BrowserTab, x: F64, y: F64, yarn: Rgb) -> Bool {
@@ -54,8 +99,7 @@ fn shows_yarn(tab: BrowserTab, x: F64, y: F64, yarn: Rgb) -> Bool {
 
 test "while zoomed in, a drag from a ball moves the table, and a tap takes the ball" {
   set_time_limit(480s)
-  tab = open_page(is_drawn: false, window: laptop)
-  tab.click("Draw my own")
+  tab = open_blank_sheet(window: laptop)
   draw_egg(tab)
   drag_through(tab, [(180, 120)])
   wait_for(tab, "Row 3", within: 30s)
@@ -84,7 +128,7 @@ type Look =
   | interrupted_pinch
 
 // Each begins at the place, with the whole table in sight.
-fn Look.take_from(self, tab: BrowserTab, at: (F64, F64)) {
+fn Look.take_from(self, tab: BrowserTab, at: Place) {
   near = (at.0 + 10, at.1 - 10)
   far = (at.0 + 40, at.1 - 30)
   other = (at.0 + 70, at.1)
@@ -95,24 +139,24 @@ fn Look.take_from(self, tab: BrowserTab, at: (F64, F64)) {
     }
     :finger_drag | :drag_that_outlasts_the_zoom => {
       zoom_about(tab, at.0, at.1)
-      touch(tab, at)
-      slide(tab, near)
+      Hand.finger.press(tab, at)
+      Hand.finger.move(tab, near)
       if self == :drag_that_outlasts_the_zoom { tab.press_in(css("canvas"), "0") }
-      slide(tab, far)
-      tab.finger_up()
+      Hand.finger.move(tab, far)
+      Hand.finger.lift(tab)
     }
     :pinch_by_second_finger => {
-      touch(tab, other)
-      touch(tab, at, finger: 2)
-      lift_both(tab)
+      Hand.finger.press(tab, other)
+      Hand.other_finger.press(tab, at)
+      lift_both_fingers(tab)
     }
     :slipping_pinch | :slow_pinch | :interrupted_pinch => {
-      touch(tab, at)
-      if self == :slipping_pinch { slide(tab, near) }
+      Hand.finger.press(tab, at)
+      if self == :slipping_pinch { Hand.finger.move(tab, near) }
       if self == :slow_pinch { wait(400ms) }
-      touch(tab, other, finger: 2)
-      slide(tab, (other.0 + 30, other.1), finger: 2)
-      if self == :interrupted_pinch { tab.cancel_touch() } else { lift_both(tab) }
+      Hand.other_finger.press(tab, other)
+      Hand.other_finger.move(tab, (other.0 + 30, other.1))
+      if self == :interrupted_pinch { tab.cancel_touch() } else { lift_both_fingers(tab) }
     }
   }
 
@@ -127,7 +171,7 @@ test "no way of looking around changes anything, wherever it begins" {
   in_use = twin_after(20).needles()[0].ball.at
 
   // The others are a ball in the basket, the creature, the paper and the cloth.
-  for at in [(F64(in_use.x), F64(in_use.y)), (-54, 192), (180, 120), (20, 60), (-50, 100)] {
+  for at in [place_of(in_use), (-54, 192), (180, 120), (20, 60), (-50, 100)] {
     for look in Look.all { look.take_from(tab, at) }
   }
 

@@ -1,18 +1,12 @@
 // A stroke is colored in as it would be on a bigger sheet, and then cut off at the edge.
 import math { tau }
 import test_tabs { BrowserTab, css }
-import ./testing/hands { drag_through }
+import ./testing/hands { drag_through, press_times }
 import ./testing/pixels { color_of, is_paper, is_yellow_crayon }
-import ./testing/tabs { laptop, open_page, skip }
+import ./testing/tabs { laptop, open_blank_sheet, skip }
 import ./testing/words { expect_undo_to_empty, finish_knitting }
 
 with test_tabs
-
-fn open_blank_sheet() -> BrowserTab {
-  tab = open_page(is_drawn: false, window: laptop)
-  tab.click("Draw my own")
-  tab
-}
 
 fn expect_sheet(tab: BrowserTab, colored: [(F64, F64)], bare: [(F64, F64)]) {
   skip(tab, 1s)
@@ -23,7 +17,7 @@ fn expect_sheet(tab: BrowserTab, colored: [(F64, F64)], bare: [(F64, F64)]) {
 
 test "an oval that begins on the cloth is colored in, and an open stroke isn't" {
   set_time_limit(480s)
-  tab = open_blank_sheet()
+  tab = open_blank_sheet(window: laptop)
   angles = List.filled_by(33, step => tau * F64(step) / 32)
   drag_through(tab, angles.map(angle => (50 - 90 * angle.cos(), 120 + 70 * angle.sin())))
   expect_sheet(tab, [(3, 120), (60, 165)], [(160, 120)])
@@ -38,7 +32,7 @@ test "an oval that begins on the cloth is colored in, and an open stroke isn't" 
 
 test "a fish whose nose pokes off the paper is colored in, and can be dressed" {
   set_time_limit(480s)
-  tab = open_blank_sheet()
+  tab = open_blank_sheet(window: laptop)
   drag_through(tab, [
     (260, 70), (180, 120), (120, 165), (40, 170), (-20, 120), (40, 70), (120, 75), (180, 120),
     (260, 170),
@@ -49,16 +43,12 @@ test "a fish whose nose pokes off the paper is colored in, and can be dressed" {
   expect finish_knitting(tab)[0] == "Cast off"
 }
 
-// The keys' crayon starts at (180, 120), and an arrow moves it by eight cells.
 test "keys can begin a closed shape on the cloth too" {
   set_time_limit(480s)
-  tab = open_blank_sheet()
+  tab = open_blank_sheet(window: laptop)
   tab.focus(css("canvas"))
   moves = [("left", 28), ("space", 1), ("up", 8), ("right", 12), ("down", 8), ("left", 12)]
-  for (key, times) in moves {
-    for _ in 0..times { tab.press(key) }
-  }
-
+  for (key, times) in moves { press_times(tab, key, times) }
   tab.press("space")
   expect_sheet(tab, [(3, 70), (3, 105)], [(3, 140), (70, 90)])
 }

@@ -1,7 +1,6 @@
 // A drag that never touches the paper does nothing.
 import test_tabs { BrowserTab, css, wait }
-import ./testing/hands { drag_through }
-import ./testing/pixels { pixel_of }
+import ./testing/hands { Hand, Place, drag_through, press_times }
 import ./testing/rail { names_in_wardrobe }
 import ./testing/tabs { laptop, open_page }
 import ./testing/words {
@@ -32,7 +31,7 @@ test "after a slip beside the opening octopus, the giraffe follows" {
 }
 
 // A scribble, a closed loop, a graze along the edge, a cut past a corner and a lap of the sheet.
-const slips: List<List<(F64, F64)>> = [
+const slips: List<List<Place>> = [
   [(-54, 130), (-20, 90), (-90, 100), (-15, 130)],
   [(-54, 130), (-20, 100), (-90, 100), (-54, 130)],
   [(-1, 20), (-1, 220)],
@@ -40,31 +39,18 @@ const slips: List<List<(F64, F64)>> = [
   [(-5, -5), (365, -5), (365, 245), (-5, 245), (-5, -5)],
 ]
 
-type Hand = mouse | finger | interrupted_finger
-
-fn Hand.drag(self, tab: BrowserTab, places: [(F64, F64)]) {
-  if self == :mouse { return drag_through(tab, places) }
-  for index, (x, y) in places {
-    (across, down) = pixel_of(tab, x, y)
-    if index == 0 {
-      tab.finger_down(css("canvas"), across, down)
-      wait(200ms)
-    } else {
-      tab.finger_move(css("canvas"), across, down)
-    }
-  }
-
-  if self == :finger { tab.finger_up() } else { tab.cancel_touch() }
-}
-
 fn slip_in_every_way(tab: BrowserTab) {
   for places in slips {
-    for hand in Hand.all { hand.drag(tab, places) }
+    drag_through(tab, places)
+    for is_interrupted in [false, true] {
+      Hand.finger.trace(tab, places, pause_at_start: 200ms)
+      if is_interrupted { tab.cancel_touch() } else { Hand.finger.lift(tab) }
+    }
   }
 
   // The keys' crayon starts at (180, 120), and is left just off the paper.
   tab.focus(css("canvas"))
-  for _ in 0..16 { tab.press("up") }
+  press_times(tab, "up", 16)
   for key in ["space", "left", "left", "space", "tab"] { tab.press(key) }
 }
 

@@ -1,6 +1,6 @@
 // The show leaves an animal that's being played with.
 import test_tabs { BrowserTab, becomes_true, css, wait }
-import ./testing/hands { drag_through }
+import ./testing/hands { drag_through, press_times }
 import ./testing/tabs { open_page }
 import ./testing/words {
   asks_for_collar, giraffe, has_tally, heading, octopus, offers_balls, starfish, wait_for,
@@ -51,8 +51,8 @@ fn Deed.carry_out(self, tab: BrowserTab) {
     :enter_on_body => tab.press_in(css("canvas"), "enter")
     :enter_on_ball => {
       tab.focus(css("canvas"))
-      for _ in 0..29 { tab.press("left") }
-      for _ in 0..9 { tab.press("down") }
+      press_times(tab, "left", 29)
+      press_times(tab, "down", 9)
       tab.press("enter")
     }
     :hurry => {}

@@ -3,7 +3,7 @@ import test_tabs { BrowserTab, TestColor, wait }
 import ./testing/hands { drag_through, draw_egg }
 import ./testing/pixels { color_of, colors_down, is_paper, is_yellow_crayon }
 import ./testing/rail { name_newest, names_in_wardrobe }
-import ./testing/tabs { open_page, reload, skip }
+import ./testing/tabs { open_blank_sheet, open_page, reload, skip }
 import ./testing/words {
   expect_undo_to_empty, finish_knitting, is_pressed, octopus, tally, wait_for, written_pattern,
 }
@@ -14,8 +14,7 @@ const middle = [(180.0, 120.0)]
 const limb = [(260.0, 120.0), (350.0, 120.0)]
 
 fn open_egg() -> BrowserTab {
-  tab = open_page(is_drawn: false)
-  tab.click("Draw my own")
+  tab = open_blank_sheet()
   draw_egg(tab)
   tab
 }

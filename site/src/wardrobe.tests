@@ -3,7 +3,7 @@ import test_tabs { BrowserTab, TestColor, becomes_true, css, wait }
 import ./testing/hands { drag_through, draw_egg }
 import ./testing/pixels { color_of, is_cloth, is_paper, is_yellow_crayon }
 import ./testing/rail { choose, in_wardrobe, name_newest, names_in_wardrobe }
-import ./testing/tabs { open_page, reload, skip }
+import ./testing/tabs { open_blank_sheet, open_page, reload, skip }
 import ./testing/words { asks_for_drawing, heading, octopus, tally, your_creature }
 
 with test_tabs
@@ -43,8 +43,7 @@ test "the show's animals aren't kept until they're drawn on, and nor are blank s
 
 test "throwing away asks first, and clears the small sheets and the table too" {
   set_time_limit(480s)
-  tab = open_page(is_drawn: false)
-  tab.click("Draw my own")
+  tab = open_blank_sheet()
   draw_egg(tab)
   name_newest(tab, "Biscuit")
   draw_worm(tab, 60)

@@ -2,11 +2,14 @@
 import test_tabs { BrowserTab, open_blank_tab, wait }
 import ../play/show { Show }
 import ../play/world { World }
+import ./hands { drag_through }
 
+// A cell is two pixels wide in the small one.
+const small_window = (956, 680)
 pub const laptop = (1280, 820)
 
 // A test that only reads the page's words is far quicker if nothing is drawn.
-pub fn open_page(is_drawn: Bool = true, window: (Int, Int) = (956, 680)) -> BrowserTab {
+pub fn open_page(is_drawn: Bool = true, window: (Int, Int) = small_window) -> BrowserTab {
   tab = open_blank_tab()
   tab.add_gpu()
   tab.set_gpu_drawing(is_drawn)
@@ -14,6 +17,23 @@ pub fn open_page(is_drawn: Bool = true, window: (Int, Int) = (956, 680)) -> Brow
   tab.set_frame_rate(10)
   tab.visit("/")
   wait(300ms)
+  tab
+}
+
+pub fn open_blank_sheet(window: (Int, Int) = small_window) -> BrowserTab {
+  tab = open_page(is_drawn: false, window: window)
+  tab.click("Draw my own")
+  tab
+}
+
+// A worm that's 120 cells long, on a page that's drawn.
+pub fn open_worm() -> BrowserTab {
+  tab = open_page()
+  tab.click("Draw my own")
+  drag_through(tab, [(40, 60), (100, 60), (160, 60)])
+
+  // The octopus's sheet takes a moment to shrink out of the way.
+  skip(tab, 1s)
   tab
 }
 
