@@ -1,13 +1,13 @@
 import shading { Vec2, direction, srgb, vec2 }
 import test_tabs { BrowserTab, TestColor, css, wait }
-import ./testing/hands { Hand, drag_through }
+import ./testing/hands { Hand, drag_through, draw_egg }
 import ./testing/pixels {
   color_of, colors_down, hue, hue_of, is_cloth, is_dyed, is_ink, is_paper, is_pink_crayon, is_steel,
   is_white, is_yellow_crayon,
 }
-import ./testing/tabs { open_blank_sheet, open_page, open_worm, skip, twin_after }
+import ./testing/tabs { laptop, open_blank_sheet, open_page, open_worm, skip, twin_after }
 import ./testing/words {
-  asks_for_collar, giraffe, has_tally, heading, is_snug, offers_balls, tally, wait_for,
+  asks_for_collar, giraffe, has_tally, heading, is_pressed, is_snug, offers_balls, tally, wait_for,
 }
 
 with test_tabs
@@ -279,4 +279,36 @@ test "the zoom buttons cover no part of the table" {
   for button in ["Zoom in", "Zoom out", "Show all"] {
     expect not tab.bounding_box(button).overlaps(tab.bounding_box(css("canvas")))
   }
+}
+
+test "a small sheet is knitted on in its own size of stitch, which the next blank one then has" {
+  set_time_limit(480s)
+  tab = open_blank_sheet(window: laptop)
+  draw_egg(tab)
+  drag_through(tab, [(180, 120)])
+  wait_for(tab, "Row 3")
+  tab.click("Draw my own")
+  tab.click("Chunky")
+  wait(1m)
+  drag_through(tab, [(-54, 34)])
+  expect tally(tab)[0] == "Cast off" and is_pressed(tab, "Plump")
+  tab.click("Draw my own")
+  expect is_pressed(tab, "Plump")
+}
+
+test "the written pattern has the rows that there were when it was opened" {
+  set_time_limit(480s)
+  tab = open_blank_sheet(window: laptop)
+  draw_egg(tab)
+  tab.click("Pattern")
+  expect tab.count(css("td.directions")) == 0 and tab.is_visible("Nothing has been knitted yet.")
+  tab.click("Close")
+
+  drag_through(tab, [(180, 120)])
+  wait_for(tab, "Row 3")
+  tab.click("Pattern")
+  expect tab.count(css("td.directions")) == 3
+  wait(10s)
+  expect tab.count(css("td.directions")) == 3
+  expect tally(tab)[0].strip_prefix("Row ")?.to_int() is some(row) and row > 3
 }

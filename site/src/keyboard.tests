@@ -1,9 +1,9 @@
 // Whatever the pointer can do on the table, the keyboard can too.
 import test_tabs { BrowserTab, css, wait }
-import ./testing/hands { press_times }
+import ./testing/hands { drag_through, press_times }
 import ./testing/pixels { color_of, hue, is_cloth }
-import ./testing/tabs { open_page, skip }
-import ./testing/words { has_tally, octopus, tally }
+import ./testing/tabs { laptop, open_blank_sheet, open_page, skip }
+import ./testing/words { finish_knitting, has_tally, is_snug, octopus, tally }
 
 with test_tabs
 
@@ -84,4 +84,17 @@ test "leaving the table lifts the crayon, so the needles don't wait for ever" {
   tab.press("tab")
   wait(4s)
   expect has_tally(tab)
+}
+
+test "a dot that's given a collar is all face, until it has a limb to dress" {
+  set_time_limit(480s)
+  tab = open_blank_sheet(window: laptop)
+  tab.focus(css("canvas"))
+  for key in ["space", "space", "enter", "tab"] { tab.press(key) }
+  wait(5s)
+  expect tab.is_visible("It's all face! Draw it something to dress.")
+  expect tally(tab) == ["Cast off", "0 stitches, 0.0 m of yarn"]
+  drag_through(tab, [(180, 120), (300, 120)])
+  finish_knitting(tab)
+  expect tab.is_visible(is_snug)
 }

@@ -6,8 +6,8 @@ import ./testing/hands { Hand, Place, drag_through, draw_egg, lift_both_fingers,
 import ./testing/pixels { color_of, is_dyed, is_paper, is_yellow_crayon }
 import ./testing/tabs { laptop, open_blank_sheet, open_page, open_worm, skip, twin_after }
 import ./testing/words {
-  expect_show_to_go_on, finish_knitting, giraffe, has_tally, octopus, offers_a_look, tally,
-  wait_for,
+  asks_for_collar, expect_show_to_go_on, expect_undo_to_empty, finish_knitting, giraffe, has_tally,
+  heading, octopus, offers_a_look, tally, wait_for,
 }
 
 with test_tabs
@@ -177,4 +177,32 @@ test "no way of looking around changes anything, wherever it begins" {
 
   expect tally(tab)[0].starts_with("Row") and tab.is_visible(octopus)
   expect_show_to_go_on(tab, giraffe)
+}
+
+test "the show waits for as long as the table is zoomed in" {
+  set_time_limit(480s)
+  tab = open_page(is_drawn: false, window: laptop)
+  tab.click("Zoom in")
+  expect finish_knitting(tab, hurries: false) == ["Cast off", "1,291 stitches, 52.8 m of yarn"]
+  wait(1m)
+  expect heading(tab) == octopus
+  tab.click("Show all")
+  wait_for(tab, giraffe, within: 1s)
+}
+
+fn scroll_times(tab: BrowserTab, pixels: F64, times: Int) {
+  for _ in 0..times { tab.scroll_by(css("canvas"), 0, pixels) }
+}
+
+test "the wheel zooms all the way in and out again, and draws nothing" {
+  set_time_limit(480s)
+  tab = open_blank_sheet(window: laptop)
+  draw_egg(tab)
+  scroll_times(tab, -300, 1)
+  expect tab.is_visible(offers_a_look)
+  scroll_times(tab, -300, 12)
+  expect tab.is_disabled("Zoom in")
+  scroll_times(tab, 300, 12)
+  expect tab.is_disabled("Zoom out") and tab.is_visible(asks_for_collar)
+  expect_undo_to_empty(tab)
 }

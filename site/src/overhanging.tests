@@ -1,19 +1,12 @@
 // A stroke is colored in as it would be on a bigger sheet, and then cut off at the edge.
 import math { tau }
-import test_tabs { BrowserTab, css }
+import test_tabs { css }
 import ./testing/hands { drag_through, press_times }
-import ./testing/pixels { color_of, is_paper, is_yellow_crayon }
-import ./testing/tabs { laptop, open_blank_sheet, skip }
+import ./testing/pixels { color_of, expect_sheet, is_paper }
+import ./testing/tabs { laptop, open_blank_sheet }
 import ./testing/words { expect_undo_to_empty, finish_knitting }
 
 with test_tabs
-
-fn expect_sheet(tab: BrowserTab, colored: [(F64, F64)], bare: [(F64, F64)]) {
-  skip(tab, 1s)
-  for (x, y) in colored { expect is_yellow_crayon(color_of(tab, x, y)) }
-  for (x, y) in bare { expect is_paper(color_of(tab, x, y)) }
-  tab.set_gpu_drawing(false)
-}
 
 test "an oval that begins on the cloth is colored in, and an open stroke isn't" {
   set_time_limit(480s)

@@ -1,7 +1,8 @@
 // The show leaves an animal that's being played with.
 import test_tabs { BrowserTab, becomes_true, css, wait }
 import ./testing/hands { drag_through, press_times }
-import ./testing/tabs { open_page }
+import ./testing/rail { names_in_wardrobe }
+import ./testing/tabs { laptop, open_page }
 import ./testing/words {
   asks_for_collar, giraffe, has_tally, heading, octopus, offers_balls, starfish, wait_for,
   your_creature,
@@ -109,4 +110,17 @@ test "one of the show's animals keeps its own name until it's drawn on" {
   expect heading(tab) == octopus
   drag_through(tab, [(180, 60), (260, 20)])
   expect heading(tab) == your_creature
+}
+
+test "Surprise me goes through the animals in order, and keeps none of them" {
+  set_time_limit(480s)
+  tab = open_page(is_drawn: false, window: laptop)
+  for animal in [
+    "Giraffe", "Starfish", "Crab", "Doughnut", "Moose", "Caterpillar", "Octopus", "Giraffe",
+  ] {
+    tab.click("Surprise me")
+    expect heading(tab).contains(animal)
+  }
+
+  expect names_in_wardrobe(tab) == []
 }

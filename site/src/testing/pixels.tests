@@ -1,6 +1,7 @@
 // Looks at the page's picture. Places are in the sheet's cells.
 import shading { Rgb }
 import test_tabs { BrowserTab, TestColor, css }
+import ./tabs { skip }
 
 // The wide stage is 478 cells by 256, and these windows are just as wide as it is.
 pub fn pixel_of(tab: BrowserTab, x: F64, y: F64) -> (F64, F64) {
@@ -54,3 +55,11 @@ pub fn is_steel(color: TestColor) -> Bool { 110 < color.r < color.g < color.b < 
 
 pub fn is_white(color: TestColor) -> Bool { color.r > 250 and color.g > 250 and color.b > 250 }
 pub fn is_ink(color: TestColor) -> Bool { color.g < color.b < color.r < 70 }
+
+// The page is only drawn for this look. The sheet has to be the second, whose crayon is yellow.
+pub fn expect_sheet(tab: BrowserTab, colored: [(F64, F64)], bare: [(F64, F64)]) {
+  skip(tab, 1s)
+  for (x, y) in colored { expect is_yellow_crayon(color_of(tab, x, y)) }
+  for (x, y) in bare { expect is_paper(color_of(tab, x, y)) }
+  tab.set_gpu_drawing(false)
+}
