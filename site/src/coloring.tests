@@ -1,9 +1,9 @@
 // A tap inside an outline colors it in.
 import shading { vec2 }
 import test_tabs { BrowserTab, css, wait }
-import ./fit/sketches { hoop, sheet_with }
 import ./testing/hands { drag_through, place_of }
 import ./testing/pixels { color_of, colors_down, is_paper, is_yellow_crayon }
+import ./testing/sheets { hoop, pass_time, sheet_with }
 import ./testing/tabs { open_blank_sheet, open_page, skip }
 import ./testing/words {
   asks_for_collar, expect_undo_to_empty, finish_knitting, has_tally, your_creature,
@@ -81,7 +81,7 @@ test "a tap on a ball that lies over a hollow only snips it" {
   // A twin of the page's world says where the ball has landed.
   var twin = sheet_with(hoop(), sheet_number: 1)
   twin.tap(vec2(92, 120))
-  for _ in 0..40 { twin.step(0.1) }
+  pass_time(edit twin, 4s)
   ball = twin.needles()
       .map(pair => pair.ball.at)
       .first_where(at => { twin.drawing.body.with_patch_filled(at) is not none })

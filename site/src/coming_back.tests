@@ -2,11 +2,11 @@
 import json
 import shading { vec2 }
 import test_tabs { BrowserTab, becomes_true, css, role, wait }
-import ./fit/sketches { sheet_with }
 import ./keep/hanger { Hanger }
 import ./testing/hands { Hand, drag_through, draw_egg }
 import ./testing/pixels { color_of, is_paper, is_yellow_crayon }
 import ./testing/rail { choose, in_wardrobe, name_newest, names_in_wardrobe }
+import ./testing/sheets { dress, sheet_with }
 import ./testing/tabs { laptop, open_blank_sheet, open_page, reload, skip }
 import ./testing/words {
   asks_for_drawing, finish_knitting, heading, is_pressed, octopus, tally, wait_for, written_pattern,
@@ -187,7 +187,7 @@ test "while the browser won't store a creature the page says so, dresses it and 
 fn dressed_worm(name: Str) -> Hanger {
   var world = sheet_with([[vec2(40, 60), vec2(100, 60), vec2(160, 60)]])
   world.tap(vec2(40, 60))
-  while not world.is_dressed() { world.step(0.1) }
+  dress(edit world)
   Hanger { name, keepsake: world.keepsake() }
 }
 

@@ -1,9 +1,9 @@
 // What becomes of a touch when something else happens before it's lifted.
 import test_tabs { BrowserTab, wait }
-import ./fit/sketches { egg }
 import ./testing/hands { Hand, Place, drag_through, draw_egg, place_of }
 import ./testing/pixels { color_of, expect_sheet, hue, is_paper }
 import ./testing/rail { in_wardrobe, names_in_wardrobe }
+import ./testing/sheets { egg }
 import ./testing/tabs { laptop, open_blank_sheet, open_page, skip }
 import ./testing/words { expect_undo_to_empty, finish_knitting, is_snug, wait_for }
 

@@ -1,9 +1,9 @@
 // A pinch only zooms, and a drag while zoomed in only moves the table.
 import shading { Rgb, vec2 }
 import test_tabs { BrowserTab, css, wait }
-import ./fit/sketches { egg, sheet_with }
 import ./testing/hands { Hand, Place, drag_through, draw_egg, lift_both_fingers, pinch, place_of }
 import ./testing/pixels { color_of, is_dyed, is_paper, is_yellow_crayon }
+import ./testing/sheets { egg, knit_until, sheet_with }
 import ./testing/tabs { laptop, open_blank_sheet, open_page, open_worm, skip, twin_after }
 import ./testing/words {
   asks_for_collar, expect_show_to_go_on, expect_undo_to_empty, finish_knitting, giraffe, has_tally,
@@ -107,7 +107,7 @@ test "while zoomed in, a drag from a ball moves the table, and a tap takes the b
   // A twin of the page's world says which ball is in the middle of the basket.
   var twin = sheet_with([egg()], sheet_number: 1)
   twin.tap(vec2(180, 120))
-  while twin.knitter?.knitting.rows.size != 3 { twin.step(0.1) }
+  knit_until(edit twin, now => now.knitter?.knitting.rows.size == 3)
   ball = twin.basket.on_top[7].yarn.color
 
   zoom_about(tab, -54, 192)

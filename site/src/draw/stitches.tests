@@ -5,6 +5,7 @@ import ../fit/pattern { Pattern }
 import ../play/basket { Basket }
 import ../play/show { Show }
 import ../play/world { World }
+import ../testing/sheets { dress }
 
 // A scarf that's three stitches wide and eight rows long.
 fn scarf() -> (Knitter, Body) {
@@ -42,7 +43,7 @@ fn depth_at(body: Body, at: Vec2) -> F32 { body.depths[cell_of(at.y) * body.widt
 test "no stitch sticks out from the left of the opening octopus's head" {
   var world = World(:wide, 0)
   _ = Show.opening(edit world)
-  while not world.is_dressed() { world.step(0.1) }
+  dress(edit world)
   strands = all_strands(world.knitter else panic("it's bare"), world.drawing.body)
   on_left = strands.filter(strand => 120 < strand.to.x < 150 and 35 < strand.to.y < 72)
   expect on_left.size > 30

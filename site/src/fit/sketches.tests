@@ -1,14 +1,14 @@
 // Creatures as a child would draw them, for generated tests. Each is a wobbly outline that's
 // colored in, with limbs that may curl back and make holes. They're drawn with the page's own
 // crayon, on a sheet of the real size.
-import math { pi, tau }
+import math { tau }
 import random { Rng }
 import shading { Vec2, direction, mix, vec2 }
 import ../play/creatures { Creature, Species }
 import ../play/drawing { Drawing }
 import ../play/face { opening_near }
 import ../play/stage { Stage }
-import ../play/world { World }
+import ../testing/sheets { sheet_with }
 import ./body { Body, Dab }
 import ./scribbles { scribble }
 
@@ -42,16 +42,6 @@ fn patchwork(seed: u32) -> (Body, Dab) {
   world.tap(somewhere_on(world.drawing.body, edit rng))
   for _ in 0..rng.between(1, 4) { world.tap(nose.mix(tail, between(edit rng, 0, 1))) }
   (world.drawing.body, world.opening else panic("a tap on the body gave no collar"))
-}
-
-pub fn sheet_with(strokes: [List<Vec2>], sheet_number: Int = 0) -> World {
-  var world = World(:wide, sheet_number)
-  for stroke in strokes {
-    world.drag_crayon(stroke)
-    world.lift_crayon(true)
-  }
-
-  world
 }
 
 // One of the creatures that draw themselves, with its collar moved.
@@ -112,18 +102,6 @@ pub fn hollow_outline(edit rng: Rng) -> List<List<Vec2>> {
 pub fn bow(from: Vec2, to: Vec2, bulge: F32) -> List<Vec2> {
   aside = (to - from).perpendicular().normalize_or_zero() * bulge
   List.filled_by(21, step => from.mix(to, F32(step) / 20) + aside * (tau * F32(step) / 40).sin())
-}
-
-// An oval round (180, 120), with one stroke for its back and another for its belly.
-pub fn hoop() -> List<List<Vec2>> {
-  List.filled_by(2, half => List.filled_by(17, step => {
-    vec2(180, 120) + direction(pi * (F32(1 - half) + F32(step) / 16)) * vec2(90, 60)
-  }))
-}
-
-// The same oval in one closed stroke.
-pub fn egg() -> List<Vec2> {
-  List.filled_by(33, step => vec2(180, 120) + direction(tau * F32(step) / 32) * vec2(90, 60))
 }
 
 fn tap_anywhere(body: Body, edit rng: Rng) -> Dab {

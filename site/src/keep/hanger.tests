@@ -1,6 +1,6 @@
 import shading { vec2 }
-import ../fit/sketches { sheet_with }
 import ../play/world { World }
+import ../testing/sheets { pass_time, sheet_with }
 
 test name_from {
   "  Biscuit "                     => "Biscuit"
@@ -17,7 +17,7 @@ test "a letter with an accent, or an emoji, is one character of a name" {
 fn worm() -> Hanger {
   var world = sheet_with([[vec2(40, 60), vec2(160, 60)]])
   world.tap(vec2(40, 60))
-  for _ in 0..50 { world.step(0.1) }
+  pass_time(edit world, 5s)
   Hanger { name: "Wiggle \"W\"", keepsake: world.keepsake() }
 }
 

@@ -1,6 +1,6 @@
 import random
 import shading { vec2 }
-import ../fit/sketches { sheet_with }
+import ../testing/sheets { sheet_with }
 
 // The bigger sheet reaches this many cells past each edge, which is farther than any stroke does.
 const overhang = 100

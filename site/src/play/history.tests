@@ -1,7 +1,7 @@
 // What Undo takes back, and what it brings back.
 import shading { Vec2, vec2 }
 import ../fit/gauge { Gauge }
-import ../fit/sketches { egg, hoop, sheet_with }
+import ../testing/sheets { Deed, draw, dress, egg, hoop, knit_until, pass_time, sheet_with }
 import ./keepsake { KeptBall }
 import ./leftovers { Yarn }
 import ./notation { written_rows }
@@ -11,25 +11,6 @@ import ./world { World }
 const middle = vec2(180, 120)
 const limb = [vec2(260, 120), vec2(350, 120)]
 const other_limb = [vec2(100, 120), vec2(10, 120)]
-
-fn draw(edit world: World, places: [Vec2]) {
-  world.drag_crayon(places)
-  world.lift_crayon(true)
-}
-
-fn wait(edit world: World, tenths: Int) {
-  for _ in 0..tenths { world.step(0.1) }
-}
-
-fn knit_until(edit world: World, is_enough: fn(World) -> Bool) {
-  deadline = world.time + 300
-  while not is_enough(world) {
-    world.step(0.1)
-    expect world.time < deadline
-  }
-}
-
-fn finish(edit world: World) { knit_until(edit world, now => now.is_dressed()) }
 
 fn knit_to_row(edit world: World, row: Int) {
   knit_until(edit world, now => not now.is_outgrown and now.knitter?.knitting.rows.size == row)
@@ -43,9 +24,9 @@ fn begun_egg() -> World {
 
 fn dressed_egg() -> World {
   var world = begun_egg()
-  wait(edit world, 30)
+  pass_time(edit world, 3s)
   expect world.tap_ball(world.basket.center)
-  finish(edit world)
+  dress(edit world)
   world
 }
 
@@ -93,11 +74,11 @@ test "Undo brings a cardigan back at once, however far the next one has got" {
   before = dressed_egg()
   var world = copy before
   each(Slip.all).make(edit world)
-  wait(edit world, each(0, 5, 60, 600))
+  pass_time(edit world, each(0s, 500ms, 6s, 1m))
   expect stitches_of(world) != stitches_of(before)
   world.undo()
   expect_back(world, before)
-  wait(edit world, 30)
+  pass_time(edit world, 3s)
   expect stitches_of(world) == stitches_of(before)
 
   world.undo()
@@ -109,7 +90,7 @@ test "a half-done cardigan carries on from its ball, and ends with as many stitc
   knit_to_row(edit before, 5)
   var world = copy before
   draw(edit world, limb)
-  wait(edit world, 5)
+  pass_time(edit world, 500ms)
   world.undo()
   expect_back(world, before)
 
@@ -118,8 +99,8 @@ test "a half-done cardigan carries on from its ball, and ends with as many stitc
   knitting = world.knitter?.knitting else panic("nothing was knitted")
   next = knitting.current.stitches[0]
   expect knitting.balls[next.ball].id == before.needles()[0].ball.id
-  finish(edit world)
-  finish(edit before)
+  dress(edit world)
+  dress(edit before)
   expect stitches_of(world).size == stitches_of(before).size
 }
 
@@ -135,7 +116,7 @@ test "a half-done cardigan's balls wait for it, however much is knitted meanwhil
   var world = copy before
   for gauge in [Gauge.chunky, :fine] {
     world.set_gauge(gauge)
-    finish(edit world)
+    dress(edit world)
   }
 
   for _ in 0..2 { world.undo() }
@@ -147,7 +128,7 @@ test "once a step is forgotten, its balls come up again" {
   knit_until(edit world, now => now.needles().any(pair => pair.ball.length >= 50))
   ball = world.needles()[0].ball
   for _ in 0..=most_steps { draw(edit world, limb) }
-  finish(edit world)
+  dress(edit world)
   expect world.basket.on_top.any(it => it.id == ball.id)
     or world.knitter?.knitting.balls.any(it => it.id == ball.id) == true
 }
@@ -157,7 +138,7 @@ test "a ball that was down to a scrap comes back too" {
   knit_until(edit before, now => now.needles().any(pair => 4 < pair.ball.length < 50))
   var world = copy before
   draw(edit world, limb)
-  wait(edit world, 10)
+  pass_time(edit world, 1s)
   world.undo()
   expect_back(world, before)
 }
@@ -166,10 +147,10 @@ test "each Undo brings back the cardigan before" {
   plain = dressed_egg()
   var one_limb = copy plain
   draw(edit one_limb, limb)
-  finish(edit one_limb)
+  dress(edit one_limb)
   var world = copy one_limb
   draw(edit world, other_limb)
-  finish(edit world)
+  dress(edit world)
   for before in [one_limb, plain] {
     world.undo()
     expect_back(world, before)
@@ -187,7 +168,7 @@ test "a collar or a size that unravels nothing is no step, and nor is a ball" {
   world.step(0)
   expect world.knitter?.stitches_made() == 0
   world.tap(middle)
-  wait(edit world, 30)
+  pass_time(edit world, 3s)
   world.set_gauge(:fine)
   expect world.tap_ball(world.basket.center) and world.tap_ball(world.needles()[0].ball.at)
   world.undo()
@@ -200,7 +181,7 @@ test "a collar and a size that are chosen while a cardigan unravels go with the 
   draw(edit world, limb)
   world.tap(vec2(120, 120))
   world.set_gauge(:fine)
-  wait(edit world, 50)
+  pass_time(edit world, 5s)
   world.undo()
   expect_back(world, before)
 }
@@ -208,7 +189,7 @@ test "a collar and a size that are chosen while a cardigan unravels go with the 
 test "undoing a stroke that unraveled nothing leaves the collar, and the knitting starts again" {
   var world = sheet_with([egg(), limb])
   world.tap(middle)
-  finish(edit world)
+  dress(edit world)
   collar = copy world.opening
   world.undo()
   expect world.drawing.body == begun_egg().drawing.body and stitches_of(world).is_empty()
@@ -225,30 +206,24 @@ test "a stroke that's still being drawn is undone too" {
   expect_back(world, before)
 }
 
-type Deed = draw(u8, u8) | tap(u8, u8) | set_gauge(Gauge) | choose_ball | snip | undo | wait(u8)
-
 // The model has a copy of the whole sheet from before each step. The hoop has a patch to color in.
 test "whatever a person does, Undo goes back through just their steps" (deeds: [Deed; 14]) {
   set_time_limit(120s)
   var world = World.restored(sheet_with(hoop()).keepsake(), 0), model = List<World>()
   world.tap(vec2(92, 120))
-  wait(edit world, 20)
+  pass_time(edit world, 2s)
   for deed in deeds {
     before = copy world
     match deed {
-      :draw(x, y) => draw(edit world, [vec2(92, 120), vec2(F32(x), F32(y))])
       :tap(x, y) => world.tap(vec2(90 + F32(x), 120 - F32(y % 64)))
-      :set_gauge(gauge) => world.set_gauge(gauge)
-      :choose_ball => _ = world.tap_ball(world.basket.center)
-      :snip => if world.needles().first() is some(pair) { _ = world.tap_ball(pair.ball.at) }
-      :wait(tenths) => wait(edit world, tenths)
       :undo => if model.pop() is some(step) { expect_undone(edit world, step) }
+      else => deed.carry_out(edit world, root: vec2(92, 120))
     }
 
     has_unraveled = not stitches_of(before).is_empty() and stitches_of(world).is_empty()
     has_drawn = world.drawing.marks != before.drawing.marks
     if deed != :undo and (has_unraveled or has_drawn) { model.push(before) }
-    wait(edit world, 3)
+    pass_time(edit world, 300ms)
   }
 
   for step in reverse model { expect_undone(edit world, step) }

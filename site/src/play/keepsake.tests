@@ -1,27 +1,16 @@
 // A sheet comes back as it was left, or is dressed afresh.
 import math { tau }
 import shading { Vec2, direction, vec2 }
-import ../fit/sketches { egg, sheet_with }
+import ../testing/sheets { Deed, dress, egg, pass_time, sheet_with }
 import ./leftovers { Leftover }
 import ./notation { written_rows }
 import ./world { World }
 
-fn wait(edit world: World, tenths: Int) {
-  for _ in 0..tenths { world.step(0.1) }
-}
-
-fn finish(edit world: World) {
-  while not world.is_dressed() {
-    world.step(0.1)
-    expect world.time < 600
-  }
-}
-
-fn egg_after(tenths: Int, gauge: Gauge = :chunky) -> World {
+fn egg_after(time: Duration, gauge: Gauge = :chunky) -> World {
   var world = sheet_with([egg()], sheet_number: 3)
   world.set_gauge(gauge)
   world.tap(vec2(180, 120))
-  wait(edit world, tenths)
+  pass_time(edit world, time)
   world
 }
 
@@ -51,8 +40,6 @@ fn expect_same(back: World, left: World) {
     == left.needles().map(pair => (pair.latest, pair.ball.kept()))
 }
 
-type Deed = limb(u8, u8) | tap(u8, u8) | choose_ball | snip | undo | set_gauge(Gauge) | wait(u8)
-
 test "whatever was done to a sheet, it comes back as it was left" (
   deeds: [Deed; 6],
   is_tall: Bool,
@@ -67,30 +54,18 @@ test "whatever was done to a sheet, it comes back as it was left" (
   world = World.restored(world.keepsake(), 2)
   world.tap(vec2(100, 100))
   for deed in deeds {
-    match deed {
-      :limb(x, y) => {
-        world.drag_crayon([vec2(100, 100), vec2(F32(x), F32(y))])
-        world.lift_crayon(true)
-      }
-      :tap(x, y) => world.tap(vec2(F32(x), F32(y)))
-      :choose_ball => _ = world.tap_ball(world.basket.center)
-      :snip => if world.needles().first() is some(pair) { _ = world.tap_ball(pair.ball.at) }
-      :undo => if world.can_undo() { world.undo() }
-      :set_gauge(gauge) => world.set_gauge(gauge)
-      :wait(tenths) => wait(edit world, tenths)
-    }
-
-    wait(edit world, 1)
+    deed.carry_out(edit world, root: vec2(100, 100))
+    pass_time(edit world, 100ms)
     expect_same(World.restored(world.keepsake(), 7), world)
   }
 }
 
 test "a dressed creature is dressed at once, with the same written pattern" {
-  var world = egg_after(20)
+  var world = egg_after(2s)
   expect world.tap_ball(world.basket.center)
-  wait(edit world, 30)
+  pass_time(edit world, 3s)
   expect world.tap_ball(world.needles()[0].ball.at)
-  finish(edit world)
+  dress(edit world)
   back = World.restored(world.keepsake(), 7)
   expect_same(back, world)
   expect back.is_dressed() and back.face.warmth == 1
@@ -99,13 +74,13 @@ test "a dressed creature is dressed at once, with the same written pattern" {
 }
 
 test "half-done knitting carries on, however often it's put away, and its yarn adds up" {
-  var unbroken = egg_after(0, gauge: :fine), world = copy unbroken
-  finish(edit unbroken)
+  var unbroken = egg_after(0s, gauge: :fine), world = copy unbroken
+  dress(edit unbroken)
   while not world.is_dressed() {
-    wait(edit world, 37)
+    pass_time(edit world, 3700ms)
     before = colors_of(world)
     world = World.restored(world.keepsake(), 7)
-    wait(edit world, 1)
+    pass_time(edit world, 100ms)
     expect colors_of(world).starts_with(before)
   }
 
@@ -161,17 +136,17 @@ fn expect_dressed_afresh(kept: Keepsake) {
   var back = World.restored(kept, 7)
   expect back.knitter is none and back.basket.kept() == World(:wide, 7).basket.kept()
   expect back.keepsake().sketch == kept.sketch
-  finish(edit back)
+  dress(edit back)
 }
 
 test "knitting that breaks a rule is dressed afresh from a new basket" {
-  var kept = egg_after(60).keepsake()
+  var kept = egg_after(6s).keepsake()
   if edit kept.work is some(work) { each(Tampering.all).apply(edit work) }
   expect_dressed_afresh(kept)
 }
 
 test "so is a cardigan that was made for another body, collar or size of stitch" {
-  var kept = egg_after(200).keepsake()
+  var kept = egg_after(20s).keepsake()
   match each(0..3) {
     0 => kept.sketch.body =
       sheet_with([egg(), [vec2(180, 120), vec2(180, 20)]]).keepsake().sketch.body
@@ -183,7 +158,7 @@ test "so is a cardigan that was made for another body, collar or size of stitch"
 }
 
 test "a sketch can't be read if it has another sheet's shape, or a collar that no tap would make" {
-  sketch = egg_after(0).keepsake().sketch
+  sketch = egg_after(0s).keepsake().sketch
   expect sketch.is_readable() and not Sketch { ..sketch, stage: :tall }.is_readable()
   (x, radius) = each((180.0, -1e9), (180.0, F64.nan()), (F64.nan(), 20.0), (1e9, 20.0))
   expect not Sketch {

@@ -2,8 +2,9 @@
 import random { Rng }
 import shading { Vec2, vec2 }
 import ../fit/body { Body, cell_of, middle_of }
-import ../fit/sketches { bow, hollow_outline, hoop, sheet_with }
+import ../fit/sketches { bow, hollow_outline }
 import ../fit/survey { has_hole }
+import ../testing/sheets { hoop, knit_until, sheet_with }
 import ./world { World }
 
 // The bare cells that can be reached from one. There are none if the sheet's edge can be too.
@@ -103,11 +104,9 @@ test "nor is any left in a sharp corner" {
   expect not has_hole(world.drawing.body) and not has_stray_line(world.drawing.body)
 }
 
-fn dress(edit world: World) {
-  while not world.is_dressed() or world.face.warmth < 0.99 {
-    world.step(0.1)
-    expect world.time < 300
-  }
+// It only dances in full once it's warm.
+fn warm_up(edit world: World) {
+  knit_until(edit world, now => now.is_dressed() and now.face.warmth >= 0.99)
 }
 
 fn stitches_near(world: World, place: Vec2) -> Int {
@@ -118,13 +117,13 @@ fn stitches_near(world: World, place: Vec2) -> Int {
 test "a doughnut's cardigan is knitted again to cover its middle, and Undo brings the first back" {
   var world = sheet_with(hoop())
   world.tap(vec2(92, 120))
-  dress(edit world)
+  warm_up(edit world)
   doughnut = copy world
   expect not world.drawing.body.covers(vec2(180, 120)) and stitches_near(world, vec2(180, 120)) == 0
 
   world.tap(vec2(180, 120))
   expect not world.is_dressed()
-  dress(edit world)
+  warm_up(edit world)
   expect world.opening == doughnut.opening and stitches_near(world, vec2(180, 120)) > 0
 
   world.undo()
@@ -136,7 +135,7 @@ test "a doughnut's cardigan is knitted again to cover its middle, and Undo bring
 test "a tap colors in the patch that's seen under it, at any moment of the dance" {
   var world = sheet_with(hoop() + [[vec2(180, 60), vec2(180, 180)]])
   world.tap(vec2(92, 120))
-  dress(edit world)
+  warm_up(edit world)
   var beside_line = vec2(180.5, 120.5)
   while world.drawing.body.covers(beside_line) { beside_line.x += 1 }
 
@@ -155,7 +154,7 @@ test "a tap on the cloth colors in nothing, though the dance swings a patch unde
   var world =
     sheet_with([[vec2(20, 100), vec2(366, 100), vec2(366, 200)], [vec2(20, 100), vec2(366, 200)]])
   world.tap(vec2(20, 100))
-  dress(edit world)
+  warm_up(edit world)
   for _ in 0..20 {
     world.step(0.1)
     world.tap(vec2(360.5, 150))

@@ -1,43 +1,31 @@
 import shading { direction, vec2 }
 import ../fit/body { middle_of }
-
-fn World.drag(edit self, places: [Vec2]) {
-  @drag_crayon(places)
-  @lift_crayon(true)
-}
-
-fn World.wait(edit self, seconds: Int) {
-  for _ in 0..seconds * 10 { @step(0.1) }
-}
+import ../testing/sheets { Deed, draw, dress, knit_until, pass_time, sheet_with }
 
 // Twenty steps would close the circle.
 fn arc(steps: Size) -> List<Vec2> {
   List.filled_by(steps, step => vec2(100, 100) + direction(F32(step) * 0.314) * 40)
 }
 
-fn blob() -> World {
-  var world = World(:wide, 0)
-  world.drag(arc(20))
-  world
-}
+fn blob() -> World { sheet_with([arc(20)]) }
 
 test "an outline is colored in if it's nearly closed" {
   expect blob().drawing.body.covers(vec2(100, 100))
   var world = World(:wide, 0)
-  world.drag(arc(14))
+  draw(edit world, arc(14))
   expect not world.drawing.body.covers(vec2(100, 100))
 }
 
 test "an outline is colored in however many times the crayon goes round" {
   var world = World(:wide, 0)
-  world.drag(arc(each(23, 40, 60)))
+  draw(edit world, arc(each(23, 40, 60)))
   expect world.drawing.body.covers(vec2(100, 100))
   expect world.drawing.body.share_covered(vec2(100, 100), each(F32(15), 30)) == 1
 }
 
 test "an outline that overshoots by a quarter of a turn is colored in" {
   var world = World(:wide, 0)
-  world.drag(arc(26))
+  draw(edit world, arc(26))
   expect world.drawing.body.covers(vec2(100, 100))
 }
 
@@ -50,7 +38,7 @@ test "a closed shape is colored in, and no more, wherever the crayon came from a
   start = center.mix(ring[0], 1 + F32(lead_in) / 200)
   end = center.mix(ring[ring.size - 1], 1 + F32(tail) / 200)
   var world = World(:wide, 0), tails = copy world.drawing.body
-  world.drag([start] + ring + [end])
+  draw(edit world, [start] + ring + [end])
 
   for tip in [start, end] {
     tails.paint(Dab { at: center, radius: 9 }, Dab { at: tip, radius: 9 })
@@ -71,31 +59,31 @@ test "a closed shape is colored in, and no more, wherever the crayon came from a
 
 test "a limb that curls across itself keeps its hole" {
   var world = blob()
-  world.drag([vec2(130, 100), vec2(260, 100), vec2(260, 50), vec2(210, 50), vec2(210, 160)])
+  draw(edit world, [vec2(130, 100), vec2(260, 100), vec2(260, 50), vec2(210, 50), vec2(210, 160)])
   expect not world.drawing.body.covers(vec2(235, 75))
 }
 
 test "nothing is knitted until the body is tapped" {
   var world = blob()
   world.place_collar(vec2(300, 100))
-  world.wait(5)
+  pass_time(edit world, 5s)
   expect world.knitter is none and world.face.radius > 20
 
   world.place_collar(vec2(100, 100))
-  world.wait(20)
+  pass_time(edit world, 20s)
   expect world.is_dressed()
 }
 
 test "a new limb unravels the cardigan, and a larger one is knitted from the same collar" {
   var world = blob()
   world.place_collar(vec2(90, 90))
-  world.wait(20)
+  pass_time(edit world, 20s)
   (collar, before) = (world.opening, world.knitter?.stitches_made() else 0)
 
-  world.drag([vec2(130, 100), vec2(240, 100)])
-  world.wait(1)
+  draw(edit world, [vec2(130, 100), vec2(240, 100)])
+  pass_time(edit world, 1s)
   expect world.knitter is none
-  world.wait(40)
+  pass_time(edit world, 40s)
   expect world.is_dressed() and world.opening == collar
   expect (world.knitter?.stitches_made() else 0) > before + 50
 }
@@ -105,26 +93,25 @@ test "an outline with limbs drawn on it takes a pair of needles for each" {
   limbs = each(1, 2, 5, 9)
   for limb in 0..limbs {
     way = direction(0.2 + 6.283 * F32(limb) / F32(limbs))
-    world.drag(List.filled_by(12, step => vec2(100, 100) + way * F32(40 + 5 * step)))
+    draw(edit world, List.filled_by(12, step => vec2(100, 100) + way * F32(40 + 5 * step)))
   }
 
   world.set_gauge(each(Gauge.all))
   world.place_collar(vec2(100, 100))
   var most = 0
-  while not world.is_dressed() {
-    world.step(0.1)
-    most = max(most, world.needles().size)
-    expect world.time < 120
-  }
+  knit_until(edit world, deadline: 2m, now => {
+    most = max(most, now.needles().size)
+    now.is_dressed()
+  })
 
   expect most == limbs
 }
 
 fn dancer() -> World {
   var world = blob()
-  world.drag([vec2(130, 100), vec2(260, 100), vec2(270, 100), vec2(300, 100)])
+  draw(edit world, [vec2(130, 100), vec2(260, 100), vec2(270, 100), vec2(300, 100)])
   world.place_collar(vec2(100, 100))
-  world.wait(50)
+  pass_time(edit world, 50s)
   world
 }
 
@@ -149,11 +136,11 @@ test "a limb grows from the place that's touched, at any moment of the dance" {
 
 test "undo takes back a stroke, and the collar if it was on that" {
   var world = blob()
-  world.drag([vec2(130, 100), vec2(240, 100)])
+  draw(edit world, [vec2(130, 100), vec2(240, 100)])
   world.place_collar(vec2(220, 100))
-  world.wait(2)
+  pass_time(edit world, 2s)
   world.undo()
-  world.wait(5)
+  pass_time(edit world, 5s)
 
   expect world.drawing.body == blob().drawing.body
   expect world.knitter is none and not world.has_collar
@@ -162,10 +149,10 @@ test "undo takes back a stroke, and the collar if it was on that" {
 test "a ball that's tapped in the basket is knitted with, until it's tapped again" {
   var world = blob()
   world.place_collar(vec2(100, 100))
-  world.wait(1)
+  pass_time(edit world, 1s)
   chosen = world.basket.on_top[7]
   expect world.tap_ball(chosen.at)
-  world.wait(1)
+  pass_time(edit world, 1s)
   in_use = world.needles()[0].ball
   expect in_use.yarn == chosen.yarn and in_use.length < chosen.length
 
@@ -177,7 +164,7 @@ test "a ball that's tapped in the basket is knitted with, until it's tapped agai
 test "the ball that was touched is the one that's snipped, even if it has hopped away" {
   var world = blob()
   world.place_collar(vec2(100, 100))
-  world.wait(1)
+  pass_time(edit world, 1s)
   expect world.tap_ball(world.basket.center)
   hopping = world.needles()[0].ball
   touched = world.ball_under(hopping.at) else panic("there's no ball there")
@@ -191,7 +178,7 @@ test "the ball that was touched is the one that's snipped, even if it has hopped
 test "unraveling sends a ball back once, with just the yarn that it had left" {
   var world = blob()
   world.place_collar(vec2(100, 100))
-  world.wait(1)
+  pass_time(edit world, 1s)
   in_use = world.needles()[0].ball
   world.set_gauge(:fine)
   for _ in 0..2 { world.step(0.01) }
@@ -205,7 +192,7 @@ test "a creature that's been left out for two days is still knitted for" {
   var world = blob()
   world.place_collar(vec2(100, 100))
   world.step(48 * 3600)
-  world.drag([vec2(130, 100), vec2(240, 100)])
+  draw(edit world, [vec2(130, 100), vec2(240, 100)])
   for _ in 0..3 * 144 { world.step(1.0 / 144) }
   expect world.cardigans_begun == 2
 }
@@ -217,7 +204,7 @@ test "however old a sheet is, its needles wait as long and its dance moves on ea
   var world = blob(), frames = 0
   world.step(F32(hours) * 3600)
   world.place_collar(vec2(100, 100))
-  world.drag([vec2(130, 100), vec2(150, 100)])
+  draw(edit world, [vec2(130, 100), vec2(150, 100)])
   while world.knitter is none {
     before = world.dance().time
     world.step(1 / F32(rate))
@@ -231,36 +218,32 @@ test "however old a sheet is, its needles wait as long and its dance moves on ea
 test "a drag on the cloth leaves the cardigan alone" {
   var world = blob()
   world.place_collar(vec2(100, 100))
-  world.wait(20)
-  world.drag([vec2(-30, 100), vec2(-60, 140)])
+  pass_time(edit world, 20s)
+  draw(edit world, [vec2(-30, 100), vec2(-60, 140)])
   expect world.is_dressed()
 }
 
 test "a creature that fills the whole sheet is dressed in the finest stitches" {
   var world = World(:wide, 0)
   world.set_gauge(:fine)
-  world.drag([vec2(0, 0), vec2(360, 0), vec2(360, 240), vec2(0, 240), vec2(0, 0)])
+  draw(edit world, [vec2(0, 0), vec2(360, 0), vec2(360, 240), vec2(0, 240), vec2(0, 0)])
   world.place_collar(vec2(180, 120))
-  world.wait(200)
+  pass_time(edit world, 200s)
 
   // The sheet has 86,400 cells, the face takes about 2,100, and a stitch covers 10.3.
   expect world.is_dressed() and 7600 < (world.knitter?.stitches_made() else 0) < 8400
 }
 
-type Deed = drag(u8, u8, u8, u8) | tap(u8, u8) | choose_ball | undo | set_gauge(Gauge) | wait
-
-test "whatever a person does, a creature with a collar ends up dressed" (deeds: [Deed; 12]) {
+test "whatever a person does, a creature with a collar ends up dressed" (deeds: [Deed; 14]) {
   set_time_limit(120s)
   var world = blob()
   world.place_collar(vec2(100, 100))
   for deed in deeds {
+    // No hole is colored in, and a wait is too short to finish the knitting.
     match deed {
-      :drag(x, y, to_x, to_y) => world.drag([vec2(F32(x), F32(y)), vec2(F32(to_x), F32(to_y))])
       :tap(x, y) => world.place_collar(vec2(F32(x), F32(y)))
-      :choose_ball => _ = world.tap_ball(world.basket.center)
-      :undo => world.undo()
-      :set_gauge(gauge) => world.set_gauge(gauge)
-      :wait => world.wait(2)
+      :wait(_) => pass_time(edit world, 2s)
+      else => deed.carry_out(edit world)
     }
 
     world.step(0.1)
@@ -268,8 +251,5 @@ test "whatever a person does, a creature with a collar ends up dressed" (deeds: 
     expect adds_up(world.basket, worn, world.unraveled + world.history.portions())
   }
 
-  while world.has_collar and not world.is_dressed() {
-    world.wait(1)
-    expect world.time < 600
-  }
+  if world.has_collar { dress(edit world, deadline: 10m) }
 }

@@ -1,8 +1,8 @@
 // Works the mouse, the fingers and the keys.
 import shading { Vec2 }
 import test_tabs { BrowserTab, css, wait }
-import ../fit/sketches { egg }
 import ./pixels { pixel_of }
+import ./sheets { egg }
 
 // This is in the sheet's cells, unless it's said to be a pixel.
 pub type Place = (F64, F64)
