@@ -1,20 +1,10 @@
 import shading { vec2 }
 import ../fit/body { Body, Dab, cell_of }
 import ../fit/gauge { Gauge }
-import ../fit/pattern { Pattern }
-import ../play/basket { Basket }
 import ../play/show { Show }
 import ../play/world { World }
+import ../testing/cardigans { knitted, scarf }
 import ../testing/sheets { dress }
-
-// A scarf that's three stitches wide and eight rows long.
-fn scarf() -> (Knitter, Body) {
-  var body = Body(80, 40), basket = Basket(vec2(0, 0), 0)
-  body.paint(Dab { at: vec2(10, 20), radius: 8 }, Dab { at: vec2(56, 20), radius: 8 })
-  var knitter = Knitter(body, Pattern(body, Dab { at: vec2(10, 20), radius: 13 }, :plump))
-  while not knitter.is_done() { knitter.step(0.1, body, edit basket) }
-  (knitter, body)
-}
 
 test "a loop has two legs, with a bump if it's purled and two more strands if it's on an edge" {
   (knitter, body) = scarf()
@@ -51,9 +41,8 @@ test "no stitch sticks out from the left of the opening octopus's head" {
 }
 
 test "nor from any round head, wherever its last row falls" (eighths: u8, gauge: Gauge) {
-  var body = Body(140, 140), basket = Basket(vec2(0, 0), 0)
+  var body = Body(140, 140)
   body.paint_stroke([Dab { at: vec2(70, 70), radius: 30 + F32(eighths) / 8 }])
-  var knitter = Knitter(body, Pattern(body, Dab { at: vec2(70.5, 70.5), radius: 18 }, gauge))
-  while not knitter.is_done() { knitter.step(1, body, edit basket) }
+  knitter = knitted(body, Dab { at: vec2(70.5, 70.5), radius: 18 }, gauge)
   for strand in all_strands(knitter, body) { expect depth_at(body, strand.to) > -1.5 }
 }

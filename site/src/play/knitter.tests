@@ -1,19 +1,8 @@
-import shading { vec2 }
 import ../fit/body { Dab }
 import ../fit/gauge { Gauge }
 import ../fit/scribbles { scribble }
+import ../testing/cardigans { knitted, watch_knitting }
 import ./creatures { Creature }
-
-fn knit_all(body: Body, collar: Dab, gauge: Gauge, watch: fn(Knitter)) -> Knitter {
-  var knitter = Knitter(body, Pattern(body, collar, gauge)), basket = Basket(vec2(-50, 200), 1)
-  while not knitter.is_done() {
-    knitter.step(0.1, body, edit basket)
-    basket.step(0.1)
-    watch(knitter)
-  }
-
-  knitter
-}
 
 fn octopus() -> (Body, Dab) {
   var body = Body(360, 240)
@@ -24,7 +13,7 @@ fn octopus() -> (Body, Dab) {
 
 test "any scribble is knitted as planned, and cast off" (seed: u32, gauge: Gauge) {
   (body, collar) = scribble(seed)
-  knitter = knit_all(body, collar, gauge, now => {
+  knitter = watch_knitting(body, collar, gauge, now => {
     // The ball that's seen is the ball that's counted.
     for _, pair in now.needles {
       expect pair.ball.length == now.knitting.balls[pair.ball_number].left
@@ -42,7 +31,7 @@ test "any scribble is knitted as planned, and cast off" (seed: u32, gauge: Gauge
 test "an octopus takes eight pairs of needles, whose balls keep off it" {
   (body, collar) = octopus()
   var most = 0
-  _ = knit_all(body, collar, each(Gauge.all), now => {
+  watch_knitting(body, collar, each(Gauge.all), now => {
     most = max(most, now.needles.size)
     expect now.balls().all(ball => ball.goal.x > 0 and not body.covers(ball.goal))
   })
@@ -52,7 +41,7 @@ test "an octopus takes eight pairs of needles, whose balls keep off it" {
 
 test "a ball is replaced in the middle of a row, but only once it has run out" {
   (body, collar) = octopus()
-  knitting = knit_all(body, collar, :plump, _ => {}).knitting
+  knitting = knitted(body, collar, :plump, frame: 100ms).knitting
   var changes = 0
   for row in knitting.rows[..8] {
     for index in 1..row.stitches.size {

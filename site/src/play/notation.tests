@@ -1,10 +1,8 @@
-import shading { Vec2, vec2 }
-import ../fit/body { Body, Dab }
+import shading { Vec2 }
 import ../fit/gauge { Gauge }
-import ../fit/pattern { Pattern }
 import ../fit/sketches { Subject }
 import ../rules/row { Stitch }
-import ./basket { Basket }
+import ../testing/cardigans { knitted, scarf }
 
 test "a row is written sleeve by sleeve" {
   var row = Row(8), planned = List<Planned>()
@@ -64,17 +62,8 @@ fn follow(directions: Str) -> List<List<Step>> {
   directions.split_text(" · ").map(part => part.split_text(", ").list().flat_map(steps_for))
 }
 
-fn knitted(body: Body, collar: Dab, gauge: Gauge) -> Knitter {
-  var knitter = Knitter(body, Pattern(body, collar, gauge)), basket = Basket(Vec2.zero(), 0)
-  while not knitter.is_done() { knitter.step(1, body, edit basket) }
-  knitter
-}
-
 test "the directions purl the collar and the cuff" {
-  var body = Body(80, 40)
-  body.paint(Dab { at: vec2(10, 20), radius: 8 }, Dab { at: vec2(56, 20), radius: 8 })
-  scarf = knitted(body, Dab { at: vec2(10, 20), radius: 13 }, :plump)
-  expect written_rows(scarf).map(row => row.directions)
+  expect written_rows(scarf().0).map(row => row.directions)
     == ["cast on 3", "p3", "k3", "k3", "k3", "k3", "p3", "p3", "bind off 3"]
 }
 
