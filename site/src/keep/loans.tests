@@ -43,7 +43,7 @@ test "a sheet is kept once its first stroke is finished, until Undo empties it" 
   table.keep(edit disk, 2)
   expect disk.files.size == 0
 
-  table.sheet.lift_crayon(true)
+  table.sheet.lift_crayon(:color_in)
   table.keep(edit disk, 3)
   table.loans.rename(table.wardrobe.listed()[0], "Dot", edit table.wardrobe, 4)
   draw(edit table.sheet, limb)

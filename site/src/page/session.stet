@@ -144,7 +144,7 @@ pub fn cancel(event: PointerEvent) {
   @pointers.cancel(event)
   @gesture = :looking
   @undrawn.clear()
-  if @show is none { @world.lift_crayon(false) }
+  if @show is none { @world.lift_crayon(:leave_as_line) }
   keep()
 }
 
@@ -170,7 +170,7 @@ fn change_to(sheet: World) {
   var put_away = replace(edit @world, sheet)
 
   // It's lifted already, but a proof can't follow that through a var.
-  put_away.lift_crayon(true)
+  put_away.lift_crayon(:color_in)
   if put_away.is_hand_drawn or @world.is_hand_drawn { cupboard.note_on_table(@world) }
   @album.keep(put_away)
   @viewport.zoom_by(0)
@@ -190,12 +190,12 @@ fn lift_crayon() {
 }
 
 fn finish_stroke() {
-  if @show is none { @world.lift_crayon(true) }
+  if @show is none { @world.lift_crayon(:color_in) }
   keep()
 }
 
 fn stop_show() {
-  if @show.take() is not none { @world.lift_crayon(false) }
+  if @show.take() is not none { @world.lift_crayon(:leave_as_line) }
 }
 
 // ## The keyboard

@@ -5,7 +5,7 @@ test "the two latest sheets are kept, and a blank one isn't" {
   for number in 0..4 {
     var sheet = World(:wide, number)
     if number < 3 { sheet.press_crayon(Dab { at: vec2(50, 50), radius: 9 }) }
-    sheet.lift_crayon(false)
+    sheet.lift_crayon(:leave_as_line)
     album.keep(sheet)
   }
 
@@ -20,7 +20,7 @@ test "the show's animals make way first, and never push out a person's creature"
     var sheet = World(:wide, number)
     sheet.press_crayon(Dab { at: vec2(50, 50), radius: 9 })
     if is_by_hand { sheet.drag_crayon([vec2(90, 50)]) }
-    sheet.lift_crayon(false)
+    sheet.lift_crayon(:leave_as_line)
     album.keep(sheet)
     kept.push(album.sheets.map(small => small.sheet_number))
   }

@@ -119,7 +119,7 @@ pub fn Basket.portions(self) -> List<Portion> {
 // Picks the ball that's nearest to the length that's wanted. If it can, it avoids the color of the
 // last one, so that each new ball makes a stripe.
 pub fn Basket.pick(edit self, wanted: Int, last: Yarn?) -> Leftover {
-  claim every id: Int { @lent(id) == (old self).lent(id) + result.yarn_from(id) }
+  claim every id: Int { @lent(id) == (old self).lent(id) + result.yarn_left(id) }
 
   misfits = @on_top.map(ball => (ball.yarn.color == last?.color, (ball.length - wanted).abs()))
   var best = 0
@@ -132,7 +132,7 @@ pub fn Basket.pick(edit self, wanted: Int, last: Yarn?) -> Leftover {
 
 pub fn Basket.pick_from_top(edit self, ball_id: Int) -> Leftover? {
   claim every id: Int {
-    @lent(id) == (old self).lent(id) + (result?.yarn_from(id) else 0)
+    @lent(id) == (old self).lent(id) + (result?.yarn_left(id) else 0)
   }
 
   place = try @on_top.find_last_where(ball => ball.id == ball_id)
@@ -145,9 +145,9 @@ fn Basket.lift_out(edit self, place: Int, next_length: Int) -> Leftover {
 }
 
 pub fn Basket.put_back(edit self, ball: Leftover) {
-  claim every id: Int { @lent(id) == (old self).lent(id) - ball.yarn_from(id) }
+  claim every id: Int { @lent(id) == (old self).lent(id) - ball.yarn_left(id) }
   claim every id: Int {
-    @yarn_left(id) <= (old self).yarn_left(id) + ball.yarn_from(id)
+    @yarn_left(id) <= (old self).yarn_left(id) + ball.yarn_left(id)
   }
 
   if ball.length >= shortest_ball {
@@ -163,7 +163,7 @@ pub fn Basket.reserve(edit self, take ids: List<Int>) { @reserved = ids }
 // Finds a ball that was put back, with whatever is on it now, even if that's only a scrap.
 pub fn Basket.take_back(edit self, ball: Leftover) -> Leftover? {
   claim every id: Int {
-    @lent(id) == (old self).lent(id) + (result?.yarn_from(id) else 0)
+    @lent(id) == (old self).lent(id) + (result?.yarn_left(id) else 0)
   }
 
   if @returning.find_where(it => it.id == ball.id) is some(place) {

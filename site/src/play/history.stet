@@ -20,7 +20,7 @@ spec fn Step.is_sound(self) -> Bool {
     and knitter.needles.size == 0
 }
 
-spec fn Step.yarn_from(self, id: Int) -> Int { @knitter?.yarn_from(id) else 0 }
+spec fn Step.yarn_taken(self, id: Int) -> Int { @knitter?.yarn_taken(id) else 0 }
 
 fn Step.portions(self) -> List<Portion> { @knitter?.portions() else [] }
 
@@ -31,10 +31,10 @@ pub type History { pub readonly steps: List<Step> = [] }
 pub fn History.new() -> History { History {} }
 
 // How much of a ball's yarn is in the cardigans that Undo could bring back.
-pub spec fn History.yarn_from(self, id: Int) -> Int { @steps.sum(step => step.yarn_from(id)) }
+pub spec fn History.yarn_taken(self, id: Int) -> Int { @steps.sum(step => step.yarn_taken(id)) }
 
 pub fn History.portions(self) -> List<Portion> {
-  claim every id: Int { yarn_in(result, id) == @yarn_from(id) }
+  claim every id: Int { yarn_in(result, id) == @yarn_taken(id) }
 
   @steps.flat_map(step => step.portions())
 }
@@ -51,11 +51,11 @@ pub spec fn History.is_a_step_past(self, other: History) -> Bool {
   @steps.size > 0 and identical(@steps[..@steps.size - 1], other.steps[forgotten..])
 }
 
-// If there's no room, the oldest step is forgotten, and its cardigan is `unraveled` for good.
-pub fn History.record(edit self, take step: Step, edit unraveled: List<Portion>) {
+// If there's no room, the oldest step is forgotten, and its cardigan is unraveled for good.
+pub fn History.record(edit self, take step: Step, edit unraveled_yarn: List<Portion>) {
   proved require step.is_sound()
 
-  if @steps.size == most_steps { unraveled.append(@steps.remove(0).portions()) }
+  if @steps.size == most_steps { unraveled_yarn.append(@steps.remove(0).portions()) }
   @steps.push(step)
 }
 

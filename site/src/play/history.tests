@@ -202,7 +202,7 @@ test "a stroke that's still being drawn is undone too" {
   var world = copy before
   world.drag_crayon(limb)
   world.undo()
-  world.lift_crayon(true)
+  world.lift_crayon(:color_in)
   expect_back(world, before)
 }
 

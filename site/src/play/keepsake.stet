@@ -13,7 +13,7 @@ pub data Keepsake { sketch: Sketch, work: Work? }
 
 pub data Sketch { stage: Stage, crayon: Rgb, body: PackedBody, collar: Dab?, gauge: Gauge }
 
-// Where all of the yarn is.
+// Where all of the yarn is. `unraveled` is World's `unraveled_yarn`, as the stored files name it.
 pub data Work { basket: KeptBasket, knitting: KeptKnitting?, unraveled: List<Portion> }
 
 pub data KeptBall { id: Int, yarn: Yarn, length: Size }

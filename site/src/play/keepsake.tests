@@ -50,7 +50,7 @@ test "whatever was done to a sheet, it comes back as it was left" (
     world.drag_crayon([vec2(100, 100) + direction(tau * F32(step) / 20) * 40])
   }
 
-  world.lift_crayon(true)
+  world.lift_crayon(:color_in)
   world = World.restored(world.keepsake(), 2)
   world.tap(vec2(100, 100))
   for deed in deeds {

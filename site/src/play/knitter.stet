@@ -16,8 +16,8 @@ const seconds_to_unravel: F32 = 0.75
 pub type TouchedBall = in_use(Int) | in_basket(Int)
 
 // `yarns` has the yarn of each of the knitting's balls, and `needles` a pair for each sleeve that's
-// under way. `through_row` goes from 0 to 1 as a row is knitted, and `unraveled` as all of it is
-// pulled out.
+// under way. `through_row` goes from 0 to 1 as a row is knitted, and `share_pulled_out` as all of
+// it is unraveled.
 pub type Knitter {
   pub readonly pattern: Pattern,
   pub readonly buttons: List<Button>,
@@ -25,7 +25,7 @@ pub type Knitter {
   pub readonly yarns: List<Yarn> = [],
   pub readonly needles: Map<Int, Needles> = Map(),
   through_row: F32 = 0,
-  unraveled: F32 = 0,
+  share_pulled_out: F32 = 0,
 }
   // What's knitted is what was planned, and the work is never turned partway through a row.
   claim every number, row in @knitting.rows {
@@ -49,16 +49,16 @@ spec fn follows(row: Row, planned: [Planned]) -> Bool {
     and every index, stitch in row.stitches { stitch.move == planned[index].move }
 }
 
-// How much of a ball's yarn is in the stitches, or on its way to the needles.
-pub spec fn Knitter.yarn_from(self, id: Int) -> Int { @knitting.yarn_from(id) + @yarn_left(id) }
+// How much of a ball's yarn it has: what's used in the stitches, and what's left at the needles.
+pub spec fn Knitter.yarn_taken(self, id: Int) -> Int { @knitting.yarn_used(id) + @yarn_left(id) }
 
 pub spec fn Knitter.yarn_left(self, id: Int) -> Int {
-  @needles.values().sum(pair => pair.ball.yarn_from(id))
+  @needles.values().sum(pair => pair.ball.yarn_left(id))
 }
 
 // How much of a ball's yarn the basket has lent, and this knitter doesn't have.
 pub spec fn Knitter.elsewhere(self, basket: Basket, id: Int) -> Int {
-  basket.lent(id) - @yarn_from(id)
+  basket.lent(id) - @yarn_taken(id)
 }
 
 // Whether it has just the other's stitches, each in the same place and of the same color.
@@ -71,7 +71,7 @@ pub spec fn Knitter.has_stitches_of(self, other: Knitter) -> Bool {
 
 // All the yarn that's in the stitches, and on the balls that are in use.
 pub fn Knitter.portions(self) -> List<Portion> {
-  claim every id: Int { yarn_in(result, id) == @yarn_from(id) }
+  claim every id: Int { yarn_in(result, id) == @yarn_taken(id) }
 
   @knitting.balls.map(ball => Portion { id: ball.id, length: ball.length - ball.left })
     + @needles.values().map(pair => pair.ball.portion())
@@ -91,7 +91,7 @@ pub fn Knitter.is_done(self) -> Bool {
 // How many rows have been knitted, with a fraction for the one that's on the needles. It goes on
 // growing after the last row, which gives the final edge time to appear.
 pub fn Knitter.progress(self) -> F32 {
-  (F32(@knitting.rows.size) + min(@through_row, 1)) * (1 - @unraveled)
+  (F32(@knitting.rows.size) + min(@through_row, 1)) * (1 - @share_pulled_out)
 }
 
 pub fn Knitter.stitches_made(self) -> Int {
@@ -181,7 +181,7 @@ fn Knitter.change_ball(edit self, stitch: Planned, body: Body, edit basket: Bask
 // Gives the ball to a stitch's sleeve, and needles too if it has none.
 fn Knitter.join_ball(edit self, ball: Leftover, stitch: Planned, body: Body, edit basket: Basket) {
   claim every id: Int {
-    @elsewhere(basket, id) == old @elsewhere(basket, id) - ball.yarn_from(id)
+    @elsewhere(basket, id) == old @elsewhere(basket, id) - ball.yarn_left(id)
   }
 
   before = @needles.swap_remove(stitch.sleeve)
@@ -236,7 +236,7 @@ pub fn Knitter.put_down(edit self, edit basket: Basket) -> ignorable List<Needle
 // Gives each pair that was put down its ball again, the one that had had it the longest first.
 pub fn Knitter.pick_up(edit self, pairs: [Needles], body: Body, edit basket: Basket) {
   claim @has_stitches_of(old self)
-  claim every id: Int { @knitting.yarn_from(id) == old @knitting.yarn_from(id) }
+  claim every id: Int { @knitting.yarn_used(id) == old @knitting.yarn_used(id) }
   claim every id: Int { @elsewhere(basket, id) == old @elsewhere(basket, id) }
 
   for pair in pairs.sorted_by(pair => pair.ball_number) {
@@ -248,8 +248,8 @@ pub fn Knitter.pick_up(edit self, pairs: [Needles], body: Body, edit basket: Bas
 
 // Pulls out some more of the knitting, latest stitch first. Returns true once it has all gone.
 pub fn Knitter.unravel(edit self, seconds: F32) -> Bool {
-  @unraveled = min(@unraveled + seconds / seconds_to_unravel, 1)
-  @unraveled == 1
+  @share_pulled_out = min(@share_pulled_out + seconds / seconds_to_unravel, 1)
+  @share_pulled_out == 1
 }
 
 // ## Keeping and fetching

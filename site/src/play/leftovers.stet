@@ -25,11 +25,12 @@ pub data Leftover {
 }
 
 // The claims follow one ball at a time. These give the centimeters of its yarn that are in a place.
-pub spec fn Leftover.yarn_from(self, id: Int) -> Int {
+// Everywhere, yarn that's `left` is still on the ball, and yarn that's `used` is in stitches.
+pub spec fn Leftover.yarn_left(self, id: Int) -> Int {
   if @id == id { @length } else { 0 }
 }
 
-pub spec fn yarn_among(balls: [Leftover], id: Int) -> Int { balls.sum(ball => ball.yarn_from(id)) }
+pub spec fn yarn_among(balls: [Leftover], id: Int) -> Int { balls.sum(ball => ball.yarn_left(id)) }
 
 // Some of a ball's yarn, wherever it has gone.
 pub data Portion { id: Int, length: Size }

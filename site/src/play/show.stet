@@ -80,6 +80,6 @@ fn Show.arrive(edit self, edit world: World) {
 fn Show.draw_dab(self, stroke: Int, dab: Int, edit world: World) -> Act {
   world.press_crayon(@creature.strokes[stroke][dab])
   if dab + 1 < @creature.strokes[stroke].size { return :drawing(stroke, dab + 1) }
-  world.lift_crayon(false)
+  world.lift_crayon(:leave_as_line)
   if stroke + 1 < @creature.strokes.size { :drawing(stroke + 1, 0) } else { :tapping }
 }

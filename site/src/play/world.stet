@@ -24,14 +24,17 @@ const patience = 1.5
 // seconds.
 const animation_period = 100 * tau
 
+// What becomes of a stroke, and any shape that it has closed, when the crayon is lifted.
+pub type Ending = color_in | leave_as_line
+
 // `opening` is where the face is, and it's the collar too once `has_collar` is true. A cardigan is
 // outgrown when its body, collar or gauge changes. It's then unraveled, and the next one is begun
 // at `cast_on_time`. A sheet `is_hand_drawn` once a person has made a mark on it, and
 // `is_played_with` once they've placed its collar, or chosen or snipped a ball. `species` is the
 // show's animal, if the sheet began as one. `changes` counts what's done to it, as opposed to what
 // it does by itself. The yarn of an outgrown cardigan is counted in `history` for as long as Undo
-// could bring it back, and otherwise in `unraveled`. One that comes back counts as begun again, so
-// that it's drawn afresh.
+// could bring it back, and otherwise in `unraveled_yarn`. One that comes back counts as begun
+// again, so that it's drawn afresh.
 pub type World {
   pub readonly stage: Stage,
   pub readonly sheet_number: Int,
@@ -51,18 +54,18 @@ pub type World {
   pub readonly time: F64 = 0,
   cast_on_time: F64 = 0,
   history: History = History(),
-  unraveled: List<Portion> = [],
+  unraveled_yarn: List<Portion> = [],
 }
   // All that a ball held when it was new is in the basket, at the needles, or has been knitted.
   claim every id: Int {
     @basket.lent(id)
-      == (if @is_outgrown { 0 } else { @knitter?.yarn_from(id) else 0 })
-        + @history.yarn_from(id)
-        + yarn_in(@unraveled, id)
+      == (if @is_outgrown { 0 } else { @knitter?.yarn_taken(id) else 0 })
+        + @history.yarn_taken(id)
+        + yarn_in(@unraveled_yarn, id)
   }
   // So no ball gives more than it held, however often it's picked up, and for however many
   // cardigans.
-  claim every id: Int { @yarn_knitted(id) <= @basket.first_length(id) }
+  claim every id: Int { @yarn_used(id) <= @basket.first_length(id) }
   // A cardigan that isn't being unraveled was planned for this very body, collar and gauge.
   claim if @knitter is some(knitter) and not @is_outgrown {
     @opening is some(collar) and identical(knitter.pattern, Pattern(@drawing.body, collar, @gauge))
@@ -92,20 +95,23 @@ pub type World {
   }
 
 // How much of a ball's yarn has gone into stitches, whether or not they've been unraveled since.
-spec fn World.yarn_knitted(self, id: Int) -> Int {
-  worn = if @is_outgrown { 0 } else { @knitter?.knitting.yarn_from(id) else 0 }
-  worn + @history.yarn_from(id) + yarn_in(@unraveled, id)
+spec fn World.yarn_used(self, id: Int) -> Int {
+  worn = if @is_outgrown { 0 } else { @knitter?.knitting.yarn_used(id) else 0 }
+  worn + @history.yarn_taken(id) + yarn_in(@unraveled_yarn, id)
 }
 
 // Whether all that each ball held can be found, and no more.
-fn adds_up(basket: Basket, knitter: Knitter?, unraveled: [Portion]) -> Bool {
+fn adds_up(basket: Basket, knitter: Knitter?, unraveled_yarn: [Portion]) -> Bool {
   claim if result {
     every id: Int {
-      basket.lent(id) == (knitter?.yarn_from(id) else 0) + yarn_in(unraveled, id)
+      basket.lent(id) == (knitter?.yarn_taken(id) else 0) + yarn_in(unraveled_yarn, id)
     }
   }
 
-  add_up_to(basket.portions() + (knitter?.portions() else []) + unraveled, basket.first_lengths)
+  add_up_to(
+    basket.portions() + (knitter?.portions() else []) + unraveled_yarn,
+    basket.first_lengths,
+  )
 }
 
 pub fn World.new(stage: Stage, sheet_number: Int, species: Species? = none) -> World {
@@ -155,10 +161,10 @@ fn World.make_way_for_crayon(edit self) {
   @start_over(patience)
 }
 
-pub fn World.lift_crayon(edit self, colors_in: Bool) {
+pub fn World.lift_crayon(edit self, ending: Ending) {
   if @drawing.stroke.is_empty() { return }
   @start_over(patience)
-  if colors_in { @drawing.color_in() }
+  if ending == :color_in { @drawing.color_in() }
   @drawing.lift()
   @refit()
 }
@@ -182,7 +188,7 @@ pub fn World.undo(edit self) {
   }
 
   // No yarn is wound back to be given again, and no animal becomes a person's own.
-  claim every id: Int { @yarn_knitted(id) == old @yarn_knitted(id) }
+  claim every id: Int { @yarn_used(id) == old @yarn_used(id) }
   claim @is_hand_drawn == old @is_hand_drawn
 
   if not @can_undo() { return }
@@ -296,7 +302,7 @@ fn World.record_step(edit self) {
   }
 
   step = Step { body: @drawing.body, opening: @opening, gauge: @gauge, knitter: cardigan, needles }
-  @history.record(step, edit @unraveled)
+  @history.record(step, edit @unraveled_yarn)
   @basket.reserve(@history.ball_ids())
 }
 
@@ -304,7 +310,7 @@ fn World.record_step(edit self) {
 fn World.outgrow(edit self, delay: F64) {
   if not @is_outgrown and edit @knitter is some(knitter) {
     knitter.put_down(edit @basket)
-    @unraveled.append(knitter.portions())
+    @unraveled_yarn.append(knitter.portions())
     @is_outgrown = true
   }
 
@@ -385,7 +391,7 @@ fn World.work(self) -> Work {
   Work {
     basket: @basket.kept(),
     knitting: if @is_outgrown { none } else { @knitter?.kept() },
-    unraveled: @unraveled + @history.portions(),
+    unraveled: @unraveled_yarn + @history.portions(),
   }
 }
 
@@ -425,9 +431,9 @@ pub fn World.replaced_by(take self, kept: Keepsake) -> World {
   if world.drawing.body != @drawing.body { return world }
 
   // Nor past a change that knew nothing of its cardigans, whose yarn may be back on the balls.
-  rest = without(world.unraveled, @history.portions()) else return world
+  rest = without(world.unraveled_yarn, @history.portions()) else return world
   world.basket.reserve(@history.ball_ids())
-  World { ..world, history: @history, unraveled: rest }
+  World { ..world, history: @history, unraveled_yarn: rest }
 }
 
 fn World.with_work(self, work: Work) -> World? {
@@ -442,5 +448,5 @@ fn World.with_work(self, work: Work) -> World? {
   }
 
   if not adds_up(basket, knitter, work.unraveled) { return none }
-  World { ..self, basket, knitter, unraveled: work.unraveled }
+  World { ..self, basket, knitter, unraveled_yarn: work.unraveled }
 }

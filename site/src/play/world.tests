@@ -248,7 +248,7 @@ test "whatever a person does, a creature with a collar ends up dressed" (deeds: 
 
     world.step(0.1)
     worn = if world.is_outgrown { none } else { world.knitter }
-    expect adds_up(world.basket, worn, world.unraveled + world.history.portions())
+    expect adds_up(world.basket, worn, world.unraveled_yarn + world.history.portions())
   }
 
   if world.has_collar { dress(edit world, deadline: 10m) }

@@ -47,7 +47,7 @@ spec fn yarn_in_row(row: Row, ball: Int) -> Int {
 }
 
 // The yarn that a ball has given, over all the times that it was picked up.
-pub spec fn Knitting.yarn_from(self, id: Int) -> Int {
+pub spec fn Knitting.yarn_used(self, id: Int) -> Int {
   @balls.sum(ball => if ball.id == id { ball.length - ball.left } else { 0 })
 }
 

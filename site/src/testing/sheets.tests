@@ -18,7 +18,7 @@ pub fn egg() -> List<Vec2> {
 
 pub fn draw(edit world: World, stroke: [Vec2]) {
   world.drag_crayon(stroke)
-  world.lift_crayon(true)
+  world.lift_crayon(:color_in)
 }
 
 pub fn sheet_with(strokes: [List<Vec2>], sheet_number: Int = 0) -> World {
