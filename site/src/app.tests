@@ -32,7 +32,7 @@ test "stripes of knitting spread over the body, and buttons are sewn on" {
   brightness = chest.map(color => max(color.r, max(color.g, color.b)))
   expect brightness.count(level => level > 160) >= 5 and brightness.any(level => level < 80)
 
-  buttons = twin_after(1).knitter?.buttons else []
+  buttons = twin_after(1).outfit.worn()?.buttons else []
   expect buttons.size >= 3
   for button in buttons {
     expect colors_round(tab, button.at, 3.2, 4).all(color => is_dyed(color, srgb(0xc98a45)))

@@ -107,7 +107,7 @@ test "while zoomed in, a drag from a ball moves the table, and a tap takes the b
   // A twin of the page's world says which ball is in the middle of the basket.
   var twin = sheet_with([egg()], sheet_number: 1)
   twin.tap(vec2(180, 120))
-  knit_until(edit twin, now => now.knitter?.knitting.rows.size == 3)
+  knit_until(edit twin, now => now.outfit.worn()?.knitting.rows.size == 3)
   ball = twin.basket.on_top[7].yarn.color
 
   zoom_about(tab, -54, 192)

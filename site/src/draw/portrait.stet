@@ -15,7 +15,7 @@ pub fn Portrait.new() -> Portrait {
 
 // Sends the GPU whatever has changed. Call it before `draw`.
 pub fn Portrait.catch_up(edit self, world: World) {
-  if world.knitter is some(knitter) {
+  if world.outfit.in_sight() is some(knitter) {
     @cardigan.catch_up((world.sheet_number, world.cardigans_begun), knitter, world.drawing.body)
   }
 
@@ -29,7 +29,7 @@ pub fn Portrait.catch_up(edit self, world: World) {
 
 pub fn Portrait.draw(self, edit pass: RenderPass, world: World, blur: F32) {
   paper.draw(edit pass, @depths, world.drawing.color, world.dance(), blur)
-  if world.knitter is some(knitter) {
+  if world.outfit.in_sight() is some(knitter) {
     @cardigan.draw(edit pass, knitter, world.drawing.body, world.dance(), blur)
   }
 

@@ -34,7 +34,7 @@ test "no stitch sticks out from the left of the opening octopus's head" {
   var world = World(:wide, 0)
   _ = Show.opening(edit world)
   dress(edit world)
-  strands = all_strands(world.knitter else panic("it's bare"), world.drawing.body)
+  strands = all_strands(world.outfit.worn() else panic("it's bare"), world.drawing.body)
   on_left = strands.filter(strand => 120 < strand.to.x < 150 and 35 < strand.to.y < 72)
   expect on_left.size > 30
   for strand in on_left { expect depth_at(world.drawing.body, strand.to) > -1 }

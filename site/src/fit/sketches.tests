@@ -41,7 +41,7 @@ fn patchwork(seed: u32) -> (Body, Dab) {
   (nose, tail) = (strokes[0][0], strokes[1][0])
   world.tap(somewhere_on(world.drawing.body, edit rng))
   for _ in 0..rng.between(1, 4) { world.tap(nose.mix(tail, between(edit rng, 0, 1))) }
-  (world.drawing.body, world.opening else panic("a tap on the body gave no collar"))
+  (world.drawing.body, world.opening.collar() else panic("a tap on the body gave no collar"))
 }
 
 // One of the creatures that draw themselves, with its collar moved.

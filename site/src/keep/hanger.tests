@@ -48,7 +48,7 @@ test "whichever digit is altered, it's damaged or it ends up dressed" (place: u1
   file[at] = '0' + digit / 2 % 10
   :creature(hanger) = Contents.parse(file) else return
   var world = World.restored(hanger.keepsake, 1)
-  while world.has_collar and not world.is_dressed() {
+  while world.opening is :collared(_) and not world.is_dressed() {
     world.step(0.5)
     expect world.time < 120
   }

@@ -123,6 +123,6 @@ pub fn Loans.catch_up(edit self, edit sheet: World, wardrobe: Wardrobe) {
 fn is_well_ahead(kept: Keepsake, sheet: World) -> Bool {
   work = kept.work else return false
   knitting = work.knitting else return false
-  rows_here = if sheet.is_outgrown { 0 } else { sheet.knitter?.knitting.rows.size else 0 }
+  rows_here = sheet.outfit.worn()?.knitting.rows.size else 0
   knitting.rows.size > rows_here + rows_of_slack or knitting.rows.last()?.is_empty() == true
 }

@@ -186,7 +186,8 @@ test "a cardigan that Undo brings back is kept, and another tab follows" {
   other.keep(edit disk, 5)
   expect_kept_as_it_is(table, disk)
   for sheet in [table.sheet, other.sheet] {
-    expect sheet.gauge == :plump and sheet.knitter?.knitting.rows == before.knitter?.knitting.rows
+    expect sheet.gauge == :plump
+      and sheet.outfit.worn()?.knitting.rows == before.outfit.worn()?.knitting.rows
   }
 }
 
@@ -205,7 +206,7 @@ test "a ball that another tab has dug up comes back with only what's left on it"
   pass_time(edit other.sheet, 100s)
   other.keep(edit disk, 3)
   table.keep(edit disk, 3)
-  balls = other.sheet.knitter?.knitting.balls else []
+  balls = other.sheet.outfit.worn()?.knitting.balls else []
   used = balls.filter(it => it.id == ball.id).sum(it => it.length - it.left)
   expect (used > 0) == is_chosen
 

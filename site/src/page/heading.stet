@@ -38,22 +38,24 @@ table controls_hint(uses_keys: Bool, is_zoomed: Bool) -> Text? {
 
 fn hint(world: World, is_drawing_itself: Bool) -> Text {
   if is_drawing_itself { return "Here comes somebody who's feeling the cold." }
-  if world.opening is none {
+  if world.opening is :nowhere {
     return "Drag to draw a creature. A closed shape is colored in."
   }
 
-  if not world.has_collar {
+  if world.opening is :guessed(_) {
     return "Add limbs, then tap its head. The collar goes round the face."
   }
 
   if not world.is_dressed() { return "Tap a ball to change yarn, or drag to add a limb." }
-  if world.knitter?.stitches_made() == 0 { return "It's all face! Draw it something to dress." }
+  if world.outfit.worn()?.stitches_made() == 0 {
+    return "It's all face! Draw it something to dress."
+  }
+
   "Snug at last. Draw another limb, or tap for a new collar."
 }
 
 fn tally_of(world: World) -> (Text, Text)? {
-  knitter = try world.knitter
-  if world.is_outgrown { return none }
+  knitter = try world.outfit.worn()
   if knitter.is_done() { return ("Cast off", totals(knitter)) }
   ("Row {knitter.knitting.rows.size}", notation.arithmetic(try knitter.knitting.rows.last()))
 }

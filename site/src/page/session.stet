@@ -280,7 +280,7 @@ pub fn undo() {
 }
 
 pub fn open_pattern() {
-  @pattern = if @world.knitter is some(knitter) {
+  @pattern = if @world.outfit.in_sight() is some(knitter) {
     written_rows(knitter)
   } else {
     List<WrittenRow>()

@@ -7,6 +7,17 @@ import ./stage { Stage }
 // `gaze` is no longer than 1. `warmth` goes from 0 when it's bare to 1 when it's dressed.
 pub data Face { at: Vec2 = Vec2.zero(), radius: F32 = 0, gaze: Vec2 = Vec2.zero(), warmth: F32 = 0 }
 
+// Where the face is. It's only a guess until a collar is put round it.
+pub type Opening = nowhere | guessed(Dab) | collared(Dab)
+
+pub fn Opening.collar(self) -> Dab? {
+  if self is :collared(dab) { dab } else { none }
+}
+
+pub fn Opening.place(self) -> Dab? {
+  if self is :guessed(dab) | :collared(dab) { dab } else { none }
+}
+
 // A finger is blunt, so a collar may slide this far from a tap to find more room.
 const slide: F32 = 7
 

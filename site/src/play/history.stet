@@ -1,7 +1,8 @@
 // The steps that Undo can take back.
-import ../fit/body { Body, Dab }
+import ../fit/body { Body }
 import ../fit/gauge { Gauge }
 import ../fit/pattern { Pattern }
+import ./face { Opening }
 import ./knitter { Knitter }
 import ./leftovers { Portion, yarn_in }
 import ./needles { Needles }
@@ -10,12 +11,18 @@ pub const most_steps = 30
 
 // How things were before a step. `knitter` has the cardigan that the step unraveled, if there was
 // one. Its balls have gone back to the basket, and `needles` says which they were.
-pub data Step { body: Body, opening: Dab?, gauge: Gauge, knitter: Knitter?, needles: List<Needles> }
+pub data Step {
+  body: Body,
+  opening: Opening,
+  gauge: Gauge,
+  knitter: Knitter?,
+  needles: List<Needles>,
+}
 
 // Its cardigan was planned for this very body, collar and gauge, and holds no ball.
 spec fn Step.is_sound(self) -> Bool {
   knitter = @knitter else return true
-  @opening is some(collar)
+  @opening is :collared(collar)
     and identical(knitter.pattern, Pattern(@body, collar, @gauge))
     and knitter.needles.size == 0
 }

@@ -13,7 +13,7 @@ const limb = [vec2(260, 120), vec2(350, 120)]
 const other_limb = [vec2(100, 120), vec2(10, 120)]
 
 fn knit_to_row(edit world: World, row: Int) {
-  knit_until(edit world, now => not now.is_outgrown and now.knitter?.knitting.rows.size == row)
+  knit_until(edit world, now => now.outfit.worn()?.knitting.rows.size == row)
 }
 
 fn begun_egg() -> World {
@@ -33,8 +33,7 @@ fn dressed_egg() -> World {
 // Each stitch's place and color.
 fn stitches_of(world: World) -> List<(Vec2, Yarn)> {
   var stitches = List<(Vec2, Yarn)>()
-  knitter = world.knitter else return []
-  if world.is_outgrown { return [] }
+  knitter = world.outfit.worn() else return []
   for number, row in knitter.knitting.rows + [knitter.knitting.current] {
     for index, stitch in row.stitches {
       stitches.push((knitter.pattern.rows[number][index].at, knitter.yarns[stitch.ball]))
@@ -51,11 +50,11 @@ fn balls_of(world: World) -> List<(Int, KeptBall)> {
 }
 
 fn expect_back(world: World, before: World) {
-  expect world.drawing.body == before.drawing.body and world.has_collar
+  expect world.drawing.body == before.drawing.body and world.opening is :collared(_)
   expect (world.opening, world.gauge) == (before.opening, before.gauge)
   expect stitches_of(world) == stitches_of(before) and not stitches_of(world).is_empty()
-  expect world.knitter?.progress() == before.knitter?.progress()
-  expect world.knitter.map(written_rows) == before.knitter.map(written_rows)
+  expect world.outfit.worn()?.progress() == before.outfit.worn()?.progress()
+  expect world.outfit.worn().map(written_rows) == before.outfit.worn().map(written_rows)
   expect world.is_dressed() == before.is_dressed() and balls_of(world) == balls_of(before)
 }
 
@@ -96,7 +95,7 @@ test "a half-done cardigan carries on from its ball, and ends with as many stitc
 
   made = stitches_of(world).size
   knit_until(edit world, now => stitches_of(now).size > made)
-  knitting = world.knitter?.knitting else panic("nothing was knitted")
+  knitting = world.outfit.worn()?.knitting else panic("nothing was knitted")
   next = knitting.current.stitches[0]
   expect knitting.balls[next.ball].id == before.needles()[0].ball.id
   dress(edit world)
@@ -130,7 +129,7 @@ test "once a step is forgotten, its balls come up again" {
   for _ in 0..=most_steps { draw(edit world, limb) }
   dress(edit world)
   expect world.basket.on_top.any(it => it.id == ball.id)
-    or world.knitter?.knitting.balls.any(it => it.id == ball.id) == true
+    or world.outfit.worn()?.knitting.balls.any(it => it.id == ball.id) == true
 }
 
 test "a ball that was down to a scrap comes back too" {
@@ -166,7 +165,7 @@ test "a collar or a size that unravels nothing is no step, and nor is a ball" {
 
   // The needles are out, but haven't made a stitch.
   world.step(0)
-  expect world.knitter?.stitches_made() == 0
+  expect world.outfit.worn()?.stitches_made() == 0
   world.tap(middle)
   pass_time(edit world, 3s)
   world.set_gauge(:fine)
@@ -193,7 +192,7 @@ test "undoing a stroke that unraveled nothing leaves the collar, and the knittin
   collar = copy world.opening
   world.undo()
   expect world.drawing.body == begun_egg().drawing.body and stitches_of(world).is_empty()
-  expect world.has_collar and world.opening == collar
+  expect world.opening is :collared(_) and world.opening == collar
   knit_to_row(edit world, 1)
 }
 

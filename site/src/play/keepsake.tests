@@ -15,7 +15,7 @@ fn egg_after(time: Duration, gauge: Gauge = :chunky) -> World {
 }
 
 fn colors_of(world: World) -> List<Yarn> {
-  knitter = world.knitter else return []
+  knitter = world.outfit.worn() else return []
   rows = knitter.knitting.rows + [knitter.knitting.current]
   rows.flat_map(row => row.stitches.map(stitch => knitter.yarns[stitch.ball]))
 }
@@ -26,16 +26,17 @@ fn expect_same(back: World, left: World) {
   expect (back.stage, back.gauge, back.drawing.color)
     == (left.stage, left.gauge, left.drawing.color)
   expect back.drawing.body == left.drawing.body and back.is_hand_drawn
-  expect (back.opening, back.has_collar) == (left.opening, left.has_collar)
+  expect back.opening == left.opening
   expect back.basket.first_lengths == left.basket.first_lengths
   expect yarn_on(back.basket.on_top) == yarn_on(left.basket.on_top)
   expect back.keepsake() == left.keepsake()
-  if left.is_outgrown {
-    expect back.knitter is none
+  if left.outfit is :unraveling(_) {
+    expect back.outfit is :bare
     return
   }
 
-  expect back.knitter?.knitting == left.knitter?.knitting and colors_of(back) == colors_of(left)
+  expect back.outfit.worn()?.knitting == left.outfit.worn()?.knitting
+    and colors_of(back) == colors_of(left)
   expect back.needles().map(pair => (pair.latest, pair.ball.kept()))
     == left.needles().map(pair => (pair.latest, pair.ball.kept()))
 }
@@ -69,8 +70,8 @@ test "a dressed creature is dressed at once, with the same written pattern" {
   back = World.restored(world.keepsake(), 7)
   expect_same(back, world)
   expect back.is_dressed() and back.face.warmth == 1
-  expect back.knitter.map(written_rows) == world.knitter.map(written_rows)
-  expect back.knitter?.progress() == F32((back.knitter?.knitting.rows.size else 0) + 1)
+  expect back.outfit.worn().map(written_rows) == world.outfit.worn().map(written_rows)
+  expect back.outfit.worn()?.progress() == F32((back.outfit.worn()?.knitting.rows.size else 0) + 1)
 }
 
 test "half-done knitting carries on, however often it's put away, and its yarn adds up" {
@@ -84,8 +85,8 @@ test "half-done knitting carries on, however often it's put away, and its yarn a
     expect colors_of(world).starts_with(before)
   }
 
-  knitter = world.knitter else panic("nothing was knitted")
-  expect knitter.stitches_made() == unbroken.knitter?.stitches_made()
+  knitter = world.outfit.worn() else panic("nothing was knitted")
+  expect knitter.stitches_made() == unbroken.outfit.worn()?.stitches_made()
 
   var found = List.filled(world.basket.first_lengths.size, 0)
   for stitch in knitter.knitting.rows.flat_map(row => row.stitches) {
@@ -134,7 +135,7 @@ fn Tampering.apply(self, edit work: Work) {
 
 fn expect_dressed_afresh(kept: Keepsake) {
   var back = World.restored(kept, 7)
-  expect back.knitter is none and back.basket.kept() == World(:wide, 7).basket.kept()
+  expect back.outfit is :bare and back.basket.kept() == World(:wide, 7).basket.kept()
   expect back.keepsake().sketch == kept.sketch
   dress(edit back)
 }

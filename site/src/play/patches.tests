@@ -54,9 +54,12 @@ test "a tap colors in the patch that's shut in round it, and no other" (seed: u3
     }
 
     expect_only(patch, before.drawing.body, world.drawing.body)
-    expect world.has_collar
-      and world.opening is some(collar)
-      and if before.has_collar { collar == before.opening } else { (collar.at - at).length() <= 7 }
+    expect world.opening.collar() is some(collar)
+      and if before.opening.collar() is some(same) {
+        collar == same
+      } else {
+        (collar.at - at).length() <= 7
+      }
 
     var undone = copy world
     undone.undo()
@@ -110,7 +113,7 @@ fn warm_up(edit world: World) {
 }
 
 fn stitches_near(world: World, place: Vec2) -> Int {
-  rows = world.knitter?.pattern.rows else []
+  rows = world.outfit.worn()?.pattern.rows else []
   rows.sum(row => row.count(stitch => (stitch.at - place).length() < 5))
 }
 
@@ -129,7 +132,7 @@ test "a doughnut's cardigan is knitted again to cover its middle, and Undo bring
   world.undo()
   expect world.is_dressed()
   expect world.drawing.body == doughnut.drawing.body
-  expect world.knitter?.stitches_made() == doughnut.knitter?.stitches_made()
+  expect world.outfit.worn()?.stitches_made() == doughnut.outfit.worn()?.stitches_made()
 }
 
 test "a tap colors in the patch that's seen under it, at any moment of the dance" {

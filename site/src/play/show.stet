@@ -69,7 +69,7 @@ fn Show.arrive(edit self, edit world: World) {
   match @act {
     :drawing(stroke, dab) => @act = @draw_dab(stroke, dab, edit world)
     :tapping => {
-      if not world.has_collar { world.place_collar(@crayon) }
+      if world.opening is not :collared(_) { world.place_collar(@crayon) }
       @act = :leaving
     }
     :leaving | :watching => @act = :watching

@@ -11,7 +11,7 @@ test "each species is drawn whole, dressed and admired within three minutes" {
   }
 
   expect world.drawing.body == body and world.is_dressed()
-  expect (world.knitter?.stitches_made() else 0) > 500
+  expect (world.outfit.worn()?.stitches_made() else 0) > 500
 }
 
 test "the crayon finishes an animal that's given a collar early, and leaves the collar there" {
@@ -20,11 +20,11 @@ test "the crayon finishes an animal that's given a collar early, and leaves the 
   show.creature.paint_on(edit body)
   while show.act != :drawing(3, 0) { show.step(0.01, edit world) }
   world.tap(show.creature.strokes[2][20].at)
-  collar = copy world.opening
+  collar = world.opening.collar()
   while show.crayon_tip() is not none { show.step(0.1, edit world) }
 
   expect world.drawing.body == body
-  expect world.has_collar and world.opening == collar
+  expect collar is not none and world.opening.collar() == collar
 }
 
 type Play = collar | ball_in_basket | ball_in_use

@@ -9,12 +9,13 @@ import ./basket { Basket }
 import ./creatures { Species }
 import ./dance { Dance }
 import ./drawing { Drawing }
-import ./face { Face, likeliest_opening, opening_near }
+import ./face { Face, Opening, likeliest_opening, opening_near }
 import ./history { History, Step }
 import ./keepsake { Keepsake, Sketch, Work }
 import ./knitter { Knitter, TouchedBall }
 import ./leftovers { Portion, add_up_to, without, yarn_in }
 import ./needles { Needles }
+import ./outfit { Outfit }
 import ./stage { Stage }
 
 // After a stroke, the needles wait for this many seconds in case another follows.
@@ -27,14 +28,14 @@ const animation_period = 100 * tau
 // What becomes of a stroke, and any shape that it has closed, when the crayon is lifted.
 pub type Ending = color_in | leave_as_line
 
-// `opening` is where the face is, and it's the collar too once `has_collar` is true. A cardigan is
-// outgrown when its body, collar or gauge changes. It's then unraveled, and the next one is begun
-// at `cast_on_time`. A sheet `is_hand_drawn` once a person has made a mark on it, and
-// `is_played_with` once they've placed its collar, or chosen or snipped a ball. `species` is the
-// show's animal, if the sheet began as one. `changes` counts what's done to it, as opposed to what
-// it does by itself. The yarn of an outgrown cardigan is counted in `history` for as long as Undo
-// could bring it back, and otherwise in `unraveled_yarn`. One that comes back counts as begun
-// again, so that it's drawn afresh.
+// - `species` is the show's animal, if the sheet began as one.
+// - It `is_hand_drawn` once a person has made a mark on it, and `is_played_with` once they've
+//   placed its collar, or chosen or snipped a ball.
+// - `changes` counts what's done to it, as opposed to what it does by itself.
+// - A cardigan that comes back is among `cardigans_begun` again, so that it's drawn afresh.
+// - The next cardigan isn't begun before `cast_on_time`.
+// - An outgrown cardigan's yarn is counted in `history` for as long as Undo could bring it back,
+//   and otherwise in `unraveled_yarn`.
 pub type World {
   pub readonly stage: Stage,
   pub readonly sheet_number: Int,
@@ -45,12 +46,10 @@ pub type World {
   pub readonly changes: Int = 0,
   pub readonly basket: Basket,
   pub readonly gauge: Gauge = :plump,
-  pub readonly knitter: Knitter? = none,
+  pub readonly outfit: Outfit = :bare,
   pub readonly cardigans_begun: Int = 0,
   pub readonly face: Face = Face {},
-  pub readonly opening: Dab? = none,
-  pub readonly has_collar: Bool = false,
-  pub readonly is_outgrown: Bool = false,
+  pub readonly opening: Opening = :nowhere,
   pub readonly time: F64 = 0,
   cast_on_time: F64 = 0,
   history: History = History(),
@@ -59,26 +58,27 @@ pub type World {
   // All that a ball held when it was new is in the basket, at the needles, or has been knitted.
   claim every id: Int {
     @basket.lent(id)
-      == (if @is_outgrown { 0 } else { @knitter?.yarn_taken(id) else 0 })
+      == (@outfit.worn()?.yarn_taken(id) else 0)
         + @history.yarn_taken(id)
         + yarn_in(@unraveled_yarn, id)
   }
   // So no ball gives more than it held, however often it's picked up, and for however many
   // cardigans.
   claim every id: Int { @yarn_used(id) <= @basket.first_length(id) }
-  // A cardigan that isn't being unraveled was planned for this very body, collar and gauge.
-  claim if @knitter is some(knitter) and not @is_outgrown {
-    @opening is some(collar) and identical(knitter.pattern, Pattern(@drawing.body, collar, @gauge))
+  // A cardigan that's worn was planned for this very body, collar and gauge.
+  claim if @outfit is :wearing(knitter) {
+    @opening is :collared(collar)
+      and identical(knitter.pattern, Pattern(@drawing.body, collar, @gauge))
   }
-  // One that is has given its balls back.
-  claim if @is_outgrown { @knitter?.needles.size == 0 }
+  // One that's outgrown has given its balls back.
+  claim if @outfit is :unraveling(knitter) { knitter.needles.size == 0 }
   // Apart from Undo, nothing unravels a stitch without leaving a step that has all of them.
   claim every pub method except [undo] {
-    if old @has_stitches() and (@is_outgrown or @knitter is none) {
+    if old @has_stitches() and @outfit is not :wearing(_) {
       @history.is_a_step_past(old @history)
         and @history.steps.last() is some(step)
         and identical((step.body, step.opening, step.gauge), old (@drawing.body, @opening, @gauge))
-        and (step.knitter, old @knitter) is (some(kept), some(worn))
+        and (step.knitter, old @outfit) is (some(kept), :wearing(worn))
         and kept.has_stitches_of(worn)
     }
   }
@@ -96,7 +96,7 @@ pub type World {
 
 // How much of a ball's yarn has gone into stitches, whether or not they've been unraveled since.
 spec fn World.yarn_used(self, id: Int) -> Int {
-  worn = if @is_outgrown { 0 } else { @knitter?.knitting.yarn_used(id) else 0 }
+  worn = @outfit.worn()?.knitting.yarn_used(id) else 0
   worn + @history.yarn_taken(id) + yarn_in(@unraveled_yarn, id)
 }
 
@@ -119,9 +119,9 @@ pub fn World.new(stage: Stage, sheet_number: Int, species: Species? = none) -> W
   World { stage, sheet_number, species, drawing: Drawing(stage, sheet_number), basket }
 }
 
-pub fn World.needles(self) -> List<Needles> { @knitter?.needles.values() else [] }
+pub fn World.needles(self) -> List<Needles> { @outfit.worn()?.needles.values() else [] }
 
-pub fn World.is_dressed(self) -> Bool { @knitter?.is_done() == true and not @is_outgrown }
+pub fn World.is_dressed(self) -> Bool { @outfit.worn()?.is_done() == true }
 
 // This starts over every so often, since a frame is too short to change a large F32.
 pub fn World.animation_time(self) -> F32 { F32(@time % animation_period) }
@@ -179,10 +179,9 @@ pub fn World.undo(edit self) {
 
   // The type's own claims say that the cardigan fits.
   claim if (old @history.steps).last() is some(step) and step.knitter is some(kept) {
-    @knitter is some(knitter)
+    @outfit is :wearing(knitter)
       and knitter.has_stitches_of(kept)
-      and not @is_outgrown
-      and @has_collar
+      and @opening is :collared(_)
       and identical(@opening, step.opening)
       and @gauge == step.gauge
   }
@@ -200,8 +199,7 @@ pub fn World.undo(edit self) {
 
   var back = knitter else return @refit()
   back.pick_up(needles, @drawing.body, edit @basket)
-  (@opening, @has_collar, @gauge) = (opening, true, gauge)
-  (@knitter, @is_outgrown) = (back, false)
+  (@opening, @gauge, @outfit) = (opening, gauge, :wearing(back))
   @cardigans_begun += 1
 }
 
@@ -212,7 +210,9 @@ pub fn World.set_gauge(edit self, gauge: Gauge) {
   @gauge = gauge
 }
 
-pub fn World.ball_under(self, at: Vec2) -> TouchedBall? { (try @knitter).ball_under(at, @basket) }
+pub fn World.ball_under(self, at: Vec2) -> TouchedBall? {
+  (try @outfit.worn()).ball_under(at, @basket)
+}
 
 // Returns false if there's no ball there to choose or to snip.
 pub fn World.tap_ball(edit self, at: Vec2) -> Bool {
@@ -226,7 +226,7 @@ pub fn World.take_ball(edit self, ball: TouchedBall) -> ignorable Bool {
   claim @is_played_with == (result or old @is_played_with)
   claim @is_hand_drawn == old @is_hand_drawn and identical(@history, old @history)
 
-  edit knitter = @knitter else return false
+  :wearing(knitter) = edit @outfit else return false
   if not knitter.take_ball(ball, @drawing.body, edit @basket) { return false }
   @is_played_with = true
   @changes += 1
@@ -250,7 +250,7 @@ pub fn World.tap(edit self, at: Vec2) {
     @start_over(patience)
     @drawing.change_to(filled)
     @is_hand_drawn = true
-    if @has_collar { return }
+    if @opening is :collared(_) { return }
   }
 
   if @place_collar(at) { @is_played_with = true }
@@ -262,17 +262,20 @@ pub fn World.place_collar(edit self, at: Vec2) -> ignorable Bool {
 
   collar = opening_near(@drawing.body, @dance().source_of(at)) else return false
   @start_over(0)
-  @opening = collar
-  @has_collar = true
+  @opening = :collared(collar)
   true
 }
 
 // A collar stays where it was put, for as long as there's some body under it.
 fn World.refit(edit self) {
-  proved require @knitter is none or @is_outgrown
+  proved require @outfit is not :wearing(_)
 
-  if @opening is some(opening) and not @drawing.body.covers(opening.at) { @has_collar = false }
-  if not @has_collar { @opening = likeliest_opening(@drawing.body) }
+  if @opening is :collared(collar) and @drawing.body.covers(collar.at) { return }
+  @opening = if likeliest_opening(@drawing.body) is some(guess) {
+    :guessed(guess)
+  } else {
+    :nowhere
+  }
 }
 
 // This comes before any change to the body, the collar or the gauge.
@@ -283,22 +286,22 @@ fn World.start_over(edit self, delay: F64) {
 
 // Whether there are any to unravel.
 fn World.has_stitches(self) -> Bool {
-  claim if @knitter is some(knitter) and not @is_outgrown {
+  claim if @outfit is :wearing(knitter) {
     result
       == (knitter.knitting.current.stitches.size > 0
         or any row in knitter.knitting.rows { row.stitches.size > 0 })
   }
 
-  not @is_outgrown and @knitter is some(knitter) and knitter.stitches_made() > 0
+  @outfit is :wearing(knitter) and knitter.stitches_made() > 0
 }
 
 // Begins a step for Undo, which takes the cardigan with it.
 fn World.record_step(edit self) {
   var cardigan: Knitter? = none, needles = List<Needles>()
-  if @has_stitches() and edit @knitter is some(knitter) {
+  if @has_stitches() and edit @outfit is :wearing(knitter) {
     needles = knitter.put_down(edit @basket)
     cardigan = knitter
-    @is_outgrown = true
+    @outfit.outgrow()
   }
 
   step = Step { body: @drawing.body, opening: @opening, gauge: @gauge, knitter: cardigan, needles }
@@ -308,10 +311,10 @@ fn World.record_step(edit self) {
 
 // A cardigan that no step has taken is gone for good.
 fn World.outgrow(edit self, delay: F64) {
-  if not @is_outgrown and edit @knitter is some(knitter) {
+  if edit @outfit is :wearing(knitter) {
     knitter.put_down(edit @basket)
     @unraveled_yarn.append(knitter.portions())
-    @is_outgrown = true
+    @outfit.outgrow()
   }
 
   @cast_on_time = @time + delay
@@ -323,37 +326,34 @@ fn World.outgrow(edit self, delay: F64) {
 pub fn World.step(edit self, seconds: F32) {
   @time += F64(seconds)
   @basket.step(seconds)
-  if @knitter is none { @cast_on_if_ready() }
+  if @outfit is :bare { @cast_on_if_ready() }
   @knit_or_unravel(seconds)
 
   sight = @drawing.stroke.last()?.at else @needles().min_by(pair => pair.latest.sleeve)?.at
-  @face.step(seconds, @opening, sight, @warmth())
+  @face.step(seconds, @opening.place(), sight, @warmth())
 }
 
 fn World.cast_on_if_ready(edit self) {
-  proved require @knitter is none
+  proved require @outfit is :bare
 
-  is_ready = @has_collar and @time >= @cast_on_time and @drawing.stroke.is_empty()
-  if is_ready and @opening is some(collar) {
-    @knitter = Knitter(@drawing.body, Pattern(@drawing.body, collar, @gauge))
+  is_ready = @time >= @cast_on_time and @drawing.stroke.is_empty()
+  if is_ready and @opening is :collared(collar) {
+    @outfit = :wearing(Knitter(@drawing.body, Pattern(@drawing.body, collar, @gauge)))
     @cardigans_begun += 1
   }
 }
 
 fn World.knit_or_unravel(edit self, seconds: F32) {
-  edit knitter = @knitter else return
-  if not @is_outgrown {
-    knitter.step(seconds, @drawing.body, edit @basket)
-  } else if knitter.unravel(seconds) {
-    @knitter = none
-    @is_outgrown = false
+  match edit @outfit {
+    :bare => {}
+    :wearing(knitter) => knitter.step(seconds, @drawing.body, edit @basket)
+    :unraveling(knitter) => if knitter.unravel(seconds) { @outfit = :bare }
   }
 }
 
 // The last of the warmth comes all at once, with the last stitch.
 fn World.warmth(self) -> F32 {
-  knitter = @knitter else return 0
-  if @is_outgrown { return 0 }
+  knitter = @outfit.worn() else return 0
   if knitter.is_done() { return 1 }
   0.7 * F32(knitter.stitches_made()) / F32(max(knitter.stitches_planned(), 1))
 }
@@ -362,13 +362,13 @@ fn World.warmth(self) -> F32 {
 
 // This grows with each stitch and each turn of the work, until the next change.
 pub fn World.knitted(self) -> Int {
-  knitter = @knitter else return 0
-  if @is_outgrown { 0 } else { knitter.stitches_made() + knitter.knitting.rows.size }
+  knitter = @outfit.worn() else return 0
+  knitter.stitches_made() + knitter.knitting.rows.size
 }
 
 // How much is still on a ball, in the basket or at the needles.
 spec fn World.yarn_left(self, id: Int) -> Int {
-  @basket.yarn_left(id) + (@knitter?.yarn_left(id) else 0)
+  @basket.yarn_left(id) + (@outfit.worn()?.yarn_left(id) else 0)
 }
 
 pub fn World.keepsake(self) -> Keepsake {
@@ -379,7 +379,7 @@ pub fn World.keepsake(self) -> Keepsake {
     stage: @stage,
     crayon: @drawing.color,
     body: PackedBody(@drawing.body),
-    collar: if @has_collar { @opening } else { none },
+    collar: @opening.collar(),
     gauge: @gauge,
   }
 
@@ -390,7 +390,7 @@ pub fn World.keepsake(self) -> Keepsake {
 fn World.work(self) -> Work {
   Work {
     basket: @basket.kept(),
-    knitting: if @is_outgrown { none } else { @knitter?.kept() },
+    knitting: @outfit.worn()?.kept(),
     unraveled: @unraveled_yarn + @history.portions(),
   }
 }
@@ -398,7 +398,7 @@ fn World.work(self) -> Work {
 // If its work doesn't fit or doesn't add up, it has a new basket and no cardigan.
 pub fn World.restored(kept: Keepsake, sheet_number: Int) -> World {
   // Nor does fetching. The type's own claims say that whatever comes back fits, and adds up.
-  spec is_afresh = result.knitter is none
+  spec is_afresh = result.outfit is :bare
     and identical(result.basket, Basket(kept.sketch.stage.basket, sheet_number))
   claim is_afresh
     or (kept.work is some(work) and every id: Int { result.yarn_left(id) == work.yarn_left(id) })
@@ -411,13 +411,12 @@ pub fn World.restored(kept: Keepsake, sheet_number: Int) -> World {
     is_hand_drawn: true,
     basket: Basket(sketch.stage.basket, sheet_number),
     gauge: sketch.gauge,
-    opening: sketch.collar,
-    has_collar: sketch.collar is not none,
+    opening: if sketch.collar is some(collar) { :collared(collar) } else { :nowhere },
   }
 
   world.refit()
   if kept.work is some(work) and world.with_work(work) is some(resumed) { world = resumed }
-  world.face.step(1, world.opening, none, world.warmth())
+  world.face.step(1, world.opening.place(), none, world.warmth())
   world
 }
 
@@ -437,16 +436,16 @@ pub fn World.replaced_by(take self, kept: Keepsake) -> World {
 }
 
 fn World.with_work(self, work: Work) -> World? {
-  proved require @history.steps.is_empty() and not @is_outgrown
+  proved require @history.steps.is_empty()
 
   basket = try Basket.restored(work.basket, @stage.basket)
   var knitter: Knitter? = none
   if work.knitting is some(knitting) {
-    if not @has_collar { return none }
-    pattern = Pattern(@drawing.body, try @opening, @gauge)
+    pattern = Pattern(@drawing.body, try @opening.collar(), @gauge)
     knitter = try Knitter.restored(knitting, @drawing.body, pattern, basket.center)
   }
 
   if not adds_up(basket, knitter, work.unraveled) { return none }
-  World { ..self, basket, knitter, unraveled_yarn: work.unraveled }
+  outfit: Outfit = if take knitter is some(resumed) { :wearing(resumed) } else { :bare }
+  World { ..self, basket, outfit, unraveled_yarn: work.unraveled }
 }

@@ -67,7 +67,7 @@ test "nothing is knitted until the body is tapped" {
   var world = blob()
   world.place_collar(vec2(300, 100))
   pass_time(edit world, 5s)
-  expect world.knitter is none and world.face.radius > 20
+  expect world.outfit is :bare and world.face.radius > 20
 
   world.place_collar(vec2(100, 100))
   pass_time(edit world, 20s)
@@ -78,14 +78,14 @@ test "a new limb unravels the cardigan, and a larger one is knitted from the sam
   var world = blob()
   world.place_collar(vec2(90, 90))
   pass_time(edit world, 20s)
-  (collar, before) = (world.opening, world.knitter?.stitches_made() else 0)
+  (collar, before) = (world.opening, world.outfit.worn()?.stitches_made() else 0)
 
   draw(edit world, [vec2(130, 100), vec2(240, 100)])
   pass_time(edit world, 1s)
-  expect world.knitter is none
+  expect world.outfit is :bare
   pass_time(edit world, 40s)
   expect world.is_dressed() and world.opening == collar
-  expect (world.knitter?.stitches_made() else 0) > before + 50
+  expect (world.outfit.worn()?.stitches_made() else 0) > before + 50
 }
 
 test "an outline with limbs drawn on it takes a pair of needles for each" {
@@ -143,7 +143,7 @@ test "undo takes back a stroke, and the collar if it was on that" {
   pass_time(edit world, 5s)
 
   expect world.drawing.body == blob().drawing.body
-  expect world.knitter is none and not world.has_collar
+  expect world.outfit is :bare and world.opening is not :collared(_)
 }
 
 test "a ball that's tapped in the basket is knitted with, until it's tapped again" {
@@ -157,7 +157,7 @@ test "a ball that's tapped in the basket is knitted with, until it's tapped agai
   expect in_use.yarn == chosen.yarn and in_use.length < chosen.length
 
   expect world.tap_ball(in_use.at)
-  expect world.needles()[0].ball.yarn != chosen.yarn and not world.is_outgrown
+  expect world.needles()[0].ball.yarn != chosen.yarn and world.outfit is :wearing(_)
   expect world.basket.returning.map(ball => ball.length) == [in_use.length]
 }
 
@@ -205,7 +205,7 @@ test "however old a sheet is, its needles wait as long and its dance moves on ea
   world.step(F32(hours) * 3600)
   world.place_collar(vec2(100, 100))
   draw(edit world, [vec2(130, 100), vec2(150, 100)])
-  while world.knitter is none {
+  while world.outfit is :bare {
     before = world.dance().time
     world.step(1 / F32(rate))
     frames += 1
@@ -231,7 +231,7 @@ test "a creature that fills the whole sheet is dressed in the finest stitches" {
   pass_time(edit world, 200s)
 
   // The sheet has 86,400 cells, the face takes about 2,100, and a stitch covers 10.3.
-  expect world.is_dressed() and 7600 < (world.knitter?.stitches_made() else 0) < 8400
+  expect world.is_dressed() and 7600 < (world.outfit.worn()?.stitches_made() else 0) < 8400
 }
 
 test "whatever a person does, a creature with a collar ends up dressed" (deeds: [Deed; 14]) {
@@ -247,9 +247,12 @@ test "whatever a person does, a creature with a collar ends up dressed" (deeds: 
     }
 
     world.step(0.1)
-    worn = if world.is_outgrown { none } else { world.knitter }
-    expect adds_up(world.basket, worn, world.unraveled_yarn + world.history.portions())
+    expect adds_up(
+      world.basket,
+      world.outfit.worn(),
+      world.unraveled_yarn + world.history.portions(),
+    )
   }
 
-  if world.has_collar { dress(edit world, deadline: 10m) }
+  if world.opening is :collared(_) { dress(edit world, deadline: 10m) }
 }
