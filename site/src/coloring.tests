@@ -84,7 +84,7 @@ test "a tap on a ball that lies over a hollow only snips it" {
   pass_time(edit twin, 4s)
   ball = twin.needles()
       .map(pair => pair.ball.at)
-      .first_where(at => { twin.drawing.body.with_patch_filled(at) is not none })
+      .first_where(at => { twin.drawing.body.with_tapped_patch_filled(at) is not none })
     else panic("no ball lies over the hollow")
 
   drag_through(tab, [place_of(ball)])

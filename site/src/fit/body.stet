@@ -5,8 +5,11 @@ import shading { Vec2, direction, floor, mix, saturate, vec2 }
 
 part body/marks, body/loops, body/patches, body/flood, body/room
 
-// Depths are only worked out this far beyond the body's edge.
-const margin: F32 = 6
+// Depths are only worked out this far beyond the body's edge. Blank paper counts as that far off.
+const depth_range: F32 = 6
+
+// Every cell that's colored in is this deep, which is too deep for the outline to be drawn there.
+const flat_color_depth: F32 = 6
 
 // One touch of the crayon. A stroke is a list of them.
 pub data Dab { at: Vec2, radius: F32 }
@@ -20,7 +23,7 @@ pub type Body {
 } where depths.size == width * height
 
 pub fn Body.new(width: Size, height: Size) -> Body {
-  Body { width, height, depths: List.filled(width * height, -margin) }
+  Body { width, height, depths: List.filled(width * height, -depth_range) }
 }
 
 pub fn Body.of(width: Size, height: Size, take depths: List<F32>) -> Body {
@@ -35,8 +38,8 @@ pub fn Body.is_on_sheet(self, at: Vec2, inset: F32 = 0) -> Bool {
   inset <= at.x <= F32(@width) - inset and inset <= at.y <= F32(@height) - inset
 }
 
-// Whether a path meets the sheet, at one of its places or on the way to the next.
-pub fn Body.is_on_path(self, path: [Vec2]) -> Bool {
+// Whether the sheet meets a path, at one of its places or on the way to the next.
+pub fn Body.sheet_meets(self, path: [Vec2]) -> Bool {
   half = @extent() / 2
   for index, to in path {
     from = path[max(index - 1, 0)]

@@ -179,7 +179,7 @@ fn change_to(sheet: World) {
 // A slip on the cloth isn't drawing, so the show goes on.
 fn draw() {
   if @undrawn.is_empty() { return }
-  if not is_drawing() and not @world.drawing.body.is_on_path(@undrawn) { return }
+  if not is_drawing() and not @world.drawing.body.sheet_meets(@undrawn) { return }
   stop_show()
   @world.drag_crayon(replace(edit @undrawn, []))
 }

@@ -56,10 +56,10 @@ pub fn Drawing.color_in(edit self) {
   (some(first), some(last)) = (@stroke.first(), @stroke.last()) else return
   if (first.at - last.at).length() <= min(@stroke_length() / 5, 40) {
     @body.paint(last, first)
-    @body.fill(@stroke)
+    @body.fill_closed_stroke(@stroke)
   }
 
-  if not @is_limb { @body.fill_loops(@stroke) }
+  if not @is_limb { @body.fill_loops_in_stroke(@stroke) }
   @marks += 1
 }
 

@@ -146,11 +146,11 @@ pub fn World.press_crayon(edit self, dab: Dab) {
 // path that meets the paper, but then has all of that, so that it keeps its shape.
 pub fn World.drag_crayon(edit self, path: [Vec2]) {
   // A slip on the cloth changes nothing.
-  claim if old (@drawing.stroke.is_empty() and not @drawing.body.is_on_path(path)) {
+  claim if old (@drawing.stroke.is_empty() and not @drawing.body.sheet_meets(path)) {
     identical(self, old self)
   }
 
-  if @drawing.stroke.is_empty() and not @drawing.body.is_on_path(path) { return }
+  if @drawing.stroke.is_empty() and not @drawing.body.sheet_meets(path) { return }
   @make_way_for_crayon()
   for at in path { @drawing.press(@drawing.freehand_dab(@place_seen_at(at))) }
   @is_hand_drawn = true
@@ -245,7 +245,7 @@ pub fn World.tap(edit self, at: Vec2) {
     identical(@history, old @history)
   }
 
-  if @drawing.body.with_patch_filled(@place_seen_at(at)) is some(filled) {
+  if @drawing.body.with_tapped_patch_filled(@place_seen_at(at)) is some(filled) {
     @record_step()
     @start_over(patience)
     @drawing.change_to(filled)

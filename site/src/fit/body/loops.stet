@@ -1,18 +1,16 @@
 // Coloring in a stroke, when the crayon is lifted.
 part of body
 
-// A mouse can be dragged far out of the window. If a stroke ranges over more cells than this, its
-// loops are found on coarser ones, so that it can't use up the page's memory.
-const longest_fence: F32 = 1500
+// ## A stroke that ends near where it began
 
-// Colors in whatever a stroke goes round, as though its ends were joined.
-pub fn Body.fill(edit self, outline: [Dab]) {
+// Colors in whatever the stroke goes round, as though its ends were joined.
+pub fn Body.fill_closed_stroke(edit self, outline: [Dab]) {
   for y in 0..@height {
     var times_round = 0, left = 0
     for crossing in crossings(outline, F32(y) + 0.5) {
       right = cell_of(crossing.x).clamp(0, @width)
       if times_round != 0 {
-        for x in left..right { @deepen(x, y, margin) }
+        for x in left..right { @deepen(x, y, flat_color_depth) }
       }
 
       times_round += if crossing.is_downward { 1 } else { -1 }
@@ -38,35 +36,64 @@ fn crossings(outline: [Dab], y: F32) -> List<Crossing> {
   found
 }
 
-// Colors in the paper that a stroke has shut in, wherever its ends are. A loop may close off the
-// paper, so the stroke is drawn again on a sheet that holds all of it.
-pub fn Body.fill_loops(edit self, stroke: [Dab]) {
-  var low = Vec2.zero(), high = @extent()
-  for dab in stroke { (low, high) = (low.min(dab.at), high.max(dab.at)) }
-  grain = max((high - low).max_abs_component() / longest_fence, 1)
-  corner = low.map(floor) - margin * grain
-  size = (high - corner) / grain + margin
-  var fence = Body(cell_of(size.x), cell_of(size.y))
-  fence.paint_stroke(stroke.map(dab => Dab {
-    at: (dab.at - corner) / grain,
-    radius: max(dab.radius / grain, 1),
-  }))
+// ## A stroke that runs into itself
 
-  is_outside = fence.flood(fence.edge_cells())
+// Colors in the paper that the stroke alone has shut in, wherever its ends are.
+pub fn Body.fill_loops_in_stroke(edit self, stroke: [Dab]) {
+  tracing = Tracing(stroke, @extent())
   for y in 0..@height {
     for x in 0..@width {
-      at = (middle_of(x, y) - corner) / grain
-      if fence.is_in_loop(cell_of(at.x), cell_of(at.y), is_outside) { @deepen(x, y, margin) }
+      if tracing.is_in_loop(middle_of(x, y)) { @deepen(x, y, flat_color_depth) }
     }
   }
 }
 
-// A loop's color laps over its stroke by two cells, so that no line shows between them.
-fn Body.is_in_loop(self, column: Int, row: Int, is_outside: [Bool]) -> Bool {
-  if is_outside[row * @width + column] { return false }
-  for y in row - 2..=row + 2 {
-    for x in column - 2..=column + 2 {
-      if not @has_cell(x, y) and not is_outside[y * @width + x] { return true }
+// A mouse can be dragged far out of the window. If a stroke ranges over more cells than this, it's
+// traced on coarser ones, so that it can't use up the page's memory.
+const longest_tracing: F32 = 1500
+
+// A loop's color laps over its stroke by this many of a tracing's cells, so that no line shows
+// between them.
+const overlap = 2
+
+// A tracing has this many cells to spare on every side. That has to be more than `overlap`.
+const tracing_border: F32 = 6
+
+// One stroke, drawn again by itself. A loop may close off the paper, so a tracing covers both the
+// sheet and all of the stroke.
+//
+// `corner` is where its top left is on the table. Each of its cells is `cell_size` of the sheet's
+// across, which is 1 unless the stroke is very long. `is_outside` marks those that can be reached
+// from its edge without crossing the stroke.
+type Tracing { stroke: Body, corner: Vec2, cell_size: F32, is_outside: List<Bool> }
+
+fn Tracing.new(dabs: [Dab], sheet_extent: Vec2) -> Tracing {
+  var low = Vec2.zero(), high = sheet_extent
+  for dab in dabs { (low, high) = (low.min(dab.at), high.max(dab.at)) }
+  cell_size = max((high - low).max_abs_component() / longest_tracing, 1)
+  corner = low.map(floor) - tracing_border * cell_size
+  size = (high - corner) / cell_size + tracing_border
+
+  // However coarse the cells are, the line is too thick for a flood to leak through.
+  var stroke = Body(cell_of(size.x), cell_of(size.y))
+  stroke.paint_stroke(dabs.map(dab => Dab {
+    at: (dab.at - corner) / cell_size,
+    radius: max(dab.radius / cell_size, 1),
+  }))
+
+  is_outside = stroke.flood(stroke.edge_cells())
+  Tracing { stroke, corner, cell_size, is_outside }
+}
+
+// Whether a place is in a loop, or in its overlap. It has to be on the sheet. The border then lies
+// all round it, which is what keeps the cells that are looked at in bounds.
+fn Tracing.is_in_loop(self, place: Vec2) -> Bool {
+  at = (place - @corner) / @cell_size
+  (column, row) = (cell_of(at.x), cell_of(at.y))
+  if @is_outside[row * @stroke.width + column] { return false }
+  for y in row - overlap..=row + overlap {
+    for x in column - overlap..=column + overlap {
+      if not @stroke.has_cell(x, y) and not @is_outside[y * @stroke.width + x] { return true }
     }
   }
 

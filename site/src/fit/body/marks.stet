@@ -3,7 +3,7 @@ part of body
 
 // Adds the mark that the crayon makes as it goes from one dab to the next.
 pub fn Body.paint(edit self, from: Dab, to: Dab) {
-  reach = max(from.radius, to.radius) + margin
+  reach = max(from.radius, to.radius) + depth_range
   (low, high) = (from.at.min(to.at) - reach, from.at.max(to.at) + reach)
   span = to.at - from.at
   for y in max(cell_of(low.y), 0)..min(cell_of(high.y) + 1, @height) {

@@ -18,9 +18,9 @@ pub spec fn Body.only_adds_patches_to(self, before: Body) -> Bool {
   }
 }
 
-// The body with the patch of paper round a place colored in, or none if that place is on the body
-// or open to the sheet's edge.
-pub fn Body.with_patch_filled(self, at: Vec2) -> Body? {
+// The body with the patch of paper round a tap colored in, however many strokes shut it in. This is
+// none if the tap is on the body, or its patch is open to the sheet's edge.
+pub fn Body.with_tapped_patch_filled(self, at: Vec2) -> Body? {
   claim if result is some(after) { after.only_adds_patches_to(self) }
   claim if result is some(after) { after.covers(at) and not @covers(at) }
 
@@ -36,7 +36,7 @@ pub fn Body.with_patch_filled(self, at: Vec2) -> Body? {
   var filled = copy self
   for index, depth in @depths {
     if depth > 0 { continue }
-    if is_reached[index] and not is_spared[index] { filled.depths[index] = margin }
+    if is_reached[index] and not is_spared[index] { filled.depths[index] = flat_color_depth }
   }
 
   filled.rub_out_lines(is_reached)
