@@ -9,8 +9,9 @@ import ./wardrobe { Wardrobe }
 // Two tabs that knit side by side are never quite level, so one may be this many rows behind.
 const rows_of_slack = 1
 
-// The sheet was just like this version when it had these counts.
-data Loan { id: Id, version: Version, changes: Int, knitted: Int }
+// The sheet was just like this version when it had these counts of its own. Whatever they've grown
+// by since is what the wardrobe hasn't been told.
+data Loan { id: Id, version: Version, changes_then: Int, stitches_and_turns_then: Int }
 
 // Whether the sheet has the latest change, without which none of its knitting is stored.
 spec fn Loan.is_current(self, wardrobe: Wardrobe) -> Bool {
@@ -27,14 +28,14 @@ fn Loans.record(edit self, sheet: World, tag: Tag) {
   @by_sheet[sheet.sheet_number] = Loan {
     id: tag.id,
     version: tag.version,
-    changes: sheet.changes,
-    knitted: sheet.knitted(),
+    changes_then: sheet.changes,
+    stitches_and_turns_then: sheet.stitches_and_turns(),
   }
 }
 
 // Whether a person has done something to it that the wardrobe hasn't been told of.
 pub fn Loans.has_changed(self, sheet: World) -> Bool {
-  sheet.is_hand_drawn and @by_sheet.get(sheet.sheet_number)?.changes != sheet.changes
+  sheet.is_hand_drawn and @by_sheet.get(sheet.sheet_number)?.changes_then != sheet.changes
 }
 
 // This is none unless the wardrobe can open it.
@@ -71,17 +72,24 @@ pub fn Loans.keep(edit self, sheet: World, edit wardrobe: Wardrobe, now: Size) {
   }
 }
 
+// The sheet's own count won't do for a version's progress, which must never go back. It does when a
+// cardigan is dressed afresh, though nobody has changed it. So only what it has gained is added on.
 fn Loans.keep_knitting(edit self, sheet: World, edit wardrobe: Wardrobe) {
   loan = copy (@by_sheet.get(sheet.sheet_number) else return)
   name = copy (wardrobe.hanger(loan.id) else return).name
-  knitted = loan.version.knitted + sheet.knitted() - loan.knitted
-  tag = Tag { id: loan.id, version: Version { ..loan.version, knitted, tab: wardrobe.tab } }
-  if sheet.knitted() == loan.knitted or not wardrobe.wants(tag) { return }
+  gained = sheet.stitches_and_turns() - loan.stitches_and_turns_then
+  tag = Tag { id: loan.id, version: loan.version.knitted_on(gained, wardrobe.tab) }
+
+  // The wardrobe may have a later change, or more knitting, from another tab.
+  if gained == 0 or not wardrobe.wants(tag) { return }
   wardrobe.offer(tag, :creature(Hanger { name, keepsake: sheet.keepsake() }))
   @record(sheet, tag)
 }
 
-// Keep the sheets first, so that one that's out doesn't have to be fetched again for its new name.
+// A name is the one change that's made in the wardrobe and leaves the sheet as it is. So the
+// sheet's version is renamed along with the wardrobe's, or its knitting would lose to the name from
+// then on. Keep the sheets first, so that one that's out doesn't have to be fetched again for its
+// new name.
 pub fn Loans.rename(edit self, id: Id, typed: Str, edit wardrobe: Wardrobe, now: Size) {
   // Every sheet whose knitting could be stored still can.
   claim every number, loan in old @by_sheet {
@@ -92,10 +100,10 @@ pub fn Loans.rename(edit self, id: Id, typed: Str, edit wardrobe: Wardrobe, now:
   wardrobe.rename(id, typed, now)
   named = wardrobe.items[id].version
 
-  // If another tab's knitting is a little ahead, a sheet stays just that far behind.
+  // Each has its own progress, so if another tab is a little ahead, a sheet stays that far behind.
   for _, edit loan in @by_sheet {
     if loan.id == id and loan.version.changed == before.changed {
-      loan.version = Version { ..named, knitted: loan.version.knitted }
+      loan.version = loan.version.renamed(named.changed, named.tab)
     }
   }
 }

@@ -156,7 +156,7 @@ test "a creature that's dressed afresh is kept in its new cardigan" {
   table = Table.opened_on(disk)
   pass_time(edit table.sheet, 3s)
   table.keep(edit disk, 3)
-  expect table.sheet.knitted() > 0
+  expect table.sheet.stitches_and_turns() > 0
   expect Table.opened_on(disk).sheet.keepsake() == table.sheet.keepsake()
 }
 
@@ -288,7 +288,7 @@ test "whatever two tabs do, one that has heard the news loses no stitch to a rel
     disk.write_from(edit table.wardrobe)
     disk.tidy_for(edit table.wardrobe)
     if not has_news[here] {
-      expect Table.opened_on(disk).sheet.knitted() >= table.sheet.knitted()
+      expect Table.opened_on(disk).sheet.stitches_and_turns() >= table.sheet.stitches_and_turns()
     }
   }
 }

@@ -42,14 +42,12 @@ pub fn Wardrobe.new_id(self, now: Size) -> Id {
   Id { born, tab: @tab }
 }
 
-// Likewise, a change is later than the version that it replaces.
-pub fn Wardrobe.change(
-  edit self,
-  id: Id,
-  take contents: Contents,
-  now: Size,
-  knitted: Size = 0,
-) -> ignorable Version {
+// Likewise, a change or a name is later than the version that it replaces.
+fn Wardrobe.time_of_change(self, id: Id, now: Size) -> Size {
+  if @items.get(id) is some(item) { max(now, item.version.changed + 1) } else { now }
+}
+
+pub fn Wardrobe.change(edit self, id: Id, take contents: Contents, now: Size) -> ignorable Version {
   claim identical(@items.get(id), some(Item { version: result, contents: old contents }))
   claim every other, item in old @items {
     if other == id {
@@ -59,18 +57,26 @@ pub fn Wardrobe.change(
     }
   }
 
-  changed = if @items.get(id) is some(item) { max(now, item.version.changed + 1) } else { now }
-  version = Version { changed, knitted, tab: @tab }
+  version = Version { changed: @time_of_change(id, now), tab: @tab }
   @items[id] = Item { version, contents }
   version
 }
 
-// A name leaves the knitting as it was, so its count goes on.
+// If a sheet may be out, use `Loans.rename`, which keeps that in step.
 pub fn Wardrobe.rename(edit self, id: Id, typed: Str, now: Size) {
+  // As with any change, the others are left alone, and a new name is later than the old.
+  claim every other, item in old @items {
+    identical(@items.get(other), some(item))
+      or (other == id
+        and @items.get(id) is some(named)
+        and item.version.changed < named.version.changed)
+  }
+
   hanger = @hanger(id) else return
   name = name_from(typed)
   if name == hanger.name { return }
-  @change(id, :creature(Hanger { ..hanger, name }), now, knitted: @items[id].version.knitted)
+  version = @items[id].version.renamed(@time_of_change(id, now), @tab)
+  @items[id] = Item { version, contents: :creature(Hanger { ..hanger, name }) }
 }
 
 // ## What the browser has

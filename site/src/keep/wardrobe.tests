@@ -131,10 +131,7 @@ test "however three tabs' steps are shuffled, the last thing that a person did t
       }
       :knit(pick) => if tab.listed().get(pick) is some(id) {
         Item { version, contents } = copy tab.items[id]
-        tab.offer(
-          Tag { id, version: Version { ..version, knitted: version.knitted + 1, tab: tab.tab } },
-          contents,
-        )
+        tab.offer(Tag { id, version: version.knitted_on(1, tab.tab) }, contents)
       }
       :read => disk.read_into(edit tab)
       :write => disk.write_from(edit tab)

@@ -172,7 +172,7 @@ fn change_to(sheet: World) {
   // It's lifted already, but a proof can't follow that through a var.
   put_away.lift_crayon(:color_in)
   if put_away.is_hand_drawn or @world.is_hand_drawn { cupboard.note_on_table(@world) }
-  @album.keep(put_away)
+  @album.lay_down(put_away)
   @viewport.zoom_by(0)
 }
 

@@ -33,7 +33,7 @@ pub fn Album.step(edit self, seconds: F32) {
 }
 
 // If there's no room, the oldest of the show's animals goes, even if that's this one.
-pub fn Album.keep(edit self, sheet: World) {
+pub fn Album.lay_down(edit self, sheet: World) {
   // Nothing would lift the crayon afterward.
   proved require sheet.drawing.stroke.is_empty()
 
@@ -43,17 +43,17 @@ pub fn Album.keep(edit self, sheet: World) {
 
   // A person's drawing only makes way for another of theirs, and only if they fill the album.
   spec is_full =
-    sheet.is_hand_drawn and (old @sheets).count(kept => kept.is_hand_drawn) == most_sheets
-  claim every kept in old @sheets {
-    if kept.is_hand_drawn and not is_full {
-      any still in @sheets { identical(still, kept) }
+    sheet.is_hand_drawn and (old @sheets).count(small => small.is_hand_drawn) == most_sheets
+  claim every small in old @sheets {
+    if small.is_hand_drawn and not is_full {
+      any still in @sheets { identical(still, small) }
     }
   }
 
   if sheet.drawing.body.is_empty() { return }
   var gap = @sheets.size
   if @sheets.size == most_sheets {
-    animal = @sheets.find_last_where(kept => not kept.is_hand_drawn)
+    animal = @sheets.find_last_where(small => not small.is_hand_drawn)
     if animal is none and not sheet.is_hand_drawn { return }
     gap = animal else (most_sheets - 1)
     @sheets.remove(gap)

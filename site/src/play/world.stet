@@ -360,8 +360,8 @@ fn World.warmth(self) -> F32 {
 
 // ## Keeping and fetching
 
-// This grows with each stitch and each turn of the work, until the next change.
-pub fn World.knitted(self) -> Int {
+// How far the cardigan that's worn has got. A turn of the work counts, since casting off is one.
+pub fn World.stitches_and_turns(self) -> Int {
   knitter = @outfit.worn() else return 0
   knitter.stitches_made() + knitter.knitting.rows.size
 }
