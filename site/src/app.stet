@@ -4,11 +4,13 @@ import graphics
 import shading { vec2 }
 import ./draw/painter { Painter }
 import ./page/cupboard { Refusal }
+import ./page/dialogs
 import ./page/echoes
 import ./page/graphics_card
 import ./page/heading { Heading }
 import ./page/session
 import ./page/toolbar { Toolbar }
+import ./page/viewport
 
 var screen: HTMLCanvasElement? = none
 
@@ -23,17 +25,15 @@ task play {
     // A hidden tab gets no frames, so the gap is limited.
     seconds = F32(min(now - last_frame, 100.0) / 1000)
     last_frame = now
-    session.advance(
-      seconds,
-      vec2(F32(max(canvas.client_width, 1)), F32(max(canvas.client_height, 1))),
-    )
+    viewport.resize(vec2(F32(max(canvas.client_width, 1)), F32(max(canvas.client_height, 1))))
+    session.advance(seconds, viewport.is_zoomed() or dialogs.is_any_open())
     graphics.resize_to_display(canvas)
     painter.draw(
       canvas,
       session.world,
       session.album,
       session.crayon_tip(),
-      session.viewport.camera(session.world.stage),
+      viewport.camera(session.world.stage),
     )
   }
 }
@@ -57,7 +57,7 @@ view Tabletop() {
       role="application"
       tabindex="0"
       aria-label="A creature in crayon, and its knitting. Drag to draw, and tap its head. The collar goes round the face."
-      class.zoomed={session.viewport.is_zoomed()}
+      class.zoomed={viewport.is_zoomed()}
       on.mount={@screen = element}
       on.pointerdown={if not echoes.is_echo(event) { session.press(event) }}
       on.pointermove={session.move(event)}

@@ -5,16 +5,18 @@ import ../play/notation
 import ../play/world { World }
 import ./cupboard
 import ./session
+import ./show_runner
+import ./viewport
 
 pub view Heading() {
   live tally = tally_of(session.world)
-  live controls = controls_hint(session.key_crayon is not none, session.viewport.is_zoomed())
+  live controls = controls_hint(session.key_crayon is not none, viewport.is_zoomed())
 
   <header>
     <div>
       <h1>"Cardigan for {wearer(session.world)}"</h1>
       <p class="muted" role="status">
-        {@controls else hint(session.world, session.show?.crayon_tip() is not none)}
+        {@controls else hint(session.world, show_runner.crayon_tip() is not none)}
       </p>
     </div>
     if @tally is some((label, figures)) {

@@ -6,27 +6,17 @@ import ../keep/tag { Id }
 import ../play/album { Album, most_sheets }
 import ../play/creatures { Species }
 import ../play/knitter { TouchedBall }
-import ../play/notation { WrittenRow, written_rows }
-import ../play/show { Show }
 import ../play/stage { Stage }
 import ../play/world { World }
 import ./cupboard
 import ./echoes
-import ./viewport { Viewport }
+import ./show_runner
+import ./viewport
 
 pub var world = World(:wide, 0)
 pub var album = Album()
 var latest_sheet = 0
 
-// The show stops as soon as a person draws, so that it never clears their work away.
-pub var show: Show? = none
-var latest_species = Species.octopus
-
-// The written pattern, while it's open.
-pub var pattern: List<WrittenRow>? = none
-
-pub var is_wardrobe_open = false
-pub var viewport = Viewport {}
 pub var is_hurried = false
 var has_begun = false
 var pointers = Pointers.new()
@@ -49,19 +39,18 @@ var undrawn: List<Vec2> = []
 pub var key_crayon: Vec2? = none
 const key_stride: F32 = 8
 
-// Moves everything on by one frame. The window's shape isn't known until the first.
-pub fn advance(seconds: F32, window: Vec2) {
-  @viewport.window = window
+// Moves everything on by one frame. The show doesn't leave an animal that's being studied.
+pub fn advance(seconds: F32, is_being_studied: Bool) {
+  // The window's shape isn't known until the first frame.
   if cupboard.looks > 0 and not replace(edit @has_begun, true) { begin() }
 
   for _ in 0..(if @is_hurried and not @world.is_dressed() { 4 } else { 1 }) {
-    if edit @show is some(show) { show.step(seconds, edit @world) }
+    show_runner.step(seconds, edit @world)
     @world.step(seconds)
   }
 
   @album.step(seconds)
-  is_being_studied = @viewport.is_zoomed() or @pattern is not none or @is_wardrobe_open
-  if @show?.is_over() == true and not is_being_studied { surprise() }
+  if show_runner.is_over() and not is_being_studied { surprise() }
 }
 
 // If the wardrobe was slow to open, a person may have begun without it.
@@ -71,8 +60,8 @@ fn begin() {
   if last is some(id) and fetch(id) is some(sheet) {
     @world = sheet
   } else {
-    @world = World(Stage.to_suit(@viewport.window), 0, species: :octopus)
-    @show = Show.opening(edit @world)
+    @world = World(Stage.to_suit(viewport.size), 0, species: :octopus)
+    show_runner.open_with(edit @world)
   }
 
   var others = List<World>()
@@ -84,7 +73,7 @@ fn begin() {
 }
 
 pub fn crayon_tip() -> Vec2? {
-  @show?.crayon_tip() else @key_crayon else @world.drawing.stroke.last()?.at
+  show_runner.crayon_tip() else @key_crayon else @world.drawing.stroke.last()?.at
 }
 
 // ## The pointer
@@ -108,7 +97,7 @@ pub fn press(event: PointerEvent) {
 // A drag draws, unless the viewer has zoomed in, when it moves the table.
 pub fn move(event: PointerEvent) {
   motion = @pointers.move(event) else return
-  if @viewport.is_zoomed() { @gesture = :looking }
+  if viewport.is_zoomed() { @gesture = :looking }
   match @gesture {
     :touching_ball(_) => {}
     :drag => {
@@ -119,7 +108,7 @@ pub fn move(event: PointerEvent) {
       @undrawn.push(place_at(motion.x, motion.y))
       if event.time_stamp >= @draw_time { draw() }
     }
-    :looking => @viewport.follow(motion)
+    :looking => viewport.follow(motion)
   }
 }
 
@@ -144,27 +133,27 @@ pub fn cancel(event: PointerEvent) {
   @pointers.cancel(event)
   @gesture = :looking
   @undrawn.clear()
-  if @show is none { @world.lift_crayon(:leave_as_line) }
+  if not show_runner.is_running() { @world.lift_crayon(:leave_as_line) }
   keep()
 }
 
 pub fn turn_wheel(event: PointerEvent) {
-  @viewport.follow(gestures.wheel(event, always_zooms: true))
+  viewport.follow(gestures.wheel(event, always_zooms: true))
 }
 
-fn place_at(x: F64, y: F64) -> Vec2 { @viewport.place_at(@world.stage, x, y) }
+fn place_at(x: F64, y: F64) -> Vec2 { viewport.place_at(@world.stage, x, y) }
 
 fn tap(at: Vec2) {
   if @album.pick_under(at, @world.stage) is some(sheet) {
     change_to(sheet)
   } else {
     @world.tap(at)
-    if @world.is_hand_drawn { stop_show() }
+    if @world.is_hand_drawn { show_runner.stop(edit @world) }
   }
 }
 
 fn change_to(sheet: World) {
-  stop_show()
+  show_runner.stop(edit @world)
   finish_stroke()
   if @gesture is :touching_ball(_) { @gesture = :looking }
   var put_away = replace(edit @world, sheet)
@@ -173,14 +162,14 @@ fn change_to(sheet: World) {
   put_away.lift_crayon(:color_in)
   if put_away.is_hand_drawn or @world.is_hand_drawn { cupboard.note_on_table(@world) }
   @album.lay_down(put_away)
-  @viewport.zoom_by(0)
+  viewport.show_all()
 }
 
 // A slip on the cloth isn't drawing, so the show goes on.
 fn draw() {
   if @undrawn.is_empty() { return }
   if not is_drawing() and not @world.drawing.body.sheet_meets(@undrawn) { return }
-  stop_show()
+  show_runner.stop(edit @world)
   @world.drag_crayon(replace(edit @undrawn, []))
 }
 
@@ -189,13 +178,9 @@ fn lift_crayon() {
   finish_stroke()
 }
 
-fn finish_stroke() {
-  if @show is none { @world.lift_crayon(:color_in) }
+pub fn finish_stroke() {
+  if not show_runner.is_running() { @world.lift_crayon(:color_in) }
   keep()
-}
-
-fn stop_show() {
-  if @show.take() is not none { @world.lift_crayon(:leave_as_line) }
 }
 
 // ## The keyboard
@@ -213,12 +198,12 @@ pub fn leave_keys() {
 // As a drag does, the arrows move the table if the viewer has zoomed in.
 pub fn press_key(event: KeyEvent) {
   if event.ctrl or event.alt or event.meta { return }
-  if way_of(event.key) is some(way) and not @viewport.is_zoomed() {
+  if way_of(event.key) is some(way) and not viewport.is_zoomed() {
     at = @world.stage.clamp(use_keys() + way * key_stride)
     @key_crayon = at
     if is_crayon_down() { draw_by_key(at) }
-  } else if gestures.key(event, F64(@viewport.window.x), F64(@viewport.window.y)) is some(motion) {
-    @viewport.follow(motion)
+  } else if gestures.key(event, F64(viewport.size.x), F64(viewport.size.y)) is some(motion) {
+    viewport.follow(motion)
   } else if event.key == " " {
     if not event.repeat { lower_or_lift(use_keys()) }
   } else if event.key == "Enter" {
@@ -238,11 +223,14 @@ table way_of(key: Str) -> Vec2? {
   else         => none
 }
 
-fn is_drawing() -> Bool { @show is none and not @world.drawing.stroke.is_empty() }
+fn is_drawing() -> Bool {
+  not show_runner.is_running() and not @world.drawing.stroke.is_empty()
+}
+
 fn is_crayon_down() -> Bool { is_drawing() or not @undrawn.is_empty() }
 
 fn lower_or_lift(at: Vec2) {
-  if is_crayon_down() or @viewport.is_zoomed() { lift_crayon() } else { draw_by_key(at) }
+  if is_crayon_down() or viewport.is_zoomed() { lift_crayon() } else { draw_by_key(at) }
 }
 
 fn draw_by_key(at: Vec2) {
@@ -262,32 +250,22 @@ pub fn new_sheet(species: Species? = none) { change_to(blank_sheet(species)) }
 
 fn blank_sheet(species: Species?) -> World {
   @latest_sheet += 1
-  var sheet = World(Stage.to_suit(@viewport.window), @latest_sheet, species: species)
+  var sheet = World(Stage.to_suit(viewport.size), @latest_sheet, species: species)
   sheet.set_gauge(@world.gauge)
   sheet
 }
 
 pub fn surprise() {
-  @latest_species = @latest_species.next()
-  new_sheet(species: @latest_species)
-  @show = Show(@latest_species, Random.below(1_000_000), @world)
+  species = show_runner.next_species()
+  new_sheet(species: species)
+  show_runner.start(species, @world)
 }
 
 pub fn undo() {
-  stop_show()
+  show_runner.stop(edit @world)
   @world.undo()
   keep()
 }
-
-pub fn open_pattern() {
-  @pattern = if @world.outfit.in_sight() is some(knitter) {
-    written_rows(knitter)
-  } else {
-    List<WrittenRow>()
-  }
-}
-
-pub fn close_pattern() { @pattern = none }
 
 pub fn set_gauge(gauge: Gauge) {
   @world.set_gauge(gauge)
@@ -295,19 +273,10 @@ pub fn set_gauge(gauge: Gauge) {
 }
 
 pub fn toggle_hurry() { @is_hurried = not @is_hurried }
-pub fn zoom_by(scale: F64) { @viewport.zoom_by(scale) }
 
 // ## The wardrobe
 
-pub fn open_wardrobe() {
-  finish_stroke()
-  @is_wardrobe_open = true
-}
-
-pub fn close_wardrobe() { @is_wardrobe_open = false }
-
 pub fn choose(id: Id) {
-  close_wardrobe()
   if cupboard.loans.id_of(@world) == id { return }
   small = @album.pick(sheet => cupboard.loans.id_of(sheet) == id)
   change_to(small else fetch(id) else return)
@@ -354,7 +323,7 @@ fn catch_up() {
   while @album.pick(sheet => cupboard.is_thrown_away(sheet)) is not none {}
   if cupboard.is_thrown_away(@world) {
     @world = blank_sheet(none)
-    @viewport.zoom_by(0)
+    viewport.show_all()
   }
 
   cupboard.catch_up(edit @world)

@@ -3,9 +3,10 @@ import icons { Icon }
 import extra/zoomable/buttons
 import widgets/dialog
 import ../fit/gauge { Gauge }
+import ./dialogs
 import ./pattern_sheet { PatternSheet }
 import ./session
-import ./viewport { closest_zoom }
+import ./viewport
 import ./wardrobe_sheet { WardrobeSheet }
 
 pub view Toolbar() {
@@ -16,7 +17,7 @@ pub view Toolbar() {
     <button class="ghost" on.click={session.surprise()}>
       <Icon name={icons.sparkles}/>"Surprise me"
     </button>
-    <button class="ghost" on.click={session.open_wardrobe()}>
+    <button class="ghost" on.click={dialogs.open_wardrobe()}>
       <Icon name={icons.shirt}/>"Wardrobe"
     </button>
     <button class="ghost" disabled={not session.world.can_undo()} on.click={session.undo()}>
@@ -32,20 +33,20 @@ pub view Toolbar() {
     <button class="ghost" aria-pressed={session.is_hurried} on.click={session.toggle_hurry()}>
       <Icon name={icons.rabbit}/>"Hurry"
     </button>
-    <button class="ghost" on.click={session.open_pattern()}>
+    <button class="ghost" on.click={dialogs.open_pattern()}>
       <Icon name={icons.scroll_text}/>"Pattern"
     </button>
     <div class="zoom wide-only">
       <buttons.Buttons
-        can_zoom_in={session.viewport.zoom.scale < closest_zoom}
-        can_zoom_out={session.viewport.is_zoomed()}
-        on.zoom={session.zoom_by(value)}
+        can_zoom_in={viewport.can_zoom_in()}
+        can_zoom_out={viewport.is_zoomed()}
+        on.zoom={viewport.zoom_by(value)}
       />
     </div>
   </footer>
-  if session.is_wardrobe_open { <WardrobeSheet on.close={session.close_wardrobe()}/> }
+  if dialogs.is_wardrobe_open { <WardrobeSheet on.close={dialogs.close_wardrobe()}/> }
   <dialog.ConfirmDialog/>
-  if session.pattern is some(rows) {
-    <PatternSheet rows={rows} on.close={session.close_pattern()}/>
+  if dialogs.pattern is some(rows) {
+    <PatternSheet rows={rows} on.close={dialogs.close_pattern()}/>
   }
 }

@@ -4,33 +4,38 @@ import extra/gestures { Motion }
 import extra/zoomable/zoom { Extent, Zoom }
 import ../play/stage { Stage }
 
-pub const closest_zoom = 8.0
+const closest_zoom = 8.0
 
-// `window` is the canvas's size, in the pixels that the pointer is measured in.
-pub data Viewport { window: Vec2 = vec2(1, 1), zoom: Zoom = Zoom.new() }
+// The canvas's size, in the pixels that the pointer is measured in.
+pub var size = vec2(1, 1)
 
-pub fn Viewport.is_zoomed(self) -> Bool { @zoom.scale > 1.01 }
+var zoomed_to = Zoom.new()
 
-pub fn Viewport.camera(self, stage: Stage) -> Camera2d {
-  whole = stage.camera(@window)
-  size = whole.size / F32(@zoom.scale)
-  Camera2d {
-    top_left: whole.top_left + whole.size * vec2(F32(@zoom.x), F32(@zoom.y)) - size / 2,
-    size,
-  }
+pub fn resize(size: Vec2) { @size = size }
+
+pub fn is_zoomed() -> Bool { @zoomed_to.scale > 1.01 }
+pub fn can_zoom_in() -> Bool { @zoomed_to.scale < closest_zoom }
+
+pub fn camera(stage: Stage) -> Camera2d {
+  whole = stage.camera(@size)
+  seen = whole.size / F32(@zoomed_to.scale)
+  middle = whole.top_left + whole.size * vec2(F32(@zoomed_to.x), F32(@zoomed_to.y))
+  Camera2d { top_left: middle - seen / 2, size: seen }
 }
 
 // The place on the table that's under a pixel.
-pub fn Viewport.place_at(self, stage: Stage, x: F64, y: F64) -> Vec2 {
-  camera = @camera(stage)
-  camera.top_left + camera.size * vec2(F32(x), F32(y)) / @window
+pub fn place_at(stage: Stage, x: F64, y: F64) -> Vec2 {
+  seen = camera(stage)
+  seen.top_left + seen.size * vec2(F32(x), F32(y)) / @size
 }
 
-pub fn Viewport.follow(edit self, motion: Motion) {
-  (width, height) = (F64(@window.x), F64(@window.y))
-  @zoom.follow(motion, Extent.new(width, width), Extent.new(height, height), closest_zoom)
+pub fn follow(motion: Motion) {
+  (width, height) = (F64(@size.x), F64(@size.y))
+  @zoomed_to.follow(motion, Extent.new(width, width), Extent.new(height, height), closest_zoom)
 }
 
-pub fn Viewport.zoom_by(edit self, scale: F64) {
-  @follow(Motion { x: F64(@window.x) / 2, y: F64(@window.y) / 2, scale })
+pub fn zoom_by(scale: F64) {
+  follow(Motion { x: F64(@size.x) / 2, y: F64(@size.y) / 2, scale })
 }
+
+pub fn show_all() { zoom_by(0) }

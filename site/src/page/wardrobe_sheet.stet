@@ -4,6 +4,7 @@ import widgets/dialog
 import ../keep/hanger { longest_name, title_for }
 import ../keep/tag { Id }
 import ./cupboard { Refusal }
+import ./dialogs
 import ./echoes
 import ./picture { Picture }
 import ./session
@@ -61,7 +62,7 @@ view Peg(id: Id) {
 
   <li class="card">
     if @name is some(name) {
-      <button class="plain choose" on.click={session.choose(id)}>
+      <button class="plain choose" on.click={dialogs.choose(id)}>
         <Picture id={id}/>
         <strong>{@title}</strong>
       </button>
