@@ -1,14 +1,17 @@
 // The page. It steps the world and draws it on each frame.
 import browser
 import graphics
-import shading { vec2 }
+import shading { Vec2, vec2 }
 import ./draw/painter { Painter }
 import ./page/cupboard { Refusal }
 import ./page/dialogs
 import ./page/echoes
 import ./page/graphics_card
 import ./page/heading { Heading }
+import ./page/keys
+import ./page/pointer
 import ./page/session
+import ./page/show_runner
 import ./page/toolbar { Toolbar }
 import ./page/viewport
 
@@ -32,10 +35,14 @@ task play {
       canvas,
       session.world,
       session.album,
-      session.crayon_tip(),
+      crayon_tip(),
       viewport.camera(session.world.stage),
     )
   }
+}
+
+fn crayon_tip() -> Vec2? {
+  show_runner.crayon_tip() else keys.crayon_tip else session.world.drawing.stroke.last()?.at
 }
 
 view Page() {
@@ -59,14 +66,14 @@ view Tabletop() {
       aria-label="A creature in crayon, and its knitting. Drag to draw, and tap its head. The collar goes round the face."
       class.zoomed={viewport.is_zoomed()}
       on.mount={@screen = element}
-      on.pointerdown={if not echoes.is_echo(event) { session.press(event) }}
-      on.pointermove={session.move(event)}
-      on.pointerup={session.lift(event)}
-      on.pointercancel={session.cancel(event)}
-      on.keydown={session.press_key(event)}
-      on.keyup={if event.key == "Tab" { session.use_keys() }}
-      on.blur={session.leave_keys()}
-      on.wheel.prevent={session.turn_wheel(event)}
+      on.pointerdown={if not echoes.is_echo(event) { pointer.press(event) }}
+      on.pointermove={pointer.move(event)}
+      on.pointerup={pointer.lift(event)}
+      on.pointercancel={pointer.cancel(event)}
+      on.keydown={keys.press(event)}
+      on.keyup={if event.key == "Tab" { keys.pick_up() }}
+      on.blur={keys.put_away()}
+      on.wheel.prevent={pointer.turn_wheel(event)}
     ></canvas>
     <Refusal/>
     if graphics_card.is_there == false { <p>"This page needs WebGPU."</p> }

@@ -22,7 +22,7 @@ pub fn close_pattern() { @pattern = none }
 
 // A stroke isn't in the wardrobe until it's finished.
 pub fn open_wardrobe() {
-  session.finish_stroke()
+  session.carry_out([:end_stroke(:color_in)])
   @is_wardrobe_open = true
 }
 

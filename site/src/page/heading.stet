@@ -4,13 +4,14 @@ import ../play/knitter { Knitter }
 import ../play/notation
 import ../play/world { World }
 import ./cupboard
+import ./keys
 import ./session
 import ./show_runner
 import ./viewport
 
 pub view Heading() {
   live tally = tally_of(session.world)
-  live controls = controls_hint(session.key_crayon is not none, viewport.is_zoomed())
+  live controls = controls_hint(keys.crayon_tip is not none, viewport.is_zoomed())
 
   <header>
     <div>

@@ -20,12 +20,19 @@ pub view Toolbar() {
     <button class="ghost" on.click={dialogs.open_wardrobe()}>
       <Icon name={icons.shirt}/>"Wardrobe"
     </button>
-    <button class="ghost" disabled={not session.world.can_undo()} on.click={session.undo()}>
+    <button
+      class="ghost"
+      disabled={not session.world.can_undo()}
+      on.click={session.carry_out([:undo])}
+    >
       <Icon name={icons.undo_2}/>"Undo"
     </button>
     <div class="segmented" role="group" aria-label="Stitch size">
       for gauge in Gauge.all {
-        <button aria-pressed={gauge == session.world.gauge} on.click={session.set_gauge(gauge)}>
+        <button
+          aria-pressed={gauge == session.world.gauge}
+          on.click={session.carry_out([:set_gauge(gauge)])}
+        >
           {gauge.label}
         </button>
       }

@@ -142,6 +142,15 @@ pub fn World.press_crayon(edit self, dab: Dab) {
   @drawing.press(dab)
 }
 
+// Whether a person's stroke is on the sheet, and hasn't ended. The show never draws on one that's
+// hand drawn.
+pub fn World.is_being_drawn_on(self) -> Bool { @is_hand_drawn and not @drawing.stroke.is_empty() }
+
+// Whether a person's drag is only on the cloth, and isn't part of a stroke.
+pub fn World.is_slip(self, path: [Vec2]) -> Bool {
+  not @is_being_drawn_on() and not @drawing.body.sheet_meets(path)
+}
+
 // A person draws with this, where the show presses dabs of its own. A stroke only begins with a
 // path that meets the paper, but then has all of that, so that it keeps its shape.
 pub fn World.drag_crayon(edit self, path: [Vec2]) {
@@ -150,7 +159,7 @@ pub fn World.drag_crayon(edit self, path: [Vec2]) {
     identical(self, old self)
   }
 
-  if @drawing.stroke.is_empty() and not @drawing.body.sheet_meets(path) { return }
+  if @is_slip(path) { return }
   @make_way_for_crayon()
   for at in path { @drawing.press(@drawing.freehand_dab(@place_seen_at(at))) }
   @is_hand_drawn = true
