@@ -3,7 +3,7 @@ import test_tabs { BrowserTab, css, wait }
 import ./testing/hands { drag_through, press_times }
 import ./testing/pixels { color_of, hue, is_cloth }
 import ./testing/tabs { laptop, open_blank_sheet, open_page, skip }
-import ./testing/words { finish_knitting, has_tally, is_snug, octopus, tally }
+import ./testing/words { finish_knitting, has_tally, is_snug, octopus, tally, wait_for }
 
 with test_tabs
 
@@ -97,4 +97,21 @@ test "a dot that's given a collar is all face, until it has a limb to dress" {
   drag_through(tab, [(180, 120), (300, 120)])
   finish_knitting(tab)
   expect tab.is_visible(is_snug)
+}
+
+test "README.md's first creature comes out as it says, in a window of either shape" {
+  set_time_limit(480s)
+  tab = open_blank_sheet(window: each(laptop, (800, 1000)))
+  tab.click(css("canvas"))
+  tab.press("space")
+  press_times(tab, "left", 15)
+  for key in ["space", "enter"] { tab.press(key) }
+  wait_for(tab, "Row 1", within: 3s)
+  expect tally(tab) == ["Row 1", "0 + 3 − 0 = 3 stitches"]
+  wait(15s)
+  expect tally(tab)[0].starts_with("Row")
+  expect finish_knitting(tab, hurries: false, within: 5s)
+    == ["Cast off", "84 stitches, 3.4 m of yarn"]
+  tab.click("Pattern")
+  expect tab.texts(css("td.directions"))[0] == "cast on 3"
 }
