@@ -27,6 +27,5 @@ pub fn stop(edit sheet: World) {
   if @running.take() is not none { sheet.lift_crayon(:leave_as_line) }
 }
 
-pub fn is_running() -> Bool { @running is not none }
 pub fn is_over() -> Bool { @running?.is_over() == true }
 pub fn crayon_tip() -> Vec2? { @running?.crayon_tip() }

@@ -28,6 +28,7 @@ const animation_period = 100 * tau
 // What becomes of a stroke, and any shape that it has closed, when the crayon is lifted.
 pub type Ending = color_in | leave_as_line
 
+// One sheet, with its creature and its basket.
 // - `species` is the show's animal, if the sheet began as one.
 // - It `is_hand_drawn` once a person has made a mark on it, and `is_played_with` once they've
 //   placed its collar, or chosen or snipped a ball.
